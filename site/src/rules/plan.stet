@@ -1,0 +1,126 @@
+// A site and the antennas on it. Only the functions here can change a plan, and each is proved to
+// keep the claims below, so no part of the page can show or save a plan that breaks them.
+import ./antenna { Antenna, Mount }
+import ./site { Site }
+
+pub type Id = Int
+
+pub type Plan { pub readonly site: Site, pub readonly antennas: Map<Id, Antenna>, next_id: Id }
+  // No two brackets share a length of a leg, whatever their antennas' status.
+  claim every id, antenna in @antennas {
+    every other_id, other in @antennas { id == other_id or not antenna.shares_leg_with(other) }
+  }
+  // Every bracket is wholly on a leg that the tower has.
+  claim every _, antenna in @antennas { antenna.fits(@site.tower) }
+  claim every id, _ in @antennas { id < @next_id }
+
+// Why a plan wasn't changed. A name is that of the antenna that's in the way.
+pub type Refusal =
+  | off_the_tower
+  | bracket_taken(name: Text)
+  | would_strand(name: Text)
+  | not_a_newcomer
+  | unknown_antenna
+
+pub fn Plan.new(site: Site) -> Plan { Plan { site, antennas: Map(), next_id: 1 } }
+
+// Whether `antenna` could be in the plan under `id`, in place of any antenna that has that id now.
+pub spec fn Plan.has_room(self, id: Id, antenna: Antenna) -> Bool {
+  antenna.fits(@site.tower)
+    and every other_id, other in @antennas { other_id == id or not antenna.shares_leg_with(other) }
+}
+
+pub fn Plan.objection_to(self, id: Id, antenna: Antenna) -> Refusal? {
+  claim (result is none) == @has_room(id, antenna)
+
+  if not antenna.fits(@site.tower) { return :off_the_tower }
+  for other_id, other in @antennas {
+    if other_id != id and antenna.shares_leg_with(other) { return :bracket_taken(other.name) }
+  }
+
+  none
+}
+
+pub fn Plan.add(edit self, antenna: Antenna) -> ignorable Id {
+  claim succeeds == (old self).has_room(old @next_id, antenna)
+  claim if fails { identical(self, old self) } else { @antennas.get(result) == antenna }
+  claim every id, other in old @antennas { @antennas.get(id) == other }
+
+  id = @next_id
+  if @objection_to(id, antenna) is some(refusal) { fail refusal }
+  @next_id += 1
+  @antennas[id] = antenna
+  id
+}
+
+// Replaces what was entered about an antenna. This is the only way to change a bearing.
+pub fn Plan.amend(edit self, id: Id, antenna: Antenna) {
+  claim succeeds == (old @antennas.has(id) and (old self).has_room(id, antenna))
+  claim if fails { identical(self, old self) } else { @antennas.get(id) == antenna }
+  claim every other: Id {
+    other == id or @antennas.get(other) == old @antennas.get(other)
+  }
+
+  if not @antennas.has(id) { fail Refusal.unknown_antenna }
+  if @objection_to(id, antenna) is some(refusal) { fail refusal }
+  @antennas[id] = antenna
+}
+
+// Moves a newcomer to a mount, or off the tower if that's none.
+pub fn Plan.move(edit self, id: Id, mount: Mount?) {
+  // Whether or not it succeeds, every antenna is still aimed as it was.
+  claim every any_id, before in old @antennas { @antennas.get(any_id)?.bearing == before.bearing }
+
+  // Nothing changes but that one mount, and a newcomer is only refused where there's no room.
+  claim @site == old @site
+  claim every other: Id {
+    other == id or @antennas.get(other) == old @antennas.get(other)
+  }
+
+  claim if fails { identical(self, old self) }
+  claim if old @antennas.get(id) is some(before) and before.status == :newcomer {
+    succeeds == (old self).has_room(id, Antenna { ..before, mount })
+      and (fails or @antennas.get(id) == Antenna { ..before, mount })
+  } else {
+    fails
+  }
+
+  antenna = @antennas.get(id) else fail Refusal.unknown_antenna
+  if antenna.status != :newcomer { fail Refusal.not_a_newcomer }
+  @amend(id, Antenna { ..antenna, mount })
+}
+
+pub fn Plan.remove(edit self, id: Id) {
+  claim not @antennas.has(id)
+  claim every other: Id {
+    other == id or @antennas.get(other) == old @antennas.get(other)
+  }
+
+  @antennas.retain((other, _) => other != id)
+}
+
+// Refuses a tower that's too short for an antenna, or that lacks its leg.
+pub fn Plan.change_site(edit self, site: Site) {
+  claim succeeds == every _, antenna in old @antennas { antenna.fits(site.tower) }
+  claim @site == if fails { old @site } else { site }
+  claim identical(@antennas, old @antennas)
+
+  for _, antenna in @antennas {
+    if not antenna.fits(site.tower) { fail Refusal.would_strand(antenna.name) }
+  }
+
+  @site = site
+}
+
+// The rule about brackets again, in a rigger's terms and without the helpers above: two antennas on
+// one leg are always at least half of each one's bracket apart.
+pub proof fn brackets_have_room(plan: Plan, first: Id, second: Id) {
+  claim if first != second
+      and plan.antennas.get(first) is some(a)
+      and a.mount is some(here)
+      and plan.antennas.get(second) is some(b)
+      and b.mount is some(there)
+      and here.leg == there.leg {
+    2 * (here.height.units - there.height.units).abs() >= a.bracket.units + b.bracket.units
+  }
+}

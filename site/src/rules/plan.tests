@@ -1,0 +1,48 @@
+import ./fixtures { dish, on, plan_of, square_tower, test_site }
+import ./tower { Tower }
+
+test "brackets may meet end to end, but not overlap by a centimetre" {
+  var plan = plan_of([dish("Old").at(on(:a, 20.0)), dish("New")])
+  expect plan.move(2, on(:a, 20.99)) fails :bracket_taken("Old")
+  expect plan.move(2, on(:a, 19.01)) fails :bracket_taken("Old")
+  plan.move(2, on(:a, 21.0))
+  plan.move(2, on(:a, 19.0))
+  plan.move(2, on(:b, 20.0))
+}
+
+test "an antenna can move a little, onto the length that it has just left" {
+  var plan = plan_of([dish("New", bearing: 75).at(on(:a, 20.0))])
+  plan.move(1, on(:a, 20.1))
+  expect plan.antennas.get(1) == dish("New", bearing: 75).at(on(:a, 20.1))
+}
+
+test "equipment awaiting removal keeps its bracket until it's removed" {
+  leaving = Antenna { ..dish("Old").at(on(:a, 20.0)), status: :leaving }
+  var plan = plan_of([leaving, dish("New")])
+  expect plan.move(2, on(:a, 20.0)) fails :bracket_taken("Old")
+  expect plan.move(1, none) fails :not_a_newcomer
+  plan.remove(1)
+  plan.move(2, on(:a, 20.0))
+}
+
+test "a bracket can't hang off either end of a leg" {
+  var plan = plan_of([dish("New")])
+  expect plan.move(1, on(:a, 0.49)) fails :off_the_tower
+  expect plan.move(1, on(:a, 39.51)) fails :off_the_tower
+  plan.move(1, on(:a, 0.5))
+  plan.move(1, on(:a, 39.5))
+}
+
+test "a longer bracket is refused if it would reach the next one" {
+  var plan = plan_of([dish("Low").at(on(:a, 20.0)), dish("High").at(on(:a, 21.0))])
+  longer = Antenna { ..dish("High").at(on(:a, 21.0)), bracket: 1.01 }
+  expect plan.amend(2, longer) fails :bracket_taken("Low")
+}
+
+test "the tower can't lose the leg or the height that an antenna is on" {
+  var plan = plan_of([dish("Top").at(on(:d, 35.0))])
+  shorter = Tower { ..square_tower, height: 35.0, taper_end: 35.0 }
+  for tower in [shorter, Tower { ..square_tower, shape: :triangular }] {
+    expect plan.change_site(Site { ..test_site, tower }) fails :would_strand("Top")
+  }
+}
