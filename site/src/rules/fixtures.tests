@@ -4,6 +4,7 @@ import ./plan { Plan }
 import ./site { Site }
 import ./tower { Height, Leg, Tower }
 import ./units { Bearing }
+import ./wind { Wind }
 
 // Its legs are upright, and stand to the north, east, south and west.
 pub const square_tower = Tower {
@@ -15,7 +16,12 @@ pub const square_tower = Tower {
   leg_a_bearing: 0,
 }
 
-pub const test_site = Site { name: "Test site", tower: square_tower }
+pub const test_site = Site {
+  name: "Test site",
+  tower: square_tower,
+  wind: Wind { speed: 40, terrain: :open },
+  allowance: 1000.0,
+}
 
 // A newcomer that's 1 m across, on a bracket that's 1 m long.
 pub fn dish(name: Str, bearing: Bearing = 0) -> Antenna {

@@ -30,6 +30,12 @@ pub spec fn Plan.has_room(self, id: Id, antenna: Antenna) -> Bool {
     and every other_id, other in @antennas { other_id == id or not antenna.shares_leg_with(other) }
 }
 
+// Whether this plan is `before` with `antenna` under `id`, and nothing else changed.
+pub spec fn Plan.is_like(self, before: Plan, id: Id, antenna: Antenna) -> Bool {
+  @site == before.site
+    and @antennas.entry_list() == SpecMap.of(before.antennas).with_entry(id, antenna).entry_list()
+}
+
 pub fn Plan.objection_to(self, id: Id, antenna: Antenna) -> Refusal? {
   claim (result is none) == @has_room(id, antenna)
 
@@ -80,7 +86,7 @@ pub fn Plan.move(edit self, id: Id, mount: Mount?) {
   claim if fails { identical(self, old self) }
   claim if old @antennas.get(id) is some(before) and before.status == :newcomer {
     succeeds == (old self).has_room(id, Antenna { ..before, mount })
-      and (fails or @antennas.get(id) == Antenna { ..before, mount })
+      and (fails or @is_like(old self, id, Antenna { ..before, mount }))
   } else {
     fails
   }
