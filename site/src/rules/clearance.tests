@@ -1,0 +1,86 @@
+import ./antenna { Status }
+import ./fixtures { dish, on, plan_of, square_tower, test_site }
+import ./site { Site }
+import ./tower { Height, Leg }
+import ./units { Bearing }
+
+// On the test tower, each leg is 1.41 m from the middle and each arm ends 2.41 m from it.
+
+fn against(others: [Antenna], antenna: Antenna, mount: Mount) -> List<Obstruction> {
+  obstructions(plan_of(others), 0, antenna, mount)
+}
+
+test "a dish that's aimed through the tower has steel in its beam, on that leg only" {
+  found = Leg.all.map(leg => against([], dish("South", bearing: 180), on(leg, 20.0)))
+  expect found == [[:steel_in_beam], [], [], []]
+}
+
+test "a beam needs its margin from the steel" {
+  // This is aimed along a face, so its middle is (arm − 0.1) × cos 45° from the steel, and has to
+  // be 0.7 m from it.
+  past = Antenna { ..dish("Past", bearing: 135), arm: 1.1 }
+  expect against([], past, on(:a, 20.0)) == []
+  expect against([], Antenna { ..past, arm: 1.08 }, on(:a, 20.0)) == [:steel_in_beam]
+}
+
+test "a panel's beam spreads into steel that a dish's would miss" {
+  narrow = Antenna { ..dish("Narrow", bearing: 135), body: :dish(0.3) }
+  expect against([], narrow, on(:a, 20.0)) == []
+  expect against([], Antenna { ..narrow, body: :panel(0.3, 2.0) }, on(:a, 20.0)) == [:steel_in_beam]
+}
+
+test "a wide dish on a short arm strikes the tower" {
+  wide = Antenna { ..dish("Wide", bearing: 90), body: :dish(2.4) }
+  expect against([], wide, on(:a, 20.0)).has(:touches_steel)
+  expect against([], Antenna { ..wide, arm: 1.5 }, on(:a, 20.0)) == []
+}
+
+test "a tapered tower is judged where it's widest, at the bottom of the beam" {
+  tower = Tower { ..square_tower, base_width: 20.0, taper_end: 10.0 }
+  plan = plan_of([], site: Site { ..test_site, tower })
+  expect obstructions(plan, 0, dish("Along", bearing: 90), on(:a, 5.0)).has(:steel_in_beam)
+  expect obstructions(plan, 0, dish("Along", bearing: 90), on(:a, 11.0)) == []
+}
+
+test "an antenna in the beam is found from both ends, whatever its status" (status: Status) {
+  // From the north arm, the east arm's end is at a bearing of 135.
+  looking = Antenna { ..dish("Looking", bearing: 135), arm: 1.2 }
+  target = Antenna { ..dish("Target", bearing: 90).at(on(:b, 20.0)), status }
+  expect against([target], looking, on(:a, 20.0)) == [:beam_blocked_by(1)]
+  expect against([Antenna { ..looking.at(on(:a, 20.0)), status }], target, on(:b, 20.0))
+    == [:blocks_beam_of(1)]
+}
+
+test "a beam passes above or below an antenna once its margin is clear" {
+  looking = Antenna { ..dish("Looking", bearing: 135), arm: 1.2 }
+  others = [dish("Target", bearing: 90).at(on(:b, 20.0))]
+  heights: List<Height> = [18.79, 18.81, 21.19, 21.21]
+  expect heights.map(height => against(others, looking, on(:a, height)).size) == [0, 1, 1, 0]
+}
+
+test "dishes that are larger than their brackets can touch" {
+  large = Antenna { ..dish("Large"), body: :dish(2.0) }
+  others = [large.at(on(:a, 20.0))]
+  expect against(others, large, on(:a, 21.9)).has(:touches(1))
+  expect against(others, large, on(:a, 22.3)) == []
+}
+
+test "an antenna isn't in its own way" {
+  plan = plan_of([dish("Alone").at(on(:a, 20.0))])
+  expect obstructions(plan, 1, dish("Alone"), on(:a, 20.1)) == []
+}
+
+test "antennas that are skipped as far apart couldn't have met" (
+  first: Antenna,
+  second: Antenna,
+  here: Mount,
+  there: Mount,
+) {
+  if not are_far_apart(first, here, second, there) { return }
+  (mine, theirs) = (footprint(square_tower, first, here), footprint(square_tower, second, there))
+  for one in [mine.arm, mine.body, mine.beam] {
+    for other in [theirs.arm, theirs.body, theirs.beam] {
+      expect one.top < other.bottom or other.top < one.bottom
+    }
+  }
+}
