@@ -21,6 +21,8 @@ pub const test_site = Site {
   tower: square_tower,
   wind: Wind { speed: 40, terrain: :open },
   allowance: 1000.0,
+  ladder: :a,
+  ground_run: 5.0,
 }
 
 // A newcomer that's 1 m across, on a bracket that's 1 m long.

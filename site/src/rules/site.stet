@@ -1,12 +1,23 @@
 // What's known about a site, apart from its antennas.
 import ./antenna { Name }
-import ./tower { Tower }
+import ./tower { Leg, Tower }
+import ./units { Metres }
 import ./wind { Wind }
 
 // The owner's limit on the antennas' total moment about the base, in kilonewton metres.
 pub type Allowance = Decimal(1) where 0.1 <= it <= 100_000.0, "Enter from 0.1 to 100,000 kN·m."
 
-pub data Site { name: Name, tower: Tower, wind: Wind, allowance: Allowance }
+pub type GroundRun = Metres where 0.0 <= it <= 200.0, "Enter a length from 0 to 200 m."
+
+pub data Site {
+  name: Name,
+  tower: Tower,
+  wind: Wind,
+  allowance: Allowance,
+  // The leg that the cables climb, and how far it is from the equipment cabinet.
+  ladder: Leg,
+  ground_run: GroundRun,
+} where tower.has(ladder)
 
 // The allowance in newton metres, as loads are.
 pub fn Site.limit(self) -> Int { @allowance.units * 100 }
