@@ -1,0 +1,86 @@
+// Decides whether a mount would work for a newcomer, with everything else left where it is.
+import ./antenna { Antenna, Mount }
+import ./clearance { obstructions }
+import ./load { Direction, direction_count, load_from, wind_from }
+import ./plan { Id, Plan }
+
+// Where several things are wrong, the verdict is the first of them.
+pub table Verdict | label: Str {
+  workable        | "Workable"
+  no_room         | "No room for the bracket"
+  out_of_range    | "Outside its height range"
+  obstructed      | "Obstructed"
+  overloaded      | "Over the allowance"
+}
+
+// Holds what's the same for every mount that's tried.
+pub type Judge {
+  pub readonly plan: Plan,
+  pub readonly id: Id,
+  pub readonly antenna: Antenna,
+  others: List<Int>,
+}
+  claim @plan.antennas.get(@id) == @antenna
+  // `others` has the load without this antenna.
+  claim @others.size == direction_count
+  claim every direction: Direction {
+    @others[direction]
+      == load_from(@plan, direction) - @plan.site.wind.moment_on(@antenna, wind_from(direction))
+  }
+
+pub fn Judge.of(plan: Plan, id: Id) -> Judge? {
+  claim (result is none) == not plan.antennas.has(id)
+  claim if result is some(judge) { identical(judge.plan, plan) and judge.id == id }
+
+  antenna = try plan.antennas.get(id)
+  others = List.filled_by(
+    direction_count,
+    direction => load_from(plan, direction)
+      - plan.site.wind.moment_on(antenna, wind_from(direction)),
+  )
+  Judge { plan, id, antenna, others }
+}
+
+// The whole tower's load from one direction, if the antenna were at `mount`.
+pub fn Judge.load_with(self, mount: Mount, direction: Direction) -> Int {
+  @others[direction] + @plan.site.wind.moment_on(@antenna.at(mount), wind_from(direction))
+}
+
+pub fn Judge.loads_with(self, mount: Mount) -> List<Int> {
+  List.filled_by(direction_count, direction => @load_with(mount, direction))
+}
+
+pub spec fn Judge.would_work(self, mount: Mount) -> Bool {
+  @plan.has_room(@id, @antenna.at(mount))
+    and @antenna.lowest <= mount.height <= @antenna.highest
+    and obstructions(@plan, @id, @antenna, mount).is_empty()
+    and every direction: Direction {
+      @load_with(mount, direction) <= @plan.site.allowance.units * 100
+    }
+}
+
+pub fn Judge.verdict(self, mount: Mount) -> Verdict {
+  claim (result == :workable) == @would_work(mount)
+
+  if @plan.objection_to(@id, @antenna.at(mount)) is not none { return :no_room }
+  if not (@antenna.lowest <= mount.height <= @antenna.highest) { return :out_of_range }
+  if not obstructions(@plan, @id, @antenna, mount).is_empty() { return :obstructed }
+  for direction in 0..direction_count {
+    if @load_with(mount, direction) > @plan.site.limit() { return :overloaded }
+  }
+
+  :workable
+}
+
+// Once a newcomer has been moved to a mount that was judged to work, the load of the whole tower,
+// totalled afresh, is within the allowance from every direction.
+pub proof fn working_mount_never_overloads(judge: Judge, mount: Mount, after: Plan) {
+  require judge.would_work(mount), after.is_like(judge.plan, judge.id, judge.antenna.at(mount))
+  claim load.is_within_allowance(after)
+
+  prove every direction: Direction {
+    load_from(after, direction) == judge.load_with(mount, direction)
+  } by {
+    load.load_after(judge.plan, after, judge.id, judge.antenna.at(mount), direction)
+  }
+}
