@@ -14,6 +14,12 @@ pub fn Point.distance_to(self, other: Point) -> F64 {
   (@east - other.east).hypot(@north - other.north)
 }
 
+// How far a point is from the middle of the tower in one direction.
+pub fn Point.along(self, bearing: F64) -> F64 {
+  angle = bearing.to_radians()
+  @east * angle.sin() + @north * angle.cos()
+}
+
 // The corners of a convex shape, in clockwise order.
 pub type Outline = List<Point>
 

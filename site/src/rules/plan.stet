@@ -1,5 +1,6 @@
 // A site and the antennas on it. Only the functions here can change a plan, and each is proved to
 // keep the claims below, so no part of the page can show or save a plan that breaks them.
+import json { Json }
 import ./antenna { Antenna, Mount }
 import ./site { Site }
 
@@ -13,6 +14,9 @@ pub type Plan { pub readonly site: Site, pub readonly antennas: Map<Id, Antenna>
   // Every bracket is wholly on a leg that the tower has.
   claim every _, antenna in @antennas { antenna.fits(@site.tower) }
   claim every id, _ in @antennas { id < @next_id }
+
+// Saved text that breaks one of those claims isn't read.
+pub Plan is Json
 
 // Why a plan wasn't changed. A name is that of the antenna that's in the way.
 pub type Refusal =

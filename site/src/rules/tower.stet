@@ -60,3 +60,8 @@ pub fn Tower.radius_at(self, height: F64) -> F64 {
 pub fn Tower.leg_at(self, leg: Leg, height: F64) -> Point {
   origin.toward(@leg_bearing(leg), @radius_at(height))
 }
+
+// The leg that's a number of places clockwise, or anticlockwise if that's negative.
+pub fn Tower.next_leg(self, leg: Leg, places: Int) -> Leg {
+  Leg.all[(Int(leg) + places).floor_mod(@shape.leg_count)]
+}

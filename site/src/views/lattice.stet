@@ -1,0 +1,83 @@
+// The tower's steel, the ground and the ruler, as they're seen from the side.
+import ../rules/geometry { origin }
+import ../rules/tower { Tower }
+import ../rules/units { to_float }
+import ./camera { Camera, side_height, side_width }
+
+pub view Backdrop(camera: Camera) {
+  ground = camera.y(0.0)
+  step = if camera.span > 70.0 { 10 } else if camera.span > 28.0 { 5 } else { 2 }
+
+  <rect class="ground" x="0" y={ground} width={side_width} height="400"/>
+  for metres in 0..=camera.tower.height.units / 100 by step {
+    y = camera.y(F64(metres))
+    if 12.0 < y < side_height - 4.0 {
+      <line class="level" x1="0" x2={side_width} y1={y} y2={y}/>
+      <text class="ruler" x="8" y={y - 4.0}>"{metres} m"</text>
+    }
+  }
+}
+
+// The steel is drawn in two halves, the far one first.
+pub view Lattice(camera: Camera) {
+  tower = camera.tower
+  top = camera.y(to_float(tower.height))
+  thickness = (camera.scale() * 0.12).clamp(1.5, 6.0)
+
+  for is_near in [false, true] {
+    <g class="steel" class.far={not is_near}>
+      <path d={bracing(camera, is_near)} stroke-width={thickness * 0.4}/>
+      <path d={legs(camera, is_near)} stroke-width={thickness}/>
+    </g>
+  }
+  <line
+    class="rod"
+    x1={camera.x(origin)}
+    x2={camera.x(origin)}
+    y1={top}
+    y2={top - camera.scale() * 1.5}
+  />
+  <circle class="beacon" cx={camera.x(origin)} cy={top - camera.scale() * 1.5} r="4"/>
+}
+
+fn legs(camera: Camera, is_near: Bool) -> Text {
+  tower = camera.tower
+  levels = [0.0, to_float(tower.taper_end), to_float(tower.height)]
+  tower.legs()
+    .filter(leg => (camera.nearness(tower.leg_at(leg, 0.0)) > 0.0) == is_near)
+    .map(leg => "M" + levels.map(level => camera.on_leg(leg, level)).join("L"))
+    .join("")
+}
+
+// The bracing is only an impression. Each bay of each face gets a cross and a top rail.
+fn bracing(camera: Camera, is_near: Bool) -> Text {
+  tower = camera.tower
+  levels = bay_levels(tower)
+  var path = ""
+  for leg in tower.legs() {
+    next = tower.next_leg(leg, 1)
+    nearness = camera.nearness(tower.leg_at(leg, 0.0)) + camera.nearness(tower.leg_at(next, 0.0))
+    if (nearness > 0.0) != is_near { continue }
+    for bay in 1..levels.size {
+      (low, high) = (levels[bay - 1], levels[bay])
+      path.add("M{camera.on_leg(leg, low)}L{camera.on_leg(next, high)}")
+      path.add("L{camera.on_leg(leg, high)}L{camera.on_leg(next, low)}")
+    }
+  }
+
+  path
+}
+
+// Bays are roughly square, and one ends where the taper does.
+fn bay_levels(tower: Tower) -> List<F64> {
+  var levels: List<F64> = [0.0], level = 0.0
+  for end in [to_float(tower.taper_end), to_float(tower.height)] {
+    while level < end {
+      bay = max(tower.width_at(level) * 0.9, 1.0)
+      level = if level + bay * 1.5 > end { end } else { level + bay }
+      levels.push(level)
+    }
+  }
+
+  levels
+}
