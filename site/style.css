@@ -9,8 +9,11 @@
   /* These are the colours of the drawings. */
   --sky-top: light-dark(#d9eafa, #101c2e);
   --sky-bottom: light-dark(#fbf3e4, #26252b);
+  --sky-middle: light-dark(#eaeeef, #1b202c);
   --ground: light-dark(#d9b48f, #4a3626);
   --steel: light-dark(#66768a, #8797ab);
+  --clear: light-dark(#14914f, #43cf85);
+  --blocked: light-dark(#d7281d, #ff7468);
 }
 
 .sky {
@@ -18,3 +21,42 @@
   width: 100%;
   background: linear-gradient(var(--sky-top), var(--sky-bottom));
 }
+
+svg text { user-select: none }
+
+/* An antenna has its status's colour wherever it's drawn or named. */
+.installed { --tone: light-dark(#3d4b5e, #c3cedc); --tint: light-dark(#c6cfda, #4c5868) }
+.leaving { --tone: light-dark(#96560a, #f2b65a); --tint: light-dark(#f6d59c, #6b4c1d) }
+.newcomer { --tone: light-dark(#1551b8, #8fbaff); --tint: light-dark(#8ab6fb, #2a5cae) }
+
+.piece { cursor: pointer; stroke: var(--tone); stroke-width: 1.3; stroke-linejoin: round }
+.piece.in-the-way { --tone: var(--blocked); stroke-width: 2.2 }
+.piece.selected { stroke-width: 2.2 }
+.piece.leaving .shell-part { stroke-dasharray: 4 2 }
+.piece .grip { fill: transparent; stroke: none; pointer-events: none }
+.piece.newcomer .grip { pointer-events: all }
+.piece .bracket { stroke-width: 7 }
+.piece .arm { stroke-width: 3 }
+.piece .shell-part { fill: var(--tint) }
+.piece .radome { fill: color-mix(in srgb, var(--tint) 30%, var(--card)) }
+.piece .hub { fill: var(--tone) }
+
+.beam {
+  color: var(--clear);
+  fill: currentColor;
+  fill-opacity: 0.17;
+  stroke: currentColor;
+  stroke-dasharray: 6 4;
+  pointer-events: none;
+}
+.beam.blocked { color: var(--blocked) }
+
+body { background: var(--sidebar) }
+
+.panel { border: 1px solid var(--border); border-radius: var(--radius); background: var(--card); overflow: hidden; min-width: 0 }
+.panel > header { display: flex; align-items: center; gap: 10px; min-height: 40px; padding: 4px 8px 4px 14px }
+.panel > header h2 { margin: 0; font-size: 1em; font-weight: 650; white-space: nowrap }
+.panel > header small { flex: 1; color: var(--muted-foreground) }
+
+.drawing { position: relative }
+.side-view { max-width: 560px }

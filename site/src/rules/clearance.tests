@@ -2,7 +2,6 @@ import ./antenna { Status }
 import ./fixtures { dish, on, plan_of, square_tower, test_site }
 import ./site { Site }
 import ./tower { Height, Leg }
-import ./units { Bearing }
 
 // On the test tower, each leg is 1.41 m from the middle and each arm ends 2.41 m from it.
 

@@ -22,6 +22,7 @@ const leg_thickness = 0.1
 pub data Footprint {
   // The end of the arm, where the back of the antenna is fixed.
   pivot: Point,
+  face: Point,
   arm: Solid,
   body: Solid,
   beam: Solid,
@@ -34,19 +35,17 @@ pub fn footprint(tower: Tower, antenna: Antenna, mount: Mount) -> Footprint {
   (width, length) = (to_float(antenna.body.width()), to_float(antenna.body.length()))
   pivot = leg.toward(outward, reach)
   depth = depth_of(antenna.body)
+  face = pivot.toward(aim, depth)
   Footprint {
     pivot,
+    face,
     arm: centred(
       strip(leg, outward, reach, arm_width, arm_width),
       height,
       to_float(antenna.bracket),
     ),
     body: centred(strip(pivot, aim, depth, width, width), height, length),
-    beam: centred(
-      beam_outline(antenna.body, pivot.toward(aim, depth), aim),
-      height,
-      length + 2.0 * beam_margin,
-    ),
+    beam: centred(beam_outline(antenna.body, face, aim), height, length + 2.0 * beam_margin),
   }
 }
 

@@ -1,0 +1,15 @@
+import ../rules/fixtures { dish, on, plan_of, square_tower }
+import ../rules/units { Metres }
+import ./scene { Scene }
+
+test "the names of a crowd of antennas stay in the drawing, in order and apart" {
+  crowd =
+    List.filled_by(each(1, 12, 39), n => dish("Dish {n}").at(on(:b, Metres.units(100 + n * 100))))
+  laid_out = captions(Camera.whole(square_tower), Scene.of(plan_of(crowd), none).pieces)
+  expect laid_out.size == min(crowd.size, 24)
+  expect laid_out.all(caption => 15.0 <= caption.y <= 705.0)
+  for index in 1..laid_out.size {
+    expect laid_out[index].y - laid_out[index - 1].y > caption_height - 0.001
+    expect laid_out[index].piece.height() < laid_out[index - 1].piece.height()
+  }
+}

@@ -1,0 +1,107 @@
+// The drawing of the tower and its antennas from the side. It goes inside an <svg>.
+import ../rules/geometry { Solid }
+import ../rules/plan { Id }
+import ../wording
+import ./camera { Camera, side_width }
+import ./captions { Caption, captions }
+import ./lattice { Backdrop, Lattice }
+import ./scene { Piece, Scene }
+
+pub view Elevation(camera: Camera, scene: Scene, on.press: Id) {
+  live far_to_near =
+    scene.pieces.sorted_by(piece => camera.nearness(piece.footprint.pivot).ordered_bits())
+
+  <Backdrop camera={camera}/>
+  for piece in @far_to_near if not is_in_front(camera, piece) {
+    <SidePiece camera={camera} piece={piece} on.pointerdown={on.press(piece.id)}/>
+  }
+  <Lattice camera={camera}/>
+  for (piece, is_blocked) in scene.beams() key piece.id {
+    <path class="beam" class.blocked={is_blocked} d={silhouette(camera, piece.footprint.beam)}/>
+  }
+  for caption in captions(camera, scene.pieces) key caption.piece.id {
+    <Name camera={camera} caption={caption} on.pointerdown={on.press(caption.piece.id)}/>
+  }
+  for piece in @far_to_near if is_in_front(camera, piece) {
+    <SidePiece camera={camera} piece={piece} on.pointerdown={on.press(piece.id)}/>
+  }
+}
+
+// The selected antenna is always in front, so that it can be taken hold of.
+fn is_in_front(camera: Camera, piece: Piece) -> Bool {
+  piece.is_selected or camera.nearness(piece.footprint.pivot) > 0.0
+}
+
+fn silhouette(camera: Camera, solid: Solid) -> Text {
+  xs = solid.outline.map(corner => camera.x(corner))
+  var left = xs[0], right = xs[0]
+  for x in xs { (left, right) = (min(left, x), max(right, x)) }
+  (top, bottom) = (camera.y(solid.top), camera.y(solid.bottom))
+  "M{left.to_fixed(1)} {top.to_fixed(1)}H{right.to_fixed(1)}V{bottom.to_fixed(1)}H{left.to_fixed(1)}Z"
+}
+
+view SidePiece(camera: Camera, piece: Piece, ...g) {
+  (leg, arm) = (piece.mount.leg, piece.footprint.arm)
+  (x, y) = (camera.x(piece.footprint.pivot), camera.y(piece.height()))
+
+  <g
+    class="piece {piece.antenna.status.name}"
+    class.selected={piece.is_selected}
+    class.in-the-way={piece.is_in_the_way}
+    data-id={piece.id}
+    ...
+  >
+    <circle class="grip" cx={x} cy={y} r="22"/>
+    <path class="bracket" d="M{camera.on_leg(leg, arm.bottom)}L{camera.on_leg(leg, arm.top)}"/>
+    <path class="arm" d="M{camera.on_leg(leg, piece.height())}H{x.to_fixed(1)}"/>
+    if piece.antenna.body is :dish(_) {
+      <Drum camera={camera} piece={piece}/>
+    } else {
+      <path class="shell-part" d={silhouette(camera, piece.footprint.body)}/>
+    }
+  </g>
+}
+
+// A dish is a drum, whose back and face are ellipses that narrow as it turns side on.
+view Drum(camera: Camera, piece: Piece) {
+  y = camera.y(piece.height())
+  radius = camera.y(piece.footprint.body.bottom) - y
+  facing = (F64(piece.antenna.bearing) - camera.standpoint()).to_radians().cos()
+  (back, face) = (camera.x(piece.footprint.pivot), camera.x(piece.footprint.face))
+  (left, right, across) = (min(back, face), max(back, face), max(radius * facing.abs(), 0.5))
+
+  <path
+    class="shell-part"
+    d="M{left} {y - radius}H{right}A{across} {radius} 0 0 1 {right} {y + radius}H{left}A{across} {radius} 0 0 1 {left} {y - radius}Z"
+  />
+  if facing > 0.0 {
+    <ellipse class="radome" cx={face} cy={y} rx={across} ry={radius}/>
+  } else {
+    <ellipse class="shell-part" cx={back} cy={y} rx={across} ry={radius}/>
+    <ellipse class="hub" cx={back} cy={y} rx={across / 4.0} ry={radius / 4.0}/>
+  }
+}
+
+view Name(camera: Camera, caption: Caption, ...g) {
+  piece = caption.piece
+  x = if caption.is_left { 172.0 } else { side_width - 132.0 }
+  elbow = if caption.is_left { x + 5.0 } else { x - 5.0 }
+
+  <g
+    class="caption {piece.antenna.status.name}"
+    class.selected={piece.is_selected}
+    class.left={caption.is_left}
+    ...
+  >
+    <line
+      x1={elbow}
+      y1={caption.y}
+      x2={camera.x(piece.footprint.pivot)}
+      y2={camera.y(piece.height())}
+    />
+    <text class="name" x={x} y={caption.y - 2.0}>{wording.shortened(piece.antenna.name, 18)}</text>
+    <text x={x} y={caption.y + 11.0}>
+      "{piece.mount.leg.letter} · {wording.metres(piece.mount.height)} · {wording.degrees(piece.antenna.bearing)}"
+    </text>
+  </g>
+}

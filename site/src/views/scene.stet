@@ -1,0 +1,60 @@
+// What the side view and the top view both draw.
+import ../rules/antenna { Antenna, Mount }
+import ../rules/clearance { Obstruction, obstructions }
+import ../rules/footprint { Footprint, footprint }
+import ../rules/plan { Id, Plan }
+import ../rules/units { to_float }
+
+pub data Piece {
+  key id: Id,
+  antenna: Antenna,
+  mount: Mount,
+  footprint: Footprint,
+  is_selected: Bool,
+  // Whether this and the selected antenna are in each other's way.
+  is_in_the_way: Bool,
+}
+
+pub fn Piece.height(self) -> F64 { to_float(@mount.height) }
+
+pub data Scene { pieces: List<Piece>, selected: Piece?, obstructions: List<Obstruction> }
+
+pub fn Scene.of(plan: Plan, selected: Id?) -> Scene {
+  found = obstructions_of(plan, selected) else []
+  pieces = plan.antennas.filter_map((id, antenna) => {
+    mount = try antenna.mount
+    some(Piece {
+      id,
+      antenna,
+      mount,
+      footprint: footprint(plan.site.tower, antenna, mount),
+      is_selected: id == selected,
+      is_in_the_way: found.any(obstruction => obstruction.other() == id),
+    })
+  })
+
+  Scene { selected: pieces.first_where(piece => piece.is_selected), pieces, obstructions: found }
+}
+
+fn obstructions_of(plan: Plan, selected: Id?) -> List<Obstruction>? {
+  id = try selected
+  antenna = try plan.antennas.get(id)
+  obstructions(plan, id, antenna, try antenna.mount)
+}
+
+pub fn Scene.is_beam_blocked(self) -> Bool {
+  @obstructions.any(obstruction => obstruction is :steel_in_beam | :beam_blocked_by(_))
+}
+
+pub fn Scene.is_steel_in_the_way(self) -> Bool {
+  @obstructions.any(obstruction => obstruction.other() is none)
+}
+
+// The beams to draw, and whether each is blocked. They're the selected antenna's, and any that it's
+// standing in.
+pub fn Scene.beams(self) -> List<(Piece, Bool)> {
+  @pieces.filter_map(piece => {
+    if piece.is_selected { return some((piece, @is_beam_blocked())) }
+    if @obstructions.has(:blocks_beam_of(piece.id)) { some((piece, true)) } else { none }
+  })
+}
