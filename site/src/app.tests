@@ -16,3 +16,11 @@ test "zooming out names every antenna" {
   tab.click("Zoom out")
   expect tab.count(css(".caption")) == 15
 }
+
+test "the top view is cut at the selected antenna, and shows those near it" {
+  tab = open_tab("/")
+  expect tab.texts(css(".top-view header small")) == ["Cut at 42.0 m"]
+  shown = [1, 13, 14, 17].map(id => tab.count(css("#top-view .piece[data-id='{id}']")))
+  expect shown == [1, 0, 1, 1]
+  expect tab.count(css("#top-view .steel.blocked")) == 1
+}

@@ -87,7 +87,7 @@ fn dishes() -> List<Antenna> {
     dish("Dugbe link", "Zuma Mobile", 0.6, 170, :b, 42.5),
     dish("Iwo link", "Kola Telecom", 1.2, 60, :b, 39.0),
     dish("Moniya link", "Kola Telecom", 0.9, 350, :a, 35.5),
-    Antenna { ..dish("Old Eruwa link", "Delta Fixed", 1.2, 290, :c, 40.0), status: :leaving },
+    Antenna { ..dish("Old Eruwa link", "Delta Fixed", 1.2, 310, :c, 40.0), status: :leaving },
   ]
 }
 

@@ -12,15 +12,15 @@ pub view Elevation(camera: Camera, scene: Scene, on.press: Id) {
     scene.pieces.sorted_by(piece => camera.nearness(piece.footprint.pivot).ordered_bits())
 
   <Backdrop camera={camera}/>
+  for caption in captions(camera, scene.pieces) key caption.piece.id {
+    <Name camera={camera} caption={caption} on.pointerdown={on.press(caption.piece.id)}/>
+  }
   for piece in @far_to_near if not is_in_front(camera, piece) {
     <SidePiece camera={camera} piece={piece} on.pointerdown={on.press(piece.id)}/>
   }
   <Lattice camera={camera}/>
   for (piece, is_blocked) in scene.beams() key piece.id {
     <path class="beam" class.blocked={is_blocked} d={silhouette(camera, piece.footprint.beam)}/>
-  }
-  for caption in captions(camera, scene.pieces) key caption.piece.id {
-    <Name camera={camera} caption={caption} on.pointerdown={on.press(caption.piece.id)}/>
   }
   for piece in @far_to_near if is_in_front(camera, piece) {
     <SidePiece camera={camera} piece={piece} on.pointerdown={on.press(piece.id)}/>

@@ -4,15 +4,24 @@ import ../rules/tower { Tower }
 import ../rules/units { to_float }
 import ./camera { Camera, side_height, side_width }
 
+// The frame may be wider or taller than the drawing, so the backdrop goes on past its edges.
+const overhang = 1000.0
+
 pub view Backdrop(camera: Camera) {
   ground = camera.y(0.0)
   step = if camera.span > 70.0 { 10 } else if camera.span > 28.0 { 5 } else { 2 }
 
-  <rect class="ground" x="0" y={ground} width={side_width} height="400"/>
+  <rect
+    class="ground"
+    x={-overhang}
+    y={ground}
+    width={side_width + 2.0 * overhang}
+    height={overhang}
+  />
   for metres in 0..=camera.tower.height.units / 100 by step {
     y = camera.y(F64(metres))
     if 12.0 < y < side_height - 4.0 {
-      <line class="level" x1="0" x2={side_width} y1={y} y2={y}/>
+      <line class="level" x1={-overhang} x2={side_width + overhang} y1={y} y2={y}/>
       <text class="ruler" x="8" y={y - 4.0}>"{metres} m"</text>
     }
   }
