@@ -60,17 +60,20 @@ body { background: var(--sidebar) }
 
 .app { display: flex; flex-direction: column; height: 100dvh; min-height: 600px }
 .top-bar { display: flex; align-items: center; gap: 8px 16px; padding: 8px 16px; border-bottom: 1px solid var(--border); background: var(--card) }
+.app > main { flex: 1; min-height: 0; overflow: auto }
 .top-bar h1 { margin: 0; font-size: 1.15em }
 
 .workbench {
   display: grid;
-  grid-template: "side dials" minmax(0, 1fr) / minmax(0, 1fr) clamp(270px, 24vw, 440px);
+  grid-template: "choices side dials" minmax(0, 1fr) / clamp(330px, 26vw, 420px) minmax(0, 1fr) clamp(270px, 24vw, 440px);
   gap: 12px;
   height: 100%;
   min-height: 0;
   padding: 12px;
 }
 .column { display: flex; flex-direction: column; gap: 12px; min-height: 0 }
+.choices { grid-area: choices; overflow-y: auto }
+.choices > .panel { flex: none }
 .dials { grid-area: dials }
 .dials > .panel { display: flex; flex: 1 1 0; flex-direction: column; min-height: 0 }
 .dials > .panel > svg { flex: 1 1 0; width: 100%; min-height: 0 }

@@ -6,15 +6,15 @@ test "a first visit shows the example tower, round its first newcomer" {
   tab = open_tab("/")
   expect tab.texts(css("h1")) == ["Mokola Hill, Ibadan"]
   expect tab.texts(css(".caption.selected text")) == ["Link to Abeokuta", "A · 42.0 m · 235°"]
-  expect tab.count(css("#side-view .piece")) == 15
+  expect tab.count(css("#side-view .piece")) == 16
   expect tab.count(css("#side-view .beam.blocked")) >= 1
 }
 
 test "zooming out names every antenna" {
   tab = open_tab("/")
-  expect tab.count(css(".caption")) == 12
+  expect tab.count(css(".caption")) == 13
   tab.click("Zoom out")
-  expect tab.count(css(".caption")) == 15
+  expect tab.count(css(".caption")) == 16
 }
 
 test "the top view is cut at the selected antenna, and shows those near it" {
@@ -23,4 +23,14 @@ test "the top view is cut at the selected antenna, and shows those near it" {
   shown = [1, 13, 14, 17].map(id => tab.count(css("#top-view .piece[data-id='{id}']")))
   expect shown == [1, 0, 1, 1]
   expect tab.count(css("#top-view .steel.blocked")) == 1
+}
+
+test "the selected antenna's load, cable and problems are listed" {
+  tab = open_tab("/")
+  expect tab.texts(css(".choice .badge")) == ["Has a problem", "Works", "Not placed"]
+  expect tab.texts(css(".inspector dd")) == ["235°", "81.8 kN·m", "52 m"]
+  expect tab.texts(css(".findings .problem")) == ["The tower's steel is in its beam."]
+  tab.click("Select Link to Ife")
+  expect tab.texts(css(".inspector dd")) == ["085°"]
+  expect tab.count(css(".beam")) == 0
 }

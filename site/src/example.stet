@@ -17,7 +17,7 @@ const mokola_hill = Site {
     leg_a_bearing: 20,
   },
   wind: Wind { speed: 40, terrain: :open },
-  allowance: 1080.0,
+  allowance: 835.0,
   ladder: :a,
   ground_run: 6.0,
 }
@@ -35,7 +35,7 @@ pub fn crowded_tower() -> Plan {
 fn newcomers() -> List<Antenna> {
   [
     newcomer("Link to Abeokuta", 1.2, 235, 32.0, 50.0).at(Mount { leg: :a, height: 42.0 }),
-    newcomer("Link to Oyo", 1.2, 5, 35.0, 50.0),
+    newcomer("Link to Oyo", 1.2, 5, 35.0, 50.0).at(Mount { leg: :a, height: 38.0 }),
     newcomer("Link to Ife", 0.9, 85, 38.0, 54.0),
   ]
 }

@@ -37,6 +37,12 @@ pub fn select(id: Id) {
   @choice = id
 }
 
+// Selects an antenna, and brings it to the middle of the side view.
+pub fn go_to(id: Id) {
+  select(id)
+  if @scene.selected is some(piece) { @centre = piece.height() }
+}
+
 pub fn look_at(height: F64) { @centre = height }
 
 // A factor of 0 shows the whole tower.

@@ -26,3 +26,13 @@ expect [metres(40.0), metres(0.5), metres(38.25)] == ["40.0 m", "0.5 m", "38.25 
 pub fn shortened(text: Str, most: Int) -> Text {
   if text.size <= most { text } else { "{text.first_bytes(most - 1).trim()}…" }
 }
+
+// A load in newton metres. It's rounded up, so that an overload never looks as if it fits.
+pub fn load(newton_metres: Int) -> Text {
+  tenths = newton_metres.ceil_div(100)
+  "{(tenths / 10).with_commas()}.{tenths % 10}"
+}
+
+pub fn kilonewton_metres(newton_metres: Int) -> Text { "{load(newton_metres)} kN·m" }
+
+expect [load(0), load(1), load(23_300), load(1_080_001)] == ["0.0", "0.1", "23.3", "1,080.1"]

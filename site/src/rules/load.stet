@@ -2,6 +2,7 @@
 import ./antenna { Antenna, Status }
 import ./plan { Id, Plan }
 import ./units { Bearing }
+import ./wind { Wind }
 
 pub const direction_step = 15
 pub const direction_count = 24
@@ -45,6 +46,13 @@ pub fn peak_of(loads: [Int]) -> Peak {
   }
 
   peak
+}
+
+// One antenna's load in whichever wind is worst for it.
+pub fn most_added_by(antenna: Antenna, wind: Wind) -> Int {
+  peak_of(
+    List.filled_by(direction_count, direction => wind.moment_on(antenna, wind_from(direction)))
+  ).load
 }
 
 pub spec fn is_within_allowance(plan: Plan) -> Bool {

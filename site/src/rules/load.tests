@@ -1,7 +1,6 @@
 import ./fixtures { dish, on, plan_of, test_site }
 import ./site { Site }
 import ./tower { Height }
-import ./wind { Wind }
 
 // The figures here were worked out apart from the code. At 20 m in open country, a 40 m/s wind
 // presses with 0.613 × 2.01 × (20 / 274)^(2 / 9.5) × 40² = 1136.23 Pa.

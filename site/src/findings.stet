@@ -1,0 +1,80 @@
+// What the checks say about an antenna where it is now, in words.
+import ./rules/antenna { Antenna, Mount }
+import ./rules/clearance { Obstruction, obstructions }
+import ./rules/load { loads, peak_of, wind_from }
+import ./rules/plan { Id, Plan }
+import ./wording { degrees, kilonewton_metres, metres }
+
+pub data Finding { is_fine: Bool, text: Text }
+
+// There are none for an antenna that's off the tower.
+pub fn findings(plan: Plan, id: Id) -> List<Finding> {
+  antenna = plan.antennas.get(id) else return []
+  mount = antenna.mount else return []
+  var found = obstructions(plan, id, antenna, mount)
+    .map(obstruction => Finding { is_fine: false, text: describe(plan, obstruction) })
+  if found.is_empty() {
+    found.push(Finding { is_fine: true, text: "Its beam is clear, and it blocks no other." })
+  }
+
+  if antenna.status == :newcomer {
+    found.extend([height_finding(antenna, mount), load_finding(plan)])
+  }
+
+  found
+}
+
+fn describe(plan: Plan, obstruction: Obstruction) -> Text {
+  match obstruction {
+    :steel_in_beam => "The tower's steel is in its beam."
+    :touches_steel => "It would strike the tower's steel."
+    :beam_blocked_by(other) => "{mention(plan, other)} is in its beam."
+    :blocks_beam_of(other) => "It's in the beam of {mention(plan, other)}."
+    :touches(other) => "It would strike {mention(plan, other)}."
+  }
+}
+
+fn mention(plan: Plan, id: Id) -> Text {
+  antenna = plan.antennas[id]
+  if antenna.status == :leaving { "{antenna.name} (awaiting removal)" } else { antenna.name }
+}
+
+fn height_finding(antenna: Antenna, mount: Mount) -> Finding {
+  if mount.height < antenna.lowest {
+    Finding { is_fine: false, text: "It's below its lowest height, {metres(antenna.lowest)}." }
+  } else if mount.height > antenna.highest {
+    Finding { is_fine: false, text: "It's above its highest height, {metres(antenna.highest)}." }
+  } else {
+    Finding { is_fine: true, text: "It's within its height range." }
+  }
+}
+
+fn load_finding(plan: Plan) -> Finding {
+  peak = peak_of(loads(plan))
+  excess = peak.load - plan.site.limit()
+  if excess <= 0 {
+    return Finding { is_fine: true, text: "The load is within the allowance in every wind." }
+  }
+
+  Finding {
+    is_fine: false,
+    text: "The tower is {kilonewton_metres(excess)} over its allowance in a wind from {degrees(wind_from(peak.direction))}.",
+  }
+}
+
+pub table Outcome | label: Str {
+  unplaced        | "Not placed"
+  faulty          | "Has a problem"
+  sound           | "Works"
+}
+
+pub fn outcome(plan: Plan, id: Id) -> Outcome {
+  found = findings(plan, id)
+  if found.is_empty() {
+    :unplaced
+  } else if found.all(finding => finding.is_fine) {
+    :sound
+  } else {
+    :faulty
+  }
+}

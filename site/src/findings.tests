@@ -1,0 +1,27 @@
+import ./rules/fixtures { dish, on, plan_of, test_site }
+import ./rules/site { Site }
+
+fn problems(plan: Plan, id: Id) -> List<Text> {
+  findings(plan, id).filter(finding => not finding.is_fine).map(finding => finding.text)
+}
+
+test "a newcomer works only where every check passes" {
+  newcomer = Antenna { ..dish("New", bearing: 90), lowest: 15.0, highest: 20.0 }
+  site = Site { ..test_site, allowance: 23.3 }
+  mounts: List<Mount?> = [none, on(:b, 20.0), on(:b, 15.0), on(:b, 14.99), on(:d, 20.0)]
+  expect mounts.map(mount => outcome(plan_of([Antenna { ..newcomer, mount }], site: site), 1))
+    == [:unplaced, :sound, :sound, :faulty, :faulty]
+
+  // At 20.1 m its moment is 23.343 kN·m.
+  expect problems(plan_of([newcomer.at(on(:b, 20.1))], site: site), 1) == [
+    "It's above its highest height, 20.0 m.",
+    "The tower is 0.1 kN·m over its allowance in a wind from 090°.",
+  ]
+}
+
+test "each of two antennas names the other" {
+  looking = Antenna { ..dish("Looking", bearing: 135).at(on(:a, 20.0)), arm: 1.2, status: :leaving }
+  plan = plan_of([looking, dish("Target", bearing: 90).at(on(:b, 20.0))])
+  expect problems(plan, 1) == ["Target is in its beam."]
+  expect problems(plan, 2) == ["It's in the beam of Looking (awaiting removal)."]
+}

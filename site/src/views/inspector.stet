@@ -1,0 +1,49 @@
+// The selected antenna: where it is, what it adds, and what the checks say.
+import icons { Icon }
+import ../findings { Finding, findings }
+import ../planner
+import ../rules/antenna { Antenna }
+import ../rules/cable { cable_length }
+import ../rules/load { most_added_by }
+import ../rules/plan { Id }
+import ../wording
+
+pub view Inspector(id: Id, antenna: Antenna) {
+  site = planner.plan.site
+
+  <section class="panel inspector" aria-label="Selected antenna">
+    <header>
+      <h2>{antenna.name}</h2>
+      <small>{antenna.operator}</small>
+    </header>
+    <div class="details">
+      if antenna.status != :newcomer and antenna.mount is some(mount) {
+        <p class="standing">
+          "{antenna.status.label}: a {wording.kind(antenna.body)} on {wording.place(mount)}."
+        </p>
+      }
+      <dl class="figures">
+        <div><dt>"Fixed aim"</dt><dd>{wording.degrees(antenna.bearing)}</dd></div>
+        if antenna.mount is some(mount) {
+          <div>
+            <dt>"Adds up to"</dt>
+            <dd>{wording.kilonewton_metres(most_added_by(antenna, site.wind))}</dd>
+          </div>
+          <div><dt>"Cable"</dt><dd>"{cable_length(site, antenna, mount)} m"</dd></div>
+        }
+      </dl>
+      <Findings findings={findings(planner.plan, id)}/>
+    </div>
+  </section>
+}
+
+pub view Findings(findings: [Finding]) {
+  <ul class="findings">
+    for index, finding in findings key index {
+      <li class.problem={not finding.is_fine}>
+        <Icon name={if finding.is_fine { icons.check } else { icons.triangle_alert }}/>
+        <span>{finding.text}</span>
+      </li>
+    }
+  </ul>
+}

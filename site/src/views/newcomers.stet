@@ -1,0 +1,39 @@
+// The list of antennas to find room for.
+import ../findings { Outcome, outcome }
+import ../planner
+import ../rules/antenna { Antenna }
+import ../rules/plan { Id }
+import ../viewpoint
+import ../wording
+
+pub view Newcomers() {
+  <section class="panel" aria-label="Newcomers">
+    <header><h2>"Newcomers"</h2><small></small></header>
+    <ul>
+      for id, antenna in planner.plan.antennas if antenna.status == :newcomer {
+        <li><Newcomer id={id} antenna={antenna}/></li>
+      }
+    </ul>
+  </section>
+}
+
+view Newcomer(id: Id, antenna: Antenna) {
+  <button
+    class="plain choice"
+    aria-label="Select {antenna.name}"
+    aria-pressed={viewpoint.selected == id}
+    on.click={viewpoint.go_to(id)}
+  >
+    <span>
+      <strong>{antenna.name}</strong>
+      <small>"{wording.kind(antenna.body)}, aimed at {wording.degrees(antenna.bearing)}"</small>
+    </span>
+    <OutcomeBadge outcome={outcome(planner.plan, id)}/>
+  </button>
+}
+
+pub view OutcomeBadge(outcome: Outcome) {
+  <span class="badge" class.success={outcome == :sound} class.danger={outcome == :faulty}>
+    {outcome.label}
+  </span>
+}
