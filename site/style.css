@@ -59,9 +59,8 @@ body { background: var(--sidebar) }
 .panel > header small { flex: 1; color: var(--muted-foreground) }
 
 .app { display: flex; flex-direction: column; height: 100dvh; min-height: 600px }
-.top-bar { display: flex; align-items: center; gap: 8px 16px; padding: 8px 16px; border-bottom: 1px solid var(--border); background: var(--card) }
 .app > main { flex: 1; min-height: 0; overflow: auto }
-.top-bar h1 { margin: 0; font-size: 1.15em }
+
 
 .workbench {
   display: grid;

@@ -1,10 +1,32 @@
 // A planner for finding room for new antennas on a crowded tower.
+import widgets/shortcuts { Command }
+import widgets/toasts
+import widgets/tooltips
 import ./planner
+import ./views/top_bar { TopBar }
 import ./views/workbench { Workbench }
 
+type Action = undo | redo
+
+const commands = [
+  Command { id: Action.undo, label: "Undo", keys: "mod+z" },
+  Command { id: Action.redo, label: "Redo", keys: "mod+shift+z" },
+]
+
 view Page() {
-  <div class="app">
-    <header class="top-bar"><h1>{planner.plan.site.name}</h1></header>
+  var listener = shortcuts.Listener()
+
+  <div class="app" on.keydown={if @listener.press(event, commands) is some(chosen) { run(chosen) }}>
+    <TopBar/>
     <main><Workbench/></main>
+    <toasts.ToastList/>
+    <tooltips.Tooltips/>
   </div>
+}
+
+fn run(chosen: Action) {
+  match chosen {
+    :undo => planner.step_back()
+    :redo => planner.step_forward()
+  }
 }

@@ -43,6 +43,12 @@ pub fn go_to(id: Id) {
   if @scene.selected is some(piece) { @centre = piece.height() }
 }
 
+// Moves the side view only if the selected antenna is near its edge or beyond it.
+pub fn keep_in_view() {
+  piece = @scene.selected else return
+  if (piece.height() - @camera.centre).abs() > @camera.span * 0.42 { @centre = piece.height() }
+}
+
 pub fn look_at(height: F64) { @centre = height }
 
 // A factor of 0 shows the whole tower.

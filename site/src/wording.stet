@@ -1,5 +1,6 @@
 // How figures are written on the page.
 import ./rules/antenna { Body, Mount }
+import ./rules/plan { Refusal }
 import ./rules/units { Metres }
 
 // With one decimal, unless it needs two.
@@ -36,3 +37,13 @@ pub fn load(newton_metres: Int) -> Text {
 pub fn kilonewton_metres(newton_metres: Int) -> Text { "{load(newton_metres)} kN·m" }
 
 expect [load(0), load(1), load(23_300), load(1_080_001)] == ["0.0", "0.1", "23.3", "1,080.1"]
+
+pub fn refusal(reason: Refusal) -> Text {
+  match reason {
+    :off_the_tower => "The bracket has to be wholly on one of the tower's legs."
+    :bracket_taken(name) => "The bracket of {name} already has that length of the leg."
+    :would_strand(name) => "That tower has no place for {name}. Move or delete it first."
+    :not_a_newcomer => "Only a newcomer can be moved."
+    :unknown_antenna => "That antenna is no longer in the plan."
+  }
+}

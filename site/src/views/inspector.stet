@@ -7,6 +7,7 @@ import ../rules/cable { cable_length }
 import ../rules/load { most_added_by }
 import ../rules/plan { Id }
 import ../wording
+import ./position { Position }
 
 pub view Inspector(id: Id, antenna: Antenna) {
   site = planner.plan.site
@@ -17,7 +18,9 @@ pub view Inspector(id: Id, antenna: Antenna) {
       <small>{antenna.operator}</small>
     </header>
     <div class="details">
-      if antenna.status != :newcomer and antenna.mount is some(mount) {
+      if antenna.status == :newcomer {
+        <Position antenna={antenna}/>
+      } else if antenna.mount is some(mount) {
         <p class="standing">
           "{antenna.status.label}: a {wording.kind(antenna.body)} on {wording.place(mount)}."
         </p>

@@ -1,0 +1,14 @@
+// Steps and questions that the page's tests share.
+import test_tabs { BrowserTab, css }
+
+// The selected antenna's leg, height and aim, as the side view gives them.
+pub fn position(tab: BrowserTab) -> Text {
+  tab.texts(css("#side-view .caption.selected text")).last() else "not on the tower"
+}
+
+pub fn problems(tab: BrowserTab) -> List<Text> { tab.texts(css(".inspector .problem")) }
+
+pub fn enter_height(tab: BrowserTab, height: Str) {
+  tab.type("Mount height", height)
+  tab.press_in("Mount height", "enter")
+}

@@ -1,0 +1,56 @@
+// The ways to move the selected newcomer, apart from dragging it.
+import widgets/toasts
+import ./planner
+import ./rules/antenna { Antenna, Mount }
+import ./rules/plan { Id }
+import ./rules/snapping { level_near, nearest_free, next_free }
+import ./rules/tower { Leg }
+import ./rules/units { to_float }
+import ./viewpoint
+import ./wording
+
+pub data Newcomer { id: Id, antenna: Antenna }
+
+// The selected antenna, if it may be moved.
+pub live movable: Newcomer? = {
+  if viewpoint.selected is some(id)
+      and planner.plan.antennas.get(id) is some(antenna)
+      and antenna.status == :newcomer {
+    Newcomer { id, antenna }
+  } else {
+    none
+  }
+}
+
+pub fn put_at(mount: Mount?) {
+  newcomer = @movable else return
+  viewpoint.select(newcomer.id)
+  planner.change(plan => plan.move(newcomer.id, mount)) catch refusal {
+    return toasts.show(wording.refusal(refusal), kind: :error)
+  }
+
+  viewpoint.keep_in_view()
+}
+
+// Keeps the height if the leg has room there. From the ground, it starts at its lowest height.
+pub fn put_on(leg: Leg) {
+  Newcomer { id, antenna } = @movable else return
+  wanted = Mount { leg, height: antenna.mount?.height else antenna.lowest }
+  if planner.plan.objection_to(id, antenna.at(wanted)) is none { return put_at(wanted) }
+  match nearest_free(planner.plan, id, leg, level_near(to_float(wanted.height))) {
+    some(mount) => put_at(mount)
+    none => toasts.show("Leg {leg.letter} has no room for this bracket.", kind: :error)
+  }
+}
+
+pub fn shift_leg(places: Int) {
+  mount = @movable?.antenna.mount else return
+  put_on(planner.plan.site.tower.next_leg(mount.leg, places))
+}
+
+// A level is a tenth of a metre.
+pub fn raise(levels: Int) {
+  Newcomer { id, antenna } = @movable else return
+  mount = antenna.mount else return
+  if next_free(planner.plan, id, mount, levels) is some(next) { put_at(next) }
+}

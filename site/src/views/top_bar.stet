@@ -1,0 +1,33 @@
+// The site's name, and the commands that apply to the whole plan.
+import icons { Icon }
+import ../planner
+
+pub view TopBar() {
+  <header class="top-bar">
+    <Icon name={icons.radio_tower} class="logo"/>
+    <hgroup>
+      <p>"Tower Antenna Space Planner"</p>
+      <h1>{planner.plan.site.name}</h1>
+    </hgroup>
+    <div class="commands">
+      <button
+        class="ghost icon"
+        aria-label="Undo"
+        data-tip="Undo"
+        disabled={not planner.can_undo}
+        on.click={planner.step_back()}
+      >
+        <Icon name={icons.undo_2}/>
+      </button>
+      <button
+        class="ghost icon"
+        aria-label="Redo"
+        data-tip="Redo"
+        disabled={not planner.can_redo}
+        on.click={planner.step_forward()}
+      >
+        <Icon name={icons.redo_2}/>
+      </button>
+    </div>
+  </header>
+}
