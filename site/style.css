@@ -30,6 +30,8 @@ svg text { user-select: none }
 .newcomer { --tone: light-dark(#1551b8, #8fbaff); --tint: light-dark(#8ab6fb, #2a5cae) }
 
 .piece { cursor: pointer; stroke: var(--tone); stroke-width: 1.3; stroke-linejoin: round }
+.piece.newcomer { cursor: grab }
+svg.dragging, svg.dragging .piece.piece { cursor: grabbing }
 .piece.in-the-way { --tone: var(--blocked); stroke-width: 2.2 }
 .piece.selected { stroke-width: 2.2 }
 .piece.leaving .shell-part { stroke-dasharray: 4 2 }

@@ -6,11 +6,12 @@ import ./planner
 import ./views/top_bar { TopBar }
 import ./views/workbench { Workbench }
 
-type Action = undo | redo
+type Action = undo | redo | cancel_drag
 
 const commands = [
   Command { id: Action.undo, label: "Undo", keys: "mod+z" },
   Command { id: Action.redo, label: "Redo", keys: "mod+shift+z" },
+  Command { id: Action.cancel_drag, label: "Cancel a drag", keys: "escape" },
 ]
 
 view Page() {
@@ -28,5 +29,6 @@ fn run(chosen: Action) {
   match chosen {
     :undo => planner.step_back()
     :redo => planner.step_forward()
+    :cancel_drag => planner.end_trial()
   }
 }

@@ -2,32 +2,60 @@
 import storage
 import extra/undo
 import ./example
-import ./rules/plan { Plan }
+import ./rules/antenna { Mount }
+import ./rules/plan { Id, Plan }
 
-// Undo would erase what another tab has done, so its change ends this tab's history.
-live store = storage.slot("plan", example.crowded_tower(), on.outside_change: @history.clear())
+live store = storage.slot("plan", example.crowded_tower(), on.outside_change: yield_to_other_tab())
 
 var history = undo.History<Plan>.new(max_steps: 200)
 
-pub live plan = @store.value
+// Where a newcomer is while it's being dragged.
+pub data Trial { id: Id, mount: Mount? }
+pub var trial: Trial? = none
+
+pub live saved = @store.value
+
+// What the page shows. A trial goes through `move` too, so it's held to the same rules.
+pub live plan = with_trial(@saved, @trial)
+
 pub live can_undo = @history.can_undo()
 pub live can_redo = @history.can_redo()
 
+fn with_trial(take plan: Plan, tried: Trial?) -> Plan {
+  if tried is some(it) {
+    plan.move(it.id, it.mount) catch _ { return plan }
+  }
+
+  plan
+}
+
+pub fn try_mount(id: Id, mount: Mount?) { @trial = Trial { id, mount } }
+pub fn end_trial() { @trial = none }
+
 // Makes one step that can be undone, unless it fails or changes nothing.
 pub fn change<E>(make_change: fn(edit Plan) fails E) fails E {
-  var next = copy @plan
+  end_trial()
+  var next = copy @saved
   make_change(edit next)
-  if next == @plan { return }
-  @history.record(@plan)
+  if next == @saved { return }
+  @history.record(@saved)
   @store.set(next)
 }
 
 pub fn step_back() {
-  var shown = copy @plan
+  end_trial()
+  var shown = copy @saved
   if @history.undo(edit shown) { @store.set(shown) }
 }
 
 pub fn step_forward() {
-  var shown = copy @plan
+  end_trial()
+  var shown = copy @saved
   if @history.redo(edit shown) { @store.set(shown) }
+}
+
+// Undo would erase what the other tab has done, so its change ends this tab's history.
+fn yield_to_other_tab() {
+  end_trial()
+  @history.clear()
 }

@@ -43,10 +43,10 @@ pub fn go_to(id: Id) {
   if @scene.selected is some(piece) { @centre = piece.height() }
 }
 
-// Moves the side view only if the selected antenna is near its edge or beyond it.
+// Moves the side view only if the selected antenna has left it.
 pub fn keep_in_view() {
   piece = @scene.selected else return
-  if (piece.height() - @camera.centre).abs() > @camera.span * 0.42 { @centre = piece.height() }
+  if (piece.height() - @camera.centre).abs() > @camera.span * 0.5 { @centre = piece.height() }
 }
 
 pub fn look_at(height: F64) { @centre = height }

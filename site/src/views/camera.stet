@@ -4,11 +4,11 @@ import ../rules/tower { Leg, Tower }
 import ../rules/units { to_float }
 
 // The size of the drawing, in its own units.
-pub const side_width = 560.0
+pub const side_width = 520.0
 pub const side_height = 720.0
 
 // The ruler takes the left edge, so the tower is a little right of centre.
-const middle_x = 296.0
+const middle_x = 272.0
 
 // These are in metres.
 const closest_span = 10.0

@@ -5,7 +5,7 @@ const three_legs = Tower { ..square_tower, shape: :triangular }
 test "from the north, east is on the left" {
   camera = Camera(three_legs, :a, 20.0, 20.0)
   xs = three_legs.legs().map(leg => camera.x(three_legs.leg_at(leg, 20.0)).round())
-  expect xs == [296.0, 260.0, 332.0]
+  expect xs == [272.0, 236.0, 308.0]
 }
 
 test "no leg hides another, whichever is in front" (front: Leg) {

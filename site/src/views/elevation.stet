@@ -84,7 +84,7 @@ view Drum(camera: Camera, piece: Piece) {
 
 view Name(camera: Camera, caption: Caption, ...g) {
   piece = caption.piece
-  x = if caption.is_left { 172.0 } else { side_width - 132.0 }
+  x = if caption.is_left { 156.0 } else { side_width - 124.0 }
   elbow = if caption.is_left { x + 5.0 } else { x - 5.0 }
 
   <g

@@ -1,0 +1,102 @@
+import test_tabs { BrowserTab, css, open_tab, wait }
+import ./helpers { position, problems }
+
+with test_tabs
+
+const side = css("#side-view")
+
+fn number(tab: BrowserTab, selector: Str, attribute: Str) -> F64 {
+  tab.attribute(css(selector), attribute)?.to_float() else panic("it has no such number")
+}
+
+// Where a drawing has an antenna. The example's 1 is on leg A at 42 m, 10 on A at 46 m, 14 on B at
+// 42.5 m, and 17 on C at 40 m.
+fn spot(tab: BrowserTab, id: Int, drawing: Str = "#side-view") -> (F64, F64) {
+  grip = "{drawing} .piece[data-id='{id}'] .grip"
+  (number(tab, grip, "cx"), number(tab, grip, "cy"))
+}
+
+fn hold(tab: BrowserTab, drawing: Str, from: (F64, F64), to: (F64, F64)) {
+  tab.point_at(drawing, from.0, from.1)
+  tab.pointer_down()
+  tab.point_at(drawing, to.0, to.1)
+}
+
+// Holds the first newcomer on leg C, at the height of 42.5 m.
+fn hold_on_leg_c(tab: BrowserTab) {
+  hold(tab, side, spot(tab, 1), (spot(tab, 17).0, spot(tab, 14).1))
+}
+
+test "a drag changes the leg and the height but not the aim, and is one step" {
+  tab = open_tab("/")
+  hold_on_leg_c(tab)
+  expect position(tab) == "C · 42.5 m · 235°" and problems(tab) == []
+  expect tab.texts(css(".top-view header small")) == ["Cut at 42.5 m"]
+  expect tab.stored(:local, "plan") is none
+  tab.pointer_up()
+  tab.point_at(side, 100.0, 100.0)
+  expect position(tab) == "C · 42.5 m · 235°"
+  tab.click("Undo")
+  expect position(tab) == "A · 42.0 m · 235°" and tab.is_disabled("Undo")
+}
+
+test "a newcomer that's held over another bracket stays beside it" {
+  tab = open_tab("/")
+  hold(tab, side, spot(tab, 1), spot(tab, 10))
+  expect position(tab) == "A · 44.4 m · 235°"
+}
+
+test "Escape puts a dragged newcomer back, though the pointer goes on" {
+  tab = open_tab("/")
+  hold_on_leg_c(tab)
+  tab.press("escape")
+  tab.point_at(side, 200.0, 200.0)
+  tab.pointer_up()
+  expect position(tab) == "A · 42.0 m · 235°" and tab.is_disabled("Undo")
+}
+
+test "another tab's change ends a drag, and isn't overwritten by the drop" {
+  (tab, other) = (open_tab("/"), open_tab("/"))
+  hold_on_leg_c(tab)
+  other.click("Leg B")
+  tab.pointer_up()
+  expect position(tab) == "B · 41.7 m · 235°"
+}
+
+test "a second finger doesn't take over a drag, and a cancelled touch changes nothing" {
+  tab = open_tab("/")
+  (start, end) = (spot(tab, 1), spot(tab, 17))
+  tab.finger_down(side, start.0, start.1)
+  tab.finger_move(side, end.0, start.1)
+  tab.finger_down(side, 60.0, 100.0, finger: 2)
+  tab.finger_move(side, 60.0, 200.0, finger: 2)
+  tab.finger_up(finger: 2)
+  expect position(tab) == "C · 42.0 m · 235°"
+  tab.cancel_touch()
+  expect position(tab) == "A · 42.0 m · 235°"
+}
+
+test "installed equipment can be selected, but dragging it only moves the view" {
+  tab = open_tab("/")
+  (start, end) = (spot(tab, 14), spot(tab, 17))
+  hold(tab, side, start, end)
+  tab.pointer_up()
+  expect position(tab) == "B · 42.5 m · 170°" and tab.is_disabled("Undo")
+  expect spot(tab, 14).1.is_near(end.1, 0.5)
+}
+
+test "a newcomer on the ground is dragged onto a leg" {
+  tab = open_tab("/")
+  tab.click("Select Link to Ife")
+  hold(tab, side, (100.0, 370.0), (spot(tab, 17).0, spot(tab, 1).1))
+  tab.pointer_up()
+  expect position(tab) == "C · 42.0 m · 085°"
+}
+
+test "the view follows a newcomer that's held at its edge" {
+  tab = open_tab("/")
+  hold(tab, side, spot(tab, 1), (spot(tab, 1).0, 718.0))
+  wait(6s)
+  tab.pointer_up()
+  expect position(tab) == "A · 0.5 m · 235°"
+}

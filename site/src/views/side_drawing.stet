@@ -1,0 +1,161 @@
+// The side view's drawing. Dragging a newcomer moves it, and dragging anything else moves the view.
+import ../dragging
+import ../placing
+import ../planner
+import ../rules/footprint { footprint }
+import ../rules/plan { Id }
+import ../rules/survey { mount_at }
+import ../rules/snapping { level_near }
+import ../viewpoint
+import ./camera { side_height, side_width }
+import ./elevation { Elevation }
+import ./pointer { Spot, spot_of }
+
+// The view follows a newcomer that's held this close to its top or bottom.
+const edge = 36.0
+
+// `grip` goes from the pointer to the newcomer, and `height` is where the sky was taken hold of.
+type Hold = newcomer(grip: Spot) | sky(height: F64)
+
+data Gesture { pointer: Int, hold: Hold, start: Spot, at: Spot, has_moved: Bool = false }
+
+var gesture: Gesture? = none
+
+// A press reaches the thing that's under it first, and then bubbles to the drawing.
+type Target = antenna(Id) | waiting_newcomer
+var target: Target? = none
+
+pub view SideDrawing() {
+  <svg
+    id="side-view"
+    class="sky"
+    class.dragging={dragging.is_on}
+    viewBox="0 0 {side_width} {side_height}"
+    role="application"
+    aria-label="The tower from the side. The arrow keys move the selected newcomer."
+    tabindex="0"
+    on.keydown={nudge(event)}
+    on.pointerdown={press(event)}
+    on.pointermove={slide(event)}
+    on.pointerup={if let_go(event) { dragging.drop() }}
+    on.pointercancel={if let_go(event) { planner.end_trial() }}
+    on.wheel={scroll(event)}
+  >
+    <Elevation
+      camera={viewpoint.camera}
+      scene={viewpoint.scene}
+      on.press={@target = :antenna(value)}
+    />
+    if placing.movable is some(newcomer) and newcomer.antenna.mount is none {
+      <g
+        class="piece newcomer waiting"
+        transform="translate(100 370)"
+        on.pointerdown={@target = :waiting_newcomer}
+      >
+        <rect x="-64" y="-38" width="128" height="92" rx="10"/>
+        <ellipse class="shell-part" cx="-6" cy="-4" rx="15" ry="22"/>
+        <ellipse class="radome" cx="5" cy="-4" rx="15" ry="22"/>
+        <text y="40">"Drag it onto a leg"</text>
+      </g>
+    }
+  </svg>
+}
+
+fn press(event: PointerEvent) {
+  pressed = @target.take()
+  if event.button != 0 or (dragging.is_on and @gesture?.pointer != event.id) { return }
+  spot = spot_of(event, side_width, side_height)
+  if pressed is some(:antenna(id)) { viewpoint.select(id) }
+  if pressed is not none { dragging.pick_up() }
+  hold: Hold = if dragging.is_on {
+    :newcomer(grip_from(spot))
+  } else {
+    :sky(viewpoint.camera.height_at(spot.y))
+  }
+
+  @gesture = Gesture { pointer: event.id, hold, start: spot, at: spot }
+}
+
+fn grip_from(spot: Spot) -> Spot {
+  piece = viewpoint.scene.selected else return Spot { x: 0.0, y: 0.0 }
+  camera = viewpoint.camera
+  Spot { x: camera.x(piece.footprint.pivot) - spot.x, y: camera.y(piece.height()) - spot.y }
+}
+
+fn slide(event: PointerEvent) {
+  held = @gesture else return
+  spot = spot_of(event, side_width, side_height)
+  if held.pointer != event.id or (not held.has_moved and spot.is_near(held.start)) { return }
+  @gesture = Gesture { ..held, at: spot, has_moved: true }
+  follow_pointer()
+}
+
+fn follow_pointer() {
+  Gesture { hold, at, .. } = @gesture else return
+  camera = viewpoint.camera
+  match hold {
+    :sky(height) => viewpoint.look_at(camera.centre + height - camera.height_at(at.y))
+    :newcomer(grip) =>
+      carry_to(Spot { x: at.x + grip.x, y: (at.y + grip.y).clamp(0.0, side_height) })
+  }
+}
+
+// Chooses the leg on which the newcomer would be drawn closest to the spot.
+fn carry_to(spot: Spot) {
+  antenna = placing.movable?.antenna else return
+  camera = viewpoint.camera
+  height = camera.height_at(spot.y)
+  closest = camera.tower.legs().min_by(leg => {
+    pivot = footprint(camera.tower, antenna, mount_at(leg, level_near(height))).pivot
+    (camera.x(pivot) - spot.x).abs().ordered_bits()
+  })
+
+  if closest is some(leg) { dragging.carry_to(leg, height) }
+}
+
+// Returns whether it was this pointer's gesture.
+fn let_go(event: PointerEvent) -> Bool {
+  if @gesture?.pointer != event.id { return false }
+  @gesture = none
+  true
+}
+
+fn scroll(event: PointerEvent) {
+  // With Ctrl, the wheel zooms the browser.
+  if event.ctrl or not viewpoint.camera.can_zoom_out() { return }
+  event.prevent_default()
+  viewpoint.look_at(viewpoint.camera.centre - event.dy / viewpoint.camera.scale())
+  if dragging.is_on { follow_pointer() }
+}
+
+// This is 1 while a newcomer is held at the top edge, and -1 while it's at the bottom.
+live climb: F64 = match @gesture {
+  some(held) if dragging.is_on and held.has_moved and held.at.y < edge => 1.0
+  some(held) if dragging.is_on and held.has_moved and held.at.y > side_height - edge => -1.0
+  else => 0.0
+}
+
+task follow_past_the_edge {
+  run while @climb != 0.0
+
+  loop {
+    await sleep(30ms)
+    viewpoint.look_at(viewpoint.camera.centre + @climb * viewpoint.camera.span / 100.0)
+    follow_pointer()
+  }
+}
+
+fn nudge(event: KeyEvent) {
+  if placing.movable is none or event.ctrl or event.meta or event.alt { return }
+  levels = if event.shift { 10 } else { 1 }
+  match event.key {
+    "ArrowUp" => placing.raise(levels)
+    "ArrowDown" => placing.raise(-levels)
+    // Seen from the ground, the next leg clockwise is to the left of the nearest one.
+    "ArrowLeft" => placing.shift_leg(1)
+    "ArrowRight" => placing.shift_leg(-1)
+    else => return
+  }
+
+  event.prevent_default()
+}
