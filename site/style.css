@@ -29,6 +29,13 @@ svg text { user-select: none }
 .leaving { --tone: light-dark(#96560a, #f2b65a); --tint: light-dark(#f6d59c, #6b4c1d) }
 .newcomer { --tone: light-dark(#1551b8, #8fbaff); --tint: light-dark(#8ab6fb, #2a5cae) }
 
+/* A mount has its verdict's colour. */
+.workable { --verdict: var(--clear) }
+.obstructed { --verdict: var(--blocked) }
+.overloaded { --verdict: light-dark(#8b46c9, #c79af2) }
+.no_room { --verdict: light-dark(#4d5b6e, #9aa8ba) }
+.out_of_range { --verdict: light-dark(#d3d9e1, #3a4250) }
+
 .piece { cursor: pointer; stroke: var(--tone); stroke-width: 1.3; stroke-linejoin: round }
 .piece.newcomer { cursor: grab }
 svg.dragging, svg.dragging .piece.piece { cursor: grabbing }

@@ -1,8 +1,8 @@
 // A drag tries a newcomer at one mount after another, and only its drop changes the saved plan.
 import ./placing
 import ./planner
-import ./rules/snapping { level_near, nearest_free }
-import ./rules/tower { Leg }
+import ./rules/antenna { Mount }
+import ./rules/snapping { nearest_free }
 import ./viewpoint
 
 pub live is_on = planner.trial is not none
@@ -15,9 +15,9 @@ pub fn pick_up() {
 }
 
 // The newcomer goes to the closest room on that leg, so brackets don't overlap even in passing.
-pub fn carry_to(leg: Leg, height: F64) {
+pub fn carry_to(wanted: Mount) {
   trial = planner.trial else return
-  mount = nearest_free(planner.saved, trial.id, leg, level_near(height)) else return
+  mount = nearest_free(planner.saved, trial.id, wanted) else return
   planner.try_mount(trial.id, mount)
 }
 

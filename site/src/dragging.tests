@@ -100,3 +100,28 @@ test "the view follows a newcomer that's held at its edge" {
   tab.pointer_up()
   expect position(tab) == "A · 0.5 m · 235°"
 }
+
+const top = css("#top-view")
+
+test "a drag in the top view goes round the legs, and comes back to its own height" {
+  tab = open_tab("/")
+  hold(tab, top, spot(tab, 1, drawing: "#top-view"), (250.0, 280.0))
+  expect position(tab) == "B · 41.7 m · 235°"
+  tab.point_at(top, 60.0, 190.0)
+  tab.pointer_up()
+  expect position(tab) == "C · 42.0 m · 235°"
+  expect tab.attribute(css("#top-view .selected .aim"), "transform")?.ends_with("rotate(235)")
+    == true
+
+  // Leg C is 1.617 m out at 260°, its arm adds 0.9 m, and the ring's 148 units are 4.217 m.
+  (x, y) = spot(tab, 1, drawing: "#top-view")
+  expect x.is_near(83.0, 0.1) and y.is_near(185.3, 0.1)
+}
+
+test "the top view outlines the other legs that have room, and a press takes one" {
+  tab = open_tab("/")
+  expect tab.count(css(".ghost-mount")) == 1
+  tab.click(css(".ghost-mount.workable[data-leg='c']"))
+  expect position(tab) == "C · 42.0 m · 235°"
+  expect tab.count(css(".ghost-mount.obstructed[data-leg='a']")) == 1
+}

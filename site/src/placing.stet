@@ -2,10 +2,10 @@
 import widgets/toasts
 import ./planner
 import ./rules/antenna { Antenna, Mount }
+import ./rules/judge { Judge }
 import ./rules/plan { Id }
-import ./rules/snapping { level_near, nearest_free, next_free }
+import ./rules/snapping { nearest_free, next_free }
 import ./rules/tower { Leg }
-import ./rules/units { to_float }
 import ./viewpoint
 import ./wording
 
@@ -22,6 +22,11 @@ pub live movable: Newcomer? = {
   }
 }
 
+live movable_id = @movable?.id
+
+// This goes by the saved plan, so that a drag doesn't set it working again at every move.
+pub live judge: Judge? = if @movable_id is some(id) { Judge.of(planner.saved, id) } else { none }
+
 pub fn put_at(mount: Mount?) {
   newcomer = @movable else return
   viewpoint.select(newcomer.id)
@@ -36,8 +41,7 @@ pub fn put_at(mount: Mount?) {
 pub fn put_on(leg: Leg) {
   Newcomer { id, antenna } = @movable else return
   wanted = Mount { leg, height: antenna.mount?.height else antenna.lowest }
-  if planner.plan.objection_to(id, antenna.at(wanted)) is none { return put_at(wanted) }
-  match nearest_free(planner.plan, id, leg, level_near(to_float(wanted.height))) {
+  match nearest_free(planner.plan, id, wanted) {
     some(mount) => put_at(mount)
     none => toasts.show("Leg {leg.letter} has no room for this bracket.", kind: :error)
   }

@@ -60,3 +60,7 @@ pub data Solid { outline: Outline, bottom: F64, top: F64 }
 pub fn Solid.meets(self, other: Solid) -> Bool {
   @bottom < other.top and other.bottom < @top and outlines_meet(@outline, other.outline)
 }
+
+pub fn Solid.spans(self, height: F64, margin: F64 = 0.0) -> Bool {
+  @bottom - margin <= height <= @top + margin
+}

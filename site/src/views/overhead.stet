@@ -1,6 +1,7 @@
 // Where things fall in the top view, which has north at the top.
 import ../rules/geometry { Point }
-import ../rules/tower { Tower }
+import ../rules/tower { Leg, Tower }
+import ./pointer { Spot }
 
 pub const top_size = 340.0
 pub const top_middle = 170.0
@@ -21,6 +22,12 @@ pub fn Overhead.y(self, point: Point) -> F64 { top_middle - point.north * @scale
 pub fn Overhead.path(self, outline: [Point]) -> Text {
   corners = outline.map(corner => "{@x(corner).to_fixed(1)} {@y(corner).to_fixed(1)}")
   "M{corners.join("L")}Z"
+}
+
+pub fn Overhead.leg_nearest(self, spot: Spot) -> Leg {
+  point = Point { east: (spot.x - top_middle) / @scale(), north: (top_middle - spot.y) / @scale() }
+  @tower.legs().min_by(leg => @tower.leg_at(leg, @height).distance_to(point).ordered_bits())
+    else panic("a tower has legs")
 }
 
 // A place in a round drawing, by its bearing and its distance from the middle.

@@ -58,3 +58,10 @@ pub fn Scene.beams(self) -> List<(Piece, Bool)> {
     if @obstructions.has(:blocks_beam_of(piece.id)) { some((piece, true)) } else { none }
   })
 }
+
+// The antennas within a metre and a half of a height, from the bottom up and then the selected one.
+pub fn Scene.seen_from_above(self, height: F64) -> List<Piece> {
+  @pieces
+    .filter(piece => piece.is_in_the_way or piece.footprint.body.spans(height, margin: 1.5))
+    .sorted_by(piece => (piece.is_selected, piece.mount.height.units))
+}

@@ -104,13 +104,13 @@ fn follow_pointer() {
 fn carry_to(spot: Spot) {
   antenna = placing.movable?.antenna else return
   camera = viewpoint.camera
-  height = camera.height_at(spot.y)
+  level = level_near(camera.height_at(spot.y))
   closest = camera.tower.legs().min_by(leg => {
-    pivot = footprint(camera.tower, antenna, mount_at(leg, level_near(height))).pivot
+    pivot = footprint(camera.tower, antenna, mount_at(leg, level)).pivot
     (camera.x(pivot) - spot.x).abs().ordered_bits()
   })
 
-  if closest is some(leg) { dragging.carry_to(leg, height) }
+  if closest is some(leg) { dragging.carry_to(mount_at(leg, level)) }
 }
 
 // Returns whether it was this pointer's gesture.

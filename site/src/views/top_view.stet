@@ -1,31 +1,73 @@
-// The tower from above, cut through at the selected antenna's height.
-import ../rules/footprint { steel_at }
-import ../rules/tower { Leg }
+// The tower from above, cut through at the selected antenna's height. Dragging a newcomer here
+// takes it round to another leg.
+import ../dragging
+import ../placing
+import ../planner
+import ../rules/antenna { Mount }
+import ../rules/footprint { footprint, steel_at }
+import ../rules/judge { Judge }
+import ../rules/snapping { level_near }
+import ../rules/survey { mount_at }
+import ../rules/tower { Height }
+import ../rules/units { to_float }
 import ../viewpoint
+import ../wording
 import ./compass { Compass }
-import ./overhead { Overhead, polar, ring, top_middle, top_size }
-import ./scene { Piece }
+import ./overhead { Overhead, ring, top_middle, top_size }
+import ./pointer { Spot, spot_of }
+import ./top_parts { LegMark, TopPiece, Viewer }
 
-// Antennas are drawn if they come within this many metres of the section.
-const nearby = 1.5
+// A drag keeps to the height at which it began, wherever a leg has room there.
+data Gesture { pointer: Int, start: Spot, height: Height }
 
 pub view TopView() {
+  var gesture: Gesture? = none
+  var is_on_antenna = false
+
   live scene = viewpoint.scene
-  live section = Overhead {
-    tower: viewpoint.camera.tower,
-    height: @scene.selected?.height() else viewpoint.camera.centre,
+  live height =
+    @scene.selected?.mount.height else mount_at(:a, level_near(viewpoint.camera.centre)).height
+  live section = Overhead { tower: viewpoint.camera.tower, height: to_float(@height) }
+
+  fn press(event: PointerEvent) {
+    if not replace(edit @is_on_antenna, false) or event.button != 0 or dragging.is_on { return }
+    @gesture = Gesture {
+      pointer: event.id,
+      start: spot_of(event, top_size, top_size),
+      height: @height,
+    }
+
+    dragging.pick_up()
+  }
+
+  fn slide(event: PointerEvent) {
+    held = @gesture else return
+    spot = spot_of(event, top_size, top_size)
+    if held.pointer != event.id or spot.is_near(held.start) { return }
+    dragging.carry_to(Mount { leg: @section.leg_nearest(spot), height: held.height })
+  }
+
+  fn let_go(event: PointerEvent) -> Bool {
+    if @gesture?.pointer != event.id { return false }
+    @gesture = none
+    true
   }
 
   <section class="panel top-view" aria-label="Top view">
     <header>
       <h2>"Top view"</h2>
-      <small>"Cut at {@section.height.to_fixed(1)} m"</small>
+      <small>"Cut at {wording.metres(@height)}"</small>
     </header>
     <svg
       id="top-view"
+      class.dragging={dragging.is_on}
       viewBox="0 0 {top_size} {top_size}"
       role="img"
       aria-label="The tower from above"
+      on.pointerdown={press(event)}
+      on.pointermove={slide(event)}
+      on.pointerup={if let_go(event) { dragging.drop() }}
+      on.pointercancel={if let_go(event) { planner.end_trial() }}
     >
       <clipPath id="inside-ring"><circle cx={top_middle} cy={top_middle} r={ring}/></clipPath>
       <circle class="dial" cx={top_middle} cy={top_middle} r={ring}/>
@@ -43,8 +85,20 @@ pub view TopView() {
             d={@section.path(piece.footprint.beam.outline)}
           />
         }
-        for piece in @scene.pieces if is_shown(piece, @section.height) {
-          <TopPiece section={@section} piece={piece} on.pointerdown={viewpoint.select(piece.id)}/>
+        if placing.judge is some(judge) {
+          for leg in @section.tower.legs() if leg != @scene.selected?.mount.leg {
+            <Ghost section={@section} judge={judge} mount={Mount { leg, height: @height }}/>
+          }
+        }
+        for piece in @scene.seen_from_above(@section.height) {
+          <TopPiece
+            section={@section}
+            piece={piece}
+            on.pointerdown={
+              viewpoint.select(piece.id)
+              @is_on_antenna = true
+            }
+          />
         }
       </g>
       for leg in @section.tower.legs() { <LegMark section={@section} leg={leg}/> }
@@ -53,50 +107,18 @@ pub view TopView() {
   </section>
 }
 
-fn is_shown(piece: Piece, height: F64) -> Bool {
-  body = piece.footprint.body
-  piece.is_in_the_way or body.bottom - nearby < height < body.top + nearby
-}
+// Shows how the newcomer would stand on another leg at this height, and whether that would work.
+view Ghost(section: Overhead, judge: Judge, mount: Mount) {
+  verdict = judge.verdict(mount)
 
-view TopPiece(section: Overhead, piece: Piece, ...g) {
-  shape = piece.footprint
-  (x, y) = (section.x(shape.face), section.y(shape.face))
-
-  <g
-    class="piece {piece.antenna.status.name}"
-    class.selected={piece.is_selected}
-    class.in-the-way={piece.is_in_the_way}
-    data-id={piece.id}
-    ...
-  >
-    <title>{piece.antenna.name}</title>
-    <circle class="grip" cx={section.x(shape.pivot)} cy={section.y(shape.pivot)} r="28"/>
-    <path class="hub" d={section.path(shape.arm.outline)}/>
-    <path class="shell-part" d={section.path(shape.body.outline)}/>
+  if verdict != :no_room {
     <path
-      class="hub aim"
-      d="M0 0V-11L-4 -9L0 -18L4 -9L0 -11"
-      transform="translate({x} {y}) rotate({piece.antenna.bearing})"
-    />
-  </g>
-}
-
-view LegMark(section: Overhead, leg: Leg) {
-  spot = section.tower.leg_at(leg, section.height)
-
-  <g class="leg">
-    <circle cx={section.x(spot)} cy={section.y(spot)} r="9"/>
-    <text x={section.x(spot)} y={section.y(spot)}>{leg.letter}</text>
-  </g>
-}
-
-// Shows where the side view is seen from.
-view Viewer(bearing: F64) {
-  (x, y) = polar(bearing, ring)
-
-  <g class="viewer" transform="translate({x} {y}) rotate({bearing})">
-    <title>"The side view is seen from here"</title>
-    <path d="M-11 0Q0 -11 11 0Q0 11 -11 0Z"/>
-    <circle r="3"/>
-  </g>
+      class="ghost-mount {verdict.name}"
+      data-leg={mount.leg.name}
+      d={section.path(footprint(section.tower, judge.antenna, mount).body.outline)}
+      on.pointerdown={if event.button == 0 and not dragging.is_on { placing.put_at(mount) }}
+    >
+      <title>"Leg {mount.leg.letter}: {verdict.label}"</title>
+    </path>
+  }
 }
