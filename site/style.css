@@ -84,6 +84,7 @@ body { background: var(--sidebar) }
 .choices > .panel { flex: none }
 .dials { grid-area: dials }
 .dials > .panel { display: flex; flex: 1 1 0; flex-direction: column; min-height: 0 }
+.dials > .wind { flex-grow: 1.15 }
 .dials > .panel > svg { flex: 1 1 0; width: 100%; min-height: 0 }
 
 .side-view { display: flex; grid-area: side; flex-direction: column }

@@ -38,6 +38,13 @@ pub fn kilonewton_metres(newton_metres: Int) -> Text { "{load(newton_metres)} kN
 
 expect [load(0), load(1), load(23_300), load(1_080_001)] == ["0.0", "0.1", "23.3", "1,080.1"]
 
+// This is rounded up too, so it's over 100% just when the load is over the limit.
+pub fn percent(newton_metres: Int, limit: Int) -> Text {
+  "{(newton_metres * 100).ceil_div(limit)}%"
+}
+
+expect [percent(1000, 1000), percent(1001, 1000), percent(0, 1000)] == ["100%", "101%", "0%"]
+
 pub fn refusal(reason: Refusal) -> Text {
   match reason {
     :off_the_tower => "The bracket has to be wholly on one of the tower's legs."

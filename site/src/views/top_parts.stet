@@ -1,5 +1,6 @@
 // The things that are drawn in the top view.
 import ../rules/tower { Leg }
+import ../wording
 import ./overhead { Overhead, polar, ring }
 import ./scene { Piece }
 
@@ -13,10 +14,10 @@ pub view TopPiece(section: Overhead, piece: Piece, ...g) {
     class.selected={piece.is_selected}
     class.in-the-way={piece.is_in_the_way}
     class.off-level={not piece.is_in_the_way and not piece.footprint.body.spans(section.height)}
+    data-tip="{piece.antenna.name}, at {wording.metres(piece.mount.height)}"
     data-id={piece.id}
     ...
   >
-    <title>{piece.antenna.name}</title>
     <circle class="grip" cx={section.x(shape.pivot)} cy={section.y(shape.pivot)} r="28"/>
     <path class="hub" d={section.path(shape.arm.outline)}/>
     <path class="shell-part" d={section.path(shape.body.outline)}/>
@@ -41,8 +42,11 @@ pub view LegMark(section: Overhead, leg: Leg) {
 pub view Viewer(bearing: F64) {
   (x, y) = polar(bearing, ring)
 
-  <g class="viewer" transform="translate({x} {y}) rotate({bearing})">
-    <title>"The side view is seen from here"</title>
+  <g
+    class="viewer"
+    transform="translate({x} {y}) rotate({bearing})"
+    data-tip="The side view is seen from here"
+  >
     <path d="M-11 0Q0 -11 11 0Q0 11 -11 0Z"/>
     <circle r="3"/>
   </g>

@@ -117,8 +117,7 @@ view Ghost(section: Overhead, judge: Judge, mount: Mount) {
       data-leg={mount.leg.name}
       d={section.path(footprint(section.tower, judge.antenna, mount).body.outline)}
       on.pointerdown={if event.button == 0 and not dragging.is_on { placing.put_at(mount) }}
-    >
-      <title>"Leg {mount.leg.letter}: {verdict.label}"</title>
-    </path>
+      data-tip="Leg {mount.leg.letter}: {verdict.label}"
+    />
   }
 }

@@ -5,6 +5,7 @@ import ./inspector { Inspector }
 import ./newcomers { Newcomers }
 import ./side_view { SideView }
 import ./top_view { TopView }
+import ./wind_rose { WindRose }
 
 pub view Workbench() {
   <div class="workbench">
@@ -15,6 +16,6 @@ pub view Workbench() {
       }
     </div>
     <SideView/>
-    <div class="column dials"><TopView/></div>
+    <div class="column dials"><TopView/><WindRose plan={planner.plan}/></div>
   </div>
 }
