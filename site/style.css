@@ -90,3 +90,14 @@ body { background: var(--sidebar) }
 .side-view { display: flex; grid-area: side; flex-direction: column }
 .drawing { position: relative; flex: 1; min-height: 0 }
 .drawing .sky { height: 100% }
+
+.mounts.mounts { border: 0; border-radius: 0; font-size: 0.93em }
+.mounts.mounts table { width: 100%; min-width: 0; table-layout: auto }
+.mounts.mounts :is(td, th) { height: 29px; padding: 0 5px; white-space: nowrap }
+.mounts.mounts :is(td, th):first-child { padding-inline-start: 14px }
+.mounts.mounts :is(td, th):last-child { padding-inline-end: 14px }
+.mounts .link { font-weight: 600 }
+.mounts small { color: var(--muted-foreground) }
+.mounts tr:has([aria-current="true"]) { --row-background: var(--selected) }
+.no-mounts, .footnote { margin: 0; padding: 0 14px 12px }
+.footnote { padding-top: 8px; color: var(--muted-foreground); font-size: 0.86em; line-height: 1.35 }

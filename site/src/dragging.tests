@@ -1,5 +1,5 @@
 import test_tabs { BrowserTab, css, open_tab, wait }
-import ./helpers { position, problems }
+import ./helpers { enter_height, position, problems }
 
 with test_tabs
 
@@ -95,8 +95,10 @@ test "a newcomer on the ground is dragged onto a leg" {
 
 test "the view follows a newcomer that's held at its edge" {
   tab = open_tab("/")
+  enter_height(tab, "16")
   hold(tab, side, spot(tab, 1), (spot(tab, 1).0, 718.0))
-  wait(6s)
+  expect position(tab) == "A · 5.1 m · 235°"
+  wait(1s)
   tab.pointer_up()
   expect position(tab) == "A · 0.5 m · 235°"
 }

@@ -5,6 +5,7 @@ import ./rules/antenna { Antenna, Mount }
 import ./rules/judge { Judge }
 import ./rules/plan { Id }
 import ./rules/snapping { nearest_free, next_free }
+import ./rules/survey { Survey, survey }
 import ./rules/tower { Leg }
 import ./viewpoint
 import ./wording
@@ -26,6 +27,8 @@ live movable_id = @movable?.id
 
 // This goes by the saved plan, so that a drag doesn't set it working again at every move.
 pub live judge: Judge? = if @movable_id is some(id) { Judge.of(planner.saved, id) } else { none }
+
+pub live options: Survey? = @judge.map(it => survey(it))
 
 pub fn put_at(mount: Mount?) {
   newcomer = @movable else return

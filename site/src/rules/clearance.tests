@@ -53,7 +53,7 @@ test "an antenna in the beam is found from both ends, whatever its status" (stat
 test "a beam passes above or below an antenna once its margin is clear" {
   looking = Antenna { ..dish("Looking", bearing: 135), arm: 1.2 }
   others = [dish("Target", bearing: 90).at(on(:b, 20.0))]
-  heights: List<Height> = [18.79, 18.81, 21.19, 21.21]
+  heights: List<Height> = [18.8, 18.81, 21.19, 21.2]
   expect heights.map(height => against(others, looking, on(:a, height)).size) == [0, 1, 1, 0]
 }
 

@@ -57,8 +57,10 @@ pub fn outlines_meet(first: [Point], second: [Point]) -> Bool {
 // An outline that's filled in between two heights.
 pub data Solid { outline: Outline, bottom: F64, top: F64 }
 
+// One solid may end just where another begins. The tolerance keeps rounding from deciding that.
 pub fn Solid.meets(self, other: Solid) -> Bool {
-  @bottom < other.top and other.bottom < @top and outlines_meet(@outline, other.outline)
+  min(@top, other.top) - max(@bottom, other.bottom) > 1e-6
+    and outlines_meet(@outline, other.outline)
 }
 
 pub fn Solid.spans(self, height: F64, margin: F64 = 0.0) -> Bool {

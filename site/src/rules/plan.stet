@@ -8,6 +8,7 @@ pub type Id = Int
 
 pub type Plan { pub readonly site: Site, pub readonly antennas: Map<Id, Antenna>, next_id: Id }
   // No two brackets share a length of a leg, whatever their antennas' status.
+  // allow(slow-guard): A tower holds dozens of antennas, so testing each pair takes no time.
   claim every id, antenna in @antennas {
     every other_id, other in @antennas { id == other_id or not antenna.shares_leg_with(other) }
   }

@@ -1,7 +1,9 @@
 // The screen on which newcomers are placed.
+import ../placing
 import ../planner
 import ../viewpoint
 import ./inspector { Inspector }
+import ./mounts { Mounts }
 import ./newcomers { Newcomers }
 import ./side_view { SideView }
 import ./top_view { TopView }
@@ -13,6 +15,15 @@ pub view Workbench() {
       <Newcomers/>
       if viewpoint.selected is some(id) and planner.plan.antennas.get(id) is some(antenna) {
         <Inspector key={id} id={id} antenna={antenna}/>
+      }
+      if placing.judge is some(judge) and placing.options is some(survey) {
+        <section class="panel" aria-label="Workable mounts">
+          <header><h2>"Workable mounts"</h2><small>"Choose one to move it there"</small></header>
+          <Mounts judge={judge} survey={survey} on.choose={placing.put_at(value)}/>
+          if not survey.suggestions.is_empty() {
+            <p class="footnote">"The figures are for the lowest height of each stretch."</p>
+          }
+        </section>
       }
     </div>
     <SideView/>

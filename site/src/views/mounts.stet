@@ -1,0 +1,79 @@
+// The table of mounts that would work for a newcomer.
+import fields
+import extra/data_table
+import ../rules/antenna { Mount }
+import ../rules/judge { Judge }
+import ../rules/load { most_added_by }
+import ../rules/survey { Suggestion, Survey }
+import ../wording
+
+// The fields that aren't `suggestion` are there for the columns to sort by.
+data Row { place: Text, cable: Int, adds: Int, peak: Int, suggestion: Suggestion }
+Row is fields.Fields
+
+const columns = [
+  data_table.column("place", "Mount", sortable: false),
+  data_table.column("cable", "Cable", numeric: true),
+  data_table.column("adds", "kN·m", numeric: true),
+  data_table.column("peak", "Tower", numeric: true),
+]
+
+fn row_for(judge: Judge, suggestion: Suggestion) -> Row {
+  Row {
+    place: wording.place(suggestion.mount),
+    cable: suggestion.cable,
+    adds: most_added_by(judge.antenna.at(suggestion.mount), judge.plan.site.wind),
+    peak: suggestion.peak,
+    suggestion,
+  }
+}
+
+pub view Mounts(judge: Judge, survey: Survey, on.choose: Mount) {
+  live rows = survey.suggestions.map(suggestion => row_for(judge, suggestion))
+  live table = data_table.table(@rows, row => row.place, columns, is_paged: false)
+
+  if @rows.is_empty() {
+    <p class="no-mounts">"No mount works. {advice(survey)}"</p>
+  } else {
+    <data_table.Table
+      table={@table}
+      label="Workable mounts for {judge.antenna.name}"
+      cards={false}
+      class="mounts"
+    >
+      view cell(row, field) {
+        mount = row.suggestion.mount
+        match field {
+          "place" => {
+            <button
+              class="link"
+              aria-label="Use {row.place}"
+              aria-current={judge.antenna.mount == mount}
+              on.click={on.choose(mount)}
+            >
+              "{mount.leg.letter} · {wording.metres(mount.height)}"
+            </button>
+            if row.suggestion.up_to > mount.height {
+              <small>" to {wording.decimal(row.suggestion.up_to)}"</small>
+            }
+          }
+          "cable" => "{row.cable} m"
+          "adds" => "+{wording.load(row.adds)}"
+          else => "{wording.percent(row.peak, judge.plan.site.limit())}"
+        }
+      }
+    </data_table.Table>
+  }
+}
+
+// Names the last check that any mount got as far as.
+fn advice(found: Survey) -> Str {
+  verdicts = found.stretches.map(stretch => stretch.verdict)
+  if verdicts.has(:overloaded) {
+    "Every clear one would put the tower over its allowance. Try lowering another newcomer, or a smaller antenna."
+  } else if verdicts.has(:obstructed) {
+    "Every free one in its height range is obstructed. Try a longer arm, or a wider range."
+  } else {
+    "No leg has room for its bracket within its height range."
+  }
+}

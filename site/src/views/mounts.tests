@@ -1,0 +1,40 @@
+import test_tabs { css, open_tab }
+import ../helpers { position, problems }
+
+with test_tabs
+
+const rows = css(".mounts tbody tr:has(button)")
+
+// Each stretch ends where the dish or its beam would reach a neighbour, and the last two where the
+// wind from 210° would pass the allowance. The figures come from a separate calculator.
+test "the table has every workable stretch, with its cable and its load" {
+  tab = open_tab("/")
+  expect tab.texts(rows) == [
+    "B · 32.0 m to 37.8 46 m +58.8 96%",
+    "C · 32.0 m to 34.3 46 m +58.8 96%",
+    "C · 37.7 m to 38.6 51 m +71.7 98%",
+    "B · 40.2 m to 41.4 54 m +77.5 98%",
+    "C · 41.4 m to 44.2 55 m +80.3 99%",
+    "B · 43.6 m to 44.2 57 m +85.5 99%",
+    "B · 47.8 m to 48.6 60 m +95.6 100%",
+    "C · 47.8 m to 48.6 60 m +95.6 100%",
+  ]
+}
+
+test "choosing a mount moves the newcomer there, and marks its row" {
+  tab = open_tab("/")
+  tab.click("Use leg C at 37.7 m")
+  expect position(tab) == "C · 37.7 m · 235°" and problems(tab) == []
+  expect tab.texts(css(".mounts [aria-current='true']")) == ["C · 37.7 m"]
+}
+
+test "a newcomer has no mount until another is lowered to free some of the allowance" {
+  tab = open_tab("/")
+  tab.click("Select Link to Ife")
+  expect tab.count(rows) == 0 and tab.has_text(css(".no-mounts"), "over its allowance")
+  tab.click("Select Link to Abeokuta")
+  tab.click("Use leg C at 32.0 m")
+  tab.click("Select Link to Ife")
+  tab.click("Use leg B at 40.3 m")
+  expect tab.texts(css(".choice .badge")) == ["Works", "Works", "Works"]
+}
