@@ -33,8 +33,8 @@ svg text { user-select: none }
 .workable { --verdict: var(--clear) }
 .obstructed { --verdict: var(--blocked) }
 .overloaded { --verdict: light-dark(#8b46c9, #c79af2) }
-.no_room { --verdict: light-dark(#4d5b6e, #9aa8ba) }
-.out_of_range { --verdict: light-dark(#d3d9e1, #3a4250) }
+.no_room { --verdict: transparent }
+.out_of_range { --verdict: light-dark(#c9d0da, #434c5b) }
 
 .piece { cursor: pointer; stroke: var(--tone); stroke-width: 1.3; stroke-linejoin: round }
 .piece.newcomer { cursor: grab }
@@ -88,8 +88,9 @@ body { background: var(--sidebar) }
 .dials > .panel > svg { flex: 1 1 0; width: 100%; min-height: 0 }
 
 .side-view { display: flex; grid-area: side; flex-direction: column }
-.drawing { position: relative; flex: 1; min-height: 0 }
-.drawing .sky { height: 100% }
+.beside { display: flex; flex: 1; min-height: 0 }
+.drawing { position: relative; flex: 1; min-width: 0 }
+.drawing .sky { position: absolute; height: 100% }
 
 .mounts.mounts { border: 0; border-radius: 0; font-size: 0.93em }
 .mounts.mounts table { width: 100%; min-width: 0; table-layout: auto }

@@ -4,11 +4,13 @@ import ../placing
 import ../planner
 import ../rules/footprint { footprint }
 import ../rules/plan { Id }
-import ../rules/survey { mount_at }
+import ../rules/survey { Stretch, mount_at }
+import ../rules/units { to_float }
 import ../rules/snapping { level_near }
 import ../viewpoint
-import ./camera { side_height, side_width }
+import ./camera { Camera, side_height, side_width }
 import ./elevation { Elevation }
+import ./leg_map { bottom_of, top_of }
 import ./pointer { Spot, spot_of }
 
 // The view follows a newcomer that's held this close to its top or bottom.
@@ -41,6 +43,11 @@ pub view SideDrawing() {
     on.pointercancel={if let_go(event) { planner.end_trial() }}
     on.wheel={scroll(event)}
   >
+    if placing.options is some(options) {
+      for index, stretch in options.stretches if stretch.verdict == :workable key index {
+        <Room camera={viewpoint.camera} stretch={stretch}/>
+      }
+    }
     <Elevation
       camera={viewpoint.camera}
       scene={viewpoint.scene}
@@ -59,6 +66,17 @@ pub view SideDrawing() {
       </g>
     }
   </svg>
+}
+
+// Lights up a length of leg where the newcomer would work.
+view Room(camera: Camera, stretch: Stretch) {
+  (bottom, top) = (bottom_of(stretch), top_of(stretch))
+  bend = to_float(camera.tower.taper_end).clamp(bottom, top)
+
+  <path
+    class="room"
+    d="M{[bottom, bend, top].map(level => camera.on_leg(stretch.leg, level)).join("L")}"
+  />
 }
 
 fn press(event: PointerEvent) {

@@ -1,7 +1,9 @@
 // The tower from the side, with the controls that move the view.
 import icons { Icon }
 import extra/zoomable/buttons
+import ../placing
 import ../viewpoint
+import ./leg_map { LegMap, LegMapKey }
 import ./side_drawing { SideDrawing }
 
 pub view SideView() {
@@ -15,13 +17,17 @@ pub view SideView() {
         <Icon name={icons.rotate_cw}/>"Walk round"
       </button>
     </header>
-    <div class="drawing">
-      <SideDrawing/>
-      <buttons.Buttons
-        can_zoom_in={camera.can_zoom_in()}
-        can_zoom_out={camera.can_zoom_out()}
-        on.zoom={viewpoint.zoom(value)}
-      />
+    <div class="beside">
+      <div class="drawing">
+        <SideDrawing/>
+        <buttons.Buttons
+          can_zoom_in={camera.can_zoom_in()}
+          can_zoom_out={camera.can_zoom_out()}
+          on.zoom={viewpoint.zoom(value)}
+        />
+      </div>
+      <LegMap/>
     </div>
+    if placing.options is not none { <LegMapKey/> }
   </section>
 }
