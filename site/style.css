@@ -65,7 +65,8 @@ body { background: var(--sidebar) }
 .panel { border: 1px solid var(--border); border-radius: var(--radius); background: var(--card); overflow: hidden; min-width: 0 }
 .panel > header { display: flex; align-items: center; gap: 10px; min-height: 40px; padding: 4px 8px 4px 14px }
 .panel > header h2 { margin: 0; font-size: 1em; font-weight: 650; white-space: nowrap }
-.panel > header small { flex: 1; color: var(--muted-foreground) }
+.panel > header .end { margin-inline-start: auto }
+.panel > header small { flex: 1; overflow: hidden; white-space: nowrap; text-overflow: ellipsis; color: var(--muted-foreground) }
 
 .app { display: flex; flex-direction: column; height: 100dvh; min-height: 600px }
 .app > main { flex: 1; min-height: 0; overflow: auto }
@@ -102,3 +103,9 @@ body { background: var(--sidebar) }
 .mounts tr:has([aria-current="true"]) { --row-background: var(--selected) }
 .no-mounts, .footnote { margin: 0; padding: 0 14px 12px }
 .footnote { padding-top: 8px; color: var(--muted-foreground); font-size: 0.86em; line-height: 1.35 }
+
+.form-dialog { width: min(620px, 100vw - 24px); max-width: none }
+.fields { display: grid; grid-template-columns: repeat(3, minmax(0, 1fr)); gap: 12px; align-items: start }
+.fields .span-two { grid-column: span 2 }
+.fields .input input, .position .input input { width: 0; flex: 1 }
+.form-dialog footer { flex-wrap: wrap }

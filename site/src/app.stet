@@ -2,7 +2,9 @@
 import widgets/shortcuts { Command }
 import widgets/toasts
 import widgets/tooltips
+import ./editor
 import ./planner
+import ./views/antenna_form { AntennaDialog }
 import ./views/top_bar { TopBar }
 import ./views/workbench { Workbench }
 
@@ -20,6 +22,15 @@ view Page() {
   <div class="app" on.keydown={if @listener.press(event, commands) is some(chosen) { run(chosen) }}>
     <TopBar/>
     <main><Workbench/></main>
+    match editor.form {
+      some(:add(status)) => <AntennaDialog id={none} first_status={status} model={none}/>
+      some(:amend(id, antenna)) => <AntennaDialog
+        id={id}
+        first_status={antenna.status}
+        model={antenna}
+      />
+      none => {}
+    }
     <toasts.ToastList/>
     <tooltips.Tooltips/>
   </div>

@@ -12,3 +12,9 @@ pub fn enter_height(tab: BrowserTab, height: Str) {
   tab.type("Mount height", height)
   tab.press_in("Mount height", "enter")
 }
+
+pub fn fill(tab: BrowserTab, entries: [(Str, Str)]) {
+  for (label, text) in entries { tab.type(label, text) }
+}
+
+pub fn form_errors(tab: BrowserTab) -> List<Text> { tab.texts(css(".field-error, .form-error")) }

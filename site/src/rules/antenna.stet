@@ -2,7 +2,9 @@
 import ./tower { Height, Leg, Tower }
 import ./units { Bearing, Metres }
 
-pub type Name = Text where not it.is_blank() and it.size <= 60, "Enter a name of up to 60 letters."
+pub type Name = Text
+  where not it.is_blank() and it.char_count() <= 60, "Enter a name of up to 60 letters."
+
 pub type Span = Metres where 0.1 <= it <= 5.0, "Enter a size from 0.1 to 5 m."
 pub type Arm = Metres where 0.2 <= it <= 3.0, "Enter a length from 0.2 to 3 m."
 

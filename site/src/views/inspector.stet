@@ -1,5 +1,6 @@
 // The selected antenna: where it is, what it adds, and what the checks say.
 import icons { Icon }
+import ../editor
 import ../findings { Finding, findings }
 import ../planner
 import ../rules/antenna { Antenna }
@@ -16,6 +17,14 @@ pub view Inspector(id: Id, antenna: Antenna) {
     <header>
       <h2>{antenna.name}</h2>
       <small>{antenna.operator}</small>
+      <button
+        class="small ghost icon"
+        aria-label="Edit this antenna"
+        data-tip="Edit"
+        on.click={editor.open(:amend(id, antenna))}
+      >
+        <Icon name={icons.pencil}/>
+      </button>
     </header>
     <div class="details">
       if antenna.status == :newcomer {

@@ -1,4 +1,6 @@
 // The list of antennas to find room for.
+import icons { Icon }
+import ../editor
 import ../findings { Outcome, outcome }
 import ../planner
 import ../rules/antenna { Antenna }
@@ -8,7 +10,16 @@ import ../wording
 
 pub view Newcomers() {
   <section class="panel" aria-label="Newcomers">
-    <header><h2>"Newcomers"</h2><small></small></header>
+    <header>
+      <h2>"Newcomers"</h2>
+      <button
+        class="small ghost end"
+        aria-label="Add a newcomer"
+        on.click={editor.open(:add(:newcomer))}
+      >
+        <Icon name={icons.plus}/>"Add"
+      </button>
+    </header>
     <ul>
       for id, antenna in planner.plan.antennas if antenna.status == :newcomer {
         <li><Newcomer id={id} antenna={antenna}/></li>

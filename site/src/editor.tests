@@ -1,0 +1,91 @@
+import test_tabs { BrowserTab, css, open_tab }
+import ./helpers { fill, form_errors, position }
+
+with test_tabs
+
+fn begin_adding(status: Str) -> BrowserTab {
+  tab = open_tab("/")
+  tab.click("Add a newcomer")
+  fill(tab, [
+    ("Name", " Ọ̀yọ́ spur "),
+    ("Operator", "Kola"),
+    ("Status", status),
+    ("Diameter", "0.3"),
+    ("Bearing", "20"),
+  ])
+  tab
+}
+
+test "a newcomer starts on the ground, with mounts from its lowest height up" {
+  tab = begin_adding("Newcomer")
+  fill(tab, [("Lowest height", "20"), ("Highest height", "25")])
+  tab.click("Save")
+  expect tab.texts(css(".choice strong")).last() == "Ọ̀yọ́ spur"
+  expect tab.texts(css(".choice .badge")).last() == "Not placed"
+  expect tab.texts(css(".mounts td:first-child")).first() == "A · 20.0 m to 25.0"
+}
+
+test "a form that's half filled or out of range says so, and adds nothing" {
+  tab = begin_adding("Newcomer")
+  fill(tab, [("Name", " "), ("Bearing", "360"), ("Lowest height", "30"), ("Highest height", "20")])
+  tab.click("Save")
+  expect form_errors(tab) == ["Enter a name of up to 60 letters.", "Enter a bearing from 0 to 359."]
+  fill(tab, [("Name", "Spur"), ("Bearing", "0")])
+  tab.click("Save")
+  expect form_errors(tab) == ["This can't be below the lowest height."]
+  tab.click("Cancel")
+  expect tab.is_disabled("Undo")
+}
+
+test "existing equipment needs a height at which its leg is free" {
+  tab = begin_adding("Awaiting removal")
+  tab.click("Save")
+  expect form_errors(tab) == ["Enter its height."]
+  fill(tab, [("Leg", "C"), ("Height", "40.5")])
+  tab.click("Save")
+  expect form_errors(tab) == ["The bracket of Old Eruwa link already has that length of the leg."]
+  tab.type("Height", "30")
+  tab.click("Save")
+  expect position(tab) == "C · 30.0 m · 020°"
+}
+
+test "a set of panels is entered one after another, and a double press adds just one" {
+  tab = begin_adding("Installed")
+  fill(tab, [("Kind", "Sector panel"), ("Length", "2.6"), ("Height", "25")])
+  tab.double_click("Save and add another")
+  expect ["Name", "Operator", "Length"].map(label => tab.value(label)) == ["", "Kola", "2.6"]
+  fill(tab, [("Name", "Second"), ("Leg", "B"), ("Bearing", "140")])
+  tab.click("Save")
+  expect position(tab) == "B · 25.0 m · 140°"
+  expect tab.count(css("#side-view .piece")) == 18
+  expect tab.texts(css(".standing")) == ["Installed: a 2.6 m panel on leg B at 25.0 m."]
+}
+
+test "editing a newcomer keeps its mount, and saving it untouched changes nothing" {
+  tab = open_tab("/")
+  tab.click("Edit this antenna")
+  tab.click("Save")
+  expect tab.is_disabled("Undo")
+  tab.click("Edit this antenna")
+  tab.type("Bearing", "30")
+  tab.click("Save")
+  expect position(tab) == "A · 42.0 m · 030°"
+}
+
+test "a deleted antenna comes back with Undo" {
+  tab = open_tab("/")
+  tab.click("Edit this antenna")
+  tab.click("Delete")
+  expect tab.texts(css(".choice strong")) == ["Link to Oyo", "Link to Ife"]
+  tab.click("Undo")
+  expect tab.texts(css(".choice strong")) == ["Link to Abeokuta", "Link to Oyo", "Link to Ife"]
+}
+
+test "an edit isn't saved once another tab has deleted the antenna" {
+  (tab, other) = (open_tab("/"), open_tab("/"))
+  tab.click("Edit this antenna")
+  other.click("Edit this antenna")
+  other.click("Delete")
+  tab.click("Save")
+  expect form_errors(tab) == ["That antenna is no longer in the plan."]
+}

@@ -1,0 +1,61 @@
+// What's typed into the antenna form, and how that becomes an antenna.
+import calls
+import unicode
+import ../rules/antenna { Antenna, Arm, Body, Mount, Name, Span, Status }
+import ../rules/tower { Height, Leg }
+import ../rules/units { Bearing }
+
+pub type Kind = dish | panel
+
+// An optional field is one that the form leaves out for some kinds or statuses.
+pub data Entry {
+  name: Name,
+  operator: Name,
+  status: Status,
+  kind: Kind,
+  width: Span,
+  length: Span?,
+  bearing: Bearing,
+  bracket: Span,
+  arm: Arm,
+  leg: Leg?,
+  height: Height?,
+  lowest: Height?,
+  highest: Height?,
+  // Whether the form was sent by the button that leaves it open.
+  has_more: Bool = false,
+}
+
+// A newcomer is placed in the drawings and not in the form, so it keeps the mount that it had.
+pub fn Entry.antenna(self, had: Mount?) -> Antenna {
+  is_newcomer = @status == :newcomer
+  (lowest, highest) = (@lowest else 0.0, @highest else 150.0)
+  if lowest > highest {
+    fail calls.invalid("This can't be below the lowest height.", field: "highest")
+  }
+
+  Antenna {
+    name: unicode.trim(@name),
+    operator: unicode.trim(@operator),
+    status: @status,
+    body: @body(),
+    bearing: @bearing,
+    bracket: @bracket,
+    arm: @arm,
+    lowest,
+    highest,
+    mount: if is_newcomer { had } else { @mount() },
+  }
+}
+
+fn Entry.body(self) -> Body {
+  if @kind == :dish { return :dish(@width) }
+  :panel(@width, @length else fail calls.invalid("Enter the panel's length.", field: "length"))
+}
+
+fn Entry.mount(self) -> Mount {
+  Mount {
+    leg: @leg else fail calls.invalid("Choose its leg.", field: "leg"),
+    height: @height else fail calls.invalid("Enter its height.", field: "height"),
+  }
+}
