@@ -72,6 +72,9 @@ body { background: var(--sidebar) }
 .app > main { flex: 1; min-height: 0; overflow: auto }
 
 
+.screens { margin-inline-start: 24px; border: 0; box-shadow: none }
+.screen { height: 100%; margin: 0; padding: 0 }
+
 .workbench {
   display: grid;
   grid-template: "choices side dials" minmax(0, 1fr) / clamp(330px, 26vw, 420px) minmax(0, 1fr) clamp(270px, 24vw, 440px);

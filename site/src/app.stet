@@ -1,12 +1,19 @@
 // A planner for finding room for new antennas on a crowded tower.
 import widgets/shortcuts { Command }
+import widgets/tabs
 import widgets/toasts
 import widgets/tooltips
 import ./editor
 import ./planner
 import ./views/antenna_form { AntennaDialog }
+import ./views/equipment { Equipment }
 import ./views/top_bar { TopBar }
 import ./views/workbench { Workbench }
+
+table Screen | label: Str {
+  plan       | "Plan"
+  equipment  | "Equipment"
+}
 
 type Action = undo | redo | cancel_drag
 
@@ -17,11 +24,30 @@ const commands = [
 ]
 
 view Page() {
+  var screen = Screen.plan
   var listener = shortcuts.Listener()
 
   <div class="app" on.keydown={if @listener.press(event, commands) is some(chosen) { run(chosen) }}>
-    <TopBar/>
-    <main><Workbench/></main>
+    <TopBar>
+      <tabs.Tabs
+        id="screens"
+        class="screens"
+        aria-label="Screens"
+        items={Screen.all}
+        selected={@screen}
+        on.select={@screen = value}
+      >
+        view label(item) { {item.label} }
+      </tabs.Tabs>
+    </TopBar>
+    <main>
+      <tabs.Panel id="screens" class="screen">
+        match @screen {
+          :plan => <Workbench/>
+          :equipment => <Equipment/>
+        }
+      </tabs.Panel>
+    </main>
     match editor.form {
       some(:add(status)) => <AntennaDialog id={none} first_status={status} model={none}/>
       some(:amend(id, antenna)) => <AntennaDialog

@@ -16,6 +16,10 @@ pub fn open(wanted: Form) {
   @form = wanted
 }
 
+pub fn open_antenna(id: Id) {
+  if planner.saved.antennas.get(id) is some(antenna) { open(:amend(id, antenna)) }
+}
+
 pub fn close() { @form = none }
 
 pub fn add(antenna: Antenna) {

@@ -21,7 +21,7 @@ pub view Inspector(id: Id, antenna: Antenna) {
         class="small ghost icon"
         aria-label="Edit this antenna"
         data-tip="Edit"
-        on.click={editor.open(:amend(id, antenna))}
+        on.click={editor.open_antenna(id)}
       >
         <Icon name={icons.pencil}/>
       </button>

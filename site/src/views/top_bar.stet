@@ -2,13 +2,14 @@
 import icons { Icon }
 import ../planner
 
-pub view TopBar() {
+pub view TopBar(children: view()) {
   <header class="top-bar">
     <Icon name={icons.radio_tower} class="logo"/>
     <hgroup>
       <p>"Tower Antenna Space Planner"</p>
       <h1>{planner.plan.site.name}</h1>
     </hgroup>
+    children()
     <div class="commands">
       <button
         class="ghost icon"
