@@ -7,6 +7,7 @@ import ./editor
 import ./planner
 import ./views/antenna_form { AntennaDialog }
 import ./views/equipment { Equipment }
+import ./views/site_form { SiteDialog }
 import ./views/top_bar { TopBar }
 import ./views/workbench { Workbench }
 
@@ -55,6 +56,8 @@ view Page() {
         first_status={antenna.status}
         model={antenna}
       />
+      some(:site(site)) => <SiteDialog site={site}/>
+      some(:new_site) => <SiteDialog site={none}/>
       none => {}
     }
     <toasts.ToastList/>

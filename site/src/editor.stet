@@ -3,11 +3,12 @@ import calls
 import widgets/toasts
 import ./planner
 import ./rules/antenna { Antenna, Status }
-import ./rules/plan { Id }
+import ./rules/plan { Id, Plan, Refusal }
+import ./rules/site { Site }
 import ./viewpoint
 import ./wording
 
-pub type Form = add(Status) | amend(Id, Antenna)
+pub type Form = add(Status) | amend(Id, Antenna) | site(Site) | new_site
 
 pub var form: Form? = none
 
@@ -22,20 +23,19 @@ pub fn open_antenna(id: Id) {
 
 pub fn close() { @form = none }
 
+// A refusal becomes the form's error, so that what was typed stays.
+fn submit(make_change: fn(edit Plan) fails Refusal) {
+  planner.change(make_change) catch refusal { fail calls.invalid(wording.refusal(refusal)) }
+}
+
 pub fn add(antenna: Antenna) {
   var id = 0
-  planner.change(plan => id = plan.add(antenna)) catch refusal {
-    fail calls.invalid(wording.refusal(refusal))
-  }
-
+  submit(plan => id = plan.add(antenna))
   viewpoint.go_to(id)
 }
 
 pub fn amend(id: Id, antenna: Antenna) {
-  planner.change(plan => plan.amend(id, antenna)) catch refusal {
-    fail calls.invalid(wording.refusal(refusal))
-  }
-
+  submit(plan => plan.amend(id, antenna))
   viewpoint.go_to(id)
 }
 
@@ -44,4 +44,13 @@ pub fn delete(id: Id) {
   planner.change(plan => plan.remove(id))
   close()
   toasts.show("Deleted {name}. Undo brings it back.")
+}
+
+pub fn change_site(site: Site) { submit(plan => plan.change_site(site)) }
+
+pub fn start_site(site: Site) { replace_plan(Plan(site)) }
+
+pub fn replace_plan(next: Plan) {
+  planner.change(plan => plan = next)
+  viewpoint.start_over()
 }

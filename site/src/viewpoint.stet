@@ -58,3 +58,7 @@ pub fn zoom(factor: F64) {
 }
 
 pub fn walk_round() { @front = @camera.tower.next_leg(@camera.front, 1) }
+
+pub fn start_over() {
+  (@choice, @front, @span, @centre) = (none, :a, usual_span, none)
+}

@@ -6,3 +6,5 @@ li { margin: 0; border-top: 1px solid var(--border) }
 .choice > span:first-child { display: grid; min-width: 0; line-height: 1.3; overflow-wrap: anywhere }
 .choice small { color: var(--muted-foreground) }
 .badge { flex: none }
+.start { padding: 0 14px 14px }
+.start p { margin: 0 0 10px; color: var(--muted-foreground) }

@@ -20,6 +20,14 @@ pub view Newcomers() {
         <Icon name={icons.plus}/>"Add"
       </button>
     </header>
+    if not planner.plan.antennas.any((_, antenna) => antenna.status == :newcomer) {
+      <div class="start">
+        <p>
+          "Enter what's already on the tower. Then add the antennas that need room, and drag each onto a leg."
+        </p>
+        <button on.click={editor.open(:add(:installed))}>"Add existing equipment"</button>
+      </div>
+    }
     <ul>
       for id, antenna in planner.plan.antennas if antenna.status == :newcomer {
         <li><Newcomer id={id} antenna={antenna}/></li>

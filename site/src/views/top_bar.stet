@@ -1,5 +1,7 @@
 // The site's name, and the commands that apply to the whole plan.
 import icons { Icon }
+import widgets/menus
+import ../editor
 import ../planner
 
 pub view TopBar(children: view()) {
@@ -29,6 +31,15 @@ pub view TopBar(children: view()) {
       >
         <Icon name={icons.redo_2}/>
       </button>
+      <button aria-label="Tower and allowance" on.click={editor.open(:site(planner.saved.site))}>
+        <Icon name={icons.sliders_horizontal}/><span class="roomy">"Tower and allowance"</span>
+      </button>
+      <menus.Menu aria-label="File">
+        view label() {
+          <Icon name={icons.folder_open}/><span class="roomy">"File"</span>
+        }
+        <menus.MenuItem on.click={editor.open(:new_site)}>"Start a new site"</menus.MenuItem>
+      </menus.Menu>
     </div>
   </header>
 }

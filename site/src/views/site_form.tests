@@ -1,0 +1,63 @@
+import test_tabs { css, open_tab }
+import ../helpers { fill, form_errors }
+
+with test_tabs
+
+test "a mount is offered only while the allowance covers its worst wind" {
+  // With the newcomer at 32 m, the load from 210° is 799,534 N·m.
+  tab = open_tab("/")
+  for (allowance, offered) in [("799.6", "B · 32.0 m, C · 32.0 m"), ("799.5", "")] {
+    tab.click("Tower and allowance")
+    tab.type("Allowance", allowance)
+    tab.click("Save")
+    expect tab.texts(css(".mounts td:first-child")).join(", ") == offered
+  }
+}
+
+test "the design wind sets the load" {
+  tab = open_tab("/")
+  tab.click("Tower and allowance")
+  tab.type("Design wind", "30")
+  tab.click("Save")
+  expect tab.texts(css(".wind .total")) == ["461.6 of 835.0 kN·m"]
+}
+
+test "saving the form untouched changes nothing" {
+  tab = open_tab("/")
+  tab.click("Tower and allowance")
+  tab.click("Save")
+  expect tab.is_disabled("Undo") and not tab.is_visible("Save")
+}
+
+test "a tower that's impossible, or too short for its antennas, is refused" {
+  (label, text, message) = each(
+    ("Width at the top", "7.5", "This can't be wider than the base."),
+    ("Straight above", "61", "This can't be above the top."),
+    ("Cable ladder", "On leg D", "This tower has no such leg."),
+    ("Allowance", "0", "Enter from 0.1 to 100,000 kN·m."),
+    ("Tower height", "58", "That tower has no place for Zuma sector 1. Move or delete it first."),
+  )
+  tab = open_tab("/")
+  tab.click("Tower and allowance")
+  tab.type(label, text)
+  tab.click("Save")
+  expect form_errors(tab) == [message]
+}
+
+test "a new site starts empty, and says what to do" {
+  tab = open_tab("/")
+  tab.click("File")
+  tab.click("Start a new site")
+  fill(tab, [
+    ("Site name", "Kano North"), ("Allowance", "200"), ("Shape", "Four legs"),
+    ("Tower height", "36"), ("Width at the base", "4"), ("Width at the top", "1.5"),
+    ("Design wind", "45"),
+  ])
+  tab.click("Save")
+  expect tab.texts(css("h1")) == ["Kano North"]
+  expect tab.texts(css(".leg-map .letters span")) == ["A", "B", "C", "D"]
+  expect tab.texts(css(".wind .total")) == ["0.0 of 200.0 kN·m"]
+  expect tab.is_visible("Add existing equipment")
+  tab.click("Undo")
+  expect tab.texts(css("h1")) == ["Mokola Hill, Ibadan"]
+}
