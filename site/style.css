@@ -69,6 +69,7 @@ body { background: var(--sidebar) }
 .panel > header small { flex: 1; overflow: hidden; white-space: nowrap; text-overflow: ellipsis; color: var(--muted-foreground) }
 
 .app { display: flex; flex-direction: column; height: 100dvh; min-height: 600px }
+.app > .alert { margin: 12px 12px 0 }
 .app > main { flex: 1; min-height: 0; overflow: auto }
 
 

@@ -1,9 +1,11 @@
 // A planner for finding room for new antennas on a crowded tower.
+import widgets/dialog
 import widgets/shortcuts { Command }
 import widgets/tabs
 import widgets/toasts
 import widgets/tooltips
 import ./editor
+import ./plan_files
 import ./planner
 import ./views/antenna_form { AntennaDialog }
 import ./views/equipment { Equipment }
@@ -41,7 +43,16 @@ view Page() {
         view label(item) { {item.label} }
       </tabs.Tabs>
     </TopBar>
-    <main>
+    if planner.has_save_failed {
+      <p class="alert danger" role="alert">
+        "This browser couldn't keep your changes. Save the plan to a file before you leave."
+      </p>
+    } else if planner.is_unreadable {
+      <p class="alert warning" role="alert">
+        "The plan that this browser had kept couldn't be read, so this is the example."
+      </p>
+    }
+    <main on.drop={if event.files.first() is some(file) { plan_files.open(file) }}>
       <tabs.Panel id="screens" class="screen">
         match @screen {
           :plan => <Workbench/>
@@ -60,6 +71,7 @@ view Page() {
       some(:new_site) => <SiteDialog site={none}/>
       none => {}
     }
+    <dialog.ConfirmDialog/>
     <toasts.ToastList/>
     <tooltips.Tooltips/>
   </div>

@@ -5,7 +5,12 @@ import ./example
 import ./rules/antenna { Mount }
 import ./rules/plan { Id, Plan }
 
-live store = storage.slot("plan", example.crowded_tower(), on.outside_change: yield_to_other_tab())
+live store = storage.slot(
+  "plan",
+  example.crowded_tower(),
+  shows_notice: false,
+  on.outside_change: yield_to_other_tab(),
+)
 
 var history = undo.History<Plan>.new(max_steps: 200)
 
@@ -18,6 +23,8 @@ pub live saved = @store.value
 // What the page shows. A trial goes through `move` too, so it's held to the same rules.
 pub live plan = with_trial(@saved, @trial)
 
+pub live is_unreadable = @store.is_unreadable
+pub live has_save_failed = @store.has_failed
 pub live can_undo = @history.can_undo()
 pub live can_redo = @history.can_redo()
 

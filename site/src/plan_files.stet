@@ -1,0 +1,58 @@
+// Plans as files, to keep one for each site or to pass one to a colleague.
+import browser
+import json
+import widgets/dialog
+import widgets/toasts
+import ./editor
+import ./example
+import ./planner
+import ./rules/plan { Plan }
+
+// A plan is a few kilobytes, so anything beyond this is some other file.
+const max_file_size = 200_000
+
+// The site's name, in letters that every device takes in a file's name.
+pub fn file_name(plan: Plan, extension: Str) -> Text {
+  var plain = ""
+  for c in plan.site.name.lower_ascii().chars {
+    plain.push_char(if c is 'a'..='z' | '0'..='9' { c } else { ' ' })
+  }
+
+  words = plain.words().list()
+  "{if words.is_empty() { "tower" } else { words.join("-") }}.{extension}"
+}
+
+pub fn save() {
+  Files.download(File([json.encode(planner.saved)], file_name(planner.saved, "json")))
+}
+
+pub action open(file: File) {
+  queue if running
+
+  text = if Files.size(file) <= max_file_size { await Files.read_text(file) } else { none }
+  match json.try_decode<Plan>(text else "") {
+    some(plan) => await offer(plan)
+    none => toasts.show(
+      "{Files.name(file)} isn't a valid tower plan, so nothing has changed.",
+      kind: :error,
+    )
+  }
+}
+
+pub action open_example() {
+  skip if running
+
+  await offer(example.crowded_tower())
+}
+
+fn offer(plan: Plan) {
+  has_own_work = planner.saved != example.crowded_tower() and planner.saved != plan
+  if has_own_work {
+    detail = "This replaces your plan for {planner.saved.site.name}. To keep that, save it to a file first."
+    if not await dialog.confirm("Open {plan.site.name}?", detail: detail, accept: "Replace") {
+      return
+    }
+  }
+
+  editor.replace_plan(plan)
+}

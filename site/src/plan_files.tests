@@ -1,0 +1,74 @@
+import test_tabs { BrowserTab, css, open_tab, wait }
+import ./helpers { position }
+
+with test_tabs
+
+fn choose(tab: BrowserTab, command: Str) {
+  tab.click("File")
+  tab.click(command)
+}
+
+fn drop_file(tab: BrowserTab, name: Str, text: Str) {
+  tab.add_file(name, "application/json", text.bytes)
+  tab.drop_files(css(".screen"), [name])
+}
+
+fn example_text() -> Text { json.encode(example.crowded_tower()) }
+
+test "a saved file opens on another device" {
+  tab = open_tab("/")
+  tab.click("Leg C")
+  choose(tab, "Save to a file")
+  file = tab.downloads()[0]
+  expect file.name == "mokola-hill-ibadan.json"
+
+  phone = open_tab("/", browser: "phone")
+  phone.add_file(file.name, "application/json", file.body)
+  phone.type(css("input[type=file]"), file.name)
+  expect position(phone) == "C · 42.0 m · 235°"
+}
+
+test "one's own work is replaced only after asking" {
+  tab = open_tab("/")
+  tab.click("Leg C")
+  for (answer, leg) in [("Cancel", "C"), ("Replace", "A")] {
+    choose(tab, "Open the example")
+    tab.click(answer)
+    expect position(tab) == "{leg} · 42.0 m · 235°"
+  }
+}
+
+test "a dropped file is opened only if it keeps the rules" {
+  tab = open_tab("/")
+  for (name, from, to) in [
+    ("damaged.json", "\{", "nonsense"),
+    ("overlapping.json", `"height":38.00`, `"height":41.50`),
+    ("missing-leg.json", `"leg":"b"`, `"leg":"d"`),
+    ("leaving-with-no-place.json", `,"mount":{"leg":"c","height":40.00}`, ""),
+  ] {
+    expect example_text().contains(from)
+    drop_file(tab, name, example_text().replace(from, to))
+    expect tab.is_visible("{name} isn't a valid tower plan, so nothing has changed.")
+    expect tab.is_disabled("Undo")
+    wait(6s)
+  }
+
+  drop_file(tab, "sound.json", example_text().replace("Mokola Hill", "Bodija"))
+  expect tab.texts(css("h1")) == ["Bodija, Ibadan"]
+}
+
+test "the page says so when what it saved can't be read" {
+  tab = open_tab("/")
+  expect tab.count(css(".alert")) == 0
+  tab.store(:local, "plan", example_text().replace("38.00", "41.50"))
+  tab.reload()
+  expect tab.has_text(css(".alert"), "couldn't be read")
+}
+
+test "planning goes on when the browser can't save, with a warning" {
+  tab = open_tab("/")
+  tab.set_storage_full(true)
+  tab.click("Leg C")
+  expect position(tab) == "C · 42.0 m · 235°"
+  expect tab.has_text(css(".alert"), "Save the plan to a file")
+}
