@@ -2,6 +2,7 @@
 import widgets/toasts
 import ./planner
 import ./rules/antenna { Antenna, Mount }
+import ./rules/fitting
 import ./rules/judge { Judge }
 import ./rules/plan { Id }
 import ./rules/snapping { nearest_free, next_free }
@@ -60,4 +61,19 @@ pub fn raise(levels: Int) {
   Newcomer { id, antenna } = @movable else return
   mount = antenna.mount else return
   if next_free(planner.plan, id, mount, levels) is some(next) { put_at(next) }
+}
+
+pub fn fit_all() {
+  var left_over = List<Id>()
+  planner.change(plan => left_over = fitting.fit_all(edit plan)) catch _ {
+    panic("a suggested mount has room")
+  }
+
+  viewpoint.keep_in_view()
+  if left_over.is_empty() {
+    return toasts.show("Every newcomer has a workable mount.", kind: :success)
+  }
+
+  names = left_over.map(id => planner.saved.antennas[id].name)
+  toasts.show("No mount was left for {names.join(" or ")}.", kind: :warning)
 }

@@ -77,3 +77,22 @@ test "a move outlasts a reload, and another tab's move can't be undone from here
   tab.reload()
   expect position(tab) == "C · 43.0 m · 235°"
 }
+
+test "Fit all finds every newcomer a mount, in one step" {
+  tab = open_tab("/")
+  tab.click("Fit all")
+  expect tab.texts(css(".choice .badge")) == ["Works", "Works", "Works"]
+  expect position(tab) == "B · 32.0 m · 235°"
+  tab.click("Undo")
+  expect tab.texts(css(".choice .badge")) == ["Has a problem", "Works", "Not placed"]
+}
+
+test "Fit all names the newcomers that the allowance leaves out" {
+  tab = open_tab("/")
+  tab.click("Tower and allowance")
+  tab.type("Allowance", "760")
+  tab.click("Save")
+  tab.click("Fit all")
+  expect tab.is_visible("No mount was left for Link to Oyo or Link to Ife.")
+  expect tab.texts(css(".choice .badge")) == ["Works", "Not placed", "Not placed"]
+}

@@ -2,6 +2,7 @@
 import icons { Icon }
 import ../editor
 import ../findings { Outcome, outcome }
+import ../placing
 import ../planner
 import ../rules/antenna { Antenna }
 import ../rules/plan { Id }
@@ -9,18 +10,28 @@ import ../viewpoint
 import ../wording
 
 pub view Newcomers() {
+  has_any = planner.plan.antennas.any((_, antenna) => antenna.status == :newcomer)
+
   <section class="panel" aria-label="Newcomers">
     <header>
       <h2>"Newcomers"</h2>
       <button
         class="small ghost end"
+        data-tip="Move every newcomer to its lightest workable mount"
+        disabled={not has_any}
+        on.click={placing.fit_all()}
+      >
+        <Icon name={icons.wand_sparkles}/>"Fit all"
+      </button>
+      <button
+        class="small ghost"
         aria-label="Add a newcomer"
         on.click={editor.open(:add(:newcomer))}
       >
         <Icon name={icons.plus}/>"Add"
       </button>
     </header>
-    if not planner.plan.antennas.any((_, antenna) => antenna.status == :newcomer) {
+    if not has_any {
       <div class="start">
         <p>
           "Enter what's already on the tower. Then add the antennas that need room, and drag each onto a leg."
