@@ -113,3 +113,14 @@ body { background: var(--sidebar) }
 .fields .span-two { grid-column: span 2 }
 .fields .input input, .position .input input { width: 0; flex: 1 }
 .form-dialog footer { flex-wrap: wrap }
+
+.register.register :is(td, th) { height: 34px; padding-block: 0 }
+
+@media print {
+  body { background: none }
+  .app, .screen { display: block; height: auto }
+  .app > main { overflow: visible }
+  .app > .top-bar { display: none }
+  .register.register { font-size: 9px }
+  .register.register :is(td, th) { height: 22px; padding-inline: 4px }
+}

@@ -9,6 +9,7 @@ import ./plan_files
 import ./planner
 import ./views/antenna_form { AntennaDialog }
 import ./views/equipment { Equipment }
+import ./views/review { Review }
 import ./views/site_form { SiteDialog }
 import ./views/top_bar { TopBar }
 import ./views/workbench { Workbench }
@@ -16,6 +17,7 @@ import ./views/workbench { Workbench }
 table Screen | label: Str {
   plan       | "Plan"
   equipment  | "Equipment"
+  review     | "Review sheet"
 }
 
 type Action = undo | redo | cancel_drag
@@ -57,6 +59,7 @@ view Page() {
         match @screen {
           :plan => <Workbench/>
           :equipment => <Equipment/>
+          :review => <Review/>
         }
       </tabs.Panel>
     </main>

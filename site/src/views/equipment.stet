@@ -1,7 +1,7 @@
 // The register of everything that's on the tower or waiting to go up.
 import fields
 import icons { Icon }
-import extra/data_table { DataTable }
+import extra/data_table
 import ../editor
 import ../findings { Outcome, findings, outcome }
 import ../planner
@@ -55,10 +55,6 @@ fn row_for(plan: Plan, id: Id, antenna: Antenna) -> Row {
 }
 
 pub view Equipment() {
-  live rows = planner.saved.antennas.map((id, antenna) => row_for(planner.saved, id, antenna))
-  live table =
-    data_table.table(@rows, row => "{row.id}", columns, default_sort: "-height", is_paged: false)
-
   <div class="equipment">
     <header>
       <hgroup>
@@ -69,27 +65,41 @@ pub view Equipment() {
         <Icon name={icons.plus}/>"Add equipment"
       </button>
     </header>
-    <DataTable table={@table} label="Equipment" empty="There's nothing on this tower yet.">
-      view cell(row, field) {
-        match field {
-          "name" => <button
-            class="link"
-            aria-label="Edit {row.name}"
-            on.click={editor.open_antenna(row.id)}
-          >
-            {row.name}
-          </button>
-          "height" => if row.height is some(height) { "{wording.metres(height)}" }
-          "bearing" => "{wording.degrees(row.bearing)}"
-          "load" => if row.height is not none { "{wording.kilonewton_metres(row.load)}" }
-          "outcome" => <span data-tip={first_problem(row.id)}>
-            <OutcomeBadge outcome={row.outcome}/>
-          </span>
-          else => "{@table.cell_text(row, field)}"
-        }
-      }
-    </DataTable>
+    <Register has_toolbar={true}/>
   </div>
+}
+
+pub view Register(has_toolbar: Bool) {
+  live rows = planner.saved.antennas.map((id, antenna) => row_for(planner.saved, id, antenna))
+  live table =
+    data_table.table(@rows, row => "{row.id}", columns, default_sort: "-height", is_paged: false)
+
+  if has_toolbar { <data_table.Toolbar table={@table}/> }
+  <data_table.Table
+    class="register"
+    table={@table}
+    label="Equipment"
+    empty="There's nothing on this tower yet."
+  >
+    view cell(row, field) {
+      match field {
+        "name" => <button
+          class="link"
+          aria-label="Edit {row.name}"
+          on.click={editor.open_antenna(row.id)}
+        >
+          {row.name}
+        </button>
+        "height" => if row.height is some(height) { "{wording.metres(height)}" }
+        "bearing" => "{wording.degrees(row.bearing)}"
+        "load" => if row.height is not none { "{wording.kilonewton_metres(row.load)}" }
+        "outcome" => <span data-tip={first_problem(row.id)}>
+          <OutcomeBadge outcome={row.outcome}/>
+        </span>
+        else => "{@table.cell_text(row, field)}"
+      }
+    }
+  </data_table.Table>
 }
 
 fn first_problem(id: Id) -> Text? {

@@ -1,0 +1,77 @@
+// What the reviewing engineer is told about a plan.
+import csv
+import ./findings { outcome }
+import ./rules/antenna { Antenna, Mount }
+import ./rules/cable { cable_length }
+import ./rules/judge { Judge }
+import ./rules/load { is_overloaded, most_added_by, peak_of }
+import ./rules/plan { Id, Plan }
+import ./rules/survey { survey }
+import ./wording
+
+pub fn newcomer_ids(plan: Plan) -> List<Id> {
+  plan.antennas.keys().filter(id => plan.antennas[id].status == :newcomer)
+}
+
+// What keeps the plan from being ready, in a sentence each.
+pub fn reservations(plan: Plan) -> List<Text> {
+  var found = List<Text>()
+  if is_overloaded(plan) { found.push("The load is over the allowance.") }
+  if newcomer_ids(plan).is_empty() { found.push("There are no newcomers.") }
+  for id in newcomer_ids(plan) {
+    name = plan.antennas[id].name
+    match outcome(plan, id) {
+      :unplaced => found.push("{name} isn't placed, so its load isn't counted.")
+      :faulty => found.push("{name} has a problem where it is.")
+      :sound => {}
+    }
+  }
+
+  found
+}
+
+const headings: List<Text> = [
+  "Antenna", "Operator", "Bearing", "Mount", "Leg", "Height (m)", "Workable up to (m)", "Cable (m)",
+  "Adds (kN m)", "Tower's worst load (kN m)",
+]
+
+// Each newcomer's proposed mount, and then all of those that would work for it.
+pub fn mounts_csv(plan: Plan) -> Text {
+  var out = csv.Writer.for_people(',')
+  out.write_row(headings)
+  for id in newcomer_ids(plan) {
+    judge = Judge.of(plan, id) else continue
+    match judge.antenna.mount {
+      some(mount) => out.write_row(row(judge, "Proposed: {outcome(plan, id).label}", mount, ""))
+      none => out.write_row(identity(judge.antenna) + ["Not placed", "", "", "", "", "", ""])
+    }
+
+    for it in survey(judge).suggestions {
+      out.write_row(row(judge, "Workable", it.mount, wording.decimal(it.up_to)))
+    }
+  }
+
+  out.take_text()
+}
+
+fn identity(antenna: Antenna) -> List<Text> {
+  [antenna.name, antenna.operator, "{antenna.bearing}"]
+}
+
+fn row(judge: Judge, kind: Str, mount: Mount, up_to: Str) -> List<Text> {
+  site = judge.plan.site
+  figures: List<Text> = [
+    kind,
+    mount.leg.letter,
+    wording.decimal(mount.height),
+    up_to,
+    "{cable_length(site, judge.antenna, mount)}",
+    plain_load(most_added_by(judge.antenna.at(mount), site.wind)),
+    plain_load(peak_of(judge.loads_with(mount)).load),
+  ]
+
+  identity(judge.antenna) + figures
+}
+
+// A spreadsheet may not read a number that has commas in it.
+fn plain_load(newton_metres: Int) -> Text { wording.load(newton_metres).replace(",", "") }
