@@ -112,15 +112,43 @@ body { background: var(--sidebar) }
 .fields { display: grid; grid-template-columns: repeat(3, minmax(0, 1fr)); gap: 12px; align-items: start }
 .fields .span-two { grid-column: span 2 }
 .fields .input input, .position .input input { width: 0; flex: 1 }
-.form-dialog footer { flex-wrap: wrap }
+.input { padding-inline-end: 10px }
+.form-dialog footer { flex-wrap: wrap; justify-content: start }
 
-.register.register :is(td, th) { height: 34px; padding-block: 0 }
+@media (min-width: 761px), print {
+  .register.register table { width: 100%; min-width: 0; table-layout: auto }
+  .register.register :is(td, th) { height: 34px; padding-block: 0 }
+}
+
+/* On a tablet, the two dials go below the side view. */
+@media screen and (max-width: 1080px) {
+  .app { height: auto }
+  .workbench {
+    grid-template: "choices side" 680px "dials dials" 440px / 330px minmax(0, 1fr);
+    height: auto;
+  }
+  .dials { flex-direction: row }
+}
+
+/* On a phone, the drawing comes straight after the list of newcomers. */
+@media screen and (max-width: 760px) {
+  .workbench { display: flex; flex-direction: column; padding: 8px }
+  .column { display: contents }
+  .choices > .panel:not(:first-child) { order: 1 }
+  .side-view { height: min(118vw + 30px, 80dvh) }
+  .dials > .panel { flex: none; order: 2; height: 380px }
+  .dials > .wind { height: 450px }
+  .screens { order: 1; width: 100%; margin: 0 }
+  .side-view > header small { white-space: normal; line-height: 1.1 }
+  .fields { grid-template-columns: repeat(2, minmax(0, 1fr)) }
+}
 
 @media print {
   body { background: none }
   .app, .screen { display: block; height: auto }
   .app > main { overflow: visible }
   .app > .top-bar { display: none }
-  .register.register { font-size: 9px }
+  .register.register { margin-inline: 0; font-size: 10.5px }
+  .register.register :is(th, th *, .badge) { font-size: inherit }
   .register.register :is(td, th) { height: 22px; padding-inline: 4px }
 }

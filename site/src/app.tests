@@ -34,3 +34,13 @@ test "the selected antenna's load, cable and problems are listed" {
   expect tab.texts(css(".inspector dd")) == ["085°"]
   expect tab.count(css(".beam")) == 0
 }
+
+test "every screen fits a phone" {
+  tab = open_tab("/")
+  tab.resize(360, 740)
+  for screen in ["Plan", "Equipment", "Review sheet"] {
+    tab.click(screen)
+    expect not tab.overflows_horizontally(css("html"))
+      and not tab.overflows_horizontally(css("main"))
+  }
+}

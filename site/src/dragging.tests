@@ -88,7 +88,7 @@ test "installed equipment can be selected, but dragging it only moves the view" 
 test "a newcomer on the ground is dragged onto a leg" {
   tab = open_tab("/")
   tab.click("Select Link to Ife")
-  hold(tab, side, (100.0, 370.0), (spot(tab, 17).0, spot(tab, 1).1))
+  hold(tab, side, (76.0, 620.0), (spot(tab, 17).0, spot(tab, 1).1))
   tab.pointer_up()
   expect position(tab) == "C · 42.0 m · 085°"
 }

@@ -53,7 +53,7 @@ fn load_finding(plan: Plan) -> Finding {
   peak = peak_of(loads(plan))
   excess = peak.load - plan.site.limit()
   if excess <= 0 {
-    return Finding { is_fine: true, text: "The load is within the allowance in every wind." }
+    return Finding { is_fine: true, text: "The load is within the allowance." }
   }
 
   Finding {

@@ -1,8 +1,9 @@
 // The drawing of the tower and its antennas from the side. It goes inside an <svg>.
 import ../rules/geometry { Solid }
 import ../rules/plan { Id }
+import ../rules/tower { Leg }
 import ../wording
-import ./camera { Camera, side_width }
+import ./camera { Camera, side_height, side_width }
 import ./captions { Caption, captions }
 import ./lattice { Backdrop, Lattice }
 import ./scene { Piece, Scene }
@@ -19,6 +20,7 @@ pub view Elevation(camera: Camera, scene: Scene, on.press: Id) {
     <SidePiece camera={camera} piece={piece} on.pointerdown={on.press(piece.id)}/>
   }
   <Lattice camera={camera}/>
+  for leg in camera.tower.legs() { <LegLetter camera={camera} leg={leg}/> }
   for (piece, is_blocked) in scene.beams() key piece.id {
     <path class="beam" class.blocked={is_blocked} d={silhouette(camera, piece.footprint.beam)}/>
   }
@@ -82,6 +84,14 @@ view Drum(camera: Camera, piece: Piece) {
   }
 }
 
+// The letters go at the foot of the view, where the legs are furthest apart.
+view LegLetter(camera: Camera, leg: Leg) {
+  y = min(side_height - 14.0, camera.y(0.0) + 14.0)
+  x = camera.x(camera.tower.leg_at(leg, camera.height_at(y)))
+
+  <g class="leg-letter"><circle cx={x} cy={y} r="9"/><text x={x} y={y}>{leg.letter}</text></g>
+}
+
 view Name(camera: Camera, caption: Caption, ...g) {
   piece = caption.piece
   x = if caption.is_left { 156.0 } else { side_width - 124.0 }
@@ -99,7 +109,7 @@ view Name(camera: Camera, caption: Caption, ...g) {
       x2={camera.x(piece.footprint.pivot)}
       y2={camera.y(piece.height())}
     />
-    <text class="name" x={x} y={caption.y - 2.0}>{wording.shortened(piece.antenna.name, 18)}</text>
+    <text class="name" x={x} y={caption.y - 2.0}>{wording.shortened(piece.antenna.name, 17)}</text>
     <text x={x} y={caption.y + 11.0}>
       "{piece.mount.leg.letter} · {wording.metres(piece.mount.height)} · {wording.degrees(piece.antenna.bearing)}"
     </text>

@@ -35,7 +35,7 @@ const columns = [
   data_table.column("leg", "Leg", searchable: false),
   data_table.column("height", "Height", numeric: true),
   data_table.column("bearing", "Aim", numeric: true),
-  data_table.column("load", "Load, at most", numeric: true, searchable: false),
+  data_table.column("load", "Adds at most", numeric: true, searchable: false),
   data_table.column("outcome", "Checks", searchable: false),
 ]
 

@@ -38,7 +38,7 @@ pub view Inspector(id: Id, antenna: Antenna) {
         <div><dt>"Fixed aim"</dt><dd>{wording.degrees(antenna.bearing)}</dd></div>
         if antenna.mount is some(mount) {
           <div>
-            <dt>"Adds up to"</dt>
+            <dt>"Adds at most"</dt>
             <dd>{wording.kilonewton_metres(most_added_by(antenna, site.wind))}</dd>
           </div>
           <div><dt>"Cable"</dt><dd>"{cable_length(site, antenna, mount)} m"</dd></div>

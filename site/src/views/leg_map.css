@@ -14,3 +14,9 @@
 .key li { margin: 0 }
 .key li::before { content: ""; display: inline-block; width: 10px; height: 10px; margin-inline-end: 5px; border-radius: 2px; background: var(--verdict) }
 .key .obstructed::before { opacity: 0.55 }
+
+@media (max-width: 500px) {
+  .leg-map { padding-inline: 3px }
+  .lane, .letters span { width: 12px }
+  .lanes .taken { inset-inline: 4px }
+}

@@ -8,7 +8,7 @@ pub view Method() {
     <li>
       <strong>"Load"</strong>
       " is each antenna's drag times its height, totalled about the base for {direction_count} winds, {direction_step}° apart. "
-      "Equipment awaiting removal counts in full, and nothing is taken to shelter anything else."
+      "Equipment awaiting removal counts in full, and nothing is taken to shelter anything else. Each figure is rounded up."
     </li>
     <li>
       <strong>"Drag"</strong>

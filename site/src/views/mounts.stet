@@ -15,7 +15,7 @@ const columns = [
   data_table.column("place", "Mount", sortable: false),
   data_table.column("cable", "Cable", numeric: true),
   data_table.column("adds", "kN·m", numeric: true),
-  data_table.column("peak", "Tower", numeric: true),
+  data_table.column("peak", "Load", numeric: true),
 ]
 
 fn row_for(judge: Judge, suggestion: Suggestion) -> Row {

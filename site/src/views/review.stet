@@ -111,7 +111,7 @@ view Proposal(judge: Judge) {
         <p class="proposed">
           "Proposed for " <strong>{wording.place(mount)}</strong> ", with "
           <strong>"{cable_length(plan.site, antenna, mount)} m of cable"</strong>
-          ". It adds up to {added}."
+          ". It adds at most {added}."
         </p>
         <Findings findings={findings(plan, id)}/>
       }

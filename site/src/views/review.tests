@@ -9,8 +9,8 @@ test "the sheet says what's unfinished, and gives the figures that the plan has"
     "Not ready. Link to Abeokuta has a problem where it is. Link to Ife isn't placed, so its load isn't counted.",
   ]
   expect tab.texts(css(".proposed")) == [
-    "Proposed for leg A at 42.0 m, with 52 m of cable. It adds up to 81.8 kN·m.",
-    "Proposed for leg A at 38.0 m, with 48 m of cable. It adds up to 72.4 kN·m.",
+    "Proposed for leg A at 42.0 m, with 52 m of cable. It adds at most 81.8 kN·m.",
+    "Proposed for leg A at 38.0 m, with 48 m of cable. It adds at most 72.4 kN·m.",
   ]
   expect tab.texts(css(".loads dd")) == [
     "789.1", "798.6", "799.2", "790.5", "773.3", "751.5", "730.9", "716.1", "709.5", "715.0",

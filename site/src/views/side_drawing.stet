@@ -56,7 +56,7 @@ pub view SideDrawing() {
     if placing.movable is some(newcomer) and newcomer.antenna.mount is none {
       <g
         class="piece newcomer waiting"
-        transform="translate(100 370)"
+        transform="translate(76 620)"
         on.pointerdown={@target = :waiting_newcomer}
       >
         <rect x="-64" y="-38" width="128" height="92" rx="10"/>

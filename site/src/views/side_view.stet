@@ -12,7 +12,13 @@ pub view SideView() {
   <section class="panel side-view" aria-label="Side view">
     <header>
       <h2>"Side view"</h2>
-      <small>"From leg {camera.front.letter}'s side"</small>
+      <small>
+        if placing.options?.suggestions.is_empty() != false {
+          "From leg {camera.front.letter}'s side"
+        } else {
+          "Drag the newcomer to a green stretch"
+        }
+      </small>
       <button class="small ghost" on.click={viewpoint.walk_round()}>
         <Icon name={icons.rotate_cw}/>"Walk round"
       </button>

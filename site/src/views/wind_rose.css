@@ -14,7 +14,13 @@ text { fill: var(--foreground); text-anchor: middle }
 
 .shares { display: grid; gap: 0; margin: 0; padding: 2px 14px 10px; font-size: 0.9em; line-height: 1.4 }
 .shares div { display: flex; justify-content: space-between }
-.shares dt { display: flex; align-items: center; gap: 6px; color: inherit; font-weight: inherit }
+.shares dt { display: flex; align-items: center; gap: 6px; color: inherit; font-size: inherit; font-weight: inherit }
 .shares dd { margin: 0; font-variant-numeric: tabular-nums }
 .worst { font-weight: 650 }
 .swatch { width: 10px; height: 10px; border-radius: 2px; background: color-mix(in srgb, var(--tint) 70%, var(--tone)) }
+
+/* A low window leaves more room for the rose. */
+@media screen and (max-height: 760px) and (min-width: 1081px) {
+  .shares { grid-template-columns: 1fr 1fr; gap: 0 14px; font-size: 0.8em; white-space: nowrap }
+  .shares div { gap: 6px }
+}

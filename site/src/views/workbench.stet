@@ -18,10 +18,15 @@ pub view Workbench() {
       }
       if placing.judge is some(judge) and placing.options is some(survey) {
         <section class="panel" aria-label="Workable mounts">
-          <header><h2>"Workable mounts"</h2><small>"Choose one to move it there"</small></header>
+          <header>
+            <h2>"Workable mounts"</h2>
+            if not survey.suggestions.is_empty() { <small>"Choose one to move it there"</small> }
+          </header>
           <Mounts judge={judge} survey={survey} on.choose={placing.put_at(value)}/>
           if not survey.suggestions.is_empty() {
-            <p class="footnote">"The figures are for the lowest height of each stretch."</p>
+            <p class="footnote">
+              "Each row gives the cable, the load that's added and the share of the allowance in use, at its lowest height."
+            </p>
           }
         </section>
       }
