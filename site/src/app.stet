@@ -40,7 +40,10 @@ view Page() {
         aria-label="Screens"
         items={Screen.all}
         selected={@screen}
-        on.select={@screen = value}
+        on.select={
+          planner.end_trial()
+          @screen = value
+        }
       >
         view label(item) { {item.label} }
       </tabs.Tabs>
@@ -82,8 +85,8 @@ view Page() {
 
 fn run(chosen: Action) {
   match chosen {
-    :undo => planner.step_back()
-    :redo => planner.step_forward()
+    :undo => editor.undo()
+    :redo => editor.redo()
     :cancel_drag => planner.end_trial()
   }
 }

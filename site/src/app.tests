@@ -44,3 +44,16 @@ test "every screen fits a phone" {
       and not tab.overflows_horizontally(css("main"))
   }
 }
+
+test "walking round swaps which side a leg is seen on" {
+  tab = open_tab("/")
+  expect tab.count(css(".caption.left .name", text: "Iwo link")) == 1
+  tab.click("Walk round")
+  tab.click("Walk round")
+  expect tab.count(css(".caption:not(.left) .name", text: "Iwo link")) == 1
+}
+
+test "random use doesn't break the page" {
+  set_time_limit(120s)
+  open_tab("/").run_random_steps(120)
+}

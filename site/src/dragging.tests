@@ -127,3 +127,12 @@ test "the top view outlines the other legs that have room, and a press takes one
   expect position(tab) == "C · 42.0 m · 235°"
   expect tab.count(css(".ghost-mount.obstructed[data-leg='a']")) == 1
 }
+
+test "leaving for another screen ends a drag" {
+  tab = open_tab("/")
+  hold_on_leg_c(tab)
+  tab.press_in("Plan", "right")
+  tab.pointer_up()
+  tab.click("Plan")
+  expect position(tab) == "A · 42.0 m · 235°"
+}

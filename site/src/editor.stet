@@ -54,3 +54,14 @@ pub fn replace_plan(next: Plan) {
   planner.change(plan => plan = next)
   viewpoint.start_over()
 }
+
+// A step may move the selected antenna, and then the view goes with it.
+pub fn undo() {
+  planner.step_back()
+  viewpoint.keep_in_view()
+}
+
+pub fn redo() {
+  planner.step_forward()
+  viewpoint.keep_in_view()
+}

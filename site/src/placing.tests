@@ -96,3 +96,17 @@ test "Fit all names the newcomers that the allowance leaves out" {
   expect tab.is_visible("No mount was left for Link to Oyo or Link to Ife.")
   expect tab.texts(css(".choice .badge")) == ["Works", "Not placed", "Not placed"]
 }
+
+test "the view goes back with a newcomer whose move is undone" {
+  tab = open_tab("/")
+  enter_height(tab, "10")
+  tab.click("Undo")
+  expect position(tab) == "A · 42.0 m · 235°"
+}
+
+test "choosing a newcomer that's on the ground brings its heights into view" {
+  tab = open_tab("/")
+  enter_height(tab, "10")
+  tab.click("Select Link to Ife")
+  expect tab.texts(css(".top-view header small")) == ["Cut at 38.0 m"]
+}

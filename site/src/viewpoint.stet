@@ -37,10 +37,15 @@ pub fn select(id: Id) {
   @choice = id
 }
 
-// Selects an antenna, and brings it to the middle of the side view.
+// Selects an antenna, and brings it to the middle of the side view. For one that's on the ground,
+// the view goes to its range of heights.
 pub fn go_to(id: Id) {
   select(id)
-  if @scene.selected is some(piece) { @centre = piece.height() }
+  antenna = planner.plan.antennas.get(id) else return
+  @centre = match antenna.mount {
+    some(mount) => to_float(mount.height)
+    none => @camera.centre.clamp(to_float(antenna.lowest), to_float(antenna.highest))
+  }
 }
 
 // Moves the side view only if the selected antenna has left it.

@@ -140,9 +140,12 @@ fn let_go(event: PointerEvent) -> Bool {
 
 fn scroll(event: PointerEvent) {
   // With Ctrl, the wheel zooms the browser.
-  if event.ctrl or not viewpoint.camera.can_zoom_out() { return }
-  event.prevent_default()
-  viewpoint.look_at(viewpoint.camera.centre - event.dy / viewpoint.camera.scale())
+  if event.ctrl { return }
+  before = viewpoint.camera
+  viewpoint.look_at(before.centre - event.dy / before.scale())
+
+  // At either end of the tower, the wheel scrolls the page.
+  if viewpoint.camera.centre != before.centre { event.prevent_default() }
   if dragging.is_on { follow_pointer() }
 }
 

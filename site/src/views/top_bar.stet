@@ -20,7 +20,7 @@ pub view TopBar(children: view()) {
         aria-label="Undo"
         data-tip="Undo"
         disabled={not planner.can_undo}
-        on.click={planner.step_back()}
+        on.click={editor.undo()}
       >
         <Icon name={icons.undo_2}/>
       </button>
@@ -29,7 +29,7 @@ pub view TopBar(children: view()) {
         aria-label="Redo"
         data-tip="Redo"
         disabled={not planner.can_redo}
-        on.click={planner.step_forward()}
+        on.click={editor.redo()}
       >
         <Icon name={icons.redo_2}/>
       </button>
