@@ -1,0 +1,34 @@
+import json
+import test_tabs { css, open_tab }
+import ./helpers { enter_height, position }
+import ./rules/antenna { Antenna }
+import ./rules/fixtures { dish, plan_of, square_tower, test_site }
+import ./rules/site { Site }
+import ./rules/survey { mount_at }
+import ./rules/tower { Leg, Tower }
+
+with test_tabs
+
+// The tallest and widest tower that can be entered, with 80 dishes on it and one more to place.
+fn largest_plan() -> Plan {
+  tower = Tower { ..square_tower, height: 150.0, base_width: 20.0, taper_end: 130.0 }
+  installed = List.filled_by(80, n => {
+    mounted = dish("Dish {n}", bearing: n % 4 * 90).at(mount_at(Leg.all[n % 4], 300 + n * 15))
+    Antenna { ..mounted, status: :installed }
+  })
+
+  plan_of(installed + [dish("New", bearing: 45)], site: Site {
+    ..test_site,
+    tower,
+    allowance: 100_000.0,
+  })
+}
+
+test "the largest tower can be planned" {
+  tab = open_tab("/")
+  tab.store(:local, "plan", json.encode(largest_plan()))
+  tab.click("Leg A")
+  enter_height(tab, "147")
+  expect position(tab) == "A · 147.0 m · 045°"
+  expect tab.texts(css(".choice .badge")) == ["Works"]
+}
