@@ -1,13 +1,9 @@
 import test_tabs { BrowserTab, css, open_tab, wait }
-import ./helpers { enter_height, position, problems }
+import ./helpers { enter_height, number, position, problems }
 
 with test_tabs
 
 const side = css("#side-view")
-
-fn number(tab: BrowserTab, selector: Str, attribute: Str) -> F64 {
-  tab.attribute(css(selector), attribute)?.to_float() else panic("it has no such number")
-}
 
 // Where a drawing has an antenna. The example's 1 is on leg A at 42 m, 10 on A at 46 m, 14 on B at
 // 42.5 m, and 17 on C at 40 m.

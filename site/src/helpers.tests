@@ -18,3 +18,7 @@ pub fn fill(tab: BrowserTab, entries: [(Str, Str)]) {
 }
 
 pub fn form_errors(tab: BrowserTab) -> List<Text> { tab.texts(css(".field-error, .form-error")) }
+
+pub fn number(tab: BrowserTab, selector: Str, attribute: Str) -> F64 {
+  tab.attribute(css(selector), attribute)?.to_float() else panic("it has no such number")
+}

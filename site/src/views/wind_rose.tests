@@ -1,5 +1,5 @@
 import test_tabs { css, open_tab }
-import ../helpers { enter_height }
+import ../helpers { enter_height, number }
 
 with test_tabs
 
@@ -22,4 +22,7 @@ test "only the directions that pass the allowance are marked" {
   enter_height(tab, "50")
   expect tab.texts(css(".wind .total.danger")) == ["838.0 of 835.0 kN·m"]
   expect tab.count(css(".excess")) == 1
+
+  // The worst wedge now reaches 136, so the allowance's circle is at 46 + 90 × 835 / 838.
+  expect number(tab, ".allowance", "r").is_near(135.68, 0.01)
 }
