@@ -113,6 +113,8 @@ body { background: var(--sidebar) }
 .fields .span-two { grid-column: span 2 }
 .fields .input input, .position .input input { width: 0; flex: 1 }
 .input { padding-inline-end: 10px }
+.input:has([aria-invalid="true"]) { border-color: var(--destructive) }
+.fields .field-error { display: block }
 .form-dialog footer { flex-wrap: wrap; justify-content: start }
 
 @media (min-width: 761px), print {

@@ -89,3 +89,11 @@ test "an edit isn't saved once another tab has deleted the antenna" {
   tab.click("Save")
   expect form_errors(tab) == ["That antenna is no longer in the plan."]
 }
+
+test "an error is shown below its own field" {
+  tab = open_tab("/")
+  tab.click("Add a newcomer")
+  tab.click("Save")
+  (field, error) = (tab.bounding_box("Name"), tab.bounding_boxes(css(".field-error"))[0])
+  expect error.x.is_near(field.x, 1.0) and error.y >= field.y + field.height
+}

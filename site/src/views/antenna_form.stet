@@ -6,7 +6,7 @@ import ../planner
 import ../rules/antenna { Antenna, Status }
 import ../rules/plan { Id }
 import ./antenna_entry { Entry, Kind }
-import ./number_field { LengthField, NumberField }
+import ./form_fields { Field, LengthField, NumberField }
 
 // `id` is none for a new antenna. `model` gives the fields their first values.
 pub view AntennaDialog(id: Id?, first_status: Status, model: Antenna?) {
@@ -54,23 +54,21 @@ view Fields(name: Str, first_status: Status, model: Antenna?) {
   var kind: Kind = if model?.body is some(:panel(_, _)) { :panel } else { :dish }
 
   <div class="fields">
-    <label>"Name" <input name="name" value={name} autocomplete="off" autofocus/></label>
-    <label>"Operator" <input name="operator" value={model?.operator else ""}/></label>
-    <label>
-      "Status"
+    <Field label="Name"><input name="name" value={name} autocomplete="off" autofocus/></Field>
+    <Field label="Operator"><input name="operator" value={model?.operator else ""}/></Field>
+    <Field label="Status">
       <select name="status" value={edit @status}>
         for choice in Status.all { <option value={choice.name}>{choice.label}</option> }
       </select>
-    </label>
+    </Field>
   </div>
   <div class="fields">
-    <label>
-      "Kind"
+    <Field label="Kind">
       <select name="kind" value={edit @kind}>
         <option value="dish">"Dish"</option>
         <option value="panel">"Sector panel"</option>
       </select>
-    </label>
+    </Field>
     <LengthField
       label={if @kind == :dish { "Diameter" } else { "Width" }}
       name="width"
@@ -116,12 +114,11 @@ view RangeFields(model: Antenna?) {
 }
 
 view MountFields(model: Antenna?) {
-  <label>
-    "Leg"
+  <Field label="Leg">
     <select name="leg" value={model?.mount?.leg.name else "a"}>
       for leg in planner.saved.site.tower.legs() { <option value={leg.name}>{leg.letter}</option> }
     </select>
-  </label>
+  </Field>
   <LengthField
     label="Height"
     name="height"

@@ -1,5 +1,4 @@
 // The controls that set a newcomer's leg and height without dragging.
-import icons { Icon }
 import ../placing
 import ../planner
 import ../rules/antenna { Antenna, Mount }
@@ -29,9 +28,7 @@ pub view Position(antenna: Antenna) {
         />
         "m"
       </span>
-      <button class="ghost" on.click={placing.put_at(none)}>
-        <Icon name={icons.arrow_down_to_line}/>"Take down"
-      </button>
+      <button class="small" on.click={placing.put_at(none)}>"Take down"</button>
     } else {
       <small class="muted">"Choose a leg, or drag it onto one."</small>
     }

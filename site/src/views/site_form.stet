@@ -4,7 +4,7 @@ import ../editor
 import ../rules/site { Site }
 import ../rules/tower { Leg, Shape, Tower }
 import ../rules/wind { Terrain }
-import ./number_field { LengthField, NumberField }
+import ./form_fields { Field, LengthField, NumberField }
 import ./site_entry { Entry }
 
 // `site` is none for a new one.
@@ -23,9 +23,9 @@ pub view SiteDialog(site: Site?) {
     }
     <form on.submit={save(form)}>
       <div class="fields">
-        <label class="span-two">
-          "Site name" <input name="name" value={site?.name else ""} autocomplete="off" autofocus/>
-        </label>
+        <Field label="Site name" class="span-two">
+          <input name="name" value={site?.name else ""} autocomplete="off" autofocus/>
+        </Field>
         <NumberField
           label="Allowance"
           unit="kN·m"
@@ -43,20 +43,18 @@ pub view SiteDialog(site: Site?) {
           initial={site.map(it => "{it.wind.speed}") else ""}
           hint="A gust at 10 m"
         />
-        <label class="span-two">
-          "Terrain"
+        <Field label="Terrain" class="span-two">
           <select name="terrain" value={site?.wind.terrain.name else "open"}>
             for terrain in Terrain.all { <option value={terrain.name}>{terrain.label}</option> }
           </select>
-        </label>
+        </Field>
       </div>
       <div class="fields">
-        <label>
-          "Cable ladder"
+        <Field label="Cable ladder">
           <select name="ladder" value={site?.ladder.name else "a"}>
             for leg in Leg.all { <option value={leg.name}>"On leg {leg.letter}"</option> }
           </select>
-        </label>
+        </Field>
         <LengthField
           label="Run from the cabinet"
           name="ground_run"
@@ -75,12 +73,11 @@ view TowerFields(tower: Tower?) {
   taper_end = if tower?.taper_end == tower?.height { none } else { tower?.taper_end }
 
   <div class="fields">
-    <label>
-      "Shape"
+    <Field label="Shape">
       <select name="shape" value={tower?.shape.name else "triangular"}>
         for shape in Shape.all { <option value={shape.name}>{shape.label}</option> }
       </select>
-    </label>
+    </Field>
     <LengthField label="Tower height" name="height" initial={tower?.height}/>
     <NumberField
       label="Bearing of leg A"

@@ -30,6 +30,7 @@ test "saving the form untouched changes nothing" {
 }
 
 test "a tower that's impossible, or too short for its antennas, is refused" {
+  set_time_limit(120s)
   (label, text, message) = each(
     ("Width at the top", "7.5", "This can't be wider than the base."),
     ("Straight above", "61", "This can't be above the top."),

@@ -85,11 +85,6 @@ pub view TopView() {
             d={@section.path(piece.footprint.beam.outline)}
           />
         }
-        if placing.judge is some(judge) {
-          for leg in @section.tower.legs() if leg != @scene.selected?.mount.leg {
-            <Ghost section={@section} judge={judge} mount={Mount { leg, height: @height }}/>
-          }
-        }
         for piece in @scene.seen_from_above(@section.height) {
           <TopPiece
             section={@section}
@@ -99,6 +94,11 @@ pub view TopView() {
               @is_on_antenna = true
             }
           />
+        }
+        if placing.judge is some(judge) {
+          for leg in @section.tower.legs() if leg != @scene.selected?.mount.leg {
+            <Ghost section={@section} judge={judge} mount={Mount { leg, height: @height }}/>
+          }
         }
       </g>
       for leg in @section.tower.legs() { <LegMark section={@section} leg={leg}/> }
