@@ -62,11 +62,29 @@ svg.dragging, svg.dragging .piece.piece { cursor: grabbing }
 
 body { background: var(--sidebar) }
 
-.panel { border: 1px solid var(--border); border-radius: var(--radius); background: var(--card); overflow: hidden; min-width: 0 }
-.panel > header { display: flex; align-items: center; gap: 10px; min-height: 40px; padding: 4px 8px 4px 14px }
+.panel {
+  border: 1px solid var(--border);
+  border-radius: var(--radius);
+  background: var(--card);
+  overflow: hidden;
+  min-width: 0;
+}
+.panel > header {
+  display: flex;
+  align-items: center;
+  gap: 10px;
+  min-height: 40px;
+  padding: 4px 8px 4px 14px;
+}
 .panel > header h2 { margin: 0; font-size: 1em; font-weight: 650; white-space: nowrap }
 .panel > header .end { margin-inline-start: auto }
-.panel > header small { flex: 1; overflow: hidden; white-space: nowrap; text-overflow: ellipsis; color: var(--muted-foreground) }
+.panel > header small {
+  flex: 1;
+  overflow: hidden;
+  white-space: nowrap;
+  text-overflow: ellipsis;
+  color: var(--muted-foreground);
+}
 
 .app { display: flex; flex-direction: column; height: 100dvh; min-height: 600px }
 .app > .alert { margin: 12px 12px 0 }
@@ -109,7 +127,12 @@ body { background: var(--sidebar) }
 .footnote { padding-top: 8px; color: var(--muted-foreground); font-size: 0.86em; line-height: 1.35 }
 
 .form-dialog { width: min(620px, 100vw - 24px); max-width: none }
-.fields { display: grid; grid-template-columns: repeat(3, minmax(0, 1fr)); gap: 12px; align-items: start }
+.fields {
+  display: grid;
+  grid-template-columns: repeat(3, minmax(0, 1fr));
+  gap: 12px;
+  align-items: start;
+}
 .fields .span-two { grid-column: span 2 }
 .fields .input input, .position .input input { width: 0; flex: 1 }
 .input { padding-inline-end: 10px }

@@ -1,12 +1,23 @@
 .caption { cursor: pointer; font-size: 12px; fill: var(--muted-foreground) }
 .caption.left { text-anchor: end }
 .caption line { stroke: var(--steel); stroke-dasharray: 1 3; pointer-events: none }
-.caption text { paint-order: stroke; stroke: var(--sky-middle); stroke-width: 3; stroke-linejoin: round }
+.caption text {
+  paint-order: stroke;
+  stroke: var(--sky-middle);
+  stroke-width: 3;
+  stroke-linejoin: round;
+}
 .caption .name { font-size: 14px; font-weight: 600; fill: var(--tone) }
 .caption.selected .name { text-decoration: underline }
 
 .leg-letter circle { fill: var(--foreground) }
-.leg-letter text { fill: var(--background); font-size: 12px; font-weight: 700; text-anchor: middle; dominant-baseline: central }
+.leg-letter text {
+  fill: var(--background);
+  font-size: 12px;
+  font-weight: 700;
+  text-anchor: middle;
+  dominant-baseline: central;
+}
 
 /* On a phone, only the names are large enough to read. */
 @media screen and (max-width: 500px) {

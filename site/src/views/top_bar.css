@@ -1,4 +1,12 @@
-.top-bar { display: flex; flex-wrap: wrap; align-items: center; gap: 4px 12px; padding: 6px 16px; border-bottom: 1px solid var(--border); background: var(--card) }
+.top-bar {
+  display: flex;
+  flex-wrap: wrap;
+  align-items: center;
+  gap: 4px 12px;
+  padding: 6px 16px;
+  border-bottom: 1px solid var(--border);
+  background: var(--card);
+}
 .logo { width: 26px; height: 26px; color: var(--primary-text) }
 hgroup { display: block; min-width: 0; line-height: 1.2 }
 hgroup p { margin: 0; color: var(--muted-foreground); font-size: 0.82em }
