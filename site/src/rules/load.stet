@@ -77,17 +77,6 @@ pub proof fn load_after(before: Plan, after: Plan, id: Id, antenna: Antenna, dir
     == load_from(before, direction)
       - wind.moment_on(before.antennas[id], from)
       + wind.moment_on(antenna, from)
-
-  map_sum_with(
-    before.antennas.entry_list(),
-    id,
-    antenna,
-    entry => wind.moment_on(entry.value, from),
-  )
-  prove load_from(before, direction)
-    == before.antennas.entry_list().sum(entry => wind.moment_on(entry.value, from))
-  prove load_from(after, direction)
-    == after.antennas.entry_list().sum(entry => wind.moment_on(entry.value, from))
 }
 
 // Marking an antenna for removal frees none of the allowance.

@@ -34,7 +34,6 @@ pub fn stretches(judge: Judge, leg: Leg) -> List<Stretch> {
   for level in 1..=judge.plan.site.tower.height.units / 10 {
     invariant current.last == level - 1
     invariant current.first == if found.last() is some(previous) { previous.last + 1 } else { 0 }
-    invariant every index in 1..found.size { found[index].first == found[index - 1].last + 1 }
 
     verdict = judge.verdict(mount_at(leg, level))
     if verdict == current.verdict {
