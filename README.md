@@ -86,5 +86,5 @@ The brief leaves these open. The review sheet gives the engineer the formulas.
 It uses Stet's look, tables, dialogs, tabs, menus, toasts, tooltips, shortcuts, icons, file button,
 undo history and zoom buttons. Two parts that might fit were left. The frame of extra/zoomable takes
 a drag for panning and magnifies a finished picture, but here a drag moves an antenna, and the names
-and the ruler are laid out again at each scale. extra/panes keeps its panes side by side, where
-these have to stack on a phone.
+and the ruler are laid out again at each scale. extra/panes fills a fixed box with its panes, but on
+a phone these panels are put in another order and scroll as one page.
