@@ -2,6 +2,7 @@ import ./antenna { Status }
 import ./fixtures { dish, on, plan_of, square_tower, test_site }
 import ./site { Site }
 import ./tower { Height, Leg }
+import ./units { Bearing }
 
 // On the test tower, each leg is 1.41 m from the middle and each arm ends 2.41 m from it.
 
@@ -26,6 +27,16 @@ test "a panel's beam spreads into steel that a dish's would miss" {
   narrow = Antenna { ..dish("Narrow", bearing: 135), body: :dish(0.3) }
   expect against([], narrow, on(:a, 20.0)) == []
   expect against([], Antenna { ..narrow, body: :panel(0.3, 2.0) }, on(:a, 20.0)) == [:steel_in_beam]
+}
+
+test "a panel's beam spreads by 32.5° to each side" {
+  // The tower's faces run from leg A at 135° and 225°, and this beam starts just clear of them.
+  panel = Antenna { ..dish("Panel"), body: :panel(0.3, 2.0), arm: 0.65 }
+  tower = Tower { ..square_tower, base_width: 20.0, top_width: 20.0 }
+  plan = plan_of([], site: Site { ..test_site, tower })
+  bearings: List<Bearing> = [102, 104, 256, 258]
+  expect bearings.map(bearing => obstructions(plan, 0, Antenna { ..panel, bearing }, on(:a, 20.0)))
+    == [[], [:steel_in_beam], [:steel_in_beam], []]
 }
 
 test "a wide dish on a short arm strikes the tower" {
@@ -62,6 +73,46 @@ test "dishes that are larger than their brackets can touch" {
   others = [large.at(on(:a, 20.0))]
   expect against(others, large, on(:a, 21.9)).has(:touches(1))
   expect against(others, large, on(:a, 22.3)) == []
+}
+
+test "an arm that crosses a beam blocks it, for the whole length of its bracket" {
+  // The beam crosses the east arm from 1.62 m to 3.60 m out, and the dish on it is at 4.41 m.
+  looking = Antenna { ..dish("Looking", bearing: 135), arm: 1.2 }
+  far_out = Antenna { ..dish("Far out", bearing: 90), arm: 3.0, bracket: 3.0 }
+  blocked: List<Height> = [17.81, 20.0, 22.19]
+  for height in blocked {
+    expect against([far_out.at(on(:b, 20.0))], looking, on(:a, height)) == [:beam_blocked_by(1)]
+    expect against([looking.at(on(:a, height))], far_out, on(:b, 20.0)) == [:blocks_beam_of(1)]
+  }
+
+  clear: List<Height> = [17.8, 22.2]
+  for height in clear {
+    expect against([far_out.at(on(:b, 20.0))], looking, on(:a, height)) == []
+  }
+}
+
+test "a dish that hangs into another's arm strikes it, whichever of them is asked" {
+  // The large one reaches down to 20 m, and the long arm passes under it up to 20.5 m.
+  large = Antenna { ..dish("Large", bearing: 90), body: :dish(2.0), arm: 1.5 }
+  far_out = Antenna { ..dish("Far out"), body: :dish(0.3), arm: 3.0 }
+  expect against([far_out.at(on(:a, 20.0))], large, on(:a, 21.49)).has(:touches(1))
+  expect against([large.at(on(:a, 21.49))], far_out, on(:a, 20.0)).has(:touches(1))
+  expect not against([far_out.at(on(:a, 20.0))], large, on(:a, 21.5)).has(:touches(1))
+}
+
+test "the steel is in the way above the end of the taper too" {
+  tower = Tower { ..square_tower, base_width: 6.0, taper_end: 10.0 }
+  plan = plan_of([], site: Site { ..test_site, tower })
+  expect obstructions(plan, 0, dish("South", bearing: 180), on(:a, 39.5)) == [:steel_in_beam]
+}
+
+test "a beam reaches right across the widest tower" {
+  // The arms end 17.14 m north and east of the middle, which is 24.2 m apart.
+  tower = Tower { ..square_tower, base_width: 20.0, top_width: 20.0 }
+  target = Antenna { ..dish("Target", bearing: 90).at(on(:b, 20.0)), arm: 3.0 }
+  looking = Antenna { ..dish("Looking", bearing: 135), arm: 3.0 }
+  plan = plan_of([target], site: Site { ..test_site, tower })
+  expect obstructions(plan, 0, looking, on(:a, 20.0)) == [:beam_blocked_by(1)]
 }
 
 test "an antenna isn't in its own way" {

@@ -2,11 +2,11 @@
 import ./antenna { Antenna, Body, Mount }
 import ./geometry { Point, Solid, origin, strip }
 import ./tower { Tower }
-import ./units { to_float }
+import ./units { Metres, to_float }
 import ./wind { depth_of }
 
-// A beam needs this much room on every side of the antenna's face, in metres.
-pub const beam_margin = 0.2
+// A beam needs this much room on every side of the antenna's face.
+pub const beam_margin: Metres = 0.2
 
 // A panel serves a sector, so its beam spreads by this many degrees to each side.
 pub const panel_spread = 32.5
@@ -28,33 +28,50 @@ pub data Footprint {
   beam: Solid,
 }
 
+// The most height that an antenna, its arm and its beam take, in centimetres.
+pub spec fn headroom(antenna: Antenna) -> Int {
+  max(antenna.body.length().units + 2 * beam_margin.units, antenna.bracket.units)
+}
+
+// Whether a solid is within a band that's this many centimetres tall, with its middle at the mount.
+pub spec fn stays_near(solid: Solid, mount: Mount, centimetres: Int) -> Bool {
+  opaque
+  -10.0 <= solid.bottom <= solid.top <= 160.0
+    and solid.bottom * 200.0 >= F64(2 * mount.height.units - centimetres) - 0.001
+    and solid.top * 200.0 <= F64(2 * mount.height.units + centimetres) + 0.001
+}
+
 pub fn footprint(tower: Tower, antenna: Antenna, mount: Mount) -> Footprint {
+  claim stays_near(result.arm, mount, headroom(antenna))
+  claim stays_near(result.body, mount, headroom(antenna))
+  claim stays_near(result.beam, mount, headroom(antenna))
+
   height = to_float(mount.height)
   (leg, outward) = (tower.leg_at(mount.leg, height), tower.leg_bearing(mount.leg))
   (reach, aim) = (to_float(antenna.arm), F64(antenna.bearing))
-  (width, length) = (to_float(antenna.body.width()), to_float(antenna.body.length()))
+  (width, length) = (to_float(antenna.body.width()), antenna.body.length())
   pivot = leg.toward(outward, reach)
   depth = depth_of(antenna.body)
   face = pivot.toward(aim, depth)
   Footprint {
     pivot,
     face,
-    arm: centred(
-      strip(leg, outward, reach, arm_width, arm_width),
-      height,
-      to_float(antenna.bracket),
-    ),
-    body: centred(strip(pivot, aim, depth, width, width), height, length),
-    beam: centred(beam_outline(antenna.body, face, aim), height, length + 2.0 * beam_margin),
+    arm: centred(strip(leg, outward, reach, arm_width, arm_width), mount, antenna.bracket),
+    body: centred(strip(pivot, aim, depth, width, width), mount, length),
+    beam: centred(beam_outline(antenna.body, face, aim), mount, length + beam_margin * 2),
   }
 }
 
-fn centred(take outline: List<Point>, height: F64, length: F64) -> Solid {
-  Solid { outline, bottom: height - length / 2.0, top: height + length / 2.0 }
+fn centred(take outline: List<Point>, mount: Mount, length: Metres) -> Solid {
+  require 0.0 <= length <= 10.0
+  claim every tall in length.units..=1000 { stays_near(result, mount, tall) }
+
+  (middle, half) = (to_float(mount.height), to_float(length) / 2.0)
+  Solid { outline, bottom: middle - half, top: middle + half }
 }
 
 fn beam_outline(body: Body, face: Point, aim: F64) -> List<Point> {
-  width = to_float(body.width()) + 2.0 * beam_margin
+  width = to_float(body.width() + beam_margin * 2)
   spread = if body is :panel(_, _) { beam_reach * panel_spread.to_radians().tan() } else { 0.0 }
   strip(face, aim, beam_reach, width, width + 2.0 * spread)
 }
