@@ -12,6 +12,12 @@ pub type Direction = Int where 0 <= it < direction_count
 // The bearing that the wind comes from.
 pub fn wind_from(direction: Direction) -> Bearing { direction * direction_step }
 
+// The tested winds go right round the compass, 15° apart.
+pub proof fn winds_go_right_round() {
+  claim direction_count == 24
+  claim every direction: Direction { wind_from(direction) == 15 * direction }
+}
+
 // Every antenna on the tower counts in full. None is taken to shelter another.
 pub fn load_from(plan: Plan, direction: Direction) -> Int {
   plan.antennas.values().sum(antenna => plan.site.wind.moment_on(antenna, wind_from(direction)))

@@ -15,6 +15,8 @@ pub type Plan { pub readonly site: Site, pub readonly antennas: Map<Id, Antenna>
   // Every bracket is wholly on a leg that the tower has.
   claim every _, antenna in @antennas { antenna.fits(@site.tower) }
   claim every id, _ in @antennas { id < @next_id }
+  // Only `amend` can turn an antenna. That goes for a method that's added later too.
+  claim every pub method except [amend] { @keeps_aims_of(old self) }
 
 // Saved text that breaks one of those claims isn't read.
 pub Plan is Json
@@ -41,6 +43,13 @@ pub spec fn Plan.is_like(self, before: Plan, id: Id, antenna: Antenna) -> Bool {
     and @antennas.entry_list() == SpecMap.of(before.antennas).with_entry(id, antenna).entry_list()
 }
 
+// Whether each antenna that's in both plans has the same bearing in both.
+pub spec fn Plan.keeps_aims_of(self, before: Plan) -> Bool {
+  every id, was in before.antennas {
+    if @antennas.get(id) is some(now) { now.bearing == was.bearing }
+  }
+}
+
 pub fn Plan.objection_to(self, id: Id, antenna: Antenna) -> Refusal? {
   claim (result is none) == @has_room(id, antenna)
 
@@ -64,7 +73,7 @@ pub fn Plan.add(edit self, antenna: Antenna) -> ignorable Id {
   id
 }
 
-// Replaces what was entered about an antenna. This is the only way to change a bearing.
+// Replaces what was entered about an antenna. This is the only method that can change a bearing.
 pub fn Plan.amend(edit self, id: Id, antenna: Antenna) {
   claim succeeds == (old @antennas.has(id) and (old self).has_room(id, antenna))
   claim if fails { identical(self, old self) } else { @antennas.get(id) == antenna }
@@ -134,4 +143,23 @@ pub proof fn brackets_have_room(plan: Plan, first: Id, second: Id) {
       and here.leg == there.leg {
     2 * (here.height.units - there.height.units).abs() >= a.bracket.units + b.bracket.units
   }
+}
+
+// What it takes for there to be room, in the same terms. So a bracket is never let off the tower or
+// onto another, and it's never refused for any other reason.
+pub proof fn room_is_exact(plan: Plan, id: Id, antenna: Antenna) {
+  spec tower = plan.site.tower
+  spec bracket = antenna.bracket.units
+  claim plan.has_room(id, antenna)
+    == if antenna.mount is some(here) {
+      (here.leg != :d or tower.shape == :square)
+        and bracket <= 2 * here.height.units <= 2 * tower.height.units - bracket
+        and every other_id, other in plan.antennas {
+          if other_id != id and other.mount is some(there) and there.leg == here.leg {
+            2 * (here.height.units - there.height.units).abs() >= bracket + other.bracket.units
+          }
+        }
+    } else {
+      true
+    }
 }
