@@ -7,12 +7,27 @@ import widgets/tooltips
 import ./editor
 import ./plan_files
 import ./planner
+import ./rules/plan { Plan }
 import ./views/antenna_form { AntennaDialog }
 import ./views/equipment { Equipment }
 import ./views/review { Review }
 import ./views/site_form { SiteDialog }
 import ./views/top_bar { TopBar }
 import ./views/workbench { Workbench }
+
+// A bearing changes only in the edit form, or when the whole plan is replaced or a step is undone.
+// These hold for every handler and task, and `planner.change` is proved to turn nothing.
+claim never uses Plan.amend except [Plan.move, planner.amend]
+claim never uses planner.amend except [AntennaDialog]
+claim never uses planner.replace except [SiteDialog, plan_files.offer]
+
+claim never uses Storage.set except [
+  planner.change,
+  planner.amend,
+  planner.replace,
+  planner.step_back,
+  planner.step_forward,
+]
 
 table Screen | label: Str {
   plan       | "Plan"

@@ -24,18 +24,16 @@ pub fn open_antenna(id: Id) {
 pub fn close() { @form = none }
 
 // A refusal becomes the form's error, so that what was typed stays.
-fn submit(make_change: fn(edit Plan) fails Refusal) {
-  planner.change(make_change) catch refusal { fail calls.invalid(wording.refusal(refusal)) }
-}
+fn form_error(refusal: Refusal) -> calls.CallError { calls.invalid(wording.refusal(refusal)) }
 
 pub fn add(antenna: Antenna) {
   var id = 0
-  submit(plan => id = plan.add(antenna))
+  planner.change(plan => id = plan.add(antenna)) catch refusal { fail form_error(refusal) }
   viewpoint.go_to(id)
 }
 
 pub fn amend(id: Id, antenna: Antenna) {
-  submit(plan => plan.amend(id, antenna))
+  planner.amend(id, antenna) catch refusal { fail form_error(refusal) }
   viewpoint.go_to(id)
 }
 
@@ -46,12 +44,14 @@ pub fn delete(id: Id) {
   toasts.show("Deleted {name}. Undo brings it back.")
 }
 
-pub fn change_site(site: Site) { submit(plan => plan.change_site(site)) }
+pub fn change_site(site: Site) {
+  planner.change(plan => plan.change_site(site)) catch refusal { fail form_error(refusal) }
+}
 
 pub fn start_site(site: Site) { replace_plan(Plan(site)) }
 
 pub fn replace_plan(next: Plan) {
-  planner.change(plan => plan = next)
+  planner.replace(next)
   viewpoint.start_over()
 }
 

@@ -2,7 +2,7 @@
 import storage
 import extra/undo
 import ./example
-import ./rules/antenna { Mount }
+import ./rules/antenna { Antenna, Mount }
 import ./rules/plan { Id, Plan }
 
 live store = storage.slot(
@@ -29,6 +29,8 @@ pub live can_undo = @history.can_undo()
 pub live can_redo = @history.can_redo()
 
 fn with_trial(take plan: Plan, tried: Trial?) -> Plan {
+  claim result.keeps_aims_of(old plan)
+
   if tried is some(it) {
     plan.move(it.id, it.mount) catch _ { return plan }
   }
@@ -43,7 +45,28 @@ pub fn end_trial() { @trial = none }
 pub fn change<E>(make_change: fn(edit Plan) fails E) fails E {
   end_trial()
   var next = copy @saved
+  spec before = next
   make_change(edit next)
+
+  // Each caller has to prove that its change turns no antenna.
+  proved require next.keeps_aims_of(before)
+  keep(next)
+}
+
+// Corrects what was entered about an antenna, which may be its bearing.
+pub fn amend(id: Id, antenna: Antenna) {
+  end_trial()
+  var next = copy @saved
+  next.amend(id, antenna)
+  keep(next)
+}
+
+pub fn replace(next: Plan) {
+  end_trial()
+  keep(next)
+}
+
+fn keep(next: Plan) {
   if next == @saved { return }
   @history.record(@saved)
   @store.set(next)

@@ -7,6 +7,8 @@ import ./survey { survey }
 // largest. Returns those that had none. It doesn't go back to try other orders, so it may miss an
 // arrangement that would fit them all.
 pub fn fit_all(edit plan: Plan) -> List<Id> {
+  claim plan.keeps_aims_of(old plan)
+
   var waiting = plan.antennas.keys().filter(id => plan.antennas[id].status == :newcomer)
   waiting.sort_by(id => -area_of(plan, id))
   for id in waiting { plan.move(id, none) }
