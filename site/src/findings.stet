@@ -1,14 +1,25 @@
 // What the checks say about an antenna where it is now, in words.
 import ./rules/antenna { Antenna, Mount }
-import ./rules/clearance { Obstruction, obstructions }
-import ./rules/load { loads, peak_of, wind_from }
+import ./rules/clearance { Obstruction, is_clear, obstructions }
+import ./rules/judge { Judge, works }
+import ./rules/load { is_within_allowance, loads, peak_of, wind_from }
 import ./rules/plan { Id, Plan }
 import ./wording { degrees, kilonewton_metres, metres }
 
 pub data Finding { is_fine: Bool, text: Text }
 
+// Equipment that's already there is judged only by its clearance.
+spec fn passes(plan: Plan, id: Id) -> Bool {
+  antenna = plan.antennas.get(id) else return false
+  mount = antenna.mount else return false
+  if antenna.status == :newcomer { works(plan, id) } else { is_clear(plan, id, antenna, mount) }
+}
+
 // There are none for an antenna that's off the tower.
 pub fn findings(plan: Plan, id: Id) -> List<Finding> {
+  claim result.is_empty() == (plan.antennas.get(id)?.mount is none)
+  claim result.is_empty() or result.all(finding => finding.is_fine) == passes(plan, id)
+
   antenna = plan.antennas.get(id) else return []
   mount = antenna.mount else return []
   var found = obstructions(plan, id, antenna, mount)
@@ -50,6 +61,8 @@ fn height_finding(antenna: Antenna, mount: Mount) -> Finding {
 }
 
 fn load_finding(plan: Plan) -> Finding {
+  claim result.is_fine == is_within_allowance(plan)
+
   peak = peak_of(loads(plan))
   excess = peak.load - plan.site.limit()
   if excess <= 0 {
@@ -69,6 +82,9 @@ pub table Outcome | label: Str {
 }
 
 pub fn outcome(plan: Plan, id: Id) -> Outcome {
+  claim (result == :unplaced) == (plan.antennas.get(id)?.mount is none)
+  claim (result == :sound) == passes(plan, id)
+
   found = findings(plan, id)
   if found.is_empty() {
     :unplaced
@@ -76,5 +92,20 @@ pub fn outcome(plan: Plan, id: Id) -> Outcome {
     :sound
   } else {
     :faulty
+  }
+}
+
+// A newcomer's badge says "Works" just where the search for mounts would say "Workable".
+pub proof fn badge_agrees_with_verdict(judge: Judge) {
+  claim if judge.antenna.status == :newcomer
+      and judge.antenna.mount is some(mount)
+      and outcome(judge.plan, judge.id) returns badge
+      and judge.verdict(mount) returns verdict {
+    (badge == :sound) == (verdict == :workable)
+  }
+
+  if judge.antenna.mount is some(mount) {
+    prove judge.antenna.at(mount) == judge.antenna
+    prove judge.would_work(mount) == works(judge.plan, judge.id)
   }
 }

@@ -25,3 +25,19 @@ test "each of two antennas names the other" {
   expect problems(plan, 1) == ["Target is in its beam."]
   expect problems(plan, 2) == ["It's in the beam of Looking (awaiting removal)."]
 }
+
+test "a strike is a problem, whether it's on the steel or on another antenna" {
+  wide = Antenna { ..dish("Wide", bearing: 90).at(on(:a, 20.0)), body: :dish(2.4) }
+  expect problems(plan_of([wide]), 1).has("It would strike the tower's steel.")
+
+  large = Antenna { ..dish("Large"), body: :dish(2.0) }
+  plan = plan_of([large.at(on(:a, 20.0)), Antenna { ..large.at(on(:a, 21.9)), name: "Above" }])
+  expect problems(plan, 1).has("It would strike Above.")
+}
+
+test "an overload is a problem for a newcomer, but not for what's already there" {
+  installed = Antenna { ..dish("Old").at(on(:a, 20.0)), status: :installed }
+  site = Site { ..test_site, allowance: 30.0 }
+  plan = plan_of([installed, dish("New").at(on(:a, 30.0))], site: site)
+  expect [1, 2].map(id => outcome(plan, id)) == [:sound, :faulty]
+}

@@ -3,22 +3,38 @@ import csv
 import ./findings { outcome }
 import ./rules/antenna { Antenna, Mount }
 import ./rules/cable { cable_length }
-import ./rules/judge { Judge }
-import ./rules/load { is_overloaded, most_added_by, peak_of }
+import ./rules/judge { Judge, works }
+import ./rules/load { is_overloaded, is_within_allowance, most_added_by, peak_of }
 import ./rules/plan { Id, Plan }
 import ./rules/survey { survey }
 import ./wording
 
 pub fn newcomer_ids(plan: Plan) -> List<Id> {
+  claim every id: Id {
+    result.has(id) == (plan.antennas.get(id)?.status == :newcomer)
+  }
+
   plan.antennas.keys().filter(id => plan.antennas[id].status == :newcomer)
 }
 
 // What keeps the plan from being ready, in a sentence each.
 pub fn reservations(plan: Plan) -> List<Text> {
+  // The sheet is green just when there are none.
+  spec has_newcomer = any _, antenna in plan.antennas { antenna.status == :newcomer }
+  spec all_work = every id, antenna in plan.antennas {
+    antenna.status != :newcomer or works(plan, id)
+  }
+
+  claim result.is_empty() == (is_within_allowance(plan) and has_newcomer and all_work)
+
   var found = List<Text>()
   if is_overloaded(plan) { found.push("The load is over the allowance.") }
-  if newcomer_ids(plan).is_empty() { found.push("There are no newcomers.") }
-  for id in newcomer_ids(plan) {
+  ids = newcomer_ids(plan)
+  if ids.is_empty() { found.push("There are no newcomers.") }
+  spec began_empty = found.is_empty()
+  for at, id in ids {
+    invariant found.is_empty() == (began_empty and every done in ids[..at] { works(plan, done) })
+
     name = plan.antennas[id].name
     match outcome(plan, id) {
       :unplaced => found.push("{name} isn't placed, so its load isn't counted.")

@@ -62,6 +62,14 @@ pub fn footprint(tower: Tower, antenna: Antenna, mount: Mount) -> Footprint {
   }
 }
 
+// Neither an antenna's status nor where it is now makes a difference to its footprint at a mount.
+pub proof fn same_shape(tower: Tower, antenna: Antenna, other: Antenna) {
+  require other == Antenna { ..antenna, status: other.status, mount: other.mount }
+  claim every mount: Mount {
+    identical(footprint(tower, other, mount), footprint(tower, antenna, mount))
+  }
+}
+
 fn centred(take outline: List<Point>, mount: Mount, length: Metres) -> Solid {
   require 0.0 <= length <= 10.0
   claim every tall in length.units..=1000 { stays_near(result, mount, tall) }

@@ -1,7 +1,8 @@
 // Decides whether a mount would work for a newcomer, with everything else left where it is.
 import ./antenna { Antenna, Mount }
-import ./clearance { obstructions }
-import ./load { Direction, direction_count, load_from, wind_from }
+import ./clearance { is_clear, obstructions }
+import ./footprint
+import ./load { Direction, direction_count, is_within_allowance, load_from, wind_from }
 import ./plan { Id, Plan }
 
 // Where several things are wrong, the verdict is the first of them.
@@ -53,7 +54,7 @@ pub fn Judge.loads_with(self, mount: Mount) -> List<Int> {
 pub spec fn Judge.would_work(self, mount: Mount) -> Bool {
   @plan.has_room(@id, @antenna.at(mount))
     and @antenna.lowest <= mount.height <= @antenna.highest
-    and obstructions(@plan, @id, @antenna, mount).is_empty()
+    and is_clear(@plan, @id, @antenna, mount)
     and every direction: Direction {
       @load_with(mount, direction) <= @plan.site.allowance.units * 100
     }
@@ -76,11 +77,45 @@ pub fn Judge.verdict(self, mount: Mount) -> Verdict {
 // totalled afresh, is within the allowance from every direction.
 pub proof fn working_mount_never_overloads(judge: Judge, mount: Mount, after: Plan) {
   require judge.would_work(mount), after.is_like(judge.plan, judge.id, judge.antenna.at(mount))
-  claim load.is_within_allowance(after)
+  claim is_within_allowance(after)
 
   prove every direction: Direction {
     load_from(after, direction) == judge.load_with(mount, direction)
   } by {
     load.load_after(judge.plan, after, judge.id, judge.antenna.at(mount), direction)
   }
+}
+
+// What "Works" means for a newcomer, in terms of the plan alone. Its bracket has room in any plan.
+pub spec fn works(plan: Plan, id: Id) -> Bool {
+  antenna = plan.antennas.get(id) else return false
+  mount = antenna.mount else return false
+  is_clear(plan, id, antenna, mount)
+    and antenna.lowest <= mount.height <= antenna.highest
+    and is_within_allowance(plan)
+}
+
+// A mount is judged to work just when the newcomer works once it has been moved there.
+pub proof fn verdict_comes_true(judge: Judge, mount: Mount, after: Plan) {
+  spec moved = Antenna { ..judge.antenna, mount }
+
+  require after.is_like(judge.plan, judge.id, moved)
+
+  claim judge.would_work(mount) == works(after, judge.id)
+
+  prove every direction: Direction {
+    load_from(after, direction) == judge.load_with(mount, direction)
+  } by {
+    load.load_after(judge.plan, after, judge.id, moved, direction)
+  }
+
+  footprint.same_shape(after.site.tower, judge.antenna, moved)
+  prove after.antennas.get(judge.id) == moved
+  prove every id: Id {
+    id == judge.id or after.antennas.get(id) == judge.plan.antennas.get(id)
+  }
+
+  prove judge.plan.has_room(judge.id, moved)
+  prove is_clear(after, judge.id, moved, mount)
+    == is_clear(judge.plan, judge.id, judge.antenna, mount)
 }
