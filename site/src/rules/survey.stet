@@ -9,7 +9,11 @@ import ./units { Metres }
 // A height, as a count of tenths of a metre.
 pub type Level = Int where 0 <= it <= 1500
 
-pub fn mount_at(leg: Leg, level: Level) -> Mount { Mount { leg, height: Metres.units(level * 10) } }
+pub fn mount_at(leg: Leg, level: Level) -> Mount {
+  claim result.leg == leg and result.height.units == 10 * level
+
+  Mount { leg, height: Metres.units(level * 10) }
+}
 
 // An unbroken run of levels on one leg that all get the same verdict.
 pub data Stretch { leg: Leg, first: Level, last: Level, verdict: Verdict } where first <= last
@@ -20,11 +24,21 @@ spec fn is_true_of(stretch: Stretch, judge: Judge) -> Bool {
   }
 }
 
+spec fn is_covered(stretches: [Stretch], leg: Leg, level: Int) -> Bool {
+  any stretch in stretches {
+    stretch.leg == leg and stretch.first <= level <= stretch.last
+  }
+}
+
 // The stretches of one leg, from the ground to the top.
 pub fn stretches(judge: Judge, leg: Leg) -> List<Stretch> {
   claim every stretch in result { stretch.leg == leg and is_true_of(stretch, judge) }
 
   // No level is skipped.
+  claim every level in 0..=judge.plan.site.tower.height.units / 10 {
+    is_covered(result, leg, level)
+  }
+
   claim result.first()?.first == 0
     and result.last()?.last == judge.plan.site.tower.height.units / 10
   claim every index in 1..result.size { result[index].first == result[index - 1].last + 1 }
@@ -34,6 +48,7 @@ pub fn stretches(judge: Judge, leg: Leg) -> List<Stretch> {
   for level in 1..=judge.plan.site.tower.height.units / 10 {
     invariant current.last == level - 1
     invariant current.first == if found.last() is some(previous) { previous.last + 1 } else { 0 }
+    invariant every done in 0..current.first { is_covered(found, leg, done) }
 
     verdict = judge.verdict(mount_at(leg, level))
     if verdict == current.verdict {
@@ -58,7 +73,7 @@ pub data Suggestion {
   peak: Int,
 }
 
-spec fn is_sound(suggestion: Suggestion, judge: Judge) -> Bool {
+pub spec fn is_sound(suggestion: Suggestion, judge: Judge) -> Bool {
   judge.would_work(suggestion.mount) and every level: Level {
     mount = mount_at(suggestion.mount.leg, level)
     if suggestion.mount.height <= mount.height <= suggestion.up_to { judge.would_work(mount) }
@@ -70,15 +85,33 @@ pub type Survey {
   pub readonly suggestions: List<Suggestion>,
 }
 
+// Whether a mount is in one of the stretches that are suggested.
+pub spec fn Survey.offers(self, mount: Mount) -> Bool {
+  any it in @suggestions {
+    it.mount.leg == mount.leg and it.mount.height <= mount.height <= it.up_to
+  }
+}
+
 // The suggestions are in order of load, and then of cable.
 pub fn survey(judge: Judge) -> Survey {
   claim every suggestion in result.suggestions { is_sound(suggestion, judge) }
   claim every stretch in result.stretches { is_true_of(stretch, judge) }
   claim result.suggestions.size == result.stretches.count(stretch => stretch.verdict == :workable)
 
+  // Every step of every leg that works is offered, and no other.
+  claim every leg: Leg {
+    every level: Level {
+      result.offers(mount_at(leg, level)) == judge.would_work(mount_at(leg, level))
+    }
+  }
+
   var all = List<Stretch>()
-  for leg in judge.plan.site.tower.legs() {
+  legs = judge.plan.site.tower.legs()
+  for at, leg in legs {
     invariant every stretch in all { is_true_of(stretch, judge) }
+    invariant every done in legs[..at] {
+      every level in 0..=judge.plan.site.tower.height.units / 10 { is_covered(all, done, level) }
+    }
 
     all.append(stretches(judge, leg))
   }
@@ -86,11 +119,30 @@ pub fn survey(judge: Judge) -> Survey {
   var suggestions =
     all.filter(stretch => stretch.verdict == :workable).map(stretch => suggest(judge, stretch))
   suggestions.sort_by(suggestion => (suggestion.peak, suggestion.cable))
-  Survey { stretches: all, suggestions }
+  found = Survey { stretches: all, suggestions }
+  prove every stretch in found.stretches {
+    stretch.verdict != :workable or found.suggestions.has(suggest(judge, stretch))
+  }
+
+  prove every leg: Leg {
+    every level: Level {
+      if judge.would_work(mount_at(leg, level)) { is_covered(found.stretches, leg, level) }
+    }
+  }
+
+  prove every stretch in found.stretches {
+    every level in stretch.first..=stretch.last {
+      stretch.verdict != :workable or found.offers(mount_at(stretch.leg, level))
+    }
+  }
+
+  found
 }
 
 fn suggest(judge: Judge, stretch: Stretch) -> Suggestion {
   claim if stretch.verdict == :workable and is_true_of(stretch, judge) { is_sound(result, judge) }
+  claim result.mount == mount_at(stretch.leg, stretch.first)
+  claim result.up_to.units == 10 * stretch.last
 
   mount = mount_at(stretch.leg, stretch.first)
   Suggestion {
