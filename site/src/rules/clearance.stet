@@ -1,6 +1,6 @@
 // What's in an antenna's way, and what it's in the way of.
 import ./antenna { Antenna, Mount }
-import ./footprint { Footprint, footprint, headroom, meets_steel, stays_near }
+import ./footprint { Footprint, footprint, headroom, meets_steel, same_shape, stays_near }
 import ./geometry { Solid }
 import ./plan { Id, Plan }
 import ./tower { Tower }
@@ -50,10 +50,35 @@ pub spec fn is_clear(plan: Plan, id: Id, antenna: Antenna, mount: Mount) -> Bool
     }
 }
 
+// Whether one obstruction is really there.
+spec fn Obstruction.applies(self, plan: Plan, id: Id, mine: Footprint) -> Bool {
+  tower = plan.site.tower
+  match self {
+    :steel_in_beam => meets_steel(tower, mine.beam)
+    :touches_steel => meets_steel(tower, mine.body)
+    :beam_blocked_by(other_id) | :blocks_beam_of(other_id) | :touches(other_id) => other_id != id
+      and plan.antennas.get(other_id) is some(other)
+      and other.mount is some(there)
+      and @is_between(mine, footprint(tower, other, there))
+  }
+}
+
+spec fn Obstruction.is_between(self, mine: Footprint, theirs: Footprint) -> Bool {
+  match self {
+    :steel_in_beam | :touches_steel => false
+    :beam_blocked_by(_) => not keeps_out_of(theirs, mine.beam)
+    :blocks_beam_of(_) => not keeps_out_of(mine, theirs.beam)
+    :touches(_) => not keeps_out_of(mine, theirs.body) or not keeps_out_of(mine, theirs.arm)
+  }
+}
+
 // What would be wrong if the antenna with this id were at `mount`. Every other antenna on the tower
 // is considered, whatever its status.
 pub fn obstructions(plan: Plan, id: Id, antenna: Antenna, mount: Mount) -> List<Obstruction> {
   claim result.is_empty() == is_clear(plan, id, antenna, mount)
+  claim every it: Obstruction {
+    result.has(it) == it.applies(plan, id, footprint(plan.site.tower, antenna, mount))
+  }
 
   tower = plan.site.tower
   mine = footprint(tower, antenna, mount)
@@ -67,6 +92,10 @@ pub fn obstructions(plan: Plan, id: Id, antenna: Antenna, mount: Mount) -> List<
     }
 
     invariant found.is_empty() == (misses_steel and misses_those_done)
+    invariant every it: Obstruction {
+      is_to_come = it.other() is some(named) and _rest.has(named)
+      found.has(it) == (it.applies(plan, id, mine) and not is_to_come)
+    }
 
     other_mount = other.mount else continue
     proof far_apart_is_clear(tower, antenna, mount, other, other_mount)
@@ -79,6 +108,9 @@ pub fn obstructions(plan: Plan, id: Id, antenna: Antenna, mount: Mount) -> List<
 
 fn clashes(mine: Footprint, theirs: Footprint, other_id: Id) -> List<Obstruction> {
   claim result.is_empty() == keep_apart(mine, theirs)
+  claim every it: Obstruction {
+    result.has(it) == (it.other() == other_id and it.is_between(mine, theirs))
+  }
 
   var found = List<Obstruction>()
   if theirs.is_in(mine.beam) { found.push(:beam_blocked_by(other_id)) }
@@ -132,5 +164,34 @@ proof fn passes_by(
 pub proof fn clearance_is_mutual(tower: Tower, first: Antenna, second: Antenna) {
   claim if first.mount is some(here) and second.mount is some(there) {
     is_clear_of(tower, first, here, second) == is_clear_of(tower, second, there, first)
+  }
+}
+
+// Marking an antenna for removal takes away no obstruction, and adds none.
+pub proof fn leaving_still_obstructs(
+  before: Plan,
+  after: Plan,
+  marked_id: Id,
+  id: Id,
+  antenna: Antenna,
+  mount: Mount,
+) {
+  require before.antennas.has(marked_id), before.antennas[marked_id].mount is not none
+
+  spec marked = Antenna { ..before.antennas[marked_id], status: :leaving }
+
+  require after.is_like(before, marked_id, marked)
+
+  claim every it: Obstruction {
+    obstructions(after, id, antenna, mount).has(it)
+      == obstructions(before, id, antenna, mount).has(it)
+  }
+
+  claim is_clear(after, id, antenna, mount) == is_clear(before, id, antenna, mount)
+
+  same_shape(before.site.tower, before.antennas[marked_id], marked)
+  prove after.antennas.get(marked_id) == marked
+  prove every other: Id {
+    other == marked_id or after.antennas.get(other) == before.antennas.get(other)
   }
 }

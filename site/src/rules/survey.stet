@@ -1,8 +1,10 @@
 // Tries a newcomer at every tenth of a metre on every leg, and suggests the mounts that work.
-import ./antenna { Mount }
+import ./antenna { Antenna, Mount }
 import ./cable { cable_length }
+import ./clearance
 import ./judge { Judge, Verdict }
-import ./load { peak_of }
+import ./load { Direction, peak_of }
+import ./plan { Id }
 import ./tower { Leg }
 import ./units { Metres }
 
@@ -151,4 +153,42 @@ fn suggest(judge: Judge, stretch: Stretch) -> Suggestion {
     cable: cable_length(judge.plan.site, judge.antenna, mount),
     peak: peak_of(judge.loads_with(mount)).load,
   }
+}
+
+// Marking an antenna for removal changes nothing that's offered to a newcomer.
+pub proof fn leaving_frees_no_mount(
+  before: Judge,
+  after: Judge,
+  marked_id: Id,
+  leg: Leg,
+  level: Level,
+) {
+  require before.id == after.id, before.id != marked_id
+  require before.plan.antennas.has(marked_id), before.plan.antennas[marked_id].mount is not none
+
+  spec marked = Antenna { ..before.plan.antennas[marked_id], status: :leaving }
+
+  require after.plan.is_like(before.plan, marked_id, marked)
+
+  spec mount = mount_at(leg, level)
+  claim after.would_work(mount) == before.would_work(mount)
+  claim survey(after).offers(mount) == survey(before).offers(mount)
+
+  prove after.plan.antennas.get(marked_id) == marked
+  prove every id: Id {
+    id == marked_id or after.plan.antennas.get(id) == before.plan.antennas.get(id)
+  }
+
+  prove after.antenna == before.antenna
+  clearance.leaving_still_obstructs(
+    before.plan, after.plan, marked_id, before.id, before.antenna, mount,
+  )
+  prove every direction: Direction {
+    after.load_with(mount, direction) == before.load_with(mount, direction)
+  } by {
+    load.leaving_still_counts(before.plan, after.plan, marked_id, direction)
+  }
+
+  prove after.plan.has_room(before.id, before.antenna.at(mount))
+    == before.plan.has_room(before.id, before.antenna.at(mount))
 }
