@@ -1,28 +1,128 @@
 // Places all of the newcomers at once.
-import ./judge { Judge }
+import ./antenna { Antenna, Mount }
+import ./judge { Judge, verdict_comes_true, working_mount_spoils_nothing, works }
+import ./load { Direction, load_after, load_from }
 import ./plan { Id, Plan }
-import ./survey { survey }
+import ./survey { Level, mount_at, survey }
+import ./tower { Leg }
 
 // Takes every newcomer down, and then puts each at its first suggested mount, starting with the
 // largest. Returns those that had none. It doesn't go back to try other orders, so it may miss an
 // arrangement that would fit them all.
 pub fn fit_all(edit plan: Plan) -> List<Id> {
+  claim succeeds and only_moves_newcomers(old plan, plan)
   claim plan.keeps_aims_of(old plan)
+  claim if succeeds {
+    every id: Id { result.has(id) == is_on_the_ground(plan, id) }
+  }
+
+  claim if succeeds {
+    every id in result { has_nowhere_to_go(plan, id) }
+  }
+
+  claim every id, antenna in plan.antennas {
+    if antenna.status == :newcomer and antenna.mount is not none { works(plan, id) }
+  }
 
   var waiting = plan.antennas.keys().filter(id => plan.antennas[id].status == :newcomer)
   waiting.sort_by(id => -area_of(plan, id))
-  for id in waiting { plan.move(id, none) }
+  prove every id: Id { waiting.has(id) == is_newcomer(plan, id) }
+  prove every later in 0..waiting.size {
+    every earlier in 0..later { waiting[earlier] != waiting[later] }
+  }
+
+  for at, id in waiting {
+    invariant only_moves_newcomers(old plan, plan)
+    invariant every done in waiting[..at] { is_on_the_ground(plan, done) }
+
+    plan.move(id, none)
+  }
 
   var left_over = List<Id>()
-  for id in waiting {
+  for at, id in waiting {
+    invariant only_moves_newcomers(old plan, plan)
+    invariant every later in at..waiting.size { is_on_the_ground(plan, waiting[later]) }
+    invariant every done in 0..at {
+      is_on_the_ground(plan, waiting[done]) or works(plan, waiting[done])
+    }
+
+    invariant every other: Id {
+      left_over.has(other) == (waiting[..at].has(other) and is_on_the_ground(plan, other))
+    }
+
+    invariant every other in left_over { has_nowhere_to_go(plan, other) }
+
     judge = Judge.of(plan, id) else panic("a move doesn't remove an antenna")
     match survey(judge).suggestions.first() {
-      some(best) => plan.move(id, best.mount)
+      some(best) => {
+        plan.move(id, best.mount)
+        proof verdict_comes_true(judge, best.mount, plan)
+        prove every other: Id {
+          if works(judge.plan, other) { works(plan, other) }
+        } by {
+          working_mount_spoils_nothing(judge, best.mount, plan, other)
+        }
+
+        prove every other in left_over { has_nowhere_to_go(plan, other) } by {
+          still_has_nowhere(judge.plan, plan, id, best.mount, other)
+        }
+      }
       none => left_over.push(id)
     }
   }
 
   left_over
+}
+
+spec fn is_newcomer(plan: Plan, id: Id) -> Bool { plan.antennas.get(id)?.status == :newcomer }
+
+spec fn is_on_the_ground(plan: Plan, id: Id) -> Bool {
+  plan.antennas.get(id) is some(antenna) and antenna.mount is none
+}
+
+spec fn has_nowhere_to_go(plan: Plan, id: Id) -> Bool {
+  judge = Judge.of(plan, id) else return false
+  every leg: Leg {
+    every level: Level { not judge.would_work(mount_at(leg, level)) }
+  }
+}
+
+// Putting one newcomer up makes no room for another.
+proof fn still_has_nowhere(before: Plan, after: Plan, placed_id: Id, mount: Mount, id: Id) {
+  require is_on_the_ground(before, placed_id), id != placed_id, has_nowhere_to_go(before, id)
+
+  spec placed = Antenna { ..before.antennas[placed_id], mount }
+
+  require after.is_like(before, placed_id, placed)
+
+  claim has_nowhere_to_go(after, id)
+
+  prove every other: Id {
+    other == placed_id or after.antennas.get(other) == before.antennas.get(other)
+  }
+
+  prove every direction: Direction {
+    load_from(after, direction) >= load_from(before, direction)
+  } by {
+    load_after(before, after, placed_id, placed, direction)
+  }
+
+  if Judge.of(before, id) is some(was) and Judge.of(after, id) is some(now) {
+    prove every anywhere: Mount {
+      if now.would_work(anywhere) { was.would_work(anywhere) }
+    }
+  }
+}
+
+spec fn only_moves_newcomers(before: Plan, after: Plan) -> Bool {
+  after.site == before.site and every id: Id {
+    match (before.antennas.get(id), after.antennas.get(id)) {
+      (some(was), some(now)) =>
+        now == Antenna { ..was, mount: now.mount } and (now == was or was.status == :newcomer)
+      (none, none) => true
+      else => false
+    }
+  }
 }
 
 fn area_of(plan: Plan, id: Id) -> Int {

@@ -1,6 +1,6 @@
 import ./antenna { Antenna }
 import ./clearance { obstructions }
-import ./fixtures { dish, on, plan_of, square_tower, test_site }
+import ./fixtures { Crowd, dish, on, plan_of, square_tower, test_site }
 import ./load { is_overloaded }
 import ./site { Allowance, Site }
 import ./tower { Tower }
@@ -14,6 +14,46 @@ test "the largest newcomer gets the first choice, and one that can't fit stays d
   var plan = plan_of([small, large], site: Site { ..test_site, allowance: 40.0 })
   expect fit_all(edit plan) == [1]
   expect plan.antennas.values().map(antenna => antenna.mount) == [none, on(:a, 20.0)]
+}
+
+test "a long panel is larger than a dish that's wider" {
+  wide = Antenna { ..dish("Dish"), body: :dish(0.6), lowest: 20.0, highest: 20.0 }
+  long = Antenna { ..wide, name: "Panel", body: :panel(0.3, 2.0) }
+  var plan = plan_of([wide, long])
+  expect fit_all(edit plan) == []
+  expect plan.antennas[2].mount == on(:a, 20.0)
+}
+
+test "equipment awaiting removal keeps its place, and its share of the allowance" {
+  // The old dish adds 23.2 kN·m, and so would a new one at 20 m. At 21 m it adds 24.6.
+  leaving = Antenna { ..dish("Old").at(on(:a, 20.0)), status: :leaving }
+  newcomer = Antenna { ..dish("New"), lowest: 20.0 }
+  (allowance, expected): (Allowance, Mount?) = each((46.4, none), (46.5, on(:b, 20.0)))
+  var plan = plan_of([leaving, newcomer], site: Site { ..test_site, allowance })
+  expect fit_all(edit plan).is_empty() == (expected is not none)
+  expect plan.antennas.values() == [leaving, Antenna { ..newcomer, mount: expected }]
+}
+
+test "on a crowded tower, only the newcomers move, and each ends up working or with no mount" (
+  crowd: Crowd,
+) {
+  before = crowd.plan()
+  var plan = copy before
+  left_over = fit_all(edit plan)
+  for id, antenna in plan.antennas {
+    was = before.antennas[id]
+    expect antenna
+      == if was.status == :newcomer { Antenna { ..was, mount: antenna.mount } } else { was }
+    if antenna.status != :newcomer { continue }
+    expect left_over.has(id) == (antenna.mount is none)
+    match antenna.mount {
+      some(mount) => {
+        expect obstructions(plan, id, antenna, mount) == [] and not is_overloaded(plan)
+        expect 2.0 <= mount.height <= 6.5
+      }
+      none => expect Judge.of(plan, id).map(judge => survey(judge).suggestions.size) == 0
+    }
+  }
 }
 
 type Tenths = Int where 10 <= it <= 100

@@ -1,9 +1,9 @@
 // A site and antennas whose numbers are easy to work with by hand.
-import ./antenna { Antenna, Mount }
+import ./antenna { Antenna, Body, Mount, Status }
 import ./plan { Plan }
-import ./site { Site }
-import ./tower { Height, Leg, Tower }
-import ./units { Bearing }
+import ./site { Allowance, Site }
+import ./tower { Height, Leg, Shape, Tower }
+import ./units { Bearing, Metres }
 import ./wind { Wind }
 
 // Its legs are upright, and stand to the north, east, south and west.
@@ -49,4 +49,44 @@ pub fn plan_of(antennas: [Antenna], site: Site = test_site) -> Plan {
   }
 
   plan
+}
+
+// These draw a tower that's small enough for its antennas to get in each other's way.
+pub type Storey = Int where 1 <= it <= 7
+pub type Tenths = Int where 50 <= it <= 500
+
+pub table Model | body: Body {
+  small_dish    | :dish(0.6)
+  large_dish    | :dish(1.8)
+  panel         | :panel(0.3, 2.0)
+}
+
+pub data Sketch { model: Model, bearing: Bearing, leg: Leg, storey: Storey }
+
+pub data Crowd {
+  shape: Shape,
+  allowance: Tenths,
+  installed: [Sketch; 2],
+  leaving: [Sketch; 2],
+  newcomers: [Sketch; 3],
+}
+
+// Equipment that has no room is left out, and a newcomer that has none starts on the ground.
+pub fn Crowd.plan(self) -> Plan {
+  tower = Tower { ..square_tower, shape: @shape, height: 8.0, base_width: 3.0, taper_end: 6.0 }
+  var plan = Plan(Site { ..test_site, tower, allowance: Allowance.units(@allowance) })
+  for it in @installed { _ = plan.add(it.antenna(:installed)) catch _ { continue } }
+  for it in @leaving { _ = plan.add(it.antenna(:leaving)) catch _ { continue } }
+  for it in @newcomers {
+    antenna = Antenna { ..it.antenna(:newcomer), lowest: 2.0, highest: 6.5 }
+    id = plan.add(Antenna { ..antenna, mount: none }) catch _ { panic("the ground has room") }
+    plan.move(id, antenna.mount) catch _ { continue }
+  }
+
+  plan
+}
+
+fn Sketch.antenna(self, status: Status) -> Antenna {
+  mounted = dish(status.name, bearing: @bearing).at(on(@leg, Metres.units(@storey * 100)))
+  Antenna { ..mounted, status, body: @model.body }
 }

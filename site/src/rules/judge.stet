@@ -119,3 +119,22 @@ pub proof fn verdict_comes_true(judge: Judge, mount: Mount, after: Plan) {
   prove is_clear(after, judge.id, moved, mount)
     == is_clear(judge.plan, judge.id, judge.antenna, mount)
 }
+
+// Moving one newcomer to a mount that was judged to work never spoils another that was working.
+pub proof fn working_mount_spoils_nothing(judge: Judge, mount: Mount, after: Plan, other_id: Id) {
+  spec moved = Antenna { ..judge.antenna, mount }
+
+  require judge.would_work(mount), after.is_like(judge.plan, judge.id, moved)
+
+  claim if works(judge.plan, other_id) { works(after, other_id) }
+
+  verdict_comes_true(judge, mount, after)
+  prove after.antennas.get(judge.id) == moved
+  prove every id: Id {
+    id == judge.id or after.antennas.get(id) == judge.plan.antennas.get(id)
+  }
+
+  if after.antennas.get(other_id) is some(other) {
+    clearance.clearance_is_mutual(after.site.tower, moved, other)
+  }
+}
