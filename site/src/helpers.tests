@@ -1,5 +1,15 @@
 // Steps and questions that the page's tests share.
-import test_tabs { BrowserTab, css }
+import json
+import test_tabs { BrowserTab, css, open_blank_tab }
+import ./rules/plan { Plan }
+
+// Opens the page as it is for someone who has been working on this plan.
+pub fn open_plan(plan: Plan) -> BrowserTab {
+  tab = open_blank_tab()
+  tab.store(:local, "plan", json.encode(plan))
+  tab.visit("/")
+  tab
+}
 
 // The selected antenna's leg, height and aim, as the side view gives them.
 pub fn position(tab: BrowserTab) -> Text {

@@ -1,4 +1,8 @@
-import test_tabs { css, open_tab }
+import test_tabs { BrowserTab, css, open_tab }
+import ../helpers { open_plan }
+import ../rules/antenna { Antenna }
+import ../rules/fixtures { dish, on, plan_of, test_site }
+import ../rules/site { Allowance }
 
 with test_tabs
 
@@ -37,4 +41,54 @@ test "choosing mounts on the sheet makes it ready, and they're in the download" 
   expect file.name == "mokola-hill-ibadan.csv"
   expect file.text()
     .contains("Link to Abeokuta,Harmattan Wireless,235,Proposed: Works,C,32.0,,46,58.8,825.1")
+}
+
+test "each newcomer's part of the sheet has its own aim, badge and findings" {
+  tab = open_tab("/")
+  tab.click("Review sheet")
+  expect tab.texts(css(".proposal .muted")) == [
+    "Harmattan Wireless's 1.2 m dish, aimed at 235°",
+    "Harmattan Wireless's 1.2 m dish, aimed at 005°",
+    "Harmattan Wireless's 0.9 m dish, aimed at 085°",
+  ]
+  expect tab.texts(css(".proposal h3 .badge")) == ["Has a problem", "Works", "Not placed"]
+  expect tab.texts(css(".proposal h3 .badge.danger")) == ["Has a problem"]
+  expect tab.texts(css(".proposal h3 .badge.success")) == ["Works"]
+  expect tab.texts(css(".proposal:nth-of-type(1) .findings li")) == [
+    "The tower's steel is in its beam.",
+    "It's within its height range.",
+    "The load is within the allowance.",
+  ]
+  expect tab.texts(css(".proposal .problem")) == ["The tower's steel is in its beam."]
+}
+
+fn open_sheet(antenna: Antenna, allowance: Allowance) -> BrowserTab {
+  tab = open_plan(plan_of([antenna], site: Site { ..test_site, allowance }))
+  tab.click("Review sheet")
+  tab
+}
+
+test "just the directions that pass the allowance are marked" {
+  // The dish adds 23.20 kN·m from the front, 22.41 from 15° to either side, and 20.25 from 30°.
+  tab = open_sheet(dish("East", bearing: 90).at(on(:b, 20.0)), 22.0)
+  expect tab.texts(css(".loads .over dt")) == ["075°", "090°", "105°"]
+  expect tab.texts(css(".loads .over dd")) == ["22.5", "23.3", "22.5"]
+  expect tab.texts(css(".summary.warning"))
+    == ["Not ready. The load is over the allowance. East has a problem where it is."]
+}
+
+const warnings = ".loads .over, .total.danger, .percent.over, .excess, .problem, .summary.warning"
+
+test "a load that equals the allowance passes every check on the sheet" {
+  // At 20.14 m the dish adds 23,400 N·m.
+  tab = open_sheet(dish("North").at(on(:a, 20.14)), 23.4)
+  expect tab.count(css(warnings)) == 0 and tab.count(css(".summary.success")) == 1
+  expect tab.texts(css(".total, .percent")) == ["23.4 of 23.4 kN·m", "100%"]
+}
+
+test "a load that's one newton metre over fails every check on the sheet" {
+  // At 20.07 m the dish adds 23,301 N·m.
+  tab = open_sheet(dish("North").at(on(:a, 20.07)), 23.3)
+  expect tab.count(css(warnings)) == 6 and tab.count(css(".summary.success")) == 0
+  expect tab.texts(css(".total, .percent")) == ["23.4 of 23.3 kN·m", "101%"]
 }
