@@ -26,6 +26,25 @@ pub fn close() { @form = none }
 // A refusal becomes the form's error, so that what was typed stays.
 fn form_error(refusal: Refusal) -> calls.CallError { calls.invalid(wording.refusal(refusal)) }
 
+// A form sends all of its fields, so one that's out of date would put back an old bearing or
+// allowance without anyone having typed it.
+fn refuse_if_out_of_date() {
+  is_current = match @form {
+    some(:amend(id, shown)) => {
+      now = planner.saved.antennas.get(id) else return
+
+      // A newcomer's form has no mount in it.
+      shown == if now.status == :newcomer { Antenna { ..now, mount: shown.mount } } else { now }
+    }
+    some(:site(shown)) => shown == planner.saved.site
+    else => true
+  }
+
+  if not is_current {
+    fail calls.invalid("Another tab has changed this. Cancel, and open it again.")
+  }
+}
+
 pub fn add(antenna: Antenna) {
   var id = 0
   planner.change(plan => id = plan.add(antenna)) catch refusal { fail form_error(refusal) }
@@ -33,6 +52,7 @@ pub fn add(antenna: Antenna) {
 }
 
 pub fn amend(id: Id, antenna: Antenna) {
+  refuse_if_out_of_date()
   planner.amend(id, antenna) catch refusal { fail form_error(refusal) }
   viewpoint.go_to(id)
 }
@@ -45,6 +65,7 @@ pub fn delete(id: Id) {
 }
 
 pub fn change_site(site: Site) {
+  refuse_if_out_of_date()
   planner.change(plan => plan.change_site(site)) catch refusal { fail form_error(refusal) }
 }
 

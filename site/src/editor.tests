@@ -90,6 +90,27 @@ test "an edit isn't saved once another tab has deleted the antenna" {
   expect form_errors(tab) == ["That antenna is no longer in the plan."]
 }
 
+test "an edit doesn't put back a bearing that another tab has corrected" {
+  (tab, other) = (open_tab("/"), open_tab("/"))
+  tab.click("Edit this antenna")
+  other.click("Edit this antenna")
+  other.type("Bearing", "30")
+  other.click("Save")
+  tab.type("Name", "Renamed")
+  tab.click("Save")
+  expect form_errors(tab) == ["Another tab has changed this. Cancel, and open it again."]
+  expect position(other) == "A · 42.0 m · 030°"
+}
+
+test "an edit is saved, at the new mount, if another tab has only moved the newcomer" {
+  (tab, other) = (open_tab("/"), open_tab("/"))
+  tab.click("Edit this antenna")
+  other.click("Leg C")
+  tab.type("Bearing", "30")
+  tab.click("Save")
+  expect position(other) == "C · 42.0 m · 030°"
+}
+
 test "an error is shown below its own field" {
   tab = open_tab("/")
   tab.click("Add a newcomer")

@@ -29,6 +29,18 @@ test "saving the form untouched changes nothing" {
   expect tab.is_disabled("Undo") and not tab.is_visible("Save")
 }
 
+test "the form doesn't put back an allowance that another tab has lowered" {
+  (tab, other) = (open_tab("/"), open_tab("/"))
+  tab.click("Tower and allowance")
+  other.click("Tower and allowance")
+  other.type("Allowance", "700")
+  other.click("Save")
+  tab.type("Site name", "Renamed")
+  tab.click("Save")
+  expect form_errors(tab) == ["Another tab has changed this. Cancel, and open it again."]
+  expect other.texts(css(".wind .total")) == ["820.5 of 700.0 kN·m"]
+}
+
 test "a tower that's impossible, or too short for its antennas, is refused" {
   set_time_limit(120s)
   (label, text, message) = each(
