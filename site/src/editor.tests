@@ -1,5 +1,6 @@
 import test_tabs { BrowserTab, css, open_tab }
-import ./helpers { fill, form_errors, position }
+import ./helpers { fill, form_errors, open_plan, position, saved_plan }
+import ./rules/fixtures { dish, on, plan_of }
 
 with test_tabs
 
@@ -70,6 +71,45 @@ test "editing a newcomer keeps its mount, and saving it untouched changes nothin
   tab.type("Bearing", "30")
   tab.click("Save")
   expect position(tab) == "A · 42.0 m · 030°"
+}
+
+// No two of its figures are the same, and none is the form's default.
+const old_panel = Antenna {
+  name: "Old panel",
+  operator: "Kola",
+  status: :leaving,
+  body: :panel(0.35, 2.6),
+  bearing: 281,
+  bracket: 2.25,
+  arm: 0.55,
+  mount: on(:d, 31.45),
+}
+
+test "every field that's typed goes into the plan" {
+  tab = open_plan(plan_of([]))
+  tab.click("Add existing equipment")
+  fill(tab, [
+    ("Name", "Old panel"), ("Operator", "Kola"), ("Status", "Awaiting removal"),
+    ("Kind", "Sector panel"), ("Width", "0.35"), ("Length", "2.6"), ("Bearing", "281"),
+    ("Bracket", "2.25"), ("Arm", "0.55"), ("Leg", "D"), ("Height", "31.45"),
+  ])
+  tab.click("Save")
+  expect saved_plan(tab).antennas.values() == [old_panel]
+}
+
+test "renaming an antenna changes nothing else about it" {
+  antenna = each(
+    old_panel,
+    Antenna { ..old_panel, status: :installed, body: :dish(1.85) },
+    Antenna { ..old_panel, status: :newcomer, lowest: 12.05, highest: 33.5 },
+    dish("Old panel", bearing: 359),
+  )
+  tab = open_plan(plan_of([antenna]))
+  tab.click("Equipment")
+  tab.click("Edit Old panel")
+  tab.type("Name", "Renamed")
+  tab.click("Save")
+  expect saved_plan(tab).antennas.values() == [Antenna { ..antenna, name: "Renamed" }]
 }
 
 test "a deleted antenna comes back with Undo" {

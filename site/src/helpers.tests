@@ -11,6 +11,10 @@ pub fn open_plan(plan: Plan) -> BrowserTab {
   tab
 }
 
+pub fn saved_plan(tab: BrowserTab) -> Plan {
+  json.try_decode<Plan>(tab.stored(:local, "plan") else "") else panic("no plan has been saved")
+}
+
 // The selected antenna's leg, height and aim, as the side view gives them.
 pub fn position(tab: BrowserTab) -> Text {
   tab.texts(css("#side-view .caption.selected text")).last() else "not on the tower"

@@ -44,6 +44,8 @@ test "a dropped file is opened only if it keeps the rules" {
     ("damaged.json", "\{", "nonsense"),
     ("overlapping.json", `"height":38.00`, `"height":41.50`),
     ("missing-leg.json", `"leg":"b"`, `"leg":"d"`),
+    ("same-id-twice.json", "[10,", "[11,"),
+    ("id-about-to-be-reused.json", `"next_id":18`, `"next_id":17`),
     ("leaving-with-no-place.json", `,"mount":{"leg":"c","height":40.00}`, ""),
   ] {
     expect example_text().contains(from)

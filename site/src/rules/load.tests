@@ -24,6 +24,8 @@ test "pressure depends on the terrain, and has a floor near the ground" {
   expect Wind { speed: 40, terrain: :town }.pressure_at(20.0).is_near(859.16, 0.01)
   expect Wind { speed: 40, terrain: :shore }.pressure_at(20.0).is_near(1306.49, 0.01)
   expect Wind { speed: 40, terrain: :open }.pressure_at(1.0).is_near(833.68, 0.01)
+  expect Wind { speed: 40, terrain: :town }.pressure_at(1.0).is_near(686.56, 0.01)
+  expect Wind { speed: 40, terrain: :shore }.pressure_at(1.0).is_near(1010.22, 0.01)
 }
 
 test "equipment awaiting removal counts, and a newcomer on the ground doesn't" {

@@ -19,6 +19,11 @@ test "a step hops over a bracket, and stops at the end of the leg" {
   expect next_free(crowded(), 2, on(:a, 39.5), 1) is none
 }
 
+test "a step from a typed height starts at the nearest tenth of a metre" {
+  expect next_free(crowded(), 2, on(:b, 10.04), 1) == on(:b, 10.1)
+  expect next_free(crowded(), 2, on(:b, 10.06), -1) == on(:b, 10.0)
+}
+
 test "a full leg has no mount" {
   wall =
     List.filled_by(8, n => Antenna { ..dish("Wall"), bracket: 5.0 }.at(mount_at(:a, 25 + n * 50)))

@@ -1,5 +1,7 @@
 import test_tabs { css, open_tab }
-import ../helpers { fill, form_errors }
+import ../helpers { fill, form_errors, open_plan, saved_plan }
+import ../rules/plan { Plan }
+import ../rules/wind { Wind }
 
 with test_tabs
 
@@ -27,6 +29,53 @@ test "saving the form untouched changes nothing" {
   tab.click("Tower and allowance")
   tab.click("Save")
   expect tab.is_disabled("Undo") and not tab.is_visible("Save")
+}
+
+// No two of its figures are the same, and none is the example's or the form's default.
+const lagoon = Site {
+  name: "Lekki",
+  tower: Tower {
+    shape: :square,
+    height: 45.5,
+    base_width: 5.25,
+    top_width: 1.75,
+    taper_end: 38.0,
+    leg_a_bearing: 47,
+  },
+  wind: Wind { speed: 52, terrain: :shore },
+  allowance: 1234.5,
+  ladder: :d,
+  ground_run: 17.5,
+}
+
+test "every field that's typed goes into the plan" {
+  tab = open_tab("/")
+  tab.click("File")
+  tab.click("Start a new site")
+  fill(tab, [
+    ("Site name", "Lekki"),
+    ("Allowance", "1234.5"),
+    ("Shape", "Four legs"),
+    ("Tower height", "45.5"),
+    ("Bearing of leg A", "47"),
+    ("Width at the base", "5.25"),
+    ("Width at the top", "1.75"),
+    ("Straight above", "38"),
+    ("Design wind", "52"),
+    ("Terrain", "Coast or lagoon"),
+    ("Cable ladder", "On leg D"),
+    ("Run from the cabinet", "17.5"),
+  ])
+  tab.click("Save")
+  expect saved_plan(tab) == Plan(lagoon)
+}
+
+test "renaming a site changes nothing else about it" {
+  tab = open_plan(Plan(lagoon))
+  tab.click("Tower and allowance")
+  tab.type("Site name", "Renamed")
+  tab.click("Save")
+  expect saved_plan(tab).site == Site { ..lagoon, name: "Renamed" }
 }
 
 test "the form doesn't put back an allowance that another tab has lowered" {
