@@ -1,7 +1,11 @@
 // Steps and questions that the page's tests share.
 import json
 import test_tabs { BrowserTab, css, open_blank_tab }
+import ./rules/antenna { Antenna }
+import ./rules/fixtures { dish, on, plan_of, square_tower, test_site }
 import ./rules/plan { Plan }
+import ./rules/site { Site }
+import ./rules/tower { Tower }
 
 // Opens the page as it is for someone who has been working on this plan.
 pub fn open_plan(plan: Plan) -> BrowserTab {
@@ -35,4 +39,29 @@ pub fn form_errors(tab: BrowserTab) -> List<Text> { tab.texts(css(".field-error,
 
 pub fn number(tab: BrowserTab, selector: Str, attribute: Str) -> F64 {
   tab.attribute(css(selector), attribute)?.to_float() else panic("it has no such number")
+}
+
+pub fn path(tab: BrowserTab, selector: Str) -> Text {
+  tab.attribute(css(selector), "d") else panic("it isn't a path")
+}
+
+// Whether some of an element's attributes have these numbers, to a tenth.
+pub fn is_at(tab: BrowserTab, selector: Str, expected: [(Str, F64)]) -> Bool {
+  expected.all(((attribute, value)) => number(tab, selector, attribute).is_near(value, 0.1))
+}
+
+// A tower that's all in view, seen from the north at 36 units to a metre. In the side view, a point
+// is at x = 272 − 36 × its distance east, and y = 612 − 36 × its height.
+pub fn open_small_tower() -> BrowserTab {
+  tower = Tower { ..square_tower, shape: :triangular, height: 14.0, base_width: 6.0, taper_end: 8.0 }
+  newcomer = Antenna { ..dish("New", bearing: 90), bracket: 1.6, lowest: 5.0, highest: 12.0 }
+  panel = Antenna { ..dish("Old", bearing: 270), body: :panel(0.3, 2.0), bracket: 2.4 }
+  open_plan(plan_of(
+    [
+      newcomer.at(on(:b, 10.0)),
+      Antenna { ..panel.at(on(:c, 4.0)), status: :leaving },
+      Antenna { ..dish("Kept").at(on(:a, 11.5)), body: :dish(0.6), status: :installed },
+    ],
+    site: Site { ..test_site, tower },
+  ))
 }

@@ -1,5 +1,5 @@
 import test_tabs { css, open_tab }
-import ../helpers { enter_height, number, problems }
+import ../helpers { enter_height, is_at, number, open_small_tower, path, problems }
 
 with test_tabs
 
@@ -33,4 +33,59 @@ test "an antenna that's in the way is marked in both views, with its own beam" {
   ]
   expect tab.count(css(".in-the-way")) == 2 and tab.count(css(".in-the-way[data-id='17']")) == 2
   expect tab.count(css("#top-view .beam.blocked")) == 2 and tab.count(css(".steel.blocked")) == 0
+}
+
+test "the legs, the ruler and the ground are drawn to one scale" {
+  tab = open_small_tower()
+  expect path(tab, "#side-view .steel:not(.far) path:last-child")
+    == "M272.0 612.0L272.0 324.0L272.0 108.0"
+  expect path(tab, "#side-view .steel.far path:last-child")
+    == "M164.0 612.0L236.0 324.0L236.0 108.0M380.0 612.0L308.0 324.0L308.0 108.0"
+  expect is_at(tab, ".ground", [("y", 612.0)])
+  for (letter, x) in [("A", 272.0), ("B", 164.0), ("C", 380.0)] {
+    expect tab.attribute(css(".leg-letter text", text: letter), "x")?.to_float()?.round() == x
+  }
+
+  // The ruler's figures stand just above their lines.
+  expect tab.attribute(css(".ruler", text: "10 m"), "y")?.to_float() == 248.0
+}
+
+test "each bracket is drawn on the length of leg that it takes, with its arm and its antenna" {
+  tab = open_small_tower()
+  (newcomer, leaving) = ("#side-view .piece.newcomer", "#side-view .piece.leaving")
+  expect path(tab, "{newcomer} .bracket") == "M236.0 280.8L236.0 223.2"
+  expect path(tab, "{newcomer} .arm") == "M236.0 252.0H204.8"
+  expect is_at(tab, "{newcomer} ellipse:first-of-type", [("cy", 252.0), ("ry", 18.0)])
+  expect path(tab, "{leaving} .bracket") == "M354.8 511.2L333.2 424.8"
+  expect path(tab, "{leaving} .arm") == "M344.0 468.0H375.2"
+  expect path(tab, "{leaving} .shell-part") == "M375.2 432.0H380.6V504.0H375.2Z"
+  expect is_at(tab, "#side-view .installed .radome", [
+    ("cx", 272.0), ("cy", 198.0), ("rx", 10.8), ("ry", 10.8),
+  ])
+}
+
+test "the steel hides only the antennas behind it, and never the selected one" {
+  tab = open_small_tower()
+  in_front = ["installed", "leaving", "newcomer"].map(
+    status => tab.count(css("#side-view .steel ~ .piece.{status}"))
+  )
+  expect in_front == [1, 0, 1]
+}
+
+test "a name that has been pushed aside still points at its antenna" {
+  tab = open_tab("/")
+  tab.click("Show all")
+  expect not number(tab, ".caption.selected line", "y1")
+    .is_near(number(tab, ".caption.selected line", "y2"), 1.0)
+  grip = "#side-view .piece.selected .grip"
+  expect is_at(tab, ".caption.selected line", [
+    ("x2", number(tab, grip, "cx")),
+    ("y2", number(tab, grip, "cy")),
+  ])
+}
+
+test "a workable stretch bends with its leg" {
+  // This one is on leg B, from 5 m to 12 m, and each end takes in half of a step.
+  tab = open_small_tower()
+  expect tab.count(css(".room[d='M208.6 433.8L236.0 324.0L236.0 178.2']")) == 1
 }
