@@ -36,6 +36,16 @@ test "a drag changes the leg and the height but not the aim, and is one step" {
   expect position(tab) == "A · 42.0 m · 235°" and tab.is_disabled("Undo")
 }
 
+test "the badge and the load follow a newcomer while it's held" {
+  tab = open_tab("/")
+  expect tab.texts(css(".wind .total")) == ["820.5 of 835.0 kN·m"]
+  hold_on_leg_c(tab)
+  expect tab.texts(css(".choice .badge")) == ["Works", "Works", "Not placed"]
+
+  // From 210° it adds 74.55 kN·m at 42 m, and 1.08 more at 42.5 m.
+  expect tab.texts(css(".wind .total")) == ["821.6 of 835.0 kN·m"]
+}
+
 test "a newcomer that's held over another bracket stays beside it" {
   tab = open_tab("/")
   hold(tab, side, spot(tab, 1), spot(tab, 10))

@@ -1,0 +1,75 @@
+import test_tabs { css }
+import ../helpers { open_plan, open_small_tower, path, problems }
+import ../rules/antenna { Antenna }
+import ../rules/fixtures { dish, on, plan_of }
+
+with test_tabs
+
+// The small tower is cut at 10 m, where there are 39.417 units to a metre and its middle is at
+// (170, 170). The coordinates here were worked out with a separate calculator.
+
+test "the section has the tower's width at that height, with north at the top" {
+  tab = open_small_tower()
+  expect path(tab, "#top-view .steel") == "M170.0 120.5L212.8 194.7L127.2 194.7Z"
+  for (letter, x, y) in [
+    ("N", 170.0, 10.0), ("E", 330.0, 170.0), ("S", 170.0, 330.0), ("W", 10.0, 170.0),
+    ("A", 170.0, 124.0), ("B", 209.0, 193.0), ("C", 131.0, 193.0),
+  ] {
+    drawn = ["x", "y"].map(
+      name => tab.attribute(css("#top-view text", text: letter), name)?.to_float()?.round()
+    )
+    expect drawn == [x, y]
+  }
+}
+
+test "an arm points out from its leg, and its antenna along its bearing" {
+  tab = open_small_tower()
+  expect path(tab, "#top-view .newcomer .hub:not(.aim)")
+    == "M210.4 191.1L244.5 210.8L242.6 214.2L208.4 194.5Z"
+  expect path(tab, "#top-view .newcomer .shell-part")
+    == "M243.6 192.8L263.3 192.8L263.3 232.2L243.6 232.2Z"
+  arrow = tab.attribute(css("#top-view .newcomer .aim"), "transform") else ""
+  expect arrow.starts_with("translate(263.2") and arrow.ends_with("rotate(90)")
+}
+
+test "the outline on another leg keeps the newcomer's aim, and says whether it would work" {
+  tab = open_small_tower()
+  ghost = ".ghost-mount[data-leg='c']"
+  expect path(tab, ghost) == "M96.4 192.8L116.2 192.8L116.2 232.2L96.4 232.2Z"
+  expect tab.attribute(css(ghost), "data-tip") == "Leg C: Obstructed"
+}
+
+test "an antenna that's above the cut is faint" {
+  tab = open_small_tower()
+  expect tab.count(css("#top-view .piece")) == 2
+  expect tab.attribute(css(".off-level.installed"), "data-tip") == "Kept, at 11.5 m"
+  expect tab.count(css(".off-level")) == 1
+}
+
+test "the eye is on the side that the side view is seen from" {
+  tab = open_small_tower()
+  expect tab.attribute(css(".viewer"), "transform") == "translate(170 22) rotate(0)"
+  tab.click("Walk round")
+  expect tab.attribute(css(".viewer"), "transform")?.ends_with("rotate(120)") == true
+}
+
+test "a newcomer that's in another's beam shows that beam as blocked, and not its own" {
+  // The other's beam is 5.4 m tall, and the newcomer's bracket reaches up into it.
+  looking = Antenna { ..dish("Looking", bearing: 135).at(on(:a, 24.5)), body: :dish(5.0), arm: 3.0 }
+  target = Antenna { ..dish("Target", bearing: 90).at(on(:b, 20.0)), bracket: 5.0, arm: 3.0 }
+  tab = open_plan(plan_of([target, Antenna { ..looking, status: :leaving }]))
+  expect problems(tab) == ["It's in the beam of Looking (awaiting removal)."]
+  for drawing in ["#side-view", "#top-view"] {
+    expect tab.count(css("{drawing} .beam")) == 2 and tab.count(css("{drawing} .beam.blocked")) == 1
+    expect tab.count(css("{drawing} .in-the-way.leaving")) == 1
+  }
+}
+
+test "the steel is marked when an antenna strikes it, though its beam is clear" {
+  // A 3 m dish on a short arm, aimed 60° off the line of its arm, swings its rim into a face.
+  wide = Antenna { ..dish("Wide", bearing: 60).at(on(:a, 20.0)), body: :dish(3.0), arm: 0.2 }
+  tab = open_plan(plan_of([wide]))
+  expect problems(tab) == ["It would strike the tower's steel."]
+  expect tab.count(css(".steel.blocked")) == 1 and tab.count(css(".beam.blocked")) == 0
+  expect tab.texts(css(".choice .badge.danger")) == ["Has a problem"]
+}
