@@ -35,6 +35,13 @@ test "the selected antenna's load, cable and problems are listed" {
   expect tab.count(css(".beam")) == 0
 }
 
+test "the list gives each newcomer's aim, and the selected one's leg is pressed" {
+  tab = open_tab("/")
+  expect tab.texts(css(".choice small"))
+    == ["1.2 m dish, aimed at 235°", "1.2 m dish, aimed at 005°", "0.9 m dish, aimed at 085°"]
+  expect tab.texts(css(".position [aria-pressed='true']")) == ["A"]
+}
+
 test "every screen fits a phone" {
   tab = open_tab("/")
   tab.resize(360, 740)

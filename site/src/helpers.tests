@@ -53,15 +53,24 @@ pub fn is_at(tab: BrowserTab, selector: Str, expected: [(Str, F64)]) -> Bool {
 // A tower that's all in view, seen from the north at 36 units to a metre. In the side view, a point
 // is at x = 272 − 36 × its distance east, and y = 612 − 36 × its height.
 pub fn open_small_tower() -> BrowserTab {
-  tower = Tower { ..square_tower, shape: :triangular, height: 14.0, base_width: 6.0, taper_end: 8.0 }
+  tower = Tower {
+    ..square_tower,
+    shape: :triangular,
+    height: 14.0,
+    base_width: 6.0,
+    taper_end: 8.0,
+  }
+
   newcomer = Antenna { ..dish("New", bearing: 90), bracket: 1.6, lowest: 5.0, highest: 12.0 }
   panel = Antenna { ..dish("Old", bearing: 270), body: :panel(0.3, 2.0), bracket: 2.4 }
-  open_plan(plan_of(
-    [
-      newcomer.at(on(:b, 10.0)),
-      Antenna { ..panel.at(on(:c, 4.0)), status: :leaving },
-      Antenna { ..dish("Kept").at(on(:a, 11.5)), body: :dish(0.6), status: :installed },
-    ],
-    site: Site { ..test_site, tower },
-  ))
+  open_plan(
+    plan_of(
+      [
+        newcomer.at(on(:b, 10.0)),
+        Antenna { ..panel.at(on(:c, 4.0)), status: :leaving },
+        Antenna { ..dish("Kept").at(on(:a, 11.5)), body: :dish(0.6), status: :installed },
+      ],
+      site: Site { ..test_site, tower },
+    )
+  )
 }

@@ -75,8 +75,14 @@ pub data Crowd {
 pub fn Crowd.plan(self) -> Plan {
   tower = Tower { ..square_tower, shape: @shape, height: 8.0, base_width: 3.0, taper_end: 6.0 }
   var plan = Plan(Site { ..test_site, tower, allowance: Allowance.units(@allowance) })
-  for it in @installed { _ = plan.add(it.antenna(:installed)) catch _ { continue } }
-  for it in @leaving { _ = plan.add(it.antenna(:leaving)) catch _ { continue } }
+  for it in @installed {
+    _ = plan.add(it.antenna(:installed)) catch _ { continue }
+  }
+
+  for it in @leaving {
+    _ = plan.add(it.antenna(:leaving)) catch _ { continue }
+  }
+
   for it in @newcomers {
     antenna = Antenna { ..it.antenna(:newcomer), lowest: 2.0, highest: 6.5 }
     id = plan.add(Antenna { ..antenna, mount: none }) catch _ { panic("the ground has room") }

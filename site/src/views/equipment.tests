@@ -20,6 +20,13 @@ test "the register has every antenna, from the top down" {
   ]
 }
 
+test "a row that has a problem says which" {
+  tab = open_tab("/")
+  tab.click("Equipment")
+  expect tab.attribute(css("td [data-tip]:has(.badge)"), "data-tip")
+    == "The tower's steel is in its beam."
+}
+
 test "marking equipment for removal frees nothing, and deleting it does" {
   tab = open_tab("/")
   for (button, total) in [("Save", "820.5"), ("Delete", "683.7")] {

@@ -1,5 +1,7 @@
 import test_tabs { css, open_tab }
-import ../helpers { position, problems }
+import ../helpers { open_plan, position, problems }
+import ../rules/antenna { Antenna }
+import ../rules/fixtures { dish, on, plan_of }
 
 with test_tabs
 
@@ -37,4 +39,14 @@ test "a newcomer has no mount until another is lowered to free some of the allow
   tab.click("Select Link to Ife")
   tab.click("Use leg B at 40.3 m")
   expect tab.texts(css(".choice .badge")) == ["Works", "Works", "Works"]
+}
+
+test "with no mount, the advice tells an obstruction from a lack of room" {
+  // At 20 m, this dish is in the way on every leg that the tower itself isn't.
+  wall = Antenna { ..dish("Wall").at(on(:a, 21.0)), body: :dish(5.0), status: :installed }
+  (newcomer, advice) = each(
+    (Antenna { ..dish("New"), lowest: 20.0, highest: 20.0 }, "is obstructed"),
+    (Antenna { ..dish("New"), lowest: 45.0 }, "No leg has room"),
+  )
+  expect open_plan(plan_of([wall, newcomer])).has_text(css(".no-mounts"), advice)
 }
