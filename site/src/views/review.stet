@@ -63,7 +63,9 @@ pub view Review() {
 
 fn download_mounts() {
   name = plan_files.file_name(planner.saved, "csv")
-  Files.download(File([report.mounts_csv(planner.saved)], name))
+
+  // Without this mark, Excel garbles a name such as Ọ̀yọ́.
+  Files.download(File(["\u{feff}", report.mounts_csv(planner.saved)], name))
 }
 
 view Summary(reservations: [Text]) {

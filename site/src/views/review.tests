@@ -39,6 +39,7 @@ test "choosing mounts on the sheet makes it ready, and they're in the download" 
   tab.click("Download CSV")
   file = tab.downloads()[0]
   expect file.name == "mokola-hill-ibadan.csv"
+  expect file.body.starts_with("\u{feff}Antenna,")
   expect file.text()
     .contains("Link to Abeokuta,Harmattan Wireless,235,Proposed: Works,C,32.0,,46,58.8,825.1")
 }
