@@ -16,6 +16,11 @@ test "a cable follows the lean of the leg" {
   expect cable_length(Site { ..test_site, tower }, dish("Dish"), on(:a, 20.0)) == 32
 }
 
+test "a cable crosses a face at the mount's height, where the tower is narrower" {
+  tower = Tower { ..square_tower, base_width: 14.72, taper_end: 12.0 }
+  expect cable_length(Site { ..test_site, tower }, dish("Dish"), on(:b, 20.0)) == 34
+}
+
 test "on three legs, each is one face from the others" {
   site = Site { ..test_site, tower: Tower { ..square_tower, shape: :triangular }, ladder: :c }
   expect site.tower.legs().map(leg => cable_length(site, dish("Dish"), on(leg, 20.0)))

@@ -61,6 +61,10 @@ test "each newcomer's part of the sheet has its own aim, badge and findings" {
     "The load is within the allowance.",
   ]
   expect tab.texts(css(".proposal .problem")) == ["The tower's steel is in its beam."]
+
+  // Only the findings that are fine get a tick.
+  tick = "path[d='M20 6 9 17l-5-5']"
+  expect tab.count(css(".findings {tick}")) == 5 and tab.count(css(".problem {tick}")) == 0
 }
 
 fn open_sheet(antenna: Antenna, allowance: Allowance) -> BrowserTab {
