@@ -12,6 +12,8 @@ import ./tower { Leg }
 pub fn fit_all(edit plan: Plan) -> List<Id> {
   claim succeeds and only_moves_newcomers(old plan, plan)
   claim plan.keeps_aims_of(old plan)
+
+  // It names just those that it leaves down, and no step of any leg would work for them.
   claim if succeeds {
     every id: Id { result.has(id) == is_on_the_ground(plan, id) }
   }
@@ -20,6 +22,7 @@ pub fn fit_all(edit plan: Plan) -> List<Id> {
     every id in result { has_nowhere_to_go(plan, id) }
   }
 
+  // A later newcomer never spoils an earlier one.
   claim every id, antenna in plan.antennas {
     if antenna.status == :newcomer and antenna.mount is not none { works(plan, id) }
   }

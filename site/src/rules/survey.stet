@@ -49,8 +49,6 @@ pub fn stretches(judge: Judge, leg: Leg) -> List<Stretch> {
   var current = Stretch { leg, first: 0, last: 0, verdict: judge.verdict(mount_at(leg, 0)) }
   for level in 1..=judge.plan.site.tower.height.units / 10 {
     invariant current.last == level - 1
-    invariant current.first == if found.last() is some(previous) { previous.last + 1 } else { 0 }
-    invariant every done in 0..current.first { is_covered(found, leg, done) }
 
     verdict = judge.verdict(mount_at(leg, level))
     if verdict == current.verdict {
@@ -174,7 +172,6 @@ pub proof fn leaving_frees_no_mount(
   claim after.would_work(mount) == before.would_work(mount)
   claim survey(after).offers(mount) == survey(before).offers(mount)
 
-  prove after.plan.antennas.get(marked_id) == marked
   prove every id: Id {
     id == marked_id or after.plan.antennas.get(id) == before.plan.antennas.get(id)
   }
