@@ -30,29 +30,56 @@ to a file.
 
 ## The rules that it keeps
 
-These are proved for every plan, in [site/src/rules](site/src/rules).
+### Proved
+
+These hold for every plan. In them, an antenna is *clear* if the steel and the other antennas and
+arms are out of its beam, it's out of theirs, and it strikes nothing. A newcomer *works* if it's
+placed, clear and in its range of heights, and the tower's load is within the allowance in all 24
+tested winds, which are 15° apart.
 
 - **Moving an antenna never changes its bearing.** A move changes that antenna's mount and nothing
-  else, and only a newcomer can be moved. The edit form is the one way to correct a bearing.
+  else, and only a newcomer can be moved. No part of the page changes a bearing, apart from the edit
+  form, Undo and Redo, opening another plan or starting one, and another tab's doing one of those.
 - **No two brackets share a length of a leg,** though they may meet end to end. Each is wholly on a
   leg that the tower has. A newcomer's move is refused only where one of those would be broken.
-- **A mount is suggested only if the load stays within the allowance in all 24 tested winds,** which
-  are 15° apart. Once the newcomer has been moved there, the total for the whole tower is within it.
-  That holds for each 0.1 m step of a suggested stretch. The formula for one antenna's load is only
-  tested.
-- **A suggested mount also has room for its bracket, is in the newcomer's range of heights, and has
-  no obstruction that was found.** Finding obstructions is only tested.
-- **Equipment awaiting removal still counts.** Marking it changes no load, and it keeps its bracket.
-  That it still blocks beams is only tested.
+- **A mount is suggested just when the newcomer would work there** and its bracket has room. So once
+  it has been moved there, the whole tower's load is within the allowance, and any other newcomer
+  that worked still does. That holds for each 0.1 m step of a suggested stretch, and no step that
+  works is left out. Heights between the steps are judged only when a newcomer is put there.
+- **Every antenna on the tower, and its arm, is checked against every beam.** The obstructions that
+  are listed are just those whose shapes meet.
+- **Equipment awaiting removal still counts.** It keeps its bracket, and marking it changes no load,
+  no obstruction, and no height that's offered to a newcomer.
+- **Fit all moves only newcomers,** and each one that it places works when it has finished. It names
+  those that it leaves down, and no step of any leg would work for them, with the others where it
+  put them.
+- **A newcomer gets "Works" just when it works,** which is also when the search would call its mount
+  workable. Other equipment gets it just when it's clear, whatever the load.
+- **The review sheet has no reservations just when** there's a newcomer and every newcomer works.
+  Two old antennas that are in each other's way don't count against it.
 
-These are only tested.
+The proofs stop in three places. They take as given the load of one antenna in one wind, the shapes
+of an antenna, its beam and the steel, and the test of whether two shapes meet. They start from the
+plan, and not from what was typed. And they end at the answers, and not at what's drawn from them.
+The rule about the whole page also relies on Stet's model of pages, which is experimental.
+
+### Checked as the page runs
+
+A file or a saved plan is checked against the rules about brackets each time that it's read, and is
+refused if it breaks one.
+
+### Only tested
 
 - The geometry of beams and steel, the wind formula and the cable lengths, against figures that were
   worked out separately. The test of whether two shapes meet is also compared with a plain model.
-- That every workable step of every leg is suggested, which is compared with trying each in turn.
-- **Fit all,** snapping to free room, and refusing a file or a saved plan that breaks a rule.
-- All that the page draws and says, and that its controls use the proved moves. The tests read back
-  its figures and drawings, and try interrupted drags, half-filled forms and a second tab.
+- The order of the suggestions, the figures beside them, and the reason that's given for a stretch
+  that doesn't work.
+- The order in which Fit all takes the newcomers, and snapping to free room.
+- That each field of a form reaches the plan, and that a form changes nothing that wasn't typed.
+- The CSV, whose heights are also compared with moving a newcomer to each step in turn.
+- All that the page draws and says, such as its badges, its green summary and its overload marks.
+  The tests read back its figures and drawings, at the allowance and 1 N·m over it too, and try
+  interrupted drags, half-filled forms and a second tab. They don't check colours or the bracing.
 
 ## What was decided
 
@@ -73,6 +100,8 @@ The brief leaves these open. The review sheet gives the engineer the formulas.
 - **Fit all** goes from the largest newcomer to the smallest and doesn't try other orders, so it may
   miss an arrangement that fits.
 - **Undo** lasts until the page is reloaded, or another tab changes the plan.
+- **A form is refused if another tab has changed what it shows,** so that it can't put back an old
+  bearing or allowance.
 
 ## The code
 
