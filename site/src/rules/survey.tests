@@ -25,6 +25,12 @@ test "each clear leg is suggested at the lowest height allowed, with the shortes
     == ["A 15.00 to 30.00, 24 m", "B 15.00 to 30.00, 26 m", "D 15.00 to 30.00, 26 m"]
 }
 
+test "a dish that's larger than its bracket isn't suggested in the ground" {
+  // Its rim is 1.2 m below its middle, and its beam needs 0.2 m more.
+  large = Antenna { ..dish("Large"), body: :dish(2.4), highest: 5.0 }
+  expect listed(plan_of([large]))[0] == "A 1.40 to 5.00, 11 m"
+}
+
 test "equipment awaiting removal breaks a stretch in two" {
   leaving = Antenna { ..dish("Old").at(on(:a, 20.0)), status: :leaving, bracket: 3.0 }
   expect listed(plan_of([leaving, newcomer])).filter(line => line.starts_with("A"))
