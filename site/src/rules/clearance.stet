@@ -160,6 +160,17 @@ proof fn passes_by(
   }
 }
 
+// In a rigger's terms, and without the shapes: the lower edge of an antenna that's called clear is
+// at least 0.2 m above the ground.
+pub proof fn clear_is_above_ground(plan: Plan, id: Id, antenna: Antenna, mount: Mount) {
+  spec tall = match antenna.body {
+    :dish(diameter) => diameter.units
+    :panel(_, length) => length.units
+  }
+
+  claim if is_clear(plan, id, antenna, mount) { 2 * mount.height.units - tall >= 2 * 20 }
+}
+
 // If one antenna finds nothing wrong with another, then that one finds nothing wrong with it.
 pub proof fn clearance_is_mutual(tower: Tower, first: Antenna, second: Antenna) {
   claim if first.mount is some(here) and second.mount is some(there) {
