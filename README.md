@@ -32,10 +32,10 @@ to a file.
 
 ### Proved
 
-These hold for every plan. In them, an antenna is *clear* if the steel and the other antennas and
-arms are out of its beam, it's out of theirs, and it strikes none of them. A newcomer *works* if
-it's placed, clear and in its range of heights, and the tower's load is within the allowance in all
-24 tested winds, which are 15° apart.
+These hold for every plan. In them, an antenna is *clear* if the ground, the steel and the other
+antennas and arms are out of its beam, it's out of theirs, and it strikes none of them. A newcomer
+*works* if it's placed, clear and in its range of heights, and the tower's load is within the
+allowance in all 24 tested winds, which are 15° apart.
 
 - **Moving an antenna never changes its bearing.** A move changes that antenna's mount and nothing
   else, and only a newcomer can be moved. No part of the page changes a bearing, apart from the edit
@@ -48,6 +48,7 @@ it's placed, clear and in its range of heights, and the tower's load is within t
   works is left out. Heights between the steps are judged only when a newcomer is put there.
 - **Every antenna on the tower, and its arm, is checked against every other's beam.** The
   obstructions that are listed are just those whose shapes meet.
+- **An antenna that's clear is at least 0.2 m above the ground,** at its lower edge.
 - **Equipment awaiting removal still counts.** It keeps its bracket, and marking it changes no load,
   no obstruction, and no height that's offered to a newcomer.
 - **Fit all moves only newcomers,** and each one that it places works when it has finished. It names

@@ -37,6 +37,7 @@ pub fn findings(plan: Plan, id: Id) -> List<Finding> {
 
 fn describe(plan: Plan, obstruction: Obstruction) -> Text {
   match obstruction {
+    :ground_in_beam => "The ground is in its beam."
     :steel_in_beam => "The tower's steel is in its beam."
     :touches_steel => "It would strike the tower's steel."
     :beam_blocked_by(other) => "{mention(plan, other)} is in its beam."

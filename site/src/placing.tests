@@ -36,6 +36,14 @@ test "a height above the tower is refused, and a far one is followed" {
   expect problems(tab).has("It's below its lowest height, 32.0 m.")
 }
 
+test "a newcomer that's too near the ground has a blocked beam, and the steel isn't blamed" {
+  tab = open_tab("/")
+  tab.click("Select Link to Oyo")
+  enter_height(tab, "0.7")
+  expect problems(tab) == ["The ground is in its beam.", "It's below its lowest height, 35.0 m."]
+  expect tab.count(css(".beam.blocked")) == 2 and tab.count(css(".steel.blocked")) == 0
+}
+
 test "the arrow keys move a newcomer, and hop over brackets" {
   tab = open_tab("/")
   tab.focus(css("#side-view"))

@@ -23,6 +23,13 @@ test "a beam needs its margin from the steel" {
   expect against([], Antenna { ..past, arm: 1.08 }, on(:a, 20.0)) == [:steel_in_beam]
 }
 
+test "a beam needs its margin from the ground" {
+  // The panel reaches 1 m below its middle.
+  panel = Antenna { ..dish("Low"), body: :panel(0.3, 2.0) }
+  expect against([], panel, on(:a, 1.2)) == []
+  expect against([], panel, on(:a, 1.19)) == [:ground_in_beam]
+}
+
 test "a panel's beam spreads into steel that a dish's would miss" {
   narrow = Antenna { ..dish("Narrow", bearing: 135), body: :dish(0.3) }
   expect against([], narrow, on(:a, 20.0)) == []

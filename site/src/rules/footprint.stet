@@ -26,6 +26,8 @@ pub data Footprint {
   arm: Solid,
   body: Solid,
   beam: Solid,
+  // The beam reaches lower than the antenna does, so this covers both.
+  meets_ground: Bool,
 }
 
 // The most height that an antenna, its arm and its beam take, in centimetres.
@@ -59,6 +61,7 @@ pub fn footprint(tower: Tower, antenna: Antenna, mount: Mount) -> Footprint {
     arm: centred(strip(leg, outward, reach, arm_width, arm_width), mount, antenna.bracket),
     body: centred(strip(pivot, aim, depth, width, width), mount, length),
     beam: centred(beam_outline(antenna.body, face, aim), mount, length + beam_margin * 2),
+    meets_ground: mount.height * 2 < length + beam_margin * 2,
   }
 }
 

@@ -19,7 +19,7 @@ pub view Method() {
     </li>
     <li>
       <strong>"Beams"</strong>
-      " are level, and need {metres(beam_margin)} round the antenna's face. A panel's also spreads {panel_spread}° to each side. "
+      " are level, and need {metres(beam_margin)} round the antenna's face, from the ground too. A panel's also spreads {panel_spread}° to each side. "
       "All that's within the legs counts as steel, and a dish counts as the box that holds it."
     </li>
     <li>

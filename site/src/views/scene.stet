@@ -43,11 +43,13 @@ fn obstructions_of(plan: Plan, selected: Id?) -> List<Obstruction>? {
 }
 
 pub fn Scene.is_beam_blocked(self) -> Bool {
-  @obstructions.any(obstruction => obstruction is :steel_in_beam | :beam_blocked_by(_))
+  @obstructions.any(
+    obstruction => obstruction is :ground_in_beam | :steel_in_beam | :beam_blocked_by(_)
+  )
 }
 
 pub fn Scene.is_steel_in_the_way(self) -> Bool {
-  @obstructions.any(obstruction => obstruction.other() is none)
+  @obstructions.any(obstruction => obstruction is :steel_in_beam | :touches_steel)
 }
 
 // The beams to draw, and whether each is blocked. They're the selected antenna's, and any that it's
