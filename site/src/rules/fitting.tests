@@ -3,7 +3,7 @@ import ./clearance { obstructions }
 import ./fixtures { Crowd, dish, on, plan_of, square_tower, test_site }
 import ./load { is_overloaded }
 import ./site { Allowance, Site }
-import ./tower { Tower }
+import ./tower { Leg, Tower }
 import ./units { Bearing }
 
 test "the largest newcomer gets the first choice, and one that can't fit stays down" {
@@ -14,6 +14,20 @@ test "the largest newcomer gets the first choice, and one that can't fit stays d
   var plan = plan_of([small, large], site: Site { ..test_site, allowance: 40.0 })
   expect fit_all(edit plan) == [1]
   expect plan.antennas.values().map(antenna => antenna.mount) == [none, on(:a, 20.0)]
+}
+
+test "a layout that works isn't given up for one that leaves a newcomer down" {
+  // The small dish's link only works at 20 m, where old equipment has every leg but A.
+  old_ones = [Leg.b, :c, :d].map(leg => Antenna {
+    ..dish("Old", bearing: 90 * Int(leg)).at(on(leg, 20.0)),
+    status: :installed,
+  })
+
+  small = Antenna { ..dish("Small").at(on(:a, 20.0)), lowest: 20.0, highest: 20.0 }
+  large = Antenna { ..dish("Large").at(on(:a, 25.0)), body: :dish(1.2), lowest: 20.0 }
+  var plan = plan_of([small, large] + old_ones)
+  expect fit_all(edit plan) == []
+  expect plan.antennas.values()[..2] == [small, large]
 }
 
 test "a long panel is larger than a dish that's wider" {
