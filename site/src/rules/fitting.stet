@@ -22,6 +22,11 @@ pub fn fit_all(edit plan: Plan) -> List<Id> {
     every id in result { has_nowhere_to_go(plan, id) }
   }
 
+  // It never ends with fewer newcomers working than it began with.
+  claim if succeeds {
+    result.size <= (old plan).antennas.keys().count(id => needs_help(old plan, id))
+  }
+
   // A later newcomer never spoils an earlier one.
   claim every id, antenna in plan.antennas {
     if antenna.status == :newcomer and antenna.mount is not none { works(plan, id) }
@@ -78,6 +83,8 @@ pub fn fit_all(edit plan: Plan) -> List<Id> {
 }
 
 spec fn is_newcomer(plan: Plan, id: Id) -> Bool { plan.antennas.get(id)?.status == :newcomer }
+
+spec fn needs_help(plan: Plan, id: Id) -> Bool { is_newcomer(plan, id) and not works(plan, id) }
 
 spec fn is_on_the_ground(plan: Plan, id: Id) -> Bool {
   plan.antennas.get(id) is some(antenna) and antenna.mount is none
