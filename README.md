@@ -53,7 +53,7 @@ allowance in all 24 tested winds, which are 15° apart.
   no obstruction, and no height that's offered to a newcomer.
 - **Fit all moves only newcomers,** and each one that it places works when it has finished. It names
   those that it leaves down, and no step of any leg would work for them, with the others where it
-  put them.
+  put them. It never ends with fewer newcomers working than it began with.
 - **A newcomer gets "Works" just when it works,** which is also when the search would call its mount
   workable. Other equipment gets it just when it's clear, whatever the load.
 - **The review sheet has no reservations just when** there's a newcomer and every newcomer works.
@@ -98,8 +98,9 @@ The brief leaves these open. The review sheet gives the engineer the formulas.
   page says so. Only an overlap of brackets, or a place off the tower, is refused.
 - **Suggestions take the other newcomers where they are,** and one that isn't placed adds no load.
   Each is the foot of a workable stretch, where the load is least.
-- **Fit all** goes from the largest newcomer to the smallest and doesn't try other orders, so it may
-  miss an arrangement that fits.
+- **Fit all** starts afresh, from the largest newcomer to the smallest, unless leaving those that
+  already work where they are would place more. It doesn't try other orders, so it may miss an
+  arrangement that fits, and it may take down a small newcomer to put up a larger one.
 - **Undo** lasts until the page is reloaded, or another tab changes the plan.
 - **A form is refused if another tab has changed what it shows,** so that it can't put back an old
   bearing or allowance.

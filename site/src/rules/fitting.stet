@@ -6,9 +6,9 @@ import ./plan { Id, Plan }
 import ./survey { Level, mount_at, survey }
 import ./tower { Leg }
 
-// Takes every newcomer down, and then puts each at its first suggested mount, starting with the
-// largest. Returns those that had none. It doesn't go back to try other orders, so it may miss an
-// arrangement that would fit them all.
+// Finds every newcomer a mount, and returns those that got none. It starts afresh, unless leaving
+// those that already work where they are would place more. It tries no other arrangements, so it
+// may miss one that would fit them all.
 pub fn fit_all(edit plan: Plan) -> List<Id> {
   claim succeeds and only_moves_newcomers(old plan, plan)
   claim plan.keeps_aims_of(old plan)
@@ -32,9 +32,44 @@ pub fn fit_all(edit plan: Plan) -> List<Id> {
     if antenna.status == :newcomer and antenna.mount is not none { works(plan, id) }
   }
 
-  var waiting = plan.antennas.keys().filter(id => plan.antennas[id].status == :newcomer)
+  var afresh = copy plan
+  left_over = refit(edit afresh, keeps_working_ones: false)
+  if not left_over.is_empty() {
+    still_left = refit(edit plan, keeps_working_ones: true)
+    if still_left.size < left_over.size { return still_left }
+  }
+
+  plan = afresh
+  left_over
+}
+
+// Takes newcomers down, and then puts each at its first suggested mount, starting with the largest.
+// Returns those that had none.
+fn refit(edit plan: Plan, keeps_working_ones: Bool = false) -> List<Id> {
+  claim succeeds and only_moves_newcomers(old plan, plan)
+  claim if succeeds {
+    every id: Id { result.has(id) == is_on_the_ground(plan, id) }
+  }
+
+  claim if succeeds {
+    every id in result { has_nowhere_to_go(plan, id) }
+  }
+
+  claim if succeeds and keeps_working_ones {
+    result.size <= (old plan).antennas.keys().count(id => needs_help(old plan, id))
+  }
+
+  claim every id: Id { not needs_help(plan, id) or is_on_the_ground(plan, id) }
+
+  var waiting = plan.antennas.keys().filter(
+    id => plan.antennas[id].status == :newcomer
+      and not (keeps_working_ones and is_working(plan, id))
+  )
   waiting.sort_by(id => -area_of(plan, id))
-  prove every id: Id { waiting.has(id) == is_newcomer(plan, id) }
+  prove every id: Id {
+    waiting.has(id) == (is_newcomer(plan, id) and not (keeps_working_ones and works(plan, id)))
+  }
+
   prove every later in 0..waiting.size {
     every earlier in 0..later { waiting[earlier] != waiting[later] }
   }
@@ -42,8 +77,15 @@ pub fn fit_all(edit plan: Plan) -> List<Id> {
   for at, id in waiting {
     invariant only_moves_newcomers(old plan, plan)
     invariant every done in waiting[..at] { is_on_the_ground(plan, done) }
+    invariant every other: Id { waiting.has(other) or not needs_help(plan, other) }
 
+    spec before = plan
     plan.move(id, none)
+    prove every other: Id {
+      if other != id and works(before, other) { works(plan, other) }
+    } by {
+      taking_down_spoils_nothing(before, plan, id, other)
+    }
   }
 
   var left_over = List<Id>()
@@ -59,6 +101,8 @@ pub fn fit_all(edit plan: Plan) -> List<Id> {
     }
 
     invariant every other in left_over { has_nowhere_to_go(plan, other) }
+    invariant every other: Id { waiting.has(other) or not needs_help(plan, other) }
+    invariant left_over.size <= at
 
     judge = Judge.of(plan, id) else panic("a move doesn't remove an antenna")
     match survey(judge).suggestions.first() {
@@ -82,6 +126,15 @@ pub fn fit_all(edit plan: Plan) -> List<Id> {
   left_over
 }
 
+fn is_working(plan: Plan, id: Id) -> Bool {
+  claim result == works(plan, id)
+
+  judge = Judge.of(plan, id) else return false
+  mount = judge.antenna.mount else return false
+  prove judge.antenna.at(mount) == judge.antenna
+  judge.verdict(mount) == :workable
+}
+
 spec fn is_newcomer(plan: Plan, id: Id) -> Bool { plan.antennas.get(id)?.status == :newcomer }
 
 spec fn needs_help(plan: Plan, id: Id) -> Bool { is_newcomer(plan, id) and not works(plan, id) }
@@ -94,6 +147,28 @@ spec fn has_nowhere_to_go(plan: Plan, id: Id) -> Bool {
   judge = Judge.of(plan, id) else return false
   every leg: Leg {
     every level: Level { not judge.would_work(mount_at(leg, level)) }
+  }
+}
+
+// Taking one newcomer down leaves the others working.
+proof fn taking_down_spoils_nothing(before: Plan, after: Plan, taken_id: Id, id: Id) {
+  require before.antennas.has(taken_id), before.antennas[taken_id].status == :newcomer
+
+  spec taken = Antenna { ..before.antennas[taken_id], mount: none }
+
+  require after.is_like(before, taken_id, taken)
+
+  claim if id != taken_id and works(before, id) { works(after, id) }
+
+  prove after.antennas.get(taken_id) == taken
+  prove every other: Id {
+    other == taken_id or after.antennas.get(other) == before.antennas.get(other)
+  }
+
+  prove every direction: Direction {
+    load_from(after, direction) <= load_from(before, direction)
+  } by {
+    load_after(before, after, taken_id, taken, direction)
   }
 }
 

@@ -28,6 +28,11 @@ test "a layout that works isn't given up for one that leaves a newcomer down" {
   var plan = plan_of([small, large] + old_ones)
   expect fit_all(edit plan) == []
   expect plan.antennas.values()[..2] == [small, large]
+
+  // One that's still on the ground is fitted round them.
+  id = plan.add(Antenna { ..dish("Late"), body: :dish(0.6), lowest: 30.0 })
+  expect fit_all(edit plan) == []
+  expect plan.antennas.values()[..2] == [small, large] and plan.antennas[id].mount == on(:a, 30.0)
 }
 
 test "a long panel is larger than a dish that's wider" {

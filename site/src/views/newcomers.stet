@@ -17,7 +17,7 @@ pub view Newcomers() {
       <h2>"Newcomers"</h2>
       <button
         class="small ghost end"
-        data-tip="Move every newcomer to its lightest workable mount"
+        data-tip="Find every newcomer a workable mount"
         disabled={not has_any}
         on.click={placing.fit_all()}
       >
