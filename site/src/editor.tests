@@ -1,3 +1,4 @@
+import json
 import test_tabs { BrowserTab, css, open_tab }
 import ./helpers { fill, form_errors, open_plan, position, saved_plan }
 import ./rules/fixtures { dish, on, plan_of }
@@ -149,6 +150,43 @@ test "an edit is saved, at the new mount, if another tab has only moved the newc
   tab.type("Bearing", "30")
   tab.click("Save")
   expect position(other) == "C · 42.0 m · 030°"
+}
+
+const out_of_date = "Another tab has changed this. Cancel, and open it again."
+
+// Its antenna has the same id as the example's first newcomer.
+fn open_another_site(tab: BrowserTab) -> Plan {
+  plan = plan_of([old_panel])
+  tab.store(:local, "plan", json.encode(plan))
+  plan
+}
+
+test "Delete doesn't take equipment off a site that another tab has opened" {
+  tab = open_tab("/")
+  tab.click("Edit this antenna")
+  other_site = open_another_site(tab)
+  tab.click("Delete")
+  expect saved_plan(tab) == other_site
+  expect tab.is_visible(out_of_date)
+}
+
+test "an antenna isn't added to a site that another tab has opened" {
+  tab = begin_adding("Installed")
+  tab.type("Height", "25")
+  other_site = open_another_site(tab)
+  tab.click("Save")
+  expect saved_plan(tab) == other_site
+  expect form_errors(tab) == [out_of_date]
+}
+
+test "a newcomer isn't marked as installed at a mount that another tab has moved it from" {
+  (tab, other) = (open_tab("/"), open_tab("/"))
+  tab.click("Edit this antenna")
+  other.click("Leg C")
+  tab.type("Status", "Installed")
+  tab.click("Save")
+  expect position(other) == "C · 42.0 m · 235°"
+  expect form_errors(tab) == [out_of_date]
 }
 
 test "an error is shown below its own field" {
