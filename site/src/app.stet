@@ -5,6 +5,7 @@ import widgets/tabs
 import widgets/toasts
 import widgets/tooltips
 import ./editor
+import ./placing
 import ./plan_files
 import ./planner
 import ./rules/plan { Plan }
@@ -27,6 +28,18 @@ claim never uses Storage.set except [
   planner.replace,
   planner.step_back,
   planner.step_forward,
+]
+
+// Apart from moving newcomers, only the forms' commands alter the open plan. Each of those is
+// proved to check first that its form is up to date.
+claim never uses planner.amend except [editor.amend]
+
+claim never uses planner.change except [
+  editor.add,
+  editor.delete,
+  editor.change_site,
+  placing.put_at,
+  placing.fit_all,
 ]
 
 table Screen | label: Str {

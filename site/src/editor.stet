@@ -46,18 +46,24 @@ fn refuse_if_out_of_date() {
 }
 
 pub fn add(antenna: Antenna) {
+  claim before planner.change(_) { refuse_if_out_of_date returned _ }
+
   var id = 0
   planner.change(plan => id = plan.add(antenna)) catch refusal { fail form_error(refusal) }
   viewpoint.go_to(id)
 }
 
 pub fn amend(id: Id, antenna: Antenna) {
+  claim before planner.amend(_, _) { refuse_if_out_of_date returned _ }
+
   refuse_if_out_of_date()
   planner.amend(id, antenna) catch refusal { fail form_error(refusal) }
   viewpoint.go_to(id)
 }
 
 pub fn delete(id: Id) {
+  claim before planner.change(_) { refuse_if_out_of_date returned _ }
+
   name = planner.saved.antennas.get(id)?.name else return
   planner.change(plan => plan.remove(id))
   close()
@@ -65,6 +71,8 @@ pub fn delete(id: Id) {
 }
 
 pub fn change_site(site: Site) {
+  claim before planner.change(_) { refuse_if_out_of_date returned _ }
+
   refuse_if_out_of_date()
   planner.change(plan => plan.change_site(site)) catch refusal { fail form_error(refusal) }
 }
