@@ -102,8 +102,8 @@ The brief leaves these open. The review sheet gives the engineer the formulas.
   already work where they are would place more. It doesn't try other orders, so it may miss an
   arrangement that fits, and it may take down a small newcomer to put up a larger one.
 - **Undo** lasts until the page is reloaded, or another tab changes the plan.
-- **A form is refused if another tab has changed what it shows,** so that it can't put back an old
-  bearing or allowance.
+- **A form's Save or Delete is refused if another tab has changed what it shows,** or the site's
+  name or tower. So it can't put back an old bearing or allowance, or act on another site.
 
 ## The code
 

@@ -12,9 +12,13 @@ pub type Form = add(Status) | amend(Id, Antenna) | site(Site) | new_site
 
 pub var form: Form? = none
 
+// The site that was open when the form was.
+var opened_on: Site? = none
+
 pub fn open(wanted: Form) {
   planner.end_trial()
   @form = wanted
+  @opened_on = planner.saved.site
 }
 
 pub fn open_antenna(id: Id) {
@@ -26,28 +30,30 @@ pub fn close() { @form = none }
 // A refusal becomes the form's error, so that what was typed stays.
 fn form_error(refusal: Refusal) -> calls.CallError { calls.invalid(wording.refusal(refusal)) }
 
-// A form sends all of its fields, so one that's out of date would put back an old bearing or
-// allowance without anyone having typed it.
-fn refuse_if_out_of_date() {
-  is_current = match @form {
-    some(:amend(id, shown)) => {
-      now = planner.saved.antennas.get(id) else return
+const out_of_date = "Another tab has changed this. Cancel, and open it again."
 
-      // A newcomer's form has no mount in it.
-      shown == if now.status == :newcomer { Antenna { ..now, mount: shown.mount } } else { now }
+// A form sends all of its fields, so one that's out of date would put back an old bearing or
+// allowance without anyone having typed it. And an id may be another antenna's by now.
+fn refuse_if_out_of_date(sends_mount: Bool = false) {
+  (site, antennas) = (planner.saved.site, planner.saved.antennas)
+  is_same_site = @opened_on?.name == site.name and @opened_on?.tower == site.tower
+  is_current = match @form {
+    some(:amend(id, shown)) if antennas.get(id) is some(now) => {
+      // A newcomer's form has no mount in it, unless its status is being changed.
+      skips_mount = now.status == :newcomer and not sends_mount
+      shown == if skips_mount { Antenna { ..now, mount: shown.mount } } else { now }
     }
-    some(:site(shown)) => shown == planner.saved.site
+    some(:site(shown)) => shown == site
     else => true
   }
 
-  if not is_current {
-    fail calls.invalid("Another tab has changed this. Cancel, and open it again.")
-  }
+  if not (is_same_site and is_current) { fail calls.invalid(out_of_date) }
 }
 
 pub fn add(antenna: Antenna) {
   claim before planner.change(_) { refuse_if_out_of_date returned _ }
 
+  refuse_if_out_of_date()
   var id = 0
   planner.change(plan => id = plan.add(antenna)) catch refusal { fail form_error(refusal) }
   viewpoint.go_to(id)
@@ -56,7 +62,7 @@ pub fn add(antenna: Antenna) {
 pub fn amend(id: Id, antenna: Antenna) {
   claim before planner.amend(_, _) { refuse_if_out_of_date returned _ }
 
-  refuse_if_out_of_date()
+  refuse_if_out_of_date(sends_mount: antenna.status != :newcomer)
   planner.amend(id, antenna) catch refusal { fail form_error(refusal) }
   viewpoint.go_to(id)
 }
@@ -64,7 +70,8 @@ pub fn amend(id: Id, antenna: Antenna) {
 pub fn delete(id: Id) {
   claim before planner.change(_) { refuse_if_out_of_date returned _ }
 
-  name = planner.saved.antennas.get(id)?.name else return
+  refuse_if_out_of_date() catch _ { return toasts.show(out_of_date, kind: :error) }
+  name = planner.saved.antennas.get(id)?.name else return close()
   planner.change(plan => plan.remove(id))
   close()
   toasts.show("Deleted {name}. Undo brings it back.")

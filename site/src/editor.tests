@@ -152,8 +152,6 @@ test "an edit is saved, at the new mount, if another tab has only moved the newc
   expect position(other) == "C · 42.0 m · 030°"
 }
 
-const out_of_date = "Another tab has changed this. Cancel, and open it again."
-
 // Its antenna has the same id as the example's first newcomer.
 fn open_another_site(tab: BrowserTab) -> Plan {
   plan = plan_of([old_panel])
@@ -177,6 +175,16 @@ test "an antenna isn't added to a site that another tab has opened" {
   tab.click("Save")
   expect saved_plan(tab) == other_site
   expect form_errors(tab) == [out_of_date]
+}
+
+test "an antenna is still added if another tab has only changed the allowance" {
+  (tab, other) = (begin_adding("Installed"), open_tab("/"))
+  tab.type("Height", "25")
+  other.click("Tower and allowance")
+  other.type("Allowance", "700")
+  other.click("Save")
+  tab.click("Save")
+  expect position(tab) == "A · 25.0 m · 020°" and saved_plan(tab).site.allowance == 700.0
 }
 
 test "a newcomer isn't marked as installed at a mount that another tab has moved it from" {
