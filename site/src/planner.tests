@@ -32,3 +32,12 @@ test "the largest tower can be planned" {
   expect position(tab) == "A · 147.0 m · 045°"
   expect tab.texts(css(".choice .badge")) == ["Works"]
 }
+
+// A test can't kill the browser. Of the areas for text, only :unsent is written to the disk at
+// once.
+test "a change is saved where it outlasts a crash" {
+  tab = open_tab("/")
+  tab.click("Leg C")
+  kept = json.try_decode<Plan>(tab.stored(:unsent, "plan") else "")
+  expect kept.map(it => it.antennas[1].mount) == some(some(mount_at(:c, 420)))
+}
