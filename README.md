@@ -101,6 +101,7 @@ The brief leaves these open. The review sheet gives the engineer the formulas.
 - **Fit all** starts afresh, from the largest newcomer to the smallest, unless leaving those that
   already work where they are would place more. It doesn't try other orders, so it may miss an
   arrangement that fits, and it may take down a small newcomer to put up a larger one.
+- **The plan is saved after each change,** in storage that outlasts a crash of the browser.
 - **Undo** lasts until the page is reloaded, or another tab changes the plan.
 - **A form's Save or Delete is refused if another tab has changed what it shows,** or the site's
   name or tower. So it can't put back an old bearing or allowance, or act on another site.

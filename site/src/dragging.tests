@@ -28,7 +28,7 @@ test "a drag changes the leg and the height but not the aim, and is one step" {
   hold_on_leg_c(tab)
   expect position(tab) == "C · 42.5 m · 235°" and problems(tab) == []
   expect tab.texts(css(".top-view header small")) == ["Cut at 42.5 m"]
-  expect tab.stored(:local, "plan") is none
+  expect tab.stored(:unsent, "plan") is none
   tab.pointer_up()
   tab.point_at(side, 100.0, 100.0)
   expect position(tab) == "C · 42.5 m · 235°"

@@ -155,7 +155,7 @@ test "an edit is saved, at the new mount, if another tab has only moved the newc
 // Its antenna has the same id as the example's first newcomer.
 fn open_another_site(tab: BrowserTab) -> Plan {
   plan = plan_of([old_panel])
-  tab.store(:local, "plan", json.encode(plan))
+  tab.store(:unsent, "plan", json.encode(plan))
   plan
 }
 

@@ -1,6 +1,6 @@
 // Steps and questions that the page's tests share.
 import json
-import test_tabs { BrowserTab, css, open_blank_tab }
+import test_tabs { BrowserTab, css, open_tab }
 import ./rules/antenna { Antenna }
 import ./rules/fixtures { dish, on, plan_of, square_tower, test_site }
 import ./rules/plan { Plan }
@@ -9,14 +9,14 @@ import ./rules/tower { Tower }
 
 // Opens the page as it is for someone who has been working on this plan.
 pub fn open_plan(plan: Plan) -> BrowserTab {
-  tab = open_blank_tab()
-  tab.store(:local, "plan", json.encode(plan))
-  tab.visit("/")
+  tab = open_tab("/")
+  tab.store(:unsent, "plan", json.encode(plan))
+  tab.reload()
   tab
 }
 
 pub fn saved_plan(tab: BrowserTab) -> Plan {
-  json.try_decode<Plan>(tab.stored(:local, "plan") else "") else panic("no plan has been saved")
+  json.try_decode<Plan>(tab.stored(:unsent, "plan") else "") else panic("no plan has been saved")
 }
 
 // The selected antenna's leg, height and aim, as the side view gives them.

@@ -62,7 +62,7 @@ test "a dropped file is opened only if it keeps the rules" {
 test "the page says so when what it saved can't be read" {
   tab = open_tab("/")
   expect tab.count(css(".alert")) == 0
-  tab.store(:local, "plan", example_text().replace("38.00", "41.50"))
+  tab.store(each(:unsent, :local), "plan", example_text().replace("38.00", "41.50"))
   tab.reload()
   expect tab.has_text(css(".alert"), "couldn't be read")
 }

@@ -5,12 +5,18 @@ import ./example
 import ./rules/antenna { Antenna, Mount }
 import ./rules/plan { Id, Plan }
 
+// Unlike the usual area, :unsent outlasts a crash or a flat battery.
 live store = storage.slot(
   "plan",
   example.crowded_tower(),
+  area: :unsent,
   shows_notice: false,
   on.outside_change: yield_to_other_tab(),
 )
+
+// Earlier versions of the page saved here. It's only read, and only until the first change.
+live old_store = storage.slot("plan", example.crowded_tower())
+live is_in_old_store = @store.found is none and not @store.is_unreadable
 
 var history = undo.History<Plan>.new(max_steps: 200)
 
@@ -18,12 +24,17 @@ var history = undo.History<Plan>.new(max_steps: 200)
 pub data Trial { id: Id, mount: Mount? }
 pub var trial: Trial? = none
 
-pub live saved = @store.value
+pub live saved = if @is_in_old_store { @old_store.value } else { @store.value }
 
 // What the page shows. A trial goes through `move` too, so it's held to the same rules.
 pub live plan = with_trial(@saved, @trial)
 
-pub live is_unreadable = @store.is_unreadable
+pub live is_unreadable = if @is_in_old_store {
+  @old_store.is_unreadable
+} else {
+  @store.is_unreadable
+}
+
 pub live has_save_failed = @store.has_failed
 pub live can_undo = @history.can_undo()
 pub live can_redo = @history.can_redo()

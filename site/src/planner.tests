@@ -1,5 +1,5 @@
 import json
-import test_tabs { css, open_tab }
+import test_tabs { css, open_blank_tab, open_tab }
 import ./helpers { enter_height, position }
 import ./rules/antenna { Antenna }
 import ./rules/fixtures { dish, plan_of, square_tower, test_site }
@@ -26,7 +26,7 @@ fn largest_plan() -> Plan {
 
 test "the largest tower can be planned" {
   tab = open_tab("/")
-  tab.store(:local, "plan", json.encode(largest_plan()))
+  tab.store(:unsent, "plan", json.encode(largest_plan()))
   tab.click("Leg A")
   enter_height(tab, "147")
   expect position(tab) == "A · 147.0 m · 045°"
@@ -40,4 +40,17 @@ test "a change is saved where it outlasts a crash" {
   tab.click("Leg C")
   kept = json.try_decode<Plan>(tab.stored(:unsent, "plan") else "")
   expect kept.map(it => it.antennas[1].mount) == some(some(mount_at(:c, 420)))
+}
+
+test "a plan that an earlier version saved is opened, and its changes are kept from then on" {
+  tab = open_blank_tab()
+  tab.store(:local, "plan", json.encode(plan_of([dish("Kept").at(mount_at(:a, 200))])))
+  tab.visit("/")
+  expect position(tab) == "A · 20.0 m · 000°"
+  tab.click("Leg B")
+  tab.click("Undo")
+  expect position(tab) == "A · 20.0 m · 000°"
+  tab.click("Leg D")
+  tab.reload()
+  expect position(tab) == "D · 20.0 m · 000°"
 }
