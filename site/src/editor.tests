@@ -113,6 +113,24 @@ test "renaming an antenna changes nothing else about it" {
   expect saved_plan(tab).antennas.values() == [Antenna { ..antenna, name: "Renamed" }]
 }
 
+test "a space doesn't pass for a newcomer's lowest height" {
+  tab = open_tab("/")
+  tab.click("Edit this antenna")
+  tab.type("Lowest height", " ")
+  tab.click("Save")
+  expect form_errors(tab) == ["Enter its lowest height."] and tab.stored(:unsent, "plan") is none
+}
+
+test "a newcomer that's marked as installed, and then back, still has its range of heights" {
+  tab = open_tab("/")
+  tab.click("Edit this antenna")
+  tab.type("Status", "Installed")
+  tab.click("Save")
+  tab.click("Edit this antenna")
+  tab.type("Status", "Newcomer")
+  expect ["Lowest height", "Highest height"].map(label => tab.value(label)) == ["32.0", "50.0"]
+}
+
 test "a deleted antenna comes back with Undo" {
   tab = open_tab("/")
   tab.click("Edit this antenna")
