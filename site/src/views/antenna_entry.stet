@@ -27,7 +27,16 @@ pub data Entry {
 }
 
 // A newcomer is placed in the drawings and not in the form, so it keeps the mount that it had.
-pub fn Entry.antenna(self, had: Mount?) -> Antenna {
+pub fn Entry.antenna(self, was: Antenna?) -> Antenna {
+  // A newcomer's range is the one that was typed. The form shows no other antenna's, so that stays.
+  claim if succeeds and @status == :newcomer {
+    result.lowest == @lowest and result.highest == (@highest else 150.0)
+  }
+
+  claim if succeeds and @status != :newcomer and was is some(before) {
+    result.lowest == before.lowest and result.highest == before.highest
+  }
+
   is_newcomer = @status == :newcomer
   (lowest, highest) = (@lowest else 0.0, @highest else 150.0)
   if lowest > highest {
@@ -44,7 +53,7 @@ pub fn Entry.antenna(self, had: Mount?) -> Antenna {
     arm: @arm,
     lowest,
     highest,
-    mount: if is_newcomer { had } else { @mount() },
+    mount: if is_newcomer { was?.mount } else { @mount() },
   }
 }
 

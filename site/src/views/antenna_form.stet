@@ -15,7 +15,7 @@ pub view AntennaDialog(id: Id?, first_status: Status, model: Antenna?) {
   var count = 0
 
   action save(entry: Entry) {
-    antenna = entry.antenna(id.map(it => planner.saved.antennas.get(it)?.mount) else none)
+    antenna = entry.antenna(id.map(it => planner.saved.antennas.get(it)) else none)
     if id is some(known) { editor.amend(known, antenna) } else { editor.add(antenna) }
     if not entry.has_more { return editor.close() }
     toasts.show("Added {antenna.name}.", kind: :success)
