@@ -38,11 +38,7 @@ pub fn Entry.antenna(self, was: Antenna?) -> Antenna {
   }
 
   is_newcomer = @status == :newcomer
-  (lowest, highest) = (@lowest else 0.0, @highest else 150.0)
-  if lowest > highest {
-    fail calls.invalid("This can't be below the lowest height.", field: "highest")
-  }
-
+  (lowest, highest): (Height, Height) = if is_newcomer { @range() } else { (was?.lowest else 0.0, was?.highest else 150.0) }
   Antenna {
     name: unicode.trim(@name),
     operator: unicode.trim(@operator),
@@ -55,6 +51,16 @@ pub fn Entry.antenna(self, was: Antenna?) -> Antenna {
     highest,
     mount: if is_newcomer { was?.mount } else { @mount() },
   }
+}
+
+fn Entry.range(self) -> (Height, Height) {
+  lowest = @lowest else fail calls.invalid("Enter its lowest height.", field: "lowest")
+  highest = @highest else 150.0
+  if lowest > highest {
+    fail calls.invalid("This can't be below the lowest height.", field: "highest")
+  }
+
+  (lowest, highest)
 }
 
 fn Entry.body(self) -> Body {

@@ -100,8 +100,9 @@ view Fields(name: Str, first_status: Status, model: Antenna?) {
 }
 
 view RangeFields(model: Antenna?) {
-  is_known = model?.status == :newcomer
-  highest = if is_known and model?.highest != 150.0 { model?.highest } else { none }
+  // Equipment that was never a newcomer has the whole range, which nobody typed.
+  highest = if model?.highest == 150.0 { none } else { model?.highest }
+  is_known = model?.status == :newcomer or model?.lowest != 0.0 or highest is not none
 
   <LengthField
     label="Lowest height"
