@@ -73,6 +73,22 @@ fn open_sheet(antenna: Antenna, allowance: Allowance) -> BrowserTab {
   tab
 }
 
+test "the sheet says that a stretch's figures are for its foot, and how finely it was tried" {
+  // At 30 m this dish needs 39 m of cable, and not 24 m.
+  tab = open_sheet(Antenna { ..dish("New"), lowest: 15.0, highest: 30.0 }, 1000.0)
+  expect tab.texts(css(".mounts tbody tr:has(button)"))[0] == "A · 15.0 m to 30.0 24 m +16.4 2%"
+  expect tab.texts(css(".proposal .footnote")) == [
+    "Each row gives the cable, the load that's added and the share of the allowance in use, at its lowest height. Heights were tried 0.1 m apart, so check any other by putting the antenna there.",
+  ]
+}
+
+test "the sheet doesn't say that there's no room when it has only tried the steps" {
+  only_here = Antenna { ..dish("New").at(on(:a, 20.05)), lowest: 20.05, highest: 20.05 }
+  tab = open_sheet(only_here, 1000.0)
+  expect tab.texts(css(".proposal h3 .badge")) == ["Works"]
+  expect tab.has_text(css(".no-mounts"), "No mount works, of those at each 0.1 m.")
+}
+
 test "just the directions that pass the allowance are marked" {
   // The dish adds 23.20 kN·m from the front, 22.41 from 15° to either side, and 20.25 from 30°.
   tab = open_sheet(dish("East", bearing: 90).at(on(:b, 20.0)), 22.0)
