@@ -33,7 +33,7 @@ pub view Mounts(judge: Judge, survey: Survey, on.choose: Mount) {
   live table = data_table.table(@rows, row => row.place, columns, is_paged: false)
 
   if @rows.is_empty() {
-    <p class="no-mounts">"No mount works. {advice(survey)}"</p>
+    <p class="no-mounts">"No mount works, of those at each 0.1 m. {advice(survey)}"</p>
   } else {
     <data_table.Table
       table={@table}
@@ -63,6 +63,10 @@ pub view Mounts(judge: Judge, survey: Survey, on.choose: Mount) {
         }
       }
     </data_table.Table>
+    <p class="footnote">
+      "Each row gives the cable, the load that's added and the share of the allowance in use, at its lowest height. "
+      "Heights were tried 0.1 m apart, so check any other by putting the antenna there."
+    </p>
   }
 }
 

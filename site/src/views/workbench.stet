@@ -23,11 +23,6 @@ pub view Workbench() {
             if not survey.suggestions.is_empty() { <small>"Choose one to move it there"</small> }
           </header>
           <Mounts judge={judge} survey={survey} on.choose={placing.put_at(value)}/>
-          if not survey.suggestions.is_empty() {
-            <p class="footnote">
-              "Each row gives the cable, the load that's added and the share of the allowance in use, at its lowest height."
-            </p>
-          }
         </section>
       }
     </div>
