@@ -98,6 +98,27 @@ test "just the directions that pass the allowance are marked" {
     == ["Not ready. The load is over the allowance. East has a problem where it is."]
 }
 
+test "the sheet gives every problem that the old equipment has, though they don't count against it" {
+  looking = Antenna { ..dish("Looking", bearing: 135).at(on(:a, 20.0)), arm: 1.2, status: :leaving }
+  target = Antenna { ..dish("Target", bearing: 90).at(on(:b, 20.0)), status: :installed }
+  clear = Antenna { ..dish("Clear").at(on(:a, 25.0)), status: :installed }
+  inward = Antenna { ..dish("Inward").at(on(:c, 0.6)), status: :installed }
+  tab = open_plan(plan_of([looking, target, clear, inward, dish("New").at(on(:a, 30.0))]))
+  tab.click("Review sheet")
+  expect tab.count(css(".summary.success")) == 1
+  expect tab.texts(css(".old-problems li")) == [
+    "Looking: Target is in its beam.",
+    "Target: It's in the beam of Looking (awaiting removal).",
+    "Inward: The ground is in its beam. The tower's steel is in its beam.",
+  ]
+
+  tab.click("Edit Inward")
+  tab.click("Delete")
+  tab.click("Edit Target")
+  tab.click("Delete")
+  expect tab.count(css(".old-problems")) == 0
+}
+
 const warnings = ".loads .over, .total.danger, .percent.over, .excess, .problem, .summary.warning"
 
 test "a load that equals the allowance passes every check on the sheet" {
