@@ -57,7 +57,7 @@ allowance in all 24 tested winds, which are 15° apart.
 - **A newcomer gets "Works" just when it works,** which is also when the search would call its mount
   workable. Other equipment gets it just when it's clear, whatever the load.
 - **The review sheet has no reservations just when** there's a newcomer and every newcomer works.
-  Two old antennas that are in each other's way don't count against it.
+  Old equipment that isn't clear doesn't count against it, and is listed apart.
 
 The proofs stop in three places. They take as given the load of one antenna in one wind, the shapes
 of an antenna, its beam and the steel, and the test of whether two shapes meet. They start from the

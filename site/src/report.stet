@@ -3,6 +3,7 @@ import csv
 import ./findings { outcome }
 import ./rules/antenna { Antenna, Mount }
 import ./rules/cable { cable_length }
+import ./rules/clearance { is_clear }
 import ./rules/judge { Judge, works }
 import ./rules/load { is_overloaded, is_within_allowance, most_added_by, peak_of }
 import ./rules/plan { Id, Plan }
@@ -44,6 +45,17 @@ pub fn reservations(plan: Plan) -> List<Text> {
   }
 
   found
+}
+
+// The equipment that's already on the tower and isn't clear. A problem there may be a mistake in
+// the survey, which the engineer should see.
+pub fn faulty_equipment(plan: Plan) -> List<Id> {
+  claim every id: Id {
+    result.has(id)
+      == (plan.antennas.get(id) is some(antenna) and antenna.status != :newcomer and antenna.mount is some(mount) and not is_clear(plan, id, antenna, mount))
+  }
+
+  plan.antennas.keys().filter(id => plan.antennas[id].status != :newcomer and outcome(plan, id) == :faulty)
 }
 
 const headings: List<Text> = [

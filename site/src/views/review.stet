@@ -52,6 +52,7 @@ pub view Review() {
     for id in report.newcomer_ids(plan) {
       if Judge.of(plan, id) is some(judge) { <Proposal judge={judge}/> }
     }
+    <OldProblems plan={plan}/>
     <section><h3>"Load from each direction, in kN·m"</h3><Loads plan={plan}/></section>
     <section><h3>"Equipment"</h3><Register has_toolbar={false}/></section>
     <section><h3>"Method"</h3><Method/></section>
@@ -130,6 +131,22 @@ view Proposal(judge: Judge) {
       />
     </div>
   </section>
+}
+
+view OldProblems(plan: Plan) {
+  ids = report.faulty_equipment(plan)
+
+  if not ids.is_empty() {
+    <section class="old-problems">
+      <h3>"Problems with equipment that's already there"</h3>
+      <ul>
+        for id in ids {
+          problems = findings(plan, id).map(finding => finding.text)
+          <li><strong>"{plan.antennas[id].name}: "</strong>{problems.join(" ")}</li>
+        }
+      </ul>
+    </section>
+  }
 }
 
 view Loads(plan: Plan) {
