@@ -1,5 +1,7 @@
 import test_tabs { BrowserTab, css, open_tab, wait }
 import ./helpers { position }
+import ./rules/fixtures { plan_of, test_site }
+import ./rules/site { Site }
 
 with test_tabs
 
@@ -73,4 +75,9 @@ test "planning goes on when the browser can't save, with a warning" {
   tab.click("Leg C")
   expect position(tab) == "C · 42.0 m · 235°"
   expect tab.has_text(css(".alert"), "Save the plan to a file")
+}
+
+test "a site's accented letters are kept in its file's name, without their marks" {
+  (name, expected) = each(("Ọ̀yọ́", "oyo.json"), ("Ìbàdàn 2", "ibadan-2.json"), ("…", "tower.json"))
+  expect file_name(plan_of([], site: Site { ..test_site, name }), "json") == expected
 }

@@ -1,5 +1,6 @@
 import test_tabs { css, open_tab }
-import ../helpers { enter_height, is_at, number, open_small_tower, path, problems }
+import ../helpers { enter_height, is_at, number, open_plan, open_small_tower, path, problems }
+import ../rules/fixtures { dish, on, plan_of }
 
 with test_tabs
 
@@ -88,4 +89,10 @@ test "a workable stretch bends with its leg" {
   // This one is on leg B, from 5 m to 12 m, and each end takes in half of a step.
   tab = open_small_tower()
   expect tab.count(css(".room[d='M208.6 433.8L236.0 324.0L236.0 178.2']")) == 1
+}
+
+test "a name is shortened by its letters, and not by its bytes" {
+  (name, shown) =
+    each(("Ọ̀yọ́ to Abẹ́òkúta 2", "Ọ̀yọ́ to Abẹ́òkúta 2"), ("Ibadan to Abeokuta", "Ibadan to Abeoku…"))
+  expect open_plan(plan_of([dish(name).at(on(:a, 20.0))])).texts(css(".caption .name")) == [shown]
 }
