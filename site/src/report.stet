@@ -52,10 +52,14 @@ pub fn reservations(plan: Plan) -> List<Text> {
 pub fn faulty_equipment(plan: Plan) -> List<Id> {
   claim every id: Id {
     result.has(id)
-      == (plan.antennas.get(id) is some(antenna) and antenna.status != :newcomer and antenna.mount is some(mount) and not is_clear(plan, id, antenna, mount))
+      == (plan.antennas.get(id) is some(antenna)
+        and antenna.status != :newcomer
+        and antenna.mount is some(mount)
+        and not is_clear(plan, id, antenna, mount))
   }
 
-  plan.antennas.keys().filter(id => plan.antennas[id].status != :newcomer and outcome(plan, id) == :faulty)
+  plan.antennas.keys()
+    .filter(id => plan.antennas[id].status != :newcomer and outcome(plan, id) == :faulty)
 }
 
 const headings: List<Text> = [

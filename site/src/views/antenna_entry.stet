@@ -38,7 +38,12 @@ pub fn Entry.antenna(self, was: Antenna?) -> Antenna {
   }
 
   is_newcomer = @status == :newcomer
-  (lowest, highest): (Height, Height) = if is_newcomer { @range() } else { (was?.lowest else 0.0, was?.highest else 150.0) }
+  (lowest, highest): (Height, Height) = if is_newcomer {
+    @range()
+  } else {
+    (was?.lowest else 0.0, was?.highest else 150.0)
+  }
+
   Antenna {
     name: unicode.trim(@name),
     operator: unicode.trim(@operator),
