@@ -1,6 +1,7 @@
 // Plans as files, to keep one for each site or to pass one to a colleague.
 import browser
 import json
+import text_search
 import widgets/dialog
 import widgets/toasts
 import ./editor
@@ -14,7 +15,7 @@ const max_file_size = 200_000
 // The site's name, in letters that every device takes in a file's name.
 pub fn file_name(plan: Plan, extension: Str) -> Text {
   var plain = ""
-  for c in plan.site.name.lower_ascii().chars {
+  for c in text_search.fold(plan.site.name).chars {
     plain.push_char(if c is 'a'..='z' | '0'..='9' { c } else { ' ' })
   }
 

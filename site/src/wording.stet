@@ -24,10 +24,6 @@ pub fn kind(body: Body) -> Text {
 
 expect [metres(40.0), metres(0.5), metres(38.25)] == ["40.0 m", "0.5 m", "38.25 m"]
 
-pub fn shortened(text: Str, most: Int) -> Text {
-  if text.size <= most { text } else { "{text.first_bytes(most - 1).trim()}…" }
-}
-
 // A load in newton metres. It's rounded up, so that an overload never looks as if it fits.
 pub fn load(newton_metres: Int) -> Text {
   tenths = newton_metres.ceil_div(100)

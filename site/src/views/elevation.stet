@@ -1,4 +1,5 @@
 // The drawing of the tower and its antennas from the side. It goes inside an <svg>.
+import unicode
 import ../rules/geometry { Solid }
 import ../rules/plan { Id }
 import ../rules/tower { Leg }
@@ -109,7 +110,7 @@ view Name(camera: Camera, caption: Caption, ...g) {
       x2={camera.x(piece.footprint.pivot)}
       y2={camera.y(piece.height())}
     />
-    <text class="name" x={x} y={caption.y - 2.0}>{wording.shortened(piece.antenna.name, 17)}</text>
+    <text class="name" x={x} y={caption.y - 2.0}>{unicode.truncate(piece.antenna.name, 17)}</text>
     <text x={x} y={caption.y + 11.0}>
       "{piece.mount.leg.letter} · {wording.metres(piece.mount.height)} · {wording.degrees(piece.antenna.bearing)}"
     </text>
