@@ -42,6 +42,10 @@ claim never uses planner.change except [
   placing.fit_all,
 ]
 
+// So equipment leaves the plan only by Delete, and the allowance changes only in the site's form.
+claim never uses Plan.remove except [editor.delete]
+claim never uses Plan.change_site except [editor.change_site]
+
 table Screen | label: Str {
   plan       | "Plan"
   equipment  | "Equipment"

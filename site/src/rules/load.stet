@@ -73,6 +73,13 @@ pub fn is_overloaded(plan: Plan) -> Bool {
   peak_of(loads(plan)).load > plan.site.limit()
 }
 
+// With `load_after`, this fixes the total: it's nothing until an antenna goes up.
+pub proof fn bare_tower_has_no_load(plan: Plan, direction: Direction) {
+  claim if every _, antenna in plan.antennas { antenna.mount is none } {
+    load_from(plan, direction) == 0
+  }
+}
+
 // Replacing one antenna changes a load by the difference between the two.
 pub proof fn load_after(before: Plan, after: Plan, id: Id, antenna: Antenna, direction: Direction) {
   require before.antennas.has(id), after.is_like(before, id, antenna)

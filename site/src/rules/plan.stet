@@ -17,6 +17,11 @@ pub type Plan { pub readonly site: Site, pub readonly antennas: Map<Id, Antenna>
   claim every id, _ in @antennas { id < @next_id }
   // Only `amend` can turn an antenna. That goes for a method that's added later too.
   claim every pub method except [amend] { @keeps_aims_of(old self) }
+  // Likewise, only `change_site` can change the allowance, and only `remove` can lose an antenna.
+  claim every pub method except [change_site] { @site == old @site }
+  claim every pub method except [remove] {
+    every id, _ in old @antennas { @antennas.has(id) }
+  }
 
 // Saved text that breaks one of those claims isn't read.
 pub Plan is Json
