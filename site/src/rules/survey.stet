@@ -172,10 +172,6 @@ pub proof fn leaving_frees_no_mount(
   claim after.would_work(mount) == before.would_work(mount)
   claim survey(after).offers(mount) == survey(before).offers(mount)
 
-  prove every id: Id {
-    id == marked_id or after.plan.antennas.get(id) == before.plan.antennas.get(id)
-  }
-
   prove after.antenna == before.antenna
   clearance.leaving_still_obstructs(
     before.plan, after.plan, marked_id, before.id, before.antenna, mount,
