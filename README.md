@@ -12,6 +12,20 @@ It's written in Stet, whose pages are experimental. It has only been tried in Ch
     stet prove
     stet release        # writes the site to site/dist
 
+## Questions for the owner
+
+1. **Will an engineer check the wind model?** Its drag coefficients are typical ones, and it has no
+   load or gust factors, so an allowance that was worked out with them isn't comparable.
+2. **Is a step of 0.1 m fine enough?** On a tapered tower, a few centimetres between two steps that
+   work can be obstructed, and a gap with under 0.1 m to spare can be missed. The table of mounts
+   says how finely it was tried. Trying every centimetre would be ten times the work.
+3. **Should a problem with old equipment keep the review sheet from being green?** It's listed on
+   the sheet, but doesn't count, since the newcomers' operator can't mend it.
+4. **May Fit all take down a small newcomer that works, to put up a larger one?** It does where
+   that places as many, and names the one that it left down. It could leave working ones alone.
+5. **Should the sheet give each arm's and bracket's length?** A beam is only clear for the lengths
+   that were entered, and at present they're only in the antenna's form.
+
 ## Using it
 
 The first visit shows a made-up tower, with a dish that's on the wrong leg.
@@ -51,6 +65,8 @@ allowance in all 24 tested winds, which are 15° apart.
 - **An antenna that's clear is at least 0.2 m above the ground,** at its lower edge.
 - **Equipment awaiting removal still counts.** It keeps its bracket, and marking it changes no load,
   no obstruction, and no height that's offered to a newcomer.
+- **Equipment leaves a plan only by Delete, and the allowance changes only in the site's form,**
+  apart from Undo and Redo, replacing the whole plan, and another tab's doing one of those.
 - **Fit all moves only newcomers,** and each one that it places works when it has finished. It names
   those that it leaves down, and no step of any leg would work for them, with the others where it
   put them. It never ends with fewer newcomers working than it began with.
@@ -77,6 +93,8 @@ refused if it breaks one.
   that doesn't work.
 - The order in which Fit all takes the newcomers, and snapping to free room.
 - That each field of a form reaches the plan, and that a form changes nothing that wasn't typed.
+- What makes a form out of date. It's proved that adding, editing and deleting check that first.
+- That the plan is saved in the storage that outlasts a crash. A real crash was only tried by hand.
 - The CSV, whose heights are also compared with moving a newcomer to each step in turn.
 - All that the page draws and says, such as its badges, its green summary and its overload marks.
   The tests read back its figures and drawings, at the allowance and 1 N·m over it too, and try
@@ -100,11 +118,11 @@ The brief leaves these open. The review sheet gives the engineer the formulas.
   Each is the foot of a workable stretch, where the load is least.
 - **Fit all** starts afresh, from the largest newcomer to the smallest, unless leaving those that
   already work where they are would place more. It doesn't try other orders, so it may miss an
-  arrangement that fits, and it may take down a small newcomer to put up a larger one.
+  arrangement that fits.
 - **The plan is saved after each change,** in storage that outlasts a crash of the browser.
 - **Undo** lasts until the page is reloaded, or another tab changes the plan.
-- **A form's Save or Delete is refused if another tab has changed what it shows,** or the site's
-  name or tower. So it can't put back an old bearing or allowance, or act on another site.
+- **Adding, editing or deleting is refused if another tab has changed what the form shows,** or the
+  site's name or tower. So a form can't put back an old bearing or allowance, or act on another site.
 
 ## The code
 
