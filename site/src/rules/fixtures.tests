@@ -1,5 +1,5 @@
 // A site and antennas whose numbers are easy to work with by hand.
-import ./antenna { Antenna, Body, Mount, Status }
+import ./antenna { Antenna, Body, Mount, Span, Status }
 import ./plan { Plan }
 import ./site { Allowance, Site }
 import ./tower { Height, Leg, Shape, Tower }
@@ -49,6 +49,24 @@ pub fn plan_of(antennas: [Antenna], site: Site = test_site) -> Plan {
   }
 
   plan
+}
+
+// The owner's worked cases are on this tower, and their antennas are made by `link`.
+pub fn tapered_site(allowance: Allowance = 500.0) -> Site {
+  tower = Tower {
+    shape: :triangular,
+    height: 45.0,
+    base_width: 5.0,
+    top_width: 1.8,
+    taper_end: 36.0,
+    leg_a_bearing: 0,
+  }
+
+  Site { ..test_site, tower, allowance }
+}
+
+pub fn link(name: Str, diameter: Span, lowest: Height = 0.0, highest: Height = 150.0) -> Antenna {
+  Antenna { ..dish(name), operator: "Op", body: :dish(diameter), arm: 0.5, lowest, highest }
 }
 
 // These draw a tower that's small enough for its antennas to get in each other's way.
