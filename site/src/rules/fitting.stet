@@ -22,6 +22,11 @@ pub fn fit_all(edit plan: Plan) -> List<Id> {
     every id in result { has_nowhere_to_go(plan, id) }
   }
 
+  // Every newcomer that worked beforehand still does, though it may have been moved.
+  claim every id: Id {
+    if is_newcomer(old plan, id) and works(old plan, id) { works(plan, id) }
+  }
+
   // It never ends with fewer newcomers working than it began with.
   claim if succeeds {
     result.size <= (old plan).antennas.keys().count(id => needs_help(old plan, id))
