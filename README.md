@@ -21,9 +21,7 @@ It's written in Stet, whose pages are experimental. It has only been tried in Ch
    says how finely it was tried. Trying every centimetre would be ten times the work.
 3. **Should a problem with old equipment keep the review sheet from being green?** It's listed on
    the sheet, but doesn't count, since the newcomers' operator can't mend it.
-4. **May Fit all take down a small newcomer that works, to put up a larger one?** It does where
-   that places as many, and names the one that it left down. It could leave working ones alone.
-5. **Should the sheet give each arm's and bracket's length?** A beam is only clear for the lengths
+4. **Should the sheet give each arm's and bracket's length?** A beam is only clear for the lengths
    that were entered, and at present they're only in the antenna's form.
 
 ## Using it
@@ -69,7 +67,8 @@ allowance in all 24 tested winds, which are 15° apart.
   apart from Undo and Redo, replacing the whole plan, and another tab's doing one of those.
 - **Fit all moves only newcomers,** and each one that it places works when it has finished. It names
   those that it leaves down, and no step of any leg would work for them, with the others where it
-  put them. It never ends with fewer newcomers working than it began with.
+  put them.
+- **Every newcomer that worked before Fit all works after it,** though it may have been moved.
 - **A newcomer gets "Works" just when it works,** which is also when the search would call its mount
   workable. Other equipment gets it just when it's clear, whatever the load.
 - **The review sheet has no reservations just when** there's a newcomer and every newcomer works.
@@ -91,7 +90,8 @@ refused if it breaks one.
   worked out separately. The test of whether two shapes meet is also compared with a plain model.
 - The order of the suggestions, the figures beside them, and the reason that's given for a stretch
   that doesn't work.
-- The order in which Fit all takes the newcomers, and snapping to free room.
+- The order in which Fit all takes the newcomers, which of its two arrangements it uses, and
+  snapping to free room.
 - That each field of a form reaches the plan, and that a form changes nothing that wasn't typed.
 - What makes a form out of date. It's proved that adding, editing and deleting check that first.
 - That the plan is saved in the storage that outlasts a crash. A real crash was only tried by hand.
@@ -116,9 +116,12 @@ The brief leaves these open. The review sheet gives the engineer the formulas.
   page says so. Only an overlap of brackets, or a place off the tower, is refused.
 - **Suggestions take the other newcomers where they are,** and one that isn't placed adds no load.
   Each is the foot of a workable stretch, where the load is least.
-- **Fit all** starts afresh, from the largest newcomer to the smallest, unless leaving those that
-  already work where they are would place more. It doesn't try other orders, so it may miss an
-  arrangement that fits.
+- **Fit all** tries two arrangements, each from the largest newcomer to the smallest. One starts
+  afresh, and the other leaves those that work where they are. It uses the fresh one only if that
+  places every newcomer that worked, and at least as many as the other. It tries no other orders, so
+  it may miss an arrangement that fits.
+- **Which link to give up is the engineer's choice,** so Fit all never leaves down a newcomer that
+  worked, even to make room for two. One that's placed but doesn't work may be left down.
 - **The plan is saved after each change,** in storage that outlasts a crash of the browser.
 - **Undo** lasts until the page is reloaded, or another tab changes the plan.
 - **Adding, editing or deleting is refused if another tab has changed what the form shows,** or the

@@ -6,9 +6,9 @@ import ./plan { Id, Plan }
 import ./survey { Level, mount_at, survey }
 import ./tower { Leg }
 
-// Finds every newcomer a mount, and returns those that got none. It starts afresh, unless leaving
-// those that already work where they are would place more. It tries no other arrangements, so it
-// may miss one that would fit them all.
+// Finds every newcomer a mount, and returns those that got none. It starts afresh, unless that
+// would leave down one that works now, or leaving those that work where they are would place more.
+// It tries no other arrangements, so it may miss one that would fit them all.
 pub fn fit_all(edit plan: Plan) -> List<Id> {
   claim succeeds and only_moves_newcomers(old plan, plan)
   claim plan.keeps_aims_of(old plan)
@@ -40,8 +40,9 @@ pub fn fit_all(edit plan: Plan) -> List<Id> {
   var afresh = copy plan
   left_over = refit(edit afresh, keeps_working_ones: false)
   if not left_over.is_empty() {
+    loses_a_link = left_over.any(id => is_working(plan, id))
     still_left = refit(edit plan, keeps_working_ones: true)
-    if still_left.size < left_over.size { return still_left }
+    if loses_a_link or still_left.size < left_over.size { return still_left }
   }
 
   plan = afresh
@@ -65,6 +66,9 @@ fn refit(edit plan: Plan, keeps_working_ones: Bool = false) -> List<Id> {
   }
 
   claim every id: Id { not needs_help(plan, id) or is_on_the_ground(plan, id) }
+  claim every id: Id {
+    if keeps_working_ones and works(old plan, id) { is_unmoved(old plan, plan, id) }
+  }
 
   var waiting = plan.antennas.keys().filter(
     id => plan.antennas[id].status == :newcomer
@@ -81,6 +85,7 @@ fn refit(edit plan: Plan, keeps_working_ones: Bool = false) -> List<Id> {
 
   for at, id in waiting {
     invariant only_moves_newcomers(old plan, plan)
+    invariant every other: Id { waiting.has(other) or is_unmoved(old plan, plan, other) }
     invariant every done in waiting[..at] { is_on_the_ground(plan, done) }
     invariant every other: Id { waiting.has(other) or not needs_help(plan, other) }
 
@@ -96,6 +101,7 @@ fn refit(edit plan: Plan, keeps_working_ones: Bool = false) -> List<Id> {
   var left_over = List<Id>()
   for at, id in waiting {
     invariant only_moves_newcomers(old plan, plan)
+    invariant every other: Id { waiting.has(other) or is_unmoved(old plan, plan, other) }
     invariant every later in at..waiting.size { is_on_the_ground(plan, waiting[later]) }
     invariant every done in 0..at {
       is_on_the_ground(plan, waiting[done]) or works(plan, waiting[done])
@@ -146,6 +152,10 @@ spec fn needs_help(plan: Plan, id: Id) -> Bool { is_newcomer(plan, id) and not w
 
 spec fn is_on_the_ground(plan: Plan, id: Id) -> Bool {
   plan.antennas.get(id) is some(antenna) and antenna.mount is none
+}
+
+spec fn is_unmoved(before: Plan, after: Plan, id: Id) -> Bool {
+  after.antennas.get(id) == before.antennas.get(id)
 }
 
 spec fn has_nowhere_to_go(plan: Plan, id: Id) -> Bool {

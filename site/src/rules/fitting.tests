@@ -6,14 +6,37 @@ import ./site { Allowance, Site }
 import ./tower { Leg, Tower }
 import ./units { Bearing }
 
-test "the largest newcomer gets the first choice, and one that can't fit stays down" {
-  small = Antenna { ..dish("Small").at(on(:a, 20.0)), lowest: 20.0, highest: 20.0 }
-  large = Antenna { ..small, name: "Large", body: :dish(1.2), mount: none }
+test "the largest newcomer gets the first choice, unless a smaller one already works" {
+  small = Antenna { ..dish("Small"), lowest: 20.0, highest: 20.0 }
+  large = Antenna { ..small, name: "Large", body: :dish(1.2) }
 
   // At 20 m they add 23.2 and 33.4 kN·m, so there's only enough allowance for one.
-  var plan = plan_of([small, large], site: Site { ..test_site, allowance: 40.0 })
+  site = Site { ..test_site, allowance: 40.0 }
+  var plan = plan_of([small, large], site: site)
   expect fit_all(edit plan) == [1]
   expect plan.antennas.values().map(antenna => antenna.mount) == [none, on(:a, 20.0)]
+
+  plan = plan_of([small.at(on(:a, 20.0)), large], site: site)
+  expect fit_all(edit plan) == [2]
+  expect plan.antennas.values().map(antenna => antenna.mount) == [on(:a, 20.0), none]
+}
+
+test "where both arrangements keep a link and place as many, the fresh one is used" {
+  small = Antenna { ..dish("Small").at(on(:a, 25.0)), lowest: 20.0 }
+  huge = Antenna { ..dish("Huge"), body: :dish(2.4), lowest: 20.0 }
+  var plan = plan_of([small, huge], site: Site { ..test_site, allowance: 40.0 })
+  expect fit_all(edit plan) == [2]
+  expect plan.antennas[1].mount == on(:a, 20.0)
+}
+
+test "where starting afresh would lose a link, it stays put and the rest are fitted round it" {
+  // Small adds 30.4 kN·m where it is, Large would add 33.4, and Tiny 2.1.
+  small = Antenna { ..dish("Small").at(on(:a, 25.0)), lowest: 20.0 }
+  large = Antenna { ..dish("Large"), body: :dish(1.2), lowest: 20.0 }
+  tiny = Antenna { ..dish("Tiny"), body: :dish(0.3), lowest: 20.0 }
+  var plan = plan_of([small, large, tiny], site: Site { ..test_site, allowance: 40.0 })
+  expect fit_all(edit plan) == [2]
+  expect plan.antennas.values() == [small, large, tiny.at(on(:a, 20.0))]
 }
 
 test "a layout that works isn't given up for one that leaves a newcomer down" {
