@@ -1,7 +1,8 @@
 import test_tabs { BrowserTab, css, open_tab, wait }
-import ./helpers { position }
-import ./rules/fixtures { plan_of, test_site }
+import ./helpers { fill, position, saved_plan }
+import ./rules/fixtures { link, on, plan_of, tapered_site, test_site }
 import ./rules/site { Site }
+import ./rules/antenna { Antenna }
 
 with test_tabs
 
@@ -59,6 +60,43 @@ test "a dropped file is opened only if it keeps the rules" {
 
   drop_file(tab, "sound.json", example_text().replace("Mokola Hill", "Bodija"))
   expect tab.texts(css("h1")) == ["Bodija, Ibadan"]
+}
+
+fn add_dish(tab: BrowserTab, name: Str, height: Str) {
+  tab.click("Equipment")
+  tab.click("Add equipment")
+  fill(tab, [
+    ("Name", name),
+    ("Operator", "Op"),
+    ("Diameter", "0.6"),
+    ("Bearing", "0"),
+    ("Height", height),
+  ])
+  tab.click("Save")
+}
+
+// Saves the plan to a file, and gives what another device makes of that file.
+fn reopened(tab: BrowserTab) -> Plan {
+  choose(tab, "Save to a file")
+  file = tab.downloads()[0]
+  phone = open_tab("/", browser: "phone")
+  drop_file(phone, file.name, file.text())
+  saved_plan(phone)
+}
+
+test "a plan whose ids have run out takes new antennas, and opens again" {
+  next_id = each("9223372036854775807", "9223372036854775806")
+  placed = link("Link", 0.6, lowest: 30.0, highest: 30.0).at(on(:a, 30.0))
+  plan = plan_of([Antenna { ..placed, arm: 0.75, bracket: 1.2 }], site: tapered_site())
+  tab = open_tab("/")
+  drop_file(tab, "link.json", json.encode(plan).replace(`"next_id":2`, `"next_id":` + next_id))
+  expect tab.stored(:unsent, "plan")?.contains(next_id) == true
+  add_dish(tab, "Second", "20")
+  add_dish(tab, "Third", "10")
+  tab.reload()
+  tab.click("Equipment")
+  expect tab.texts(css("tbody .link")) == ["Link", "Second", "Third"]
+  expect reopened(tab) == saved_plan(tab)
 }
 
 test "the page says so when what it saved can't be read" {
