@@ -67,8 +67,10 @@ pub fn Plan.objection_to(self, id: Id, antenna: Antenna) -> Refusal? {
 }
 
 pub fn Plan.add(edit self, antenna: Antenna) -> ignorable Id {
+  claim never panics
   claim succeeds == (old self).has_room(old @next_id, antenna)
   claim if fails { identical(self, old self) } else { @antennas.get(result) == antenna }
+  claim if succeeds { not old @antennas.has(result) }
   claim every id, other in old @antennas { @antennas.get(id) == other }
 
   id = @next_id
