@@ -65,6 +65,9 @@ allowance in all 24 tested winds, which are 15° apart.
   no obstruction, and no height that's offered to a newcomer.
 - **Equipment leaves a plan only by Delete, and the allowance changes only in the site's form,**
   apart from Undo and Redo, replacing the whole plan, and another tab's doing one of those.
+- **Adding an antenna to a plan never panics,** and never displaces another, whatever ids the plan
+  came with. It's refused only where its bracket has no room. The form, and drawing the result, are
+  only tested.
 - **Fit all moves only newcomers,** and each one that it places works when it has finished. It names
   those that it leaves down, and no step of any leg would work for them, with the others where it
   put them.

@@ -1,8 +1,8 @@
 import test_tabs { BrowserTab, css, open_tab, wait }
 import ./helpers { fill, position, saved_plan }
+import ./rules/antenna { Antenna }
 import ./rules/fixtures { link, on, plan_of, tapered_site, test_site }
 import ./rules/site { Site }
-import ./rules/antenna { Antenna }
 
 with test_tabs
 

@@ -73,10 +73,29 @@ pub fn Plan.add(edit self, antenna: Antenna) -> ignorable Id {
   claim if succeeds { not old @antennas.has(result) }
   claim every id, other in old @antennas { @antennas.get(id) == other }
 
-  id = @next_id
+  // A file may have `next_id` at the end of its range. From then on, the gaps below it are used.
+  has_run_out = @next_id == Int.max_value()
+  id = if has_run_out { @lowest_free_id() } else { @next_id }
   if @objection_to(id, antenna) is some(refusal) { fail refusal }
-  @next_id += 1
+  if not has_run_out { @next_id += 1 }
   @antennas[id] = antenna
+  id
+}
+
+fn Plan.lowest_free_id(self) -> Id {
+  claim never panics
+  claim not @antennas.has(result) and result <= @antennas.size + 1
+
+  var id = 1
+  while @antennas.has(id) {
+    invariant 1 <= id <= @antennas.size + 1
+    invariant every used in 1..id { @antennas.has(used) }
+
+    // Each id so far is another antenna's, so there are at least that many antennas.
+    proof pigeonhole(range_list(1, id + 1), used => used, @antennas.keys())
+    id += 1
+  }
+
   id
 }
 

@@ -46,3 +46,21 @@ test "the tower can't lose the leg or the height that an antenna is on" {
     expect plan.change_site(Site { ..test_site, tower }) fails :would_strand("Top")
   }
 }
+
+type Gap = Int where 1 <= it <= 4
+type Spare = Int where 0 <= it <= 2
+
+test "with few ids to spare or none, an antenna is added after the rest, and the plan reads back" (
+  deleted: [Gap],
+  spare: Spare,
+) {
+  var plan = plan_of(List.filled_by(4, n => dish("Old {n}")))
+  for id in deleted { plan.remove(id) }
+  plan.next_id = Int.max_value() - spare
+  for n in 0..4 {
+    before = plan.antennas.values()
+    plan.add(dish("New {n}"))
+    expect plan.antennas.values() == before + [dish("New {n}")]
+    expect json.try_decode<Plan>(json.encode(plan)) == plan
+  }
+}
