@@ -1,7 +1,7 @@
 import test_tabs { BrowserTab, css, open_tab, wait }
-import ./helpers { fill, position, saved_plan }
+import ./helpers { fill, open_plan, position, saved_plan }
 import ./rules/antenna { Antenna }
-import ./rules/fixtures { link, on, plan_of, tapered_site, test_site }
+import ./rules/fixtures { dish, link, on, plan_of, tapered_site, test_site }
 import ./rules/site { Site }
 
 with test_tabs
@@ -96,6 +96,22 @@ test "a plan whose ids have run out takes new antennas, and opens again" {
   tab.reload()
   tab.click("Equipment")
   expect tab.texts(css("tbody .link")) == ["Link", "Second", "Third"]
+  expect reopened(tab) == saved_plan(tab)
+}
+
+// Each of these newcomers takes about 500 bytes of a file.
+fn long_plan(count: Size) -> Plan {
+  name = "ọ".repeat(60)
+  plan_of(List.filled(count, Antenna { ..dish(name), operator: name }))
+}
+
+test "a long plan that's opened and added to is saved as a file that opens again" {
+  set_time_limit(120s)
+  text = json.encode(long_plan(398))
+  tab = open_tab("/")
+  drop_file(tab, "long.json", text)
+  add_dish(tab, "One more", "20")
+  expect text.size <= 200_000 < json.encode(saved_plan(tab)).size
   expect reopened(tab) == saved_plan(tab)
 }
 
