@@ -115,6 +115,12 @@ test "a long plan that's opened and added to is saved as a file that opens again
   expect reopened(tab) == saved_plan(tab)
 }
 
+test "a saved file opens again, whatever its size" {
+  set_time_limit(120s)
+  plan = long_plan(each(0, 40, 1000))
+  expect reopened(open_plan(plan)) == plan
+}
+
 test "the page says so when what it saved can't be read" {
   tab = open_tab("/")
   expect tab.count(css(".alert")) == 0

@@ -64,3 +64,12 @@ test "with few ids to spare or none, an antenna is added after the rest, and the
     expect json.try_decode<Plan>(json.encode(plan)) == plan
   }
 }
+
+test "any plan that's written reads back the same" (site: Site, antennas: [Antenna]) {
+  var plan = Plan(site)
+  for antenna in antennas {
+    _ = plan.add(antenna) catch _ { continue }
+  }
+
+  expect json.try_decode<Plan>(json.encode(plan)) == plan
+}
