@@ -98,6 +98,7 @@ refused if it breaks one.
 - That each field of a form reaches the plan, and that a form changes nothing that wasn't typed.
 - What makes a form out of date. It's proved that adding, editing and deleting check that first.
 - That the plan is saved in the storage that outlasts a crash. A real crash was only tried by hand.
+- That a plan that has been saved opens again, whatever its size or its ids.
 - The CSV, whose heights are also compared with moving a newcomer to each step in turn.
 - All that the page draws and says, such as its badges, its green summary and its overload marks.
   The tests read back its figures and drawings, at the allowance and 1 N·m over it too, and try
@@ -126,6 +127,8 @@ The brief leaves these open. The review sheet gives the engineer the formulas.
 - **Which link to give up is the engineer's choice,** so Fit all never leaves down a newcomer that
   worked, even to make room for two. One that's placed but doesn't work may be left down.
 - **The plan is saved after each change,** in storage that outlasts a crash of the browser.
+- **Whatever the page saves opens again.** A file of over 200 kB is only read if it begins as a saved
+  plan does. A plan whose `next_id` is as large as it can be takes new antennas like any other.
 - **Undo** lasts until the page is reloaded, or another tab changes the plan.
 - **Adding, editing or deleting is refused if another tab has changed what the form shows,** or the
   site's name or tower. So a form can't put back an old bearing or allowance, or act on another site.

@@ -9,8 +9,10 @@ import ./example
 import ./planner
 import ./rules/plan { Plan }
 
-// A plan is a few kilobytes, so anything beyond this is some other file.
-const max_file_size = 200_000
+// Most plans are a few kilobytes, so a file beyond this size may well be a video that was dropped
+// by mistake. It's only read if it begins as every saved plan does.
+const large_file_size = 200_000
+const start_of_a_plan = `{"site":`
 
 // The site's name, in letters that every device takes in a file's name.
 pub fn file_name(plan: Plan, extension: Str) -> Text {
@@ -30,7 +32,7 @@ pub fn save() {
 pub action open(file: File) {
   queue if running
 
-  text = if Files.size(file) <= max_file_size { await Files.read_text(file) } else { none }
+  text = if await is_worth_reading(file) { await Files.read_text(file) } else { none }
   match json.try_decode<Plan>(text else "") {
     some(plan) => await offer(plan)
     none => toasts.show(
@@ -38,6 +40,12 @@ pub action open(file: File) {
       kind: :error,
     )
   }
+}
+
+fn is_worth_reading(file: File) -> Bool {
+  if Files.size(file) <= large_file_size { return true }
+  start = await Files.read_text(Files.slice(file, 0, start_of_a_plan.size))
+  start == start_of_a_plan
 }
 
 pub action open_example() {

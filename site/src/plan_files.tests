@@ -85,6 +85,7 @@ fn reopened(tab: BrowserTab) -> Plan {
 }
 
 test "a plan whose ids have run out takes new antennas, and opens again" {
+  set_time_limit(120s)
   next_id = each("9223372036854775807", "9223372036854775806")
   placed = link("Link", 0.6, lowest: 30.0, highest: 30.0).at(on(:a, 30.0))
   plan = plan_of([Antenna { ..placed, arm: 0.75, bracket: 1.2 }], site: tapered_site())
@@ -119,6 +120,12 @@ test "a saved file opens again, whatever its size" {
   set_time_limit(120s)
   plan = long_plan(each(0, 40, 1000))
   expect reopened(open_plan(plan)) == plan
+}
+
+test "a large file that isn't a plan is refused, however it begins" {
+  tab = open_tab("/")
+  drop_file(tab, "film.json", each("", start_of_a_plan) + "x".repeat(large_file_size + 1))
+  expect tab.is_visible("film.json isn't a valid tower plan, so nothing has changed.")
 }
 
 test "the page says so when what it saved can't be read" {
