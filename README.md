@@ -12,18 +12,6 @@ It's written in Stet, whose pages are experimental. It has only been tried in Ch
     stet prove
     stet release        # writes the site to site/dist
 
-## Questions for the owner
-
-1. **Will an engineer check the wind model?** Its drag coefficients are typical ones, and it has no
-   load or gust factors, so an allowance that was worked out with them isn't comparable.
-2. **Is a step of 0.1 m fine enough?** On a tapered tower, a few centimetres between two steps that
-   work can be obstructed, and a gap with under 0.1 m to spare can be missed. The table of mounts
-   says how finely it was tried. Trying every centimetre would be ten times the work.
-3. **Should a problem with old equipment keep the review sheet from being green?** It's listed on
-   the sheet, but doesn't count, since the newcomers' operator can't mend it.
-4. **Should the sheet give each arm's and bracket's length?** A beam is only clear for the lengths
-   that were entered, and at present they're only in the antenna's form.
-
 ## Using it
 
 The first visit shows a made-up tower, with a dish that's on the wrong leg.
@@ -112,7 +100,8 @@ The brief leaves these open. The review sheet gives the engineer the formulas.
   tower's own steel, the brackets and the cables aren't in the total. If an owner quotes spare
   capacity instead, add the existing load to it.
 - **Drag** uses typical coefficients and TIA-222's profile of wind with height, with no load or gust
-  factors. No engineer has checked this model, and it isn't a structural analysis.
+  factors, so an allowance that was worked out with them isn't comparable. The owner has kept this
+  model. No engineer has checked it, and it isn't a structural analysis.
 - **Beams** are level, and are checked only near the tower. All that's within the legs counts as
   steel, and a dish counts as the box that holds it, so a mount may be turned down that would just
   work. A newcomer mustn't stand in anyone else's beam either.
@@ -120,12 +109,21 @@ The brief leaves these open. The review sheet gives the engineer the formulas.
   page says so. Only an overlap of brackets, or a place off the tower, is refused.
 - **Suggestions take the other newcomers where they are,** and one that isn't placed adds no load.
   Each is the foot of a workable stretch, where the load is least.
+- **Heights are tried 0.1 m apart,** as the note under the table of mounts says. On a tapered tower,
+  a few centimetres between two steps that work can be obstructed, and a gap with under 0.1 m to
+  spare can be missed.
 - **Fit all** tries two arrangements, each from the largest newcomer to the smallest. One starts
   afresh, and the other leaves those that work where they are. It uses the fresh one only if that
   places every newcomer that worked, and at least as many as the other. It tries no other orders, so
   it may miss an arrangement that fits.
 - **Which link to give up is the engineer's choice,** so Fit all never leaves down a newcomer that
   worked, even to make room for two. One that's placed but doesn't work may be left down.
+- **Arm and bracket lengths are on the sheet,** since a beam is only clear for the lengths that were
+  entered. They're in each newcomer's section, placed or not, in the equipment table, and in the last
+  two columns of every row of the CSV.
+- **A problem with old equipment doesn't keep the sheet from being green.** It's listed on the sheet,
+  and a line straight under the summary, green or not, says how many antennas have one. That
+  includes those awaiting removal.
 - **The plan is saved after each change,** in storage that outlasts a crash of the browser.
 - **Whatever the page saves opens again.** A file of over 200 kB is only read if it begins as a saved
   plan does. A plan whose `next_id` is as large as it can be takes new antennas like any other.
