@@ -64,7 +64,7 @@ pub fn faulty_equipment(plan: Plan) -> List<Id> {
 
 const headings: List<Text> = [
   "Antenna", "Operator", "Bearing", "Mount", "Leg", "Height (m)", "Workable up to (m)", "Cable (m)",
-  "Adds (kN m)", "Tower's worst load (kN m)",
+  "Adds (kN m)", "Tower's worst load (kN m)", "Arm (m)", "Bracket (m)",
 ]
 
 // Each newcomer's proposed mount, and then all of those that would work for it.
@@ -75,7 +75,7 @@ pub fn mounts_csv(plan: Plan) -> Text {
     judge = Judge.of(plan, id) else continue
     match judge.antenna.mount {
       some(mount) => out.write_row(row(judge, "Proposed: {outcome(plan, id).label}", mount, ""))
-      none => out.write_row(identity(judge.antenna) + ["Not placed", "", "", "", "", "", ""])
+      none => out.write_row(whole_row(judge.antenna, ["Not placed", "", "", "", "", "", ""]))
     }
 
     for it in survey(judge).suggestions {
@@ -86,8 +86,10 @@ pub fn mounts_csv(plan: Plan) -> Text {
   out.take_text()
 }
 
-fn identity(antenna: Antenna) -> List<Text> {
-  [antenna.name, antenna.operator, "{antenna.bearing}"]
+// Every row begins with its antenna and ends with that antenna's steelwork.
+fn whole_row(antenna: Antenna, figures: List<Text>) -> List<Text> {
+  identity: List<Text> = [antenna.name, antenna.operator, "{antenna.bearing}"]
+  identity + figures + [wording.decimal(antenna.arm), wording.decimal(antenna.bracket)]
 }
 
 fn row(judge: Judge, kind: Str, mount: Mount, up_to: Str) -> List<Text> {
@@ -102,7 +104,7 @@ fn row(judge: Judge, kind: Str, mount: Mount, up_to: Str) -> List<Text> {
     plain_load(peak_of(judge.loads_with(mount)).load),
   ]
 
-  identity(judge.antenna) + figures
+  whole_row(judge.antenna, figures)
 }
 
 // A spreadsheet may not read a number that has commas in it.
