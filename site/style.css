@@ -143,6 +143,15 @@ body { background: var(--sidebar) }
 @media (min-width: 761px), print {
   .register.register table { width: 100%; min-width: 0; table-layout: auto }
   .register.register :is(td, th) { height: 34px; padding-block: 0 }
+
+  /* A name or an operator wraps, even within a word, rather than push the figures off the page. */
+  .register.register :is(.wraps, .link) { white-space: normal; overflow-wrap: anywhere }
+  .register.register .wraps { min-width: 7em }
+}
+
+@media screen and (min-width: 761px) {
+  .register.register :is(td, th):not(:first-child) { padding-inline-start: 6px }
+  .register.register :is(td, th):not(:last-child) { padding-inline-end: 6px }
 }
 
 /* On a tablet, the two dials go below the side view. */
@@ -176,4 +185,5 @@ body { background: var(--sidebar) }
   .register.register { margin-inline: 0; font-size: 10.5px }
   .register.register :is(th, th *, .badge) { font-size: inherit }
   .register.register :is(td, th) { height: 22px; padding-inline: 4px }
+  .register.register th svg { display: none }
 }

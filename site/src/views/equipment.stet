@@ -21,6 +21,8 @@ data Row {
   bearing: Int,
   leg: Text,
   height: Metres?,
+  arm: Metres,
+  bracket: Metres,
   load: Int,
   outcome: Outcome,
 }
@@ -28,13 +30,15 @@ data Row {
 Row is fields.Fields
 
 const columns = [
-  data_table.column("name", "Name"),
-  data_table.column("operator", "Operator", filter: true),
+  data_table.column("name", "Name", cell_class: "wraps"),
+  data_table.column("operator", "Operator", filter: true, cell_class: "wraps"),
   data_table.column("status", "Status", filter: true),
   data_table.column("kind", "Kind"),
   data_table.column("leg", "Leg", searchable: false),
   data_table.column("height", "Height", numeric: true),
   data_table.column("bearing", "Aim", numeric: true),
+  data_table.column("arm", "Arm", numeric: true, searchable: false),
+  data_table.column("bracket", "Bracket", numeric: true, searchable: false),
   data_table.column("load", "Adds at most", numeric: true, searchable: false),
   data_table.column("outcome", "Checks", searchable: false),
 ]
@@ -49,6 +53,8 @@ fn row_for(plan: Plan, id: Id, antenna: Antenna) -> Row {
     bearing: antenna.bearing,
     leg: antenna.mount?.leg.letter else "",
     height: antenna.mount?.height,
+    arm: antenna.arm,
+    bracket: antenna.bracket,
     load: most_added_by(antenna, plan.site.wind),
     outcome: outcome(plan, id),
   }
@@ -92,6 +98,8 @@ pub view Register(has_toolbar: Bool) {
         </button>
         "height" => if row.height is some(height) { "{wording.metres(height)}" }
         "bearing" => "{wording.degrees(row.bearing)}"
+        "arm" => "{wording.metres(row.arm)}"
+        "bracket" => "{wording.metres(row.bracket)}"
         "load" => if row.height is not none { "{wording.kilonewton_metres(row.load)}" }
         "outcome" => <span data-tip={first_problem(row.id)}>
           <OutcomeBadge outcome={row.outcome}/>

@@ -8,6 +8,7 @@
   border: 1px solid var(--border);
   border-radius: var(--radius);
   background: var(--card);
+  overflow-wrap: break-word;
 }
 .review > header {
   display: flex;

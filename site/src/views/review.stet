@@ -109,6 +109,10 @@ view Proposal(judge: Judge) {
       <p class="muted">
         "{antenna.operator}'s {wording.kind(antenna.body)}, aimed at {degrees(antenna.bearing)}"
       </p>
+      <p class="steelwork">
+        "Its arm is " <strong>{metres(antenna.arm)}</strong> ", and its bracket is "
+        <strong>{metres(antenna.bracket)}</strong> "."
+      </p>
       if antenna.mount is some(mount) {
         added = kilonewton_metres(most_added_by(antenna, plan.site.wind))
         <p class="proposed">

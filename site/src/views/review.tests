@@ -1,7 +1,7 @@
 import test_tabs { BrowserTab, css, open_tab }
 import ../helpers { open_plan }
-import ../rules/antenna { Antenna }
-import ../rules/fixtures { dish, on, plan_of, test_site }
+import ../rules/antenna { Antenna, Mount }
+import ../rules/fixtures { dish, link, on, plan_of, tapered_site, test_site }
 import ../rules/site { Allowance }
 
 with test_tabs
@@ -65,6 +65,28 @@ test "each newcomer's part of the sheet has its own aim, badge and findings" {
   // Only the findings that are fine get a tick.
   tick = "path[d='M20 6 9 17l-5-5']"
   expect tab.count(css(".findings {tick}")) == 5 and tab.count(css(".problem {tick}")) == 0
+}
+
+test "a newcomer's section and its row give its arm and its bracket, placed or not" {
+  antenna = Antenna { ..link("Link", 0.6, lowest: 30.0, highest: 30.0), arm: 0.75, bracket: 1.2 }
+  mount: Mount? = each(on(:a, 30.0), none)
+  tab = open_plan(plan_of([Antenna { ..antenna, mount }, link("Other", 0.3)], site: tapered_site()))
+  tab.click("Review sheet")
+  expect tab.texts(css(".proposal .steelwork")) == [
+    "Its arm is 0.75 m, and its bracket is 1.2 m.",
+    "Its arm is 0.5 m, and its bracket is 1.0 m.",
+  ]
+  expect tab.texts(css(".register tr:has([aria-label='Edit Link']) td"))[7..9]
+    == ["0.75 m", "1.2 m"]
+}
+
+test "a corrected arm is on the sheet together with what the checks now say" {
+  tab = open_sheet(Antenna { ..dish("East", bearing: 90).at(on(:a, 20.0)), arm: 0.2 }, 1000.0)
+  expect tab.texts(css(".proposal h3 .badge")) == ["Has a problem"]
+  tab.click("Edit East")
+  tab.type("Arm", "1.25")
+  tab.click("Save")
+  expect tab.texts(css(".proposal h3 .badge, .steelwork strong")) == ["Works", "1.25 m", "1.0 m"]
 }
 
 fn open_sheet(antenna: Antenna, allowance: Allowance) -> BrowserTab {
