@@ -18,6 +18,7 @@
   gap: 12px;
 }
 h2, h4, .summary { margin: 0 }
+.old-count { margin: -12px 0 0; font-weight: 600 }
 h3 {
   display: flex;
   flex-wrap: wrap;

@@ -9,7 +9,7 @@ import ../report
 import ../rules/cable { cable_length }
 import ../rules/judge { Judge }
 import ../rules/load { loads, most_added_by, wind_from }
-import ../rules/plan { Plan }
+import ../rules/plan { Id, Plan }
 import ../rules/site { Site }
 import ../rules/survey { survey }
 import ../viewpoint
@@ -26,6 +26,7 @@ import ./wind_rose { WindRose }
 
 pub view Review() {
   plan = planner.saved
+  faulty = report.faulty_equipment(plan)
 
   <article class="review">
     <header>
@@ -38,6 +39,7 @@ pub view Review() {
       </div>
     </header>
     <Summary reservations={report.reservations(plan)}/>
+    <OldProblemCount count={faulty.size}/>
     <div class="overview">
       <svg
         class="sky"
@@ -52,7 +54,7 @@ pub view Review() {
     for id in report.newcomer_ids(plan) {
       if Judge.of(plan, id) is some(judge) { <Proposal judge={judge}/> }
     }
-    <OldProblems plan={plan}/>
+    <OldProblems plan={plan} ids={faulty}/>
     <section><h3>"Load from each direction, in kN·m"</h3><Loads plan={plan}/></section>
     <section><h3>"Equipment"</h3><Register has_toolbar={false}/></section>
     <section><h3>"Method"</h3><Method/></section>
@@ -76,6 +78,16 @@ view Summary(reservations: [Text]) {
     </p>
   } else {
     <p class="alert warning summary">"Not ready. {reservations.join(" ")}"</p>
+  }
+}
+
+// Old equipment doesn't count against the summary, so this is for a reviewer who reads no further.
+view OldProblemCount(count: Int) {
+  if count > 0 {
+    have = if count == 1 { "has a problem" } else { "have problems" }
+    <p class="old-count">
+      "{count.with_noun("antenna")} already on the tower {have}, listed below."
+    </p>
   }
 }
 
@@ -137,9 +149,7 @@ view Proposal(judge: Judge) {
   </section>
 }
 
-view OldProblems(plan: Plan) {
-  ids = report.faulty_equipment(plan)
-
+view OldProblems(plan: Plan, ids: [Id]) {
   if not ids.is_empty() {
     <section class="old-problems">
       <h3>"Problems with equipment that's already there"</h3>

@@ -1,5 +1,5 @@
 import test_tabs { BrowserTab, css, open_tab }
-import ../helpers { open_plan }
+import ../helpers { fill, open_plan }
 import ../rules/antenna { Antenna, Mount }
 import ../rules/fixtures { dish, link, on, plan_of, tapered_site, test_site }
 import ../rules/site { Allowance }
@@ -139,6 +139,45 @@ test "the sheet gives every problem that the old equipment has, though they don'
   tab.click("Edit Target")
   tab.click("Delete")
   expect tab.count(css(".old-problems")) == 0
+}
+
+fn under_summary(tab: BrowserTab) -> List<Text> { tab.texts(css(".summary + .old-count")) }
+
+test "a line under a green summary counts the old antennas that have a problem" {
+  small = link("Small", 0.6, lowest: 30.0, highest: 30.5).at(on(:a, 30.0))
+  inward = Antenna { ..link("Old", 0.6).at(on(:a, 20.0)), bearing: 180, status: :installed }
+  tab = open_plan(plan_of([small, inward], site: tapered_site()))
+  tab.click("Review sheet")
+  expect tab.count(css(".summary.success")) == 1
+  expect under_summary(tab) == ["1 antenna already on the tower has a problem, listed below."]
+
+  tab.click("Equipment")
+  tab.click("Add equipment")
+  fill(tab, [
+    ("Name", "Going"), ("Operator", "Op"), ("Status", "Awaiting removal"), ("Diameter", "0.6"),
+    ("Bearing", "180"), ("Arm", "0.5"), ("Height", "10"),
+  ])
+  tab.click("Save")
+  tab.click("Review sheet")
+  expect under_summary(tab) == ["2 antennas already on the tower have problems, listed below."]
+
+  for name in ["Old", "Going"] {
+    tab.click("Edit {name}")
+    tab.type("Bearing", "0")
+    tab.click("Save")
+  }
+
+  expect under_summary(tab) == [] and tab.count(css(".summary.success")) == 1
+}
+
+test "the line is printed under a summary that isn't green, and counts no newcomer, and none twice" {
+  // Both the ground and the steel are in its beam.
+  inward = Antenna { ..dish("Inward").at(on(:c, 0.6)), status: :installed }
+  tab = open_plan(plan_of([inward, dish("New").at(on(:c, 20.0))]))
+  tab.click("Review sheet")
+  tab.set_printing(true)
+  expect tab.texts(css(".summary.warning")) == ["Not ready. New has a problem where it is."]
+  expect under_summary(tab) == ["1 antenna already on the tower has a problem, listed below."]
 }
 
 const warnings = ".loads .over, .total.danger, .percent.over, .excess, .problem, .summary.warning"
