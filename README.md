@@ -88,6 +88,8 @@ refused if it breaks one.
 - That the plan is saved in the storage that outlasts a crash. A real crash was only tried by hand.
 - That a plan that has been saved opens again, whatever its size or its ids.
 - The CSV, whose heights are also compared with moving a newcomer to each step in turn.
+- That the arms and brackets on the sheet and in the CSV are those that the checks used.
+- That the equipment table fits a phone, and A4's width in the print styles, with the longest names.
 - All that the page draws and says, such as its badges, its green summary and its overload marks.
   The tests read back its figures and drawings, at the allowance and 1 N·m over it too, and try
   interrupted drags, half-filled forms and a second tab. They don't check colours or the bracing.
