@@ -121,14 +121,15 @@ The brief leaves these open. The review sheet gives the engineer the formulas.
 - **Which link to give up is the engineer's choice,** so Fit all never leaves down a newcomer that
   worked, even to make room for two. One that's placed but doesn't work may be left down.
 - **Arm and bracket lengths are on the sheet,** since a beam is only clear for the lengths that were
-  entered. They're in each newcomer's section, placed or not, in the equipment table, and in the last
-  two columns of every row of the CSV.
-- **A problem with old equipment doesn't keep the sheet from being green.** It's listed on the sheet,
-  and a line straight under the summary, green or not, says how many antennas have one. That
+  entered. They're in each newcomer's section, placed or not, in the equipment table, and in the
+  last two columns of every row of the CSV.
+- **A problem with old equipment doesn't keep the sheet from being green.** It's listed on the
+  sheet, and a line straight under the summary, green or not, says how many antennas have one. That
   includes those awaiting removal.
 - **The plan is saved after each change,** in storage that outlasts a crash of the browser.
-- **Whatever the page saves opens again.** A file of over 200 kB is only read if it begins as a saved
-  plan does. A plan whose `next_id` is as large as it can be takes new antennas like any other.
+- **Whatever the page saves opens again.** A file of over 200 kB is only read if it begins as a
+  saved plan does. A plan whose `next_id` is as large as it can be takes new antennas like any
+  other.
 - **Undo** lasts until the page is reloaded, or another tab changes the plan.
 - **Adding, editing or deleting is refused if another tab has changed what the form shows,** or the
   site's name or tower. So a form can't put back an old bearing or allowance, or act on another site.
