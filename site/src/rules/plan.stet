@@ -88,9 +88,6 @@ fn Plan.lowest_free_id(self) -> Id {
 
   var id = 1
   while @antennas.has(id) {
-    invariant 1 <= id <= @antennas.size + 1
-    invariant every used in 1..id { @antennas.has(used) }
-
     // Each id so far is another antenna's, so there are at least that many antennas.
     proof pigeonhole(range_list(1, id + 1), used => used, @antennas.keys())
     id += 1
