@@ -22,7 +22,9 @@ The first visit shows a made-up tower, with a dish that's on the wrong leg.
 4. Drag it in the side view or the top view, or choose a row of **Workable mounts**. Green stretches
    of a leg work, and the lanes beside the tower show why the rest don't. **Fit all** places every
    newcomer for you.
-5. Print the **Review sheet**, or download its mounts as CSV.
+5. If no mount works, read **Ways to make room**: another arm, a greater height, what to have
+   removed, or how much allowance to ask for. **Use** takes either of the first two.
+6. Print the **Review sheet**, or download its mounts as CSV.
 
 In the side view, Up and Down move a newcomer by 0.1 m, or by 1 m with Shift, and Left and Right
 change its leg. Escape cancels a drag, and Ctrl+Z undoes a change. To keep several sites, save each
@@ -103,7 +105,7 @@ The brief leaves these open. The review sheet gives the engineer the formulas.
   capacity instead, add the existing load to it.
 - **Drag** uses typical coefficients and TIA-222's profile of wind with height, with no load or gust
   factors, so an allowance that was worked out with them isn't comparable. The owner has kept this
-  model. No engineer has checked it, and it isn't a structural analysis.
+  model. No engineer has checked it, and it isn't a structural analysis. The sheet says both.
 - **Beams** are level, and are checked only near the tower. All that's within the legs counts as
   steel, and a dish counts as the box that holds it, so a mount may be turned down that would just
   work. A newcomer mustn't stand in anyone else's beam either.
@@ -120,6 +122,17 @@ The brief leaves these open. The review sheet gives the engineer the formulas.
   it may miss an arrangement that fits.
 - **Which link to give up is the engineer's choice,** so Fit all never leaves down a newcomer that
   worked, even to make room for two. One that's placed but doesn't work may be left down.
+- **A newcomer is *stuck*** if it has no workable mount and doesn't work where it is. It then gets
+  ways to make room, on the Plan screen and on the sheet. Each is one change that would give it a
+  workable mount, with everything else as it is. They follow the saved plan, and not a drag. When
+  Fit all leaves newcomers down, it selects the first that it names.
+- **The engineer's own ways** are the nearest arm from 0.2 to 3.0 m, or the shorter of two as near,
+  and the least step above the highest height. Each names the mount that would then head the table.
+  Use makes that change and moves the newcomer there, as one step of Undo.
+- **The owner's ways** are removals and the least allowance that the site's form would take. They
+  name no mount and have no button. Only equipment awaiting removal is named: each that would do
+  alone, or else one set with none to spare. That's a smallest set where two or three would do, and
+  otherwise may not be.
 - **Arm and bracket lengths are on the sheet,** since a beam is only clear for the lengths that were
   entered. They're in each newcomer's section, placed or not, in the equipment table, and in the
   last two columns of every row of the CSV.
