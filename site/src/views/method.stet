@@ -15,7 +15,8 @@ pub view Method() {
       <strong>"Drag"</strong>
       " uses a pressure of 0.613 Kz V², with TIA-222's Kz for the terrain. A dish has a shroud half as deep as it's wide, "
       "and coefficients of 1.3 from the front and 1.0 from the side and behind. A panel is 0.15 m deep, with 1.4 all round. "
-      "The front and side areas are blended by cos² and sin²."
+      "The front and side areas are blended by cos² and sin². "
+      <strong>"No engineer has checked this wind model."</strong>
     </li>
     <li>
       <strong>"Beams"</strong>

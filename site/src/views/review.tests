@@ -195,3 +195,10 @@ test "a load that's one newton metre over fails every check on the sheet" {
   expect tab.count(css(warnings)) == 6 and tab.count(css(".summary.success")) == 0
   expect tab.texts(css(".total, .percent")) == ["23.4 of 23.3 kN·m", "101%"]
 }
+
+test "the printed method warns that no engineer has checked the wind model" {
+  tab = open_tab("/")
+  tab.click("Review sheet")
+  tab.set_printing(true)
+  expect tab.is_visible("No engineer has checked this wind model.")
+}
