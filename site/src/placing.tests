@@ -1,5 +1,5 @@
-import test_tabs { BrowserTab, css, open_tab }
-import ./helpers { enter_height, open_plan, position, problems, saved_plan }
+import test_tabs { BrowserTab, css, open_blank_tab, open_tab }
+import ./helpers { enter_height, form_errors, open_plan, position, problems, saved_plan }
 import ./rules/fixtures { link, on, plan_of, tapered_site }
 import ./rules/site { Allowance }
 
@@ -24,6 +24,7 @@ test "a typed height is refused where equipment awaiting removal has the leg" {
   tab = open_tab("/")
   enter_height(tab, "44.41")
   expect tab.is_visible("The bracket of CDMA sector 1 already has that length of the leg.")
+  expect tab.count(css(".toast")) == 1
   expect position(tab) == "A · 42.0 m · 235°" and tab.value("Mount height") == "42.00"
   enter_height(tab, "44.4")
   expect position(tab) == "A · 44.4 m · 235°"
@@ -36,6 +37,44 @@ test "a height above the tower is refused, and a far one is followed" {
   enter_height(tab, "10")
   expect position(tab) == "A · 10.0 m · 235°"
   expect problems(tab).has("It's below its lowest height, 32.0 m.")
+}
+
+test "a height that isn't one gets the forms' words for what to enter, and moves nothing" {
+  (typed, advice) = each(
+    ("abc", "Enter a plain number such as 1.50, with at most 2 decimal places."),
+    ("", "Enter its height."),
+    ("200", "Enter a height from 0 to 150 m."),
+  )
+  tab = open_tab("/")
+  enter_height(tab, typed)
+  expect form_errors(tab) == [advice] and tab.is_disabled("Undo")
+  enter_height(tab, "43")
+  expect form_errors(tab) == [] and position(tab) == "A · 43.0 m · 235°"
+  expect tab.is_focused("Mount height")
+}
+
+test "a mistyped height gives way to the real one when the newcomer is moved" {
+  tab = open_tab("/")
+  enter_height(tab, "abc")
+  (control, height) = each(("Leg B", "41.70"), ("Leg C", "42.00"))
+  tab.click(control)
+  expect tab.value("Mount height") == height and form_errors(tab) == []
+}
+
+test "a height is entered on leaving its field, even by a press on another newcomer" {
+  tab = open_tab("/")
+  tab.type("Mount height", "43")
+  tab.click(css("#side-view .caption .name", text: "Link to Oyo"))
+  expect position(tab) == "A · 38.0 m · 005°"
+  expect saved_plan(tab).antennas[1].mount == on(:a, 43.0)
+}
+
+test "a height may have the decimal mark of the reader's language" {
+  tab = open_blank_tab()
+  tab.set_language("fr")
+  tab.visit("/")
+  enter_height(tab, "43,5")
+  expect position(tab) == "A · 43.5 m · 235°"
 }
 
 test "a newcomer that's too near the ground has a blocked beam, and the steel isn't blamed" {
