@@ -13,3 +13,13 @@ test "the names of a crowd of antennas stay in the drawing, in order and apart" 
     expect laid_out[index].piece.height() < laid_out[index - 1].piece.height()
   }
 }
+
+test "names keep above the end of the left column, and go on the right sooner than be lost" {
+  size = each(1, 20, 21, 24, 39)
+  crowd = List.filled_by(size, n => dish("Dish {n}").at(on(:b, Metres.units(100 + n * 100))))
+  pieces = Scene.of(plan_of(crowd), none).pieces
+  laid_out = captions(Camera.whole(square_tower), pieces, left_end: 600.0)
+  expect laid_out.size == min(size, 24)
+  expect laid_out.count(caption => caption.is_left) == min(size, 20)
+  expect laid_out.all(caption => not caption.is_left or caption.y <= 585.0)
+}

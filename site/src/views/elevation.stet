@@ -9,12 +9,13 @@ import ./captions { Caption, captions }
 import ./lattice { Backdrop, Lattice }
 import ./scene { Piece, Scene }
 
-pub view Elevation(camera: Camera, scene: Scene, on.press: Id) {
+// No name on the left is put below `left_end`.
+pub view Elevation(camera: Camera, scene: Scene, left_end: F64 = side_height, on.press: Id) {
   live far_to_near =
     scene.pieces.sorted_by(piece => camera.nearness(piece.footprint.pivot).ordered_bits())
 
   <Backdrop camera={camera}/>
-  for caption in captions(camera, scene.pieces) key caption.piece.id {
+  for caption in captions(camera, scene.pieces, left_end: left_end) key caption.piece.id {
     <Name camera={camera} caption={caption} on.pointerdown={on.press(caption.piece.id)}/>
   }
   for piece in @far_to_near if not is_in_front(camera, piece) {

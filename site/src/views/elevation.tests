@@ -1,6 +1,9 @@
 import test_tabs { css, open_tab }
 import ../helpers { enter_height, is_at, number, open_plan, open_small_tower, path, problems }
-import ../rules/fixtures { dish, on, plan_of }
+import ../rules/fixtures { dish, on, plan_of, square_tower, test_site }
+import ../rules/site { Site }
+import ../rules/tower { Tower }
+import ../rules/units { Metres }
 
 with test_tabs
 
@@ -95,4 +98,17 @@ test "a name is shortened by its letters, and not by its bytes" {
   (name, shown) =
     each(("Ọ̀yọ́ to Abẹ́òkúta 2", "Ọ̀yọ́ to Abẹ́òkúta 2"), ("Ibadan to Abeokuta", "Ibadan to Abeoku…"))
   expect open_plan(plan_of([dish(name).at(on(:a, 20.0))])).texts(css(".caption .name")) == [shown]
+}
+
+test "the box that a newcomer waits in hides neither the ruler's figures nor any name" {
+  // These fill the left column, and the figures have three digits.
+  crowd = List.filled_by(22, n => dish("Old link {n}").at(on(:b, Metres.units(12_850 + n * 100))))
+  tower = Tower { ..square_tower, height: 150.0 }
+  tab = open_plan(plan_of([dish("New")] + crowd, site: Site { ..test_site, tower }))
+  tab.scroll_by(css("#side-view"), 0.0, 90.0)
+  (width, height) = each((1280, 800), (360, 740))
+  tab.resize(width, height)
+  expect tab.count(css(".caption")) == 22 and tab.count(css(".ruler")) == 10
+  box = tab.bounding_box(css(".waiting rect"))
+  expect not tab.bounding_boxes(css(".ruler, .caption text")).any(it => it.overlaps(box))
 }

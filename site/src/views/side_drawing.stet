@@ -16,6 +16,10 @@ import ./pointer { Spot, spot_of }
 // The view follows a newcomer that's held this close to its top or bottom.
 const edge = 36.0
 
+// A newcomer that's on the ground waits in a box, to the right of the ruler and below the names.
+const box_left = 52.0
+const box_top = 600.0
+
 // `grip` goes from the pointer to the newcomer, and `height` is where the sky was taken hold of.
 type Hold = newcomer(grip: Spot) | sky(height: F64)
 
@@ -28,6 +32,8 @@ type Target = antenna(Id) | waiting_newcomer
 var target: Target? = none
 
 pub view SideDrawing() {
+  live is_waiting = placing.movable is some(newcomer) and newcomer.antenna.mount is none
+
   <svg
     id="side-view"
     class="sky"
@@ -51,18 +57,19 @@ pub view SideDrawing() {
     <Elevation
       camera={viewpoint.camera}
       scene={viewpoint.scene}
+      left_end={if @is_waiting { box_top } else { side_height }}
       on.press={@target = :antenna(value)}
     />
-    if placing.movable is some(newcomer) and newcomer.antenna.mount is none {
+    if @is_waiting {
       <g
         class="piece newcomer waiting"
-        transform="translate(76 620)"
+        transform="translate({box_left} {box_top})"
         on.pointerdown={@target = :waiting_newcomer}
       >
-        <rect x="-64" y="-38" width="128" height="92" rx="10"/>
-        <ellipse class="shell-part" cx="-6" cy="-4" rx="15" ry="22"/>
-        <ellipse class="radome" cx="5" cy="-4" rx="15" ry="22"/>
-        <text y="40">"Drag it onto a leg"</text>
+        <rect y="4" width="88" height="84" rx="10"/>
+        <ellipse class="shell-part" cx="39" cy="29" rx="13" ry="19"/>
+        <ellipse class="radome" cx="49" cy="29" rx="13" ry="19"/>
+        <text x="44" y="64">"Drag it " <tspan x="44" dy="15">"onto a leg"</tspan></text>
       </g>
     }
   </svg>
