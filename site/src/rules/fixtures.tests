@@ -69,6 +69,10 @@ pub fn link(name: Str, diameter: Span, lowest: Height = 0.0, highest: Height = 1
   Antenna { ..dish(name), operator: "Op", body: :dish(diameter), arm: 0.5, lowest, highest }
 }
 
+pub fn old_link(name: Str, diameter: Span, leg: Leg, height: Height) -> Antenna {
+  Antenna { ..link(name, diameter).at(on(leg, height)), status: :leaving }
+}
+
 // These draw a tower that's small enough for its antennas to get in each other's way.
 pub type Storey = Int where 1 <= it <= 7
 pub type Tenths = Int where 50 <= it <= 500

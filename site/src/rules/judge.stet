@@ -60,6 +60,22 @@ pub spec fn Judge.would_work(self, mount: Mount) -> Bool {
     }
 }
 
+// Whether the bracket has room and the load is within the allowance, whatever is in the way.
+pub fn Judge.can_carry(self, mount: Mount) -> Bool {
+  spec is_light_enough = every direction: Direction {
+    @load_with(mount, direction) <= @plan.site.allowance.units * 100
+  }
+
+  claim result == (@plan.has_room(@id, @antenna.at(mount)) and is_light_enough)
+
+  if @plan.objection_to(@id, @antenna.at(mount)) is not none { return false }
+  for direction in 0..direction_count {
+    if @load_with(mount, direction) > @plan.site.limit() { return false }
+  }
+
+  true
+}
+
 pub fn Judge.verdict(self, mount: Mount) -> Verdict {
   claim (result == :workable) == @would_work(mount)
 

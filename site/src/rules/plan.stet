@@ -1,8 +1,9 @@
 // A site and the antennas on it. Only the functions here can change a plan, and each is proved to
 // keep the claims below, so no part of the page can show or save a plan that breaks them.
 import json { Json }
-import ./antenna { Antenna, Mount }
+import ./antenna { Antenna, Arm, Mount }
 import ./site { Site }
+import ./tower { Height }
 
 pub type Id = Int
 
@@ -131,6 +132,19 @@ pub fn Plan.move(edit self, id: Id, mount: Mount?) {
   antenna = @antennas.get(id) else fail Refusal.unknown_antenna
   if antenna.status != :newcomer { fail Refusal.not_a_newcomer }
   @amend(id, Antenna { ..antenna, mount })
+}
+
+// Gives a newcomer an arm, a highest height and a mount, all at once.
+pub fn Plan.adjust(edit self, id: Id, arm: Arm, highest: Height, mount: Mount?) {
+  require @antennas.get(id) is some(it) and it.status == :newcomer and it.lowest <= highest
+
+  spec adjusted = Antenna { ..old @antennas[id], arm, highest, mount }
+  claim succeeds == (old self).has_room(id, adjusted)
+  claim if fails { identical(self, old self) } else { @is_like(old self, id, adjusted) }
+
+  antenna = Antenna { ..@antennas[id], arm, highest, mount }
+  if @objection_to(id, antenna) is some(refusal) { fail refusal }
+  @antennas[id] = antenna
 }
 
 pub fn Plan.remove(edit self, id: Id) {

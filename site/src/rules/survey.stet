@@ -5,7 +5,7 @@ import ./clearance
 import ./judge { Judge, Verdict }
 import ./load { Direction, peak_of }
 import ./plan { Id }
-import ./tower { Leg }
+import ./tower { Leg, Tower }
 import ./units { Metres }
 
 // A height, as a count of tenths of a metre.
@@ -15,6 +15,16 @@ pub fn mount_at(leg: Leg, level: Level) -> Mount {
   claim result.leg == leg and result.height.units == 10 * level
 
   Mount { leg, height: Metres.units(level * 10) }
+}
+
+// Every step of every leg.
+pub fn steps_of(tower: Tower) -> List<Mount> {
+  var steps = List<Mount>()
+  for level in 0..=tower.height.units / 10 {
+    for leg in tower.legs() { steps.push(mount_at(leg, level)) }
+  }
+
+  steps
 }
 
 // An unbroken run of levels on one leg that all get the same verdict.

@@ -1,0 +1,49 @@
+import ./antenna { Status }
+import ./fixtures { link, old_link, on, plan_of, tapered_site }
+import ./site { Allowance }
+
+// The newcomer is the last antenna.
+fn judge_of(antennas: [Antenna], allowance: Allowance = 500.0) -> Judge {
+  plan = plan_of(antennas, site: tapered_site(allowance: allowance))
+  Judge.of(plan, antennas.size) else panic("the plan is empty")
+}
+
+const old_one = old_link("Old", 0.6, :a, 30.0)
+const at_thirty = link("Link", 1.2, lowest: 30.0, highest: 30.0)
+
+test "a longer arm or a greater height gets round old equipment, wherever the newcomer is now" {
+  mount: Mount? = each(none, on(:c, 30.0))
+  judge = judge_of([old_one, Antenna { ..at_thirty, mount }])
+  expect other_arm(judge) == Adjustment { arm: 1.0, highest: 30.0, mount: on(:b, 30.0) }
+  expect greater_height(judge) == Adjustment { arm: 0.5, highest: 31.1, mount: on(:a, 31.1) }
+}
+
+test "neither names a mount that's over the allowance" {
+  // The arm's mount makes the load 68.3 kN·m, and the height's 70.7.
+  (allowance, expected): (Allowance, (Bool, Bool)) =
+    each((70.7, (true, true)), (70.6, (true, false)), (68.3, (true, false)), (68.2, (false, false)))
+  judge = judge_of([old_one, at_thirty], allowance: allowance)
+  expect (other_arm(judge) is not none, greater_height(judge) is not none) == expected
+}
+
+test "the nearest arm is chosen, and the shorter of two that are as near" {
+  west = Antenna { ..old_link("West", 0.6, :a, 30.0), status: :installed, bearing: 270, arm: 1.5 }
+  over = Antenna { ..old_link("Over", 1.2, :c, 31.0), status: :installed, bearing: 210, arm: 1.5 }
+  (own, nearest): (Arm, Arm) = each((2.0, 1.1), (2.01, 2.9), (1.15, 1.1))
+  newcomer = Antenna { ..at_thirty, body: :dish(0.6), bearing: 330, arm: own }
+  expect other_arm(judge_of([west, over, newcomer]))?.arm == nearest
+}
+
+test "a greater height is a whole step, even from a range that has none in it" {
+  between = link("Link", 1.2, lowest: 30.01, highest: 30.09)
+  expect other_arm(judge_of([between])) is none
+  expect greater_height(judge_of([between]))?.highest == 30.1
+}
+
+test "a greater height stops where the bracket would leave the tower, and is never a lower one" {
+  top = old_link("Top", 0.6, :a, each(43.4, 43.5))
+  newcomer = link("Link", 1.2, lowest: 43.4, highest: 43.5)
+  expect greater_height(judge_of([top, newcomer]))?.highest
+    == if top.mount == on(:a, 43.4) { some(44.5) } else { none }
+  expect greater_height(judge_of([link("Link", 1.2, lowest: 44.6)])) is none
+}
