@@ -1,12 +1,6 @@
 import ./antenna { Status }
-import ./fixtures { link, old_link, on, plan_of, tapered_site }
+import ./fixtures { judge_of, link, old_link, on }
 import ./site { Allowance }
-
-// The newcomer is the last antenna.
-fn judge_of(antennas: [Antenna], allowance: Allowance = 500.0) -> Judge {
-  plan = plan_of(antennas, site: tapered_site(allowance: allowance))
-  Judge.of(plan, antennas.size) else panic("the plan is empty")
-}
 
 const old_one = old_link("Old", 0.6, :a, 30.0)
 const at_thirty = link("Link", 1.2, lowest: 30.0, highest: 30.0)

@@ -52,6 +52,12 @@ pub spec fn is_clear(plan: Plan, id: Id, antenna: Antenna, mount: Mount) -> Bool
     }
 }
 
+// Whether it would be clear of the ground and the steel, which no removal can change.
+pub spec fn misses_site(tower: Tower, antenna: Antenna, mount: Mount) -> Bool {
+  mine = footprint(tower, antenna, mount)
+  not mine.meets_ground and not meets_steel(tower, mine.beam) and not meets_steel(tower, mine.body)
+}
+
 // Whether one obstruction is really there.
 spec fn Obstruction.applies(self, plan: Plan, id: Id, mine: Footprint) -> Bool {
   tower = plan.site.tower
@@ -89,13 +95,13 @@ pub fn obstructions(plan: Plan, id: Id, antenna: Antenna, mount: Mount) -> List<
   if mine.meets_ground { found.push(:ground_in_beam) }
   if meets_steel(tower, mine.beam) { found.push(:steel_in_beam) }
   if meets_steel(tower, mine.body) { found.push(:touches_steel) }
-  spec misses_site = found.is_empty()
+  spec began_empty = found.is_empty()
   for other_id, other in plan.antennas {
     spec misses_those_done = every done_id, done in plan.antennas {
       _rest.has(done_id) or done_id == id or is_clear_of(tower, antenna, mount, done)
     }
 
-    invariant found.is_empty() == (misses_site and misses_those_done)
+    invariant found.is_empty() == (began_empty and misses_those_done)
     invariant every it: Obstruction {
       is_to_come = it.other() is some(named) and _rest.has(named)
       found.has(it) == (it.applies(plan, id, mine) and not is_to_come)
@@ -108,6 +114,13 @@ pub fn obstructions(plan: Plan, id: Id, antenna: Antenna, mount: Mount) -> List<
   }
 
   found
+}
+
+// The antennas that it wouldn't be clear of, or none if the ground or the steel is in the way too.
+pub fn obstructors(plan: Plan, id: Id, antenna: Antenna, mount: Mount) -> List<Id>? {
+  found = obstructions(plan, id, antenna, mount)
+  if found.any(it => it.other() is none) { return none }
+  found.filter_map(it => it.other())
 }
 
 fn clashes(mine: Footprint, theirs: Footprint, other_id: Id) -> List<Obstruction> {

@@ -1,5 +1,6 @@
 // A site and antennas whose numbers are easy to work with by hand.
 import ./antenna { Antenna, Body, Mount, Span, Status }
+import ./judge { Judge }
 import ./plan { Plan }
 import ./site { Allowance, Site }
 import ./tower { Height, Leg, Shape, Tower }
@@ -71,6 +72,12 @@ pub fn link(name: Str, diameter: Span, lowest: Height = 0.0, highest: Height = 1
 
 pub fn old_link(name: Str, diameter: Span, leg: Leg, height: Height) -> Antenna {
   Antenna { ..link(name, diameter).at(on(leg, height)), status: :leaving }
+}
+
+// The newcomer is the last antenna.
+pub fn judge_of(antennas: [Antenna], allowance: Allowance = 500.0) -> Judge {
+  plan = plan_of(antennas, site: tapered_site(allowance: allowance))
+  Judge.of(plan, antennas.size) else panic("the plan is empty")
 }
 
 // These draw a tower that's small enough for its antennas to get in each other's way.

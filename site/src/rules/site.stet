@@ -21,3 +21,16 @@ pub data Site {
 
 // The allowance in newton metres, as loads are.
 pub fn Site.limit(self) -> Int { @allowance.units * 100 }
+
+// The least allowance that covers a load in newton metres, if any does.
+pub fn allowance_for(load: Int) -> Allowance? {
+  claim every it: Allowance {
+    (load <= it.units * 100) == (result is some(least) and least <= it)
+  }
+
+  tenths = max(load.ceil_div(100), 1)
+  if tenths > 1_000_000 { none } else { Allowance.units(tenths) }
+}
+
+expect [23_400, 23_401, 100_000_000, 100_000_001].map(allowance_for)
+  == [23.4, 23.5, 100_000.0, none]

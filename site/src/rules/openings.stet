@@ -1,0 +1,44 @@
+// The steps that the tower's owner could make work, by removals or by more allowance.
+import ./antenna { Mount }
+import ./clearance { is_clear_of, misses_site, obstructors }
+import ./judge { Judge }
+import ./load { Direction, direction_count, peak_of, wind_from }
+import ./plan { Id }
+import ./site { Allowance, allowance_for }
+import ./survey { Level, mount_at, steps_of }
+
+// A step with nothing against it but the load, and `blockers`, which all await removal. `loads` has
+// the whole tower's load from each direction, with the newcomer there and nothing removed.
+data Opening { mount: Mount, blockers: List<Id>, loads: List<Int> }
+
+pub type Openings { pub readonly judge: Judge, all: List<Opening> }
+
+// They're in order of height.
+pub fn Openings.of(judge: Judge) -> Openings {
+  Openings { judge, all: steps_of(judge.plan.site.tower).filter_map(it => opening_at(judge, it)) }
+}
+
+fn opening_at(judge: Judge, mount: Mount) -> Opening? {
+  (plan, moved) = (judge.plan, judge.antenna.at(mount))
+  if not (moved.lowest <= mount.height <= moved.highest and moved.fits(plan.site.tower)) {
+    return none
+  }
+
+  in_beams = try obstructors(plan, judge.id, judge.antenna, mount)
+  var blockers = List<Id>()
+  for id, other in plan.antennas {
+    if id != judge.id and (in_beams.has(id) or moved.shares_leg_with(other)) {
+      if other.status != :leaving { return none }
+      blockers.push(id)
+    }
+  }
+
+  Opening { mount, blockers, loads: judge.loads_with(mount) }
+}
+
+// The least allowance that would give the newcomer a mount, unless that's more than a site can
+// have.
+pub fn Openings.least_allowance(self) -> Allowance? {
+  peaks = @all.filter(it => it.blockers.is_empty()).map(it => peak_of(it.loads).load)
+  allowance_for(try peaks.min())
+}
