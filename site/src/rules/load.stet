@@ -38,6 +38,15 @@ pub fn share_of(plan: Plan, status: Status, direction: Direction) -> Int {
     .sum(antenna => plan.site.wind.moment_on(antenna, wind_from(direction)))
 }
 
+// The part of each direction's load that comes from some of the antennas.
+pub fn loads_of(plan: Plan, ids: [Id]) -> List<Int> {
+  chosen = plan.antennas.keys().filter(id => ids.has(id))
+  List.filled_by(
+    direction_count,
+    direction => chosen.sum(id => plan.site.wind.moment_on(plan.antennas[id], wind_from(direction))),
+  )
+}
+
 pub data Peak { direction: Direction, load: Int }
 
 // The worst direction, or the first of them if there's a tie.

@@ -2,16 +2,16 @@
 import ./antenna { Mount }
 import ./clearance { is_clear_of, misses_site, obstructors }
 import ./judge { Judge }
-import ./load { Direction, direction_count, peak_of, wind_from }
+import ./load { Direction, direction_count, loads_of, peak_of }
 import ./plan { Id }
 import ./site { Allowance, allowance_for }
 import ./survey { Level, mount_at, steps_of }
 
 // A step with nothing against it but the load, and `blockers`, which all await removal. `loads` has
 // the whole tower's load from each direction, with the newcomer there and nothing removed.
-data Opening { mount: Mount, blockers: List<Id>, loads: List<Int> }
+pub data Opening { mount: Mount, blockers: List<Id>, loads: List<Int> }
 
-pub type Openings { pub readonly judge: Judge, all: List<Opening> }
+pub type Openings { pub readonly judge: Judge, pub readonly all: List<Opening> }
 
 // They're in order of height.
 pub fn Openings.of(judge: Judge) -> Openings {
@@ -34,6 +34,18 @@ fn opening_at(judge: Judge, mount: Mount) -> Opening? {
   }
 
   Opening { mount, blockers, loads: judge.loads_with(mount) }
+}
+
+// Whether the newcomer would have a mount once these antennas had gone.
+pub fn Openings.would_do(self, gone: [Id]) -> Bool {
+  freed = loads_of(@judge.plan, gone)
+  limit = @judge.plan.site.limit()
+  @all.any(
+    opening => opening.blockers.all(id => gone.has(id))
+      and every direction in 0..direction_count {
+        opening.loads[direction] - freed[direction] <= limit
+      }
+  )
 }
 
 // The least allowance that would give the newcomer a mount, unless that's more than a site can
