@@ -74,9 +74,9 @@ pub view Mounts(judge: Judge, survey: Survey, on.choose: Mount) {
 fn advice(found: Survey) -> Str {
   verdicts = found.stretches.map(stretch => stretch.verdict)
   if verdicts.has(:overloaded) {
-    "Every clear one would put the tower over its allowance. Try lowering another newcomer, or a smaller antenna."
+    "Every clear one would put the tower over its allowance."
   } else if verdicts.has(:obstructed) {
-    "Every free one in its height range is obstructed. Try a longer arm, or a wider range."
+    "Every free one in its height range is obstructed."
   } else {
     "No leg has room for its bracket within its height range."
   }

@@ -22,6 +22,7 @@ import ./method { Method }
 import ./mounts { Mounts }
 import ./newcomers { OutcomeBadge }
 import ./scene { Scene }
+import ./ways { WaysToMakeRoom }
 import ./wind_rose { WindRose }
 
 pub view Review() {
@@ -113,6 +114,8 @@ view SiteFacts(site: Site) {
 }
 
 view Proposal(judge: Judge) {
+  live options = survey(judge)
+
   (plan, id, antenna) = (judge.plan, judge.id, judge.antenna)
 
   <section class="proposal">
@@ -139,12 +142,13 @@ view Proposal(judge: Judge) {
       <header><h4>"Workable mounts"</h4><small>"With the others where they are"</small></header>
       <Mounts
         judge={judge}
-        survey={survey(judge)}
+        survey={@options}
         on.choose={
           viewpoint.go_to(id)
           placing.put_at(value)
         }
       />
+      if @options.suggestions.is_empty() { <WaysToMakeRoom judge={judge}/> }
     </div>
   </section>
 }

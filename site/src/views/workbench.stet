@@ -7,6 +7,7 @@ import ./mounts { Mounts }
 import ./newcomers { Newcomers }
 import ./side_view { SideView }
 import ./top_view { TopView }
+import ./ways { WaysToMakeRoom }
 import ./wind_rose { WindRose }
 
 pub view Workbench() {
@@ -23,6 +24,7 @@ pub view Workbench() {
             if not survey.suggestions.is_empty() { <small>"Choose one to move it there"</small> }
           </header>
           <Mounts judge={judge} survey={survey} on.choose={placing.put_at(value)}/>
+          if survey.suggestions.is_empty() { <WaysToMakeRoom judge={judge}/> }
         </section>
       }
     </div>

@@ -1,0 +1,126 @@
+import test_tabs { BrowserTab, css, open_tab }
+import ../helpers { open_plan }
+import ../rules/antenna { Antenna }
+import ../rules/fixtures { link, old_link, on, plan_of, tapered_site }
+import ../rules/site { Allowance }
+import ../rules/units { Metres }
+
+with test_tabs
+
+fn open_case(antennas: [Antenna], allowance: Allowance = 500.0) -> BrowserTab {
+  open_plan(plan_of(antennas, site: tapered_site(allowance: allowance)))
+}
+
+fn installed(antenna: Antenna) -> Antenna { Antenna { ..antenna, status: :installed } }
+
+// Each way's words, with the antennas that it names after them.
+fn shown(tab: BrowserTab) -> List<Text> {
+  tab.texts(css(".way p, .way div > *:not(ul), .way li, .no-ways"))
+}
+
+fn arm(length: Str, mount: Str) -> List<Text> {
+  ["A {length} m arm, on leg {mount} m. The arm's strength isn't checked."]
+}
+
+fn height(metres: Str) -> List<Text> {
+  ["A highest height of {metres} m, on leg A at {metres} m. The link's planner must agree."]
+}
+
+fn removing(which: Str, names: [Str]) -> List<Text> {
+  ["Removing {which}:"] + names.map(name => "{name} (Op)") + ["Ask the tower's owner."]
+}
+
+fn allowance_of(figure: Str) -> List<Text> {
+  ["An allowance of {figure} kN·m. Ask the tower's owner."]
+}
+
+const old_one = old_link("Old", 0.6, :a, 30.0)
+const at_thirty = link("Link", 1.2, lowest: 30.0, highest: 30.0)
+const up_to_35 = link("Link", 1.2, lowest: 30.0, highest: 35.0)
+
+const round_old = arm("1.0", "B at 30.0") + height("31.1") + removing("this antenna", ["Old"])
+
+test "a stuck newcomer's ways are on the Plan screen and the sheet, and alter nothing else" {
+  tab = open_case([old_one, at_thirty])
+  expect shown(tab) == round_old
+  expect tab.texts(css(".no-mounts, .ways .title, .ways .note")) == [
+    "No mount works, of those at each 0.1 m. Every free one in its height range is obstructed.",
+    "Ways to make room",
+    "Each way is one change. Everything else stays as it is, other newcomers included.",
+  ]
+  expect tab.texts(css(".wind .total")) == ["13.7 of 500.0 kN·m"] and tab.count(css(".room")) == 0
+  tab.click("Fit all")
+  expect tab.texts(css(".choice .badge")) == ["Not placed"] and tab.is_disabled("Undo")
+
+  tab.click("Review sheet")
+  expect shown(tab) == round_old and tab.count(css(".ways button")) == 0
+  expect tab.texts(css(".summary")) == ["Not ready. Link isn't placed, so its load isn't counted."]
+  tab.click("Download CSV")
+  expect tab.downloads()[0].text().lines()[1..] == ["Link,Op,0,Not placed,,,,,,,0.5,1.0"]
+
+  tab.click("Edit Old")
+  tab.click("Delete")
+  expect tab.count(css(".ways")) == 0 and tab.is_visible("Use leg A at 30.0 m")
+}
+
+test "installed equipment isn't named, and no way is shown that needs two changes" {
+  (allowance, expected): (Allowance, List<Text>) = each(
+    (500.0, arm("1.0", "B at 30.0") + height("31.1")),
+    (69.0, arm("1.0", "B at 30.0")),
+    (60.0, ["No other arm, greater height, removal or allowance would make room on its own."]),
+  )
+  expect shown(open_case([installed(old_one), at_thirty], allowance: allowance)) == expected
+}
+
+test "of two arms that are as near, the shorter is shown" {
+  west = Antenna { ..installed(old_link("West", 0.6, :a, 30.0)), bearing: 270, arm: 1.5 }
+  over = Antenna { ..installed(old_link("Over", 1.2, :c, 31.0)), bearing: 210, arm: 1.5 }
+  newcomer = Antenna { ..at_thirty, body: :dish(0.6), bearing: 330, arm: 2.0 }
+  expect shown(open_case([west, over, newcomer])) == arm("1.1", "C at 30.0") + height("31.0")
+}
+
+test "the lower the allowance, the more would have to be removed" {
+  (allowance, expected): (Allowance, List<Text>) = each(
+    (96.4, []),
+    (90.0, removing("any one of these", ["Middle", "High"]) + allowance_of("96.4")),
+    (70.0, removing("both of these", ["Middle", "High"]) + allowance_of("96.4")),
+    (56.0, removing("all 3 of these", ["Low", "Middle", "High"]) + allowance_of("96.4")),
+    (50.0, allowance_of("96.4")),
+  )
+  (low, high) = (old_link("Low", 0.6, :a, 10.0), old_link("High", 0.6, :a, 40.0))
+  tab = open_case([low, old_link("Middle", 0.9, :a, 20.0), high, up_to_35], allowance: allowance)
+  expect shown(tab) == expected
+}
+
+test "a set of four leaves out one that could stay" {
+  four = List.filled_by(4, n => old_link("Old {n + 1}", 0.6, :a, Metres.units(2000 + 200 * n)))
+  tab = open_case([old_link("Tiny", 0.3, :a, 5.0)] + four + [up_to_35], allowance: 56.0)
+  expect shown(tab)
+    == removing("all 4 of these", ["Old 1", "Old 2", "Old 3", "Old 4"]) + allowance_of("94.6")
+}
+
+test "one antenna may have to go for its place, and another for its load" {
+  east = Antenna { ..installed(old_link("East", 0.6, :b, 30.0)), bearing: 120 }
+  west = Antenna { ..installed(old_link("West", 0.6, :c, 30.0)), bearing: 240 }
+  newcomer = Antenna { ..at_thirty, body: :dish(0.6) }
+  tab = open_case([old_one, old_link("High", 0.6, :a, 40.0), east, west, newcomer], allowance: 40.0)
+  expect shown(tab) == removing("both of these", ["Old", "High"])
+}
+
+test "a newcomer that works between two steps has no mount in its table, but isn't stuck" {
+  tab = open_case([link("Link", 0.6, lowest: 20.05, highest: 20.05).at(on(:a, 20.05))])
+  expect tab.count(css(".no-mounts")) == 1 and tab.count(css(".ways")) == 0
+  tab.click("Take down")
+  expect shown(tab) == height("20.1")
+}
+
+test "the ways follow another tab's change, and its Undo" {
+  tab = open_case([old_one, at_thirty])
+  other = open_tab("/")
+  other.click("Tower and allowance")
+  other.type("Allowance", "69")
+  other.click("Save")
+  expect shown(tab) == arm("1.0", "B at 30.0") + removing("this antenna", ["Old"])
+  other.click("Undo")
+  expect shown(tab) == round_old and shown(other) == round_old
+}
