@@ -30,8 +30,8 @@ claim never uses Storage.set except [
   planner.step_forward,
 ]
 
-// Apart from moving newcomers, only the forms' commands alter the open plan. Each of those is
-// proved to check first that its form is up to date.
+// Apart from moving newcomers and using a way to make room, only the forms' commands alter the open
+// plan. Each of those is proved to check first that its form is up to date.
 claim never uses planner.amend except [editor.amend]
 
 claim never uses planner.change except [
@@ -39,6 +39,7 @@ claim never uses planner.change except [
   editor.delete,
   editor.change_site,
   placing.put_at,
+  placing.adopt,
   placing.fit_all,
 ]
 

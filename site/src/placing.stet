@@ -1,6 +1,7 @@
 // The ways to move the selected newcomer, apart from dragging it.
 import widgets/toasts
 import ./planner
+import ./rules/adjusting { Adjustment }
 import ./rules/antenna { Antenna, Mount }
 import ./rules/fitting
 import ./rules/judge { Judge }
@@ -35,6 +36,17 @@ pub fn put_at(mount: Mount?) {
   newcomer = @movable else return
   viewpoint.select(newcomer.id)
   planner.change(plan => plan.move(newcomer.id, mount)) catch refusal {
+    return toasts.show(wording.refusal(refusal), kind: :error)
+  }
+
+  viewpoint.keep_in_view()
+}
+
+// Takes another arm or a greater height, and the mount that comes with it, as one step.
+pub fn adopt(way: Adjustment) {
+  newcomer = @movable else return
+  viewpoint.select(newcomer.id)
+  planner.change(plan => plan.adjust(newcomer.id, way.arm, way.highest, way.mount)) catch refusal {
     return toasts.show(wording.refusal(refusal), kind: :error)
   }
 

@@ -148,7 +148,7 @@ view Proposal(judge: Judge) {
           placing.put_at(value)
         }
       />
-      if @options.suggestions.is_empty() { <WaysToMakeRoom judge={judge}/> }
+      if @options.suggestions.is_empty() { <WaysToMakeRoom judge={judge} has_buttons={false}/> }
     </div>
   </section>
 }

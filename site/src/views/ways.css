@@ -15,6 +15,7 @@ ul { padding: 0 }
   background: var(--muted);
   line-height: 1.35;
 }
+.way button { flex: none }
 .way strong { font-weight: 600 }
 .names { padding-inline-start: 18px; list-style: disc }
 small, .note { display: block; color: var(--muted-foreground); font-size: 0.86em }

@@ -1,4 +1,5 @@
 // What would make room for a newcomer that's stuck. For any other, this draws nothing.
+import ../placing
 import ../rules/adjusting { Adjustment }
 import ../rules/judge { Judge }
 import ../rules/plan { Plan }
@@ -6,7 +7,7 @@ import ../rules/removals { Removals }
 import ../rules/ways { ways }
 import ../wording { kilonewton_metres, metres, place }
 
-pub view WaysToMakeRoom(judge: Judge) {
+pub view WaysToMakeRoom(judge: Judge, has_buttons: Bool) {
   live found = ways(judge)
 
   if @found is some(shown) {
@@ -19,21 +20,18 @@ pub view WaysToMakeRoom(judge: Judge) {
       } else {
         <ul>
           if shown.arm is some(way) {
-            <li class="way">
-              <p>
-                <strong>"A {metres(way.arm)} arm,"</strong> " on {place(way.mount)}. "
-                <small>"The arm's strength isn't checked."</small>
-              </p>
-            </li>
+            <OwnWay way={way} change="{metres(way.arm)} arm" has_button={has_buttons}>
+              "The arm's strength isn't checked."
+            </OwnWay>
           }
           if shown.height is some(way) {
-            <li class="way">
-              <p>
-                <strong>"A highest height of {metres(way.highest)},"</strong>
-                " on {place(way.mount)}. "
-                <small>"The link's planner must agree."</small>
-              </p>
-            </li>
+            <OwnWay
+              way={way}
+              change="highest height of {metres(way.highest)}"
+              has_button={has_buttons}
+            >
+              "The link's planner must agree."
+            </OwnWay>
           }
           if shown.removals is some(removals) { <ToRemove plan={judge.plan} removals={removals}/> }
           if shown.allowance is some(allowance) {
@@ -51,6 +49,18 @@ pub view WaysToMakeRoom(judge: Judge) {
       </p>
     </div>
   }
+}
+
+// A way that the engineer can take himself. Its children are its warning.
+view OwnWay(way: Adjustment, change: Str, has_button: Bool, children: view()) {
+  <li class="way">
+    <p><strong>"A {change},"</strong> " on {place(way.mount)}. " <small>children()</small></p>
+    if has_button {
+      <button class="small primary" aria-label="Use a {change}" on.click={placing.adopt(way)}>
+        "Use"
+      </button>
+    }
+  </li>
 }
 
 const for_the_owner = "Ask the tower's owner."

@@ -1,5 +1,5 @@
 import test_tabs { BrowserTab, css, open_tab }
-import ../helpers { open_plan }
+import ../helpers { open_plan, position, saved_plan }
 import ../rules/antenna { Antenna }
 import ../rules/fixtures { link, old_link, on, plan_of, tapered_site }
 import ../rules/site { Allowance }
@@ -61,6 +61,42 @@ test "a stuck newcomer's ways are on the Plan screen and the sheet, and alter no
   tab.click("Edit Old")
   tab.click("Delete")
   expect tab.count(css(".ways")) == 0 and tab.is_visible("Use leg A at 30.0 m")
+}
+
+// The selected newcomer's badge and cable, and the tower's worst load.
+fn figures(tab: BrowserTab) -> List<Text> {
+  tab.texts(css(".choice .badge, .figures div:last-child dd, .wind .total"))
+}
+
+test "Use sets the arm or the height and the mount, as one step, and changes nothing else" {
+  on_c = at_thirty.at(on(:c, 30.0))
+  tab = open_case([old_one, on_c])
+  expect shown(tab) == round_old and tab.texts(css(".ways button")) == ["Use", "Use"]
+
+  tab.click("Use a 1.0 m arm")
+  expect saved_plan(tab).antennas.values()
+    == [old_one, Antenna { ..on_c.at(on(:b, 30.0)), arm: 1.0 }]
+  expect figures(tab) == ["Works", "42 m", "68.3 of 500.0 kN·m"] and shown(tab) == []
+
+  tab.click("Undo")
+  expect saved_plan(tab).antennas.values() == [old_one, on_c]
+  expect shown(tab) == round_old and tab.is_disabled("Undo")
+
+  tab.click("Use a highest height of 31.1 m")
+  tab.reload()
+  expect saved_plan(tab).antennas.values()
+    == [old_one, Antenna { ..on_c.at(on(:a, 31.1)), highest: 31.1 }]
+  expect figures(tab) == ["Works", "40 m", "70.7 of 500.0 kN·m"] and shown(tab) == []
+}
+
+test "Use acts on the selected newcomer, keeps another working, and brings the mount into view" {
+  other = link("Other", 0.6).at(on(:a, 5.0))
+  tab = open_case([other, old_one, at_thirty])
+  tab.click("Select Link")
+  tab.scroll_by(css("#side-view"), 0.0, 2000.0)
+  tab.double_click("Use a 1.0 m arm")
+  expect tab.texts(css(".choice .badge")) == ["Works", "Works"]
+  expect position(tab) == "B · 30.0 m · 000°" and saved_plan(tab).antennas[1] == other
 }
 
 test "installed equipment isn't named, and no way is shown that needs two changes" {

@@ -24,7 +24,7 @@ pub view Workbench() {
             if not survey.suggestions.is_empty() { <small>"Choose one to move it there"</small> }
           </header>
           <Mounts judge={judge} survey={survey} on.choose={placing.put_at(value)}/>
-          if survey.suggestions.is_empty() { <WaysToMakeRoom judge={judge}/> }
+          if survey.suggestions.is_empty() { <WaysToMakeRoom judge={judge} has_buttons={true}/> }
         </section>
       }
     </div>
