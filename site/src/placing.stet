@@ -81,11 +81,13 @@ pub fn fit_all() {
     panic("a suggested mount has room")
   }
 
-  viewpoint.keep_in_view()
-  if left_over.is_empty() {
+  first = left_over.first() else {
+    viewpoint.keep_in_view()
     return toasts.show("Every newcomer has a workable mount.", kind: :success)
   }
 
+  // Selecting it shows its ways to make room.
+  viewpoint.go_to(first)
   names = left_over.map(id => planner.saved.antennas[id].name)
   toasts.show("No mount was left for {names.join(" or ")}.", kind: :warning)
 }

@@ -143,6 +143,7 @@ test "Fit all names the newcomers that the allowance leaves out" {
   tab.click("Save")
   tab.click("Fit all")
   expect tab.is_visible("No mount was left for Link to Oyo or Link to Ife.")
+  expect tab.texts(css(".inspector h2")) == ["Link to Oyo"]
   expect tab.texts(css(".choice .badge")) == ["Works", "Not placed", "Not placed"]
 }
 

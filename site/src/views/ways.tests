@@ -160,3 +160,22 @@ test "the ways follow another tab's change, and its Undo" {
   other.click("Undo")
   expect shown(tab) == round_old and shown(other) == round_old
 }
+
+test "Fit all selects the newcomer that it leaves down, so that its ways show" {
+  small = link("Small", 0.6, lowest: 30.0, highest: 30.5).at(on(:a, 30.0))
+  tab = open_case([small, link("Large", 1.2, lowest: 30.0, highest: 40.0)], allowance: 60.0)
+  expect tab.texts(css(".inspector h2")) == ["Small"] and shown(tab) == []
+  tab.click("Fit all")
+  expect saved_plan(tab).antennas[1] == small and tab.texts(css(".inspector h2")) == ["Large"]
+  expect shown(tab) == allowance_of("70.7")
+}
+
+test "of several that Fit all leaves down, it selects the first that it names" {
+  tab = open_case(
+    [link("Small", 0.6, lowest: 30.0), link("Large", 1.2, lowest: 30.0)],
+    allowance: 1.0,
+  )
+  tab.click("Fit all")
+  expect tab.is_visible("No mount was left for Large or Small.")
+  expect tab.texts(css(".inspector h2")) == ["Large"]
+}
