@@ -1,8 +1,9 @@
 // The ways to make room that are the engineer's to take: another arm, or a greater height.
 import ./antenna { Antenna, Arm, Mount }
-import ./clearance { is_clear, obstructions }
+import ./clearance { is_clear }
 import ./judge { Judge }
 import ./load { Direction }
+import ./surroundings { Surroundings }
 import ./survey { Level, mount_at, steps_of, survey }
 import ./tower { Height, Leg }
 
@@ -25,6 +26,7 @@ pub spec fn would_do(judge: Judge, arm: Arm, highest: Height) -> Bool {
 // Of the arms at each 0.1 m that would do, the nearest to its own, or the shorter of two as near.
 pub fn other_arm(judge: Judge) -> Adjustment? {
   antenna = judge.antenna
+  surroundings = Surroundings.of(judge.plan, judge.id)
 
   // An arm makes no difference to the bracket or the load, so those are only checked once.
   hopeful = steps_of(judge.plan.site.tower)
@@ -33,7 +35,7 @@ pub fn other_arm(judge: Judge) -> Adjustment? {
   arms.sort_by(arm => ((arm - antenna.arm).abs(), arm))
   for arm in arms {
     refitted = Antenna { ..antenna, arm }
-    if hopeful.any(mount => obstructions(judge.plan, judge.id, refitted, mount).is_empty()) {
+    if hopeful.any(mount => surroundings.leave_clear(refitted, mount)) {
       return with_first_mount(judge, arm, antenna.highest)
     }
   }
@@ -44,10 +46,11 @@ pub fn other_arm(judge: Judge) -> Adjustment? {
 // The least step above its highest height at which a leg would work.
 pub fn greater_height(judge: Judge) -> Adjustment? {
   (antenna, tower) = (judge.antenna, judge.plan.site.tower)
+  surroundings = Surroundings.of(judge.plan, judge.id)
   for level in antenna.highest.units / 10 + 1..=tower.height.units / 10 {
     for leg in tower.legs() {
       mount = mount_at(leg, level)
-      if judge.can_carry(mount) and obstructions(judge.plan, judge.id, antenna, mount).is_empty() {
+      if judge.can_carry(mount) and surroundings.leave_clear(antenna, mount) {
         return with_first_mount(judge, antenna.arm, mount.height)
       }
     }

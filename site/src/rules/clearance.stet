@@ -22,7 +22,7 @@ pub fn Obstruction.other(self) -> Id? {
 }
 
 // Neither antenna, nor its arm, meets the other one, its arm or its beam. Two beams may cross.
-spec fn keep_apart(first: Footprint, second: Footprint) -> Bool {
+pub spec fn keep_apart(first: Footprint, second: Footprint) -> Bool {
   opaque
   keeps_out_of(first, second.beam)
     and keeps_out_of(second, first.beam)
@@ -50,12 +50,6 @@ pub spec fn is_clear(plan: Plan, id: Id, antenna: Antenna, mount: Mount) -> Bool
     and every other_id, other in plan.antennas {
       other_id == id or is_clear_of(tower, antenna, mount, other)
     }
-}
-
-// Whether it would be clear of the ground and the steel, which no removal can change.
-pub spec fn misses_site(tower: Tower, antenna: Antenna, mount: Mount) -> Bool {
-  mine = footprint(tower, antenna, mount)
-  not mine.meets_ground and not meets_steel(tower, mine.beam) and not meets_steel(tower, mine.body)
 }
 
 // Whether one obstruction is really there.
@@ -95,13 +89,13 @@ pub fn obstructions(plan: Plan, id: Id, antenna: Antenna, mount: Mount) -> List<
   if mine.meets_ground { found.push(:ground_in_beam) }
   if meets_steel(tower, mine.beam) { found.push(:steel_in_beam) }
   if meets_steel(tower, mine.body) { found.push(:touches_steel) }
-  spec began_empty = found.is_empty()
+  spec misses_site = found.is_empty()
   for other_id, other in plan.antennas {
     spec misses_those_done = every done_id, done in plan.antennas {
       _rest.has(done_id) or done_id == id or is_clear_of(tower, antenna, mount, done)
     }
 
-    invariant found.is_empty() == (began_empty and misses_those_done)
+    invariant found.is_empty() == (misses_site and misses_those_done)
     invariant every it: Obstruction {
       is_to_come = it.other() is some(named) and _rest.has(named)
       found.has(it) == (it.applies(plan, id, mine) and not is_to_come)
@@ -114,13 +108,6 @@ pub fn obstructions(plan: Plan, id: Id, antenna: Antenna, mount: Mount) -> List<
   }
 
   found
-}
-
-// The antennas that it wouldn't be clear of, or none if the ground or the steel is in the way too.
-pub fn obstructors(plan: Plan, id: Id, antenna: Antenna, mount: Mount) -> List<Id>? {
-  found = obstructions(plan, id, antenna, mount)
-  if found.any(it => it.other() is none) { return none }
-  found.filter_map(it => it.other())
 }
 
 fn clashes(mine: Footprint, theirs: Footprint, other_id: Id) -> List<Obstruction> {
@@ -138,13 +125,13 @@ fn clashes(mine: Footprint, theirs: Footprint, other_id: Id) -> List<Obstruction
 
 // Most pairs are at quite different heights, and this saves working out their shapes. The extra
 // metre more than covers the beams' margins.
-fn are_far_apart(first: Antenna, here: Mount, second: Antenna, there: Mount) -> Bool {
+pub fn are_far_apart(first: Antenna, here: Mount, second: Antenna, there: Mount) -> Bool {
   extents = max(first.body.length(), first.bracket) + max(second.body.length(), second.bracket)
   (here.height - there.height).abs() * 2 > extents + 1.0
 }
 
 // That shortcut never hides an obstruction.
-proof fn far_apart_is_clear(
+pub proof fn far_apart_is_clear(
   tower: Tower,
   first: Antenna,
   here: Mount,

@@ -1,10 +1,11 @@
 // The steps that the tower's owner could make work, by removals or by more allowance.
 import ./antenna { Mount }
-import ./clearance { is_clear_of, misses_site, obstructors }
+import ./clearance { is_clear_of }
 import ./judge { Judge }
 import ./load { Direction, direction_count, loads_of, peak_of }
 import ./plan { Id }
 import ./site { Allowance, allowance_for }
+import ./surroundings { Surroundings, misses_site }
 import ./survey { Level, mount_at, steps_of }
 
 // A step with nothing against it but the load, and `blockers`, which all await removal. `loads` has
@@ -15,16 +16,18 @@ pub type Openings { pub readonly judge: Judge, pub readonly all: List<Opening> }
 
 // They're in order of height.
 pub fn Openings.of(judge: Judge) -> Openings {
-  Openings { judge, all: steps_of(judge.plan.site.tower).filter_map(it => opening_at(judge, it)) }
+  surroundings = Surroundings.of(judge.plan, judge.id)
+  all = steps_of(judge.plan.site.tower).filter_map(it => opening_at(judge, surroundings, it))
+  Openings { judge, all }
 }
 
-fn opening_at(judge: Judge, mount: Mount) -> Opening? {
+fn opening_at(judge: Judge, surroundings: Surroundings, mount: Mount) -> Opening? {
   (plan, moved) = (judge.plan, judge.antenna.at(mount))
   if not (moved.lowest <= mount.height <= moved.highest and moved.fits(plan.site.tower)) {
     return none
   }
 
-  in_beams = try obstructors(plan, judge.id, judge.antenna, mount)
+  in_beams = try surroundings.obstructors(judge.antenna, mount)
   var blockers = List<Id>()
   for id, other in plan.antennas {
     if id != judge.id and (in_beams.has(id) or moved.shares_leg_with(other)) {

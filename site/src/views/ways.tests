@@ -1,8 +1,10 @@
 import test_tabs { BrowserTab, css, open_tab }
 import ../helpers { open_plan, position, saved_plan }
 import ../rules/antenna { Antenna }
-import ../rules/fixtures { link, old_link, on, plan_of, tapered_site }
-import ../rules/site { Allowance }
+import ../rules/fixtures { link, old_link, on, plan_of, square_tower, tapered_site, test_site }
+import ../rules/plan { Plan }
+import ../rules/tower { Leg, Tower }
+import ../rules/site { Allowance, Site }
 import ../rules/units { Metres }
 
 with test_tabs
@@ -178,4 +180,34 @@ test "of several that Fit all leaves down, it selects the first that it names" {
   tab.click("Fit all")
   expect tab.is_visible("No mount was left for Large or Small.")
   expect tab.texts(css(".inspector h2")) == ["Large"]
+}
+
+// A 60 m tower that's slow to search. Its 39 large dishes are on such short brackets that nearly
+// every step has room, and yet is obstructed whatever the arm. Twenty of them await removal.
+fn walled_in(newcomer: Antenna) -> Plan {
+  tower = Tower { ..square_tower, height: 60.0, taper_end: 60.0 }
+  walls = List.filled_by(39, n => Antenna {
+    ..old_link("Wall {n}", 5.0, Leg.all[n % 4], Metres.units(200 + 148 * n)),
+    status: if n % 2 == 0 { :leaving } else { :installed },
+    bearing: 90 * (n % 4),
+    bracket: 0.1,
+  })
+
+  plan_of(walls + [newcomer], site: Site { ..test_site, tower, allowance: 100_000.0 })
+}
+
+// `stet profile` times this test's steps.
+test "a crowded 60 m tower has its ways, which stay as they are while the newcomer is dragged" {
+  tab = open_plan(walled_in(Antenna { ..link("Link", 5.0), bracket: 0.1 }))
+  before = shown(tab)
+  expect before != []
+  tab.point_at(css("#side-view"), 90.0, 640.0)
+  tab.pointer_down()
+  for step in 0..10 {
+    tab.point_at(css("#side-view"), 270.0, 300.0 + F64(step) * 8.0)
+  }
+
+  expect shown(tab) == before and tab.texts(css(".choice .badge")) == ["Has a problem"]
+  tab.pointer_up()
+  expect shown(tab) == before
 }
