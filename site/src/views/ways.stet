@@ -12,7 +12,7 @@ pub view WaysToMakeRoom(judge: Judge, has_buttons: Bool) {
 
   if @found is some(shown) {
     <div class="ways" role="group" aria-label="Ways to make room for {judge.antenna.name}">
-      <p class="title">"Ways to make room"</p>
+      <h4>"Ways to make room"</h4>
       if shown.is_empty() {
         <p class="no-ways">
           "No other arm, greater height, removal or allowance would make room on its own."
@@ -54,7 +54,11 @@ pub view WaysToMakeRoom(judge: Judge, has_buttons: Bool) {
 // A way that the engineer can take himself. Its children are its warning.
 view OwnWay(way: Adjustment, change: Str, has_button: Bool, children: view()) {
   <li class="way">
-    <p><strong>"A {change},"</strong> " on {place(way.mount)}. " <small>children()</small></p>
+    <p>
+      <strong>"A {change},"</strong> " "
+      <span class="mount">"on {place(way.mount)}."</span> " "
+      <small>children()</small>
+    </p>
     if has_button {
       <button class="small primary" aria-label="Use a {change}" on.click={placing.adopt(way)}>
         "Use"

@@ -45,7 +45,7 @@ const round_old = arm("1.0", "B at 30.0") + height("31.1") + removing("this ante
 test "a stuck newcomer's ways are on the Plan screen and the sheet, and alter nothing else" {
   tab = open_case([old_one, at_thirty])
   expect shown(tab) == round_old
-  expect tab.texts(css(".no-mounts, .ways .title, .ways .note")) == [
+  expect tab.texts(css(".no-mounts, .ways h4, .ways .note")) == [
     "No mount works, of those at each 0.1 m. Every free one in its height range is obstructed.",
     "Ways to make room",
     "Each way is one change. Everything else stays as it is, other newcomers included.",
@@ -210,4 +210,17 @@ test "a crowded 60 m tower has its ways, which stay as they are while the newcom
   expect shown(tab) == before and tab.texts(css(".choice .badge")) == ["Has a problem"]
   tab.pointer_up()
   expect shown(tab) == before
+}
+
+test "the ways fit a phone and A4, with the longest names" {
+  longest = Antenna { ..old_one, name: "W".repeat(60), operator: "M".repeat(60) }
+  tab = open_case([longest, at_thirty])
+  (screen, width, is_printing) =
+    each(("Plan", 360, false), ("Review sheet", 360, false), ("Review sheet", 680, true))
+  tab.click(screen)
+  tab.resize(width, 740)
+  tab.set_printing(is_printing)
+  expect tab.count(css(".way")) == 3 and tab.is_visible("Ways to make room")
+  expect not tab.overflows_horizontally(css("html"))
+    and not tab.overflows_horizontally(css(".ways"))
 }
