@@ -1,11 +1,14 @@
 // The ways to make room that are the engineer's to take: another arm, or a greater height.
 import ./antenna { Antenna, Arm, Mount }
 import ./clearance { is_clear }
-import ./judge { Judge }
-import ./load { Direction }
+import ./footprint { footprint }
+import ./judge { Judge, works }
+import ./load { Direction, is_within_allowance, load_after, load_from }
+import ./plan { Id, Plan }
 import ./surroundings { Surroundings }
-import ./survey { Level, mount_at, steps_of, survey }
-import ./tower { Height, Leg }
+import ./survey { has_mount, is_step, mount_at, steps_of, survey }
+import ./tower { Height }
+import ./units { Metres }
 
 // What a newcomer would have, and the mount that would then head its table.
 pub data Adjustment { arm: Arm, highest: Height, mount: Mount }
@@ -18,13 +21,28 @@ pub spec fn would_work_with(judge: Judge, arm: Arm, highest: Height, mount: Moun
 }
 
 pub spec fn would_do(judge: Judge, arm: Arm, highest: Height) -> Bool {
-  any leg: Leg {
-    any level: Level { would_work_with(judge, arm, highest, mount_at(leg, level)) }
+  any mount: Mount {
+    is_step(mount) and would_work_with(judge, arm, highest, mount)
   }
+}
+
+pub spec fn Adjustment.is_true_of(self, judge: Judge) -> Bool {
+  is_step(@mount) and would_work_with(judge, @arm, @highest, @mount)
 }
 
 // Of the arms at each 0.1 m that would do, the nearest to its own, or the shorter of two as near.
 pub fn other_arm(judge: Judge) -> Adjustment? {
+  spec own = judge.antenna
+  claim if result is some(way) {
+    way.is_true_of(judge) and way.arm.units % 10 == 0 and way.highest == own.highest
+  }
+
+  claim every arm: Arm {
+    if arm.units % 10 == 0 and would_do(judge, arm, own.highest) {
+      result is some(way) and comes_first(way.arm, arm, own.arm)
+    }
+  }
+
   antenna = judge.antenna
   surroundings = Surroundings.of(judge.plan, judge.id)
 
@@ -32,8 +50,19 @@ pub fn other_arm(judge: Judge) -> Adjustment? {
   hopeful = steps_of(judge.plan.site.tower)
     .filter(mount => antenna.lowest <= mount.height <= antenna.highest and judge.can_carry(mount))
   var arms = List.filled_by(29, index => Arm.units(20 + 10 * index))
-  arms.sort_by(arm => ((arm - antenna.arm).abs(), arm))
-  for arm in arms {
+  prove every arm: Arm { arm.units % 10 != 0 or arms[arm.units / 10 - 2] == arm }
+  arms.sort_by(arm => ((arm.units - antenna.arm.units).abs(), arm.units))
+  prove every arm: Arm { arms.has(arm) == (arm.units % 10 == 0) }
+  prove every mount: Mount {
+    hopeful.has(mount)
+      == (is_step(mount)
+        and antenna.lowest <= mount.height <= antenna.highest
+        and judge.can_carry(mount))
+  }
+
+  for at, arm in arms {
+    invariant every tried in arms[..at] { not would_do(judge, tried, antenna.highest) }
+
     refitted = Antenna { ..antenna, arm }
     if hopeful.any(mount => surroundings.leave_clear(refitted, mount)) {
       return with_first_mount(judge, arm, antenna.highest)
@@ -43,16 +72,44 @@ pub fn other_arm(judge: Judge) -> Adjustment? {
   none
 }
 
+spec fn comes_first(arm: Arm, other: Arm, own: Arm) -> Bool {
+  (near, far) = ((arm.units - own.units).abs(), (other.units - own.units).abs())
+  near < far or (near == far and arm <= other)
+}
+
 // The least step above its highest height at which a leg would work.
 pub fn greater_height(judge: Judge) -> Adjustment? {
+  spec own = judge.antenna
+  claim if result is some(way) {
+    way.is_true_of(judge)
+      and way.arm == own.arm
+      and way.highest > own.highest
+      and way.highest.units % 10 == 0
+  }
+
+  claim every highest: Height {
+    if not has_mount(judge) and would_do(judge, own.arm, highest) {
+      result is some(way) and way.highest <= highest
+    }
+  }
+
   (antenna, tower) = (judge.antenna, judge.plan.site.tower)
   surroundings = Surroundings.of(judge.plan, judge.id)
-  for level in antenna.highest.units / 10 + 1..=tower.height.units / 10 {
-    for leg in tower.legs() {
-      mount = mount_at(leg, level)
-      if judge.can_carry(mount) and surroundings.leave_clear(antenna, mount) {
-        return with_first_mount(judge, antenna.arm, mount.height)
+  prove Antenna { ..antenna, arm: antenna.arm } == antenna
+  for level in antenna.highest.units / 10 + 1..tower.height.units / 10 + 1 {
+    invariant every mount: Mount {
+      if is_step(mount) and antenna.highest < mount.height and mount.height.units < 10 * level {
+        not (judge.can_carry(mount) and is_clear(judge.plan, judge.id, antenna, mount))
       }
+    }
+
+    mounts = tower.legs().map(leg => mount_at(leg, level))
+    prove every mount: Mount {
+      mounts.has(mount) == (tower.has(mount.leg) and mount.height.units == 10 * level)
+    }
+
+    if mounts.any(mount => judge.can_carry(mount) and surroundings.leave_clear(antenna, mount)) {
+      return with_first_mount(judge, antenna.arm, Metres.units(10 * level))
     }
   }
 
@@ -61,12 +118,86 @@ pub fn greater_height(judge: Judge) -> Adjustment? {
 
 // Makes the change in a copy of the plan, and reads the first row of the table that it gives.
 fn with_first_mount(judge: Judge, arm: Arm, highest: Height) -> Adjustment {
+  claim result.arm == arm and result.highest == highest and result.is_true_of(judge)
+
   var plan = copy judge.plan
   plan.adjust(judge.id, arm, highest, judge.antenna.mount) catch _ {
     panic("a newcomer's bracket has room where it is")
   }
 
   adjusted = Judge.of(plan, judge.id) else panic("adjusting doesn't remove an antenna")
+  proof adjustment_comes_true(judge, adjusted, arm, highest)
   first = survey(adjusted).suggestions.first() else panic("a step was found to work")
   Adjustment { arm, highest, mount: first.mount }
+}
+
+// Once a newcomer has been given an arm and a highest height, the mounts that work are just those
+// that were foreseen.
+pub proof fn adjustment_comes_true(before: Judge, after: Judge, arm: Arm, highest: Height) {
+  require before.antenna.lowest <= highest, after.id == before.id
+
+  spec adjusted = Antenna { ..before.antenna, arm, highest }
+
+  require after.plan.is_like(before.plan, before.id, adjusted)
+
+  claim every mount: Mount {
+    after.would_work(mount) == would_work_with(before, arm, highest, mount)
+  }
+
+  claim has_mount(after) == would_do(before, arm, highest)
+
+  prove after.antenna == adjusted
+  prove every id: Id {
+    id == before.id or after.plan.antennas.get(id) == before.plan.antennas.get(id)
+  }
+
+  prove every direction: Direction {
+    every mount: Mount {
+      after.load_with(mount, direction) == before.load_with(mount, direction)
+    }
+  } by {
+    load_after(before.plan, after.plan, before.id, adjusted, direction)
+  }
+}
+
+// `Plan.adjust` never refuses a way that's true. After it the newcomer works, any other that worked
+// still does, and nothing has been turned.
+pub proof fn using_a_way_spoils_nothing(judge: Judge, way: Adjustment, after: Plan, other_id: Id) {
+  require way.is_true_of(judge)
+
+  spec used = Antenna { ..judge.antenna, arm: way.arm, highest: way.highest, mount: way.mount }
+  claim judge.plan.has_room(judge.id, used)
+  claim if after.is_like(judge.plan, judge.id, used) {
+    works(after, judge.id)
+      and (works(after, other_id) or not works(judge.plan, other_id))
+      and after.keeps_aims_of(judge.plan)
+  }
+
+  if after.is_like(judge.plan, judge.id, used) {
+    prove after.antennas.get(judge.id) == used
+    prove every id: Id {
+      id == judge.id or after.antennas.get(id) == judge.plan.antennas.get(id)
+    }
+
+    prove every direction: Direction {
+      load_from(after, direction) == judge.load_with(way.mount, direction)
+    } by {
+      load_after(judge.plan, after, judge.id, used, direction)
+    }
+
+    prove every mount: Mount {
+      identical(
+        footprint(after.site.tower, used, mount),
+        footprint(after.site.tower, Antenna { ..judge.antenna, arm: way.arm }, mount),
+      )
+    }
+
+    prove is_within_allowance(after)
+    prove is_clear(after, judge.id, used, way.mount)
+    prove works(after, judge.id)
+    prove after.keeps_aims_of(judge.plan)
+    if after.antennas.get(other_id) is some(other) {
+      clearance.clearance_is_mutual(after.site.tower, used, other)
+    }
+  }
 }

@@ -43,7 +43,9 @@ pub fn loads_of(plan: Plan, ids: [Id]) -> List<Int> {
   chosen = plan.antennas.keys().filter(id => ids.has(id))
   List.filled_by(
     direction_count,
-    direction => chosen.sum(id => plan.site.wind.moment_on(plan.antennas[id], wind_from(direction))),
+    direction => chosen.sum(
+      id => plan.site.wind.moment_on(plan.antennas[id], wind_from(direction))
+    ),
   )
 }
 

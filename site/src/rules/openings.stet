@@ -44,10 +44,9 @@ pub fn Openings.would_do(self, gone: [Id]) -> Bool {
   freed = loads_of(@judge.plan, gone)
   limit = @judge.plan.site.limit()
   @all.any(
-    opening => opening.blockers.all(id => gone.has(id))
-      and every direction in 0..direction_count {
-        opening.loads[direction] - freed[direction] <= limit
-      }
+    opening => opening.blockers.all(id => gone.has(id)) and every direction in 0..direction_count {
+      opening.loads[direction] - freed[direction] <= limit
+    }
   )
 }
 

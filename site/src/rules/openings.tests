@@ -1,4 +1,3 @@
-import ./antenna { Antenna }
 import ./fixtures { judge_of, link, old_link, tapered_site, plan_of }
 import ./site { Site }
 import ./units { Metres }

@@ -17,11 +17,26 @@ pub fn mount_at(leg: Leg, level: Level) -> Mount {
   Mount { leg, height: Metres.units(level * 10) }
 }
 
-// Every step of every leg.
+pub spec fn is_step(mount: Mount) -> Bool { mount.height.units % 10 == 0 }
+
+pub spec fn has_mount(judge: Judge) -> Bool {
+  any mount: Mount { is_step(mount) and judge.would_work(mount) }
+}
+
+// Every step of every leg, from the ground up.
 pub fn steps_of(tower: Tower) -> List<Mount> {
+  claim every mount: Mount {
+    result.has(mount) == (is_step(mount) and tower.has(mount.leg) and mount.height <= tower.height)
+  }
+
   var steps = List<Mount>()
-  for level in 0..=tower.height.units / 10 {
-    for leg in tower.legs() { steps.push(mount_at(leg, level)) }
+  for level in 0..tower.height.units / 10 + 1 {
+    invariant every mount: Mount {
+      steps.has(mount)
+        == (is_step(mount) and tower.has(mount.leg) and mount.height.units < 10 * level)
+    }
+
+    steps.append(tower.legs().map(leg => mount_at(leg, level)))
   }
 
   steps
@@ -108,6 +123,9 @@ pub fn survey(judge: Judge) -> Survey {
   claim every stretch in result.stretches { is_true_of(stretch, judge) }
   claim result.suggestions.size == result.stretches.count(stretch => stretch.verdict == :workable)
 
+  claim every suggestion in result.suggestions { is_step(suggestion.mount) }
+  claim result.suggestions.is_empty() == not has_mount(judge)
+
   // Every step of every leg that works is offered, and no other.
   claim every leg: Leg {
     every level: Level {
@@ -144,6 +162,13 @@ pub fn survey(judge: Judge) -> Survey {
     every level in stretch.first..=stretch.last {
       stretch.verdict != :workable or found.offers(mount_at(stretch.leg, level))
     }
+  }
+
+  prove every mount: Mount {
+    if is_step(mount) and judge.would_work(mount) { not found.suggestions.is_empty() }
+  } by {
+    prove mount == mount_at(mount.leg, mount.height.units / 10)
+    prove is_covered(found.stretches, mount.leg, mount.height.units / 10)
   }
 
   found

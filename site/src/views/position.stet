@@ -46,6 +46,7 @@ view HeightField(mount: Mount) {
   }
 
   // Enter both changes the field and sends the form, but the height is only taken once.
+  // allow(form-timing): The form has just this one field.
   <form key={@fresh_starts} on.submit={if @is_mistyped { enter(form) }}>
     <label class="input">
       <input
