@@ -38,8 +38,19 @@ pub fn share_of(plan: Plan, status: Status, direction: Direction) -> Int {
     .sum(antenna => plan.site.wind.moment_on(antenna, wind_from(direction)))
 }
 
-// The part of each direction's load that comes from some of the antennas.
+// The part of a load that comes from some of the antennas.
+pub spec fn load_of(plan: Plan, ids: [Id], direction: Direction) -> Int {
+  plan.antennas.keys().sum(id => if ids.has(id) {
+    plan.site.wind.moment_on(plan.antennas[id], wind_from(direction))
+  } else {
+    0
+  })
+}
+
 pub fn loads_of(plan: Plan, ids: [Id]) -> List<Int> {
+  claim result.size == direction_count
+  claim every direction: Direction { result[direction] == load_of(plan, ids, direction) }
+
   chosen = plan.antennas.keys().filter(id => ids.has(id))
   List.filled_by(
     direction_count,
@@ -114,4 +125,23 @@ pub proof fn leaving_still_counts(before: Plan, after: Plan, id: Id, direction: 
   claim load_from(after, direction) == load_from(before, direction)
 
   load_after(before, after, id, marked, direction)
+}
+
+// Whether `after` has the antennas of `before`, apart from those that have gone.
+pub spec fn is_left_after(after: Plan, before: Plan, gone: [Id]) -> Bool {
+  after.antennas.entry_list()
+    == before.antennas.entry_list().filter(entry => not gone.has(entry.key))
+}
+
+// Removing some antennas takes just their part from a load.
+pub proof fn load_without(before: Plan, after: Plan, gone: [Id], direction: Direction) {
+  require is_left_after(after, before, gone), after.site.wind == before.site.wind
+  claim load_from(after, direction)
+    == load_from(before, direction) - load_of(before, gone, direction)
+}
+
+// More antennas never have less load.
+pub proof fn more_have_more_load(plan: Plan, fewer: [Id], more: [Id], direction: Direction) {
+  require every id in fewer { more.has(id) }
+  claim load_of(plan, fewer, direction) <= load_of(plan, more, direction)
 }
