@@ -30,18 +30,29 @@ pub spec fn Adjustment.is_true_of(self, judge: Judge) -> Bool {
   is_step(@mount) and would_work_with(judge, @arm, @highest, @mount)
 }
 
-// Of the arms at each 0.1 m that would do, the nearest to its own, or the shorter of two as near.
-pub fn other_arm(judge: Judge) -> Adjustment? {
-  spec own = judge.antenna
-  claim if result is some(way) {
+pub spec fn is_nearest_arm(found: Adjustment?, judge: Judge) -> Bool {
+  own = judge.antenna
+  is_true = if found is some(way) {
     way.is_true_of(judge) and way.arm.units % 10 == 0 and way.highest == own.highest
+  } else {
+    true
   }
 
-  claim every arm: Arm {
+  is_true and every arm: Arm {
     if arm.units % 10 == 0 and would_do(judge, arm, own.highest) {
-      result is some(way) and comes_first(way.arm, arm, own.arm)
+      found is some(way) and comes_first(way.arm, arm, own.arm)
     }
   }
+}
+
+spec fn comes_first(arm: Arm, other: Arm, own: Arm) -> Bool {
+  (near, far) = ((arm.units - own.units).abs(), (other.units - own.units).abs())
+  near < far or (near == far and arm <= other)
+}
+
+// Of the arms at each 0.1 m that would do, the nearest to its own, or the shorter of two as near.
+pub fn other_arm(judge: Judge) -> Adjustment? {
+  claim is_nearest_arm(result, judge)
 
   antenna = judge.antenna
   surroundings = Surroundings.of(judge.plan, judge.id)
@@ -72,26 +83,21 @@ pub fn other_arm(judge: Judge) -> Adjustment? {
   none
 }
 
-spec fn comes_first(arm: Arm, other: Arm, own: Arm) -> Bool {
-  (near, far) = ((arm.units - own.units).abs(), (other.units - own.units).abs())
-  near < far or (near == far and arm <= other)
+pub spec fn is_least_height(found: Adjustment?, judge: Judge) -> Bool {
+  own = judge.antenna
+  way = found else return every highest: Height { not would_do(judge, own.arm, highest) }
+  way.is_true_of(judge)
+    and way.arm == own.arm
+    and way.highest > own.highest
+    and way.highest.units % 10 == 0
+    and every highest: Height {
+      way.highest <= highest or not would_do(judge, own.arm, highest)
+    }
 }
 
 // The least step above its highest height at which a leg would work.
 pub fn greater_height(judge: Judge) -> Adjustment? {
-  spec own = judge.antenna
-  claim if result is some(way) {
-    way.is_true_of(judge)
-      and way.arm == own.arm
-      and way.highest > own.highest
-      and way.highest.units % 10 == 0
-  }
-
-  claim every highest: Height {
-    if not has_mount(judge) and would_do(judge, own.arm, highest) {
-      result is some(way) and way.highest <= highest
-    }
-  }
+  claim has_mount(judge) or is_least_height(result, judge)
 
   (antenna, tower) = (judge.antenna, judge.plan.site.tower)
   surroundings = Surroundings.of(judge.plan, judge.id)

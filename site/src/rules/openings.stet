@@ -158,12 +158,16 @@ pub fn Openings.would_do(self, gone: [Id]) -> Bool {
   false
 }
 
+pub spec fn is_least_allowance(found: Allowance?, judge: Judge) -> Bool {
+  every allowance: Allowance {
+    has_mount_if(judge, [], allowance) == (found is some(least) and least <= allowance)
+  }
+}
+
 // The least allowance that would give the newcomer a mount, unless that's more than a site can
 // have.
 pub fn Openings.least_allowance(self) -> Allowance? {
-  claim every allowance: Allowance {
-    has_mount_if(@judge, [], allowance) == (result is some(least) and least <= allowance)
-  }
+  claim is_least_allowance(result, @judge)
 
   prove every direction: Direction { load_of(@judge.plan, [], direction) == 0 }
   prove every mount: Mount {

@@ -1,34 +1,87 @@
 // Which of the equipment that awaits removal would have to go, to make room for a newcomer.
+import ./judge { Judge }
 import ./load { direction_count, loads_of, most_added_by, peak_of }
-import ./openings { Openings }
+import ./openings { Openings, await_removal, has_mount_if, more_would_do_too }
 import ./plan { Id }
 
 // The ids are in the order that the antennas were entered.
 pub type Removals = any_of(List<Id>) | all_of(List<Id>)
 
+// Whether these all await removal, and the newcomer would have a mount once they had gone.
+pub spec fn would_free(judge: Judge, gone: [Id]) -> Bool {
+  await_removal(judge.plan, gone) and has_mount_if(judge, gone, judge.plan.site.allowance)
+}
+
+// Whether these would do, and wouldn't if any one of them stayed.
+spec fn has_none_to_spare(judge: Judge, gone: [Id]) -> Bool {
+  would_free(judge, gone) and every id in gone { is_needed(judge, gone, id) }
+}
+
+spec fn is_needed(judge: Judge, gone: [Id], id: Id) -> Bool {
+  every part: List<Id> {
+    if not part.has(id) and every it in part { gone.has(it) } { not would_free(judge, part) }
+  }
+}
+
+pub spec fn are_the_removals(found: Removals?, judge: Judge) -> Bool {
+  match found {
+    none => every gone: List<Id> { not would_free(judge, gone) }
+    some(:any_of(ids)) => not ids.is_empty()
+      and every id: Id { ids.has(id) == would_free(judge, [id]) }
+    some(:all_of(ids)) => has_none_to_spare(judge, ids)
+      and every id: Id { not would_free(judge, [id]) }
+  }
+}
+
 pub fn removals(openings: Openings) -> Removals? {
+  claim are_the_removals(result, openings.judge)
+
+  spec (judge, allowance) = (openings.judge, openings.judge.plan.site.allowance)
   antennas = openings.judge.plan.antennas
   leaving = antennas.keys().filter(id => antennas[id].status == :leaving)
+  prove every id: Id { leaving.has(id) == (antennas.get(id)?.status == :leaving) }
+  prove every gone: List<Id> {
+    if would_free(judge, gone) { would_free(judge, leaving) }
+  } by {
+    more_would_do_too(judge, gone, leaving, allowance)
+  }
+
   if not openings.would_do(leaving) { return none }
   singles = leaving.filter(id => openings.would_do([id]))
+  prove every id: Id { singles.has(id) == would_free(judge, [id]) }
   if not singles.is_empty() { return :any_of(singles) }
 
   // The search for a small set only proposes one, so it needs no proof.
-  enough = match small_set(openings, leaving) {
-    some(proposed) if openings.would_do(proposed) => proposed
-    else => copy leaving
-  }
-
-  needed = without_spares(openings, enough)
-  :all_of(leaving.filter(id => needed.has(id)))
+  proposed = small_set(openings, leaving) else []
+  small = leaving.filter(id => proposed.has(id))
+  :all_of(without_spares(openings, if openings.would_do(small) { small[..] } else { leaving[..] }))
 }
 
 // Lets each antenna stay that can, from the lightest up, which tends to leave the fewest to remove.
 fn without_spares(openings: Openings, enough: [Id]) -> List<Id> {
+  spec judge = openings.judge
+
+  proved require would_free(judge, enough)
+  claim has_none_to_spare(judge, result)
+
   plan = openings.judge.plan
   var needed: List<Id> = enough
-  for id in enough.sorted_by(it => most_added_by(plan.antennas[it], plan.site.wind)) {
+  lightest_first = enough.sorted_by(it => most_added_by(plan.antennas[it], plan.site.wind))
+  for at, id in lightest_first {
+    invariant would_free(judge, needed) and every it in needed { lightest_first.has(it) }
+    invariant every done in lightest_first[..at] {
+      not needed.has(done) or is_needed(judge, needed, done)
+    }
+
     others = needed.filter(other => other != id)
+    prove every part: List<Id> {
+      if not part.has(id) and every it in part { needed.has(it) } and would_free(judge, part) {
+        would_free(judge, others)
+      }
+    } by {
+      more_would_do_too(judge, part, others, plan.site.allowance)
+    }
+
     if openings.would_do(others) { needed = others }
   }
 
