@@ -139,9 +139,3 @@ pub proof fn load_without(before: Plan, after: Plan, gone: [Id], direction: Dire
   claim load_from(after, direction)
     == load_from(before, direction) - load_of(before, gone, direction)
 }
-
-// More antennas never have less load.
-pub proof fn more_have_more_load(plan: Plan, fewer: [Id], more: [Id], direction: Direction) {
-  require every id in fewer { more.has(id) }
-  claim load_of(plan, fewer, direction) <= load_of(plan, more, direction)
-}

@@ -4,8 +4,7 @@ import ./clearance { is_clear_of }
 import ./footprint { footprint }
 import ./judge { Judge }
 import ./load {
-  Direction, direction_count, is_left_after, load_of, load_without, loads_of, more_have_more_load,
-  peak_of,
+  Direction, direction_count, is_left_after, load_of, load_without, loads_of, peak_of,
 }
 import ./plan { Id, Plan }
 import ./site { Allowance, Site, allowance_for }
@@ -240,7 +239,5 @@ pub proof fn more_would_do_too(judge: Judge, fewer: [Id], more: [Id], allowance:
 
   prove every direction: Direction {
     load_of(judge.plan, fewer, direction) <= load_of(judge.plan, more, direction)
-  } by {
-    more_have_more_load(judge.plan, fewer, more, direction)
   }
 }
