@@ -62,6 +62,16 @@ allowance in all 24 tested winds, which are 15° apart.
   those that it leaves down, and no step of any leg would work for them, with the others where it
   put them.
 - **Every newcomer that worked before Fit all works after it,** though it may have been moved.
+- **Every way to make room is true, and no kind that exists is left out.** Ways are found just for a
+  newcomer that's stuck. Make just that change, and it has a workable mount. The arm is the nearest
+  that would do, and the height and the allowance are the least. The mount that an arm or a height
+  names would work, so it's within the entered allowance.
+- **Only equipment awaiting removal is named for removal.** It's each antenna that would do alone,
+  or if there's none, a set that would do and has none to spare. That a set of two or three is a
+  smallest one is only tested.
+- **Once an arm or a height has been used,** with its mount, the newcomer works, every newcomer that
+  worked still does, and nothing else has changed, so no bearing has. That the Use button passes on
+  the way beside it is only tested.
 - **A newcomer gets "Works" just when it works,** which is also when the search would call its mount
   workable. Other equipment gets it just when it's clear, whatever the load.
 - **The review sheet has no reservations just when** there's a newcomer and every newcomer works.
@@ -85,13 +95,18 @@ refused if it breaks one.
   that doesn't work.
 - The order in which Fit all takes the newcomers, which of its two arrangements it uses, and
   snapping to free room.
+- The ways are also compared with making every change in turn, on over a thousand small towers. That
+  covers the smallest sets, the order of their names, that a way's mount heads the table, and that
+  the search doesn't panic. Their speed was timed by hand: under 0.1 s for one newcomer on the
+  slowest 60 m tower of 40 antennas that was found, and 1.1 s for a sheet with 20 stuck 5 m dishes.
 - That each field of a form reaches the plan, and that a form changes nothing that wasn't typed.
 - What makes a form out of date. It's proved that adding, editing and deleting check that first.
 - That the plan is saved in the storage that outlasts a crash. A real crash was only tried by hand.
 - That a plan that has been saved opens again, whatever its size or its ids.
 - The CSV, whose heights are also compared with moving a newcomer to each step in turn.
 - That the arms and brackets on the sheet and in the CSV are those that the checks used.
-- That the equipment table fits a phone, and A4's width in the print styles, with the longest names.
+- That the equipment table and the ways fit a phone, and A4's width in the print styles, with the
+  longest names.
 - All that the page draws and says, such as its badges, its green summary and its overload marks.
   The tests read back its figures and drawings, at the allowance and 1 N·m over it too, and try
   interrupted drags, half-filled forms and a second tab. They don't check colours or the bracing.
@@ -139,6 +154,9 @@ The brief leaves these open. The review sheet gives the engineer the formulas.
 - **A problem with old equipment doesn't keep the sheet from being green.** It's listed on the
   sheet, and a line straight under the summary, green or not, says how many antennas have one. That
   includes those awaiting removal.
+- **The "Drag it onto a leg" box has its own place,** to the right of the ruler and under the
+  left-hand names. A name that it crowds out goes on the right. The side view has room for 24 names
+  on each side, or 20 on the left while the box shows, and leaves out the highest beyond that.
 - **The plan is saved after each change,** in storage that outlasts a crash of the browser.
 - **Whatever the page saves opens again.** A file of over 200 kB is only read if it begins as a
   saved plan does. A plan whose `next_id` is as large as it can be takes new antennas like any
@@ -151,7 +169,7 @@ The brief leaves these open. The review sheet gives the engineer the formulas.
 
 | In site/src | What it has |
 |-|-|
-| rules/ | The tower, the plan, loads, clearance, cables and the search, with no page in them |
+| rules/ | The tower, the plan, loads, clearance, cables, the search and the ways to make room, with no page in them |
 | planner, viewpoint, placing, dragging, editor, plan_files | The page's state, and what changes it |
 | findings, report, wording | What the page says about a plan |
 | views/ | The drawings, forms and tables |
