@@ -22,9 +22,11 @@ The first visit shows a made-up tower, with a dish that's on the wrong leg.
 4. Drag it in the side view or the top view, or choose a row of **Workable mounts**. Green stretches
    of a leg work, and the lanes beside the tower show why the rest don't. **Fit all** places every
    newcomer for you.
-5. If no mount works, read **Ways to make room**: another arm, a greater height, what to have
+5. If the owner has agreed a mount, put the newcomer there and choose **Mark as agreed**. That mount
+   then heads its table, and Fit all keeps to it, for as long as it works. **Forget** drops it.
+6. If no mount works, read **Ways to make room**: another arm, a greater height, what to have
    removed, or how much allowance to ask for. **Use** takes either of the first two.
-6. Print the **Review sheet**, or download its mounts as CSV.
+7. Print the **Review sheet**, or download its mounts as CSV.
 
 In the side view, Up and Down move a newcomer by 0.1 m, or by 1 m with Shift, and Left and Right
 change its leg. Escape cancels a drag, and Ctrl+Z undoes a change. To keep several sites, save each
@@ -131,10 +133,20 @@ The brief leaves these open. The review sheet gives the engineer the formulas.
 - **Heights are tried 0.1 m apart,** as the note under the table of mounts says. On a tapered tower,
   a few centimetres between two steps that work can be obstructed, and a gap with under 0.1 m to
   spare can be missed.
-- **Fit all** tries two arrangements, each from the largest newcomer to the smallest. One starts
-  afresh, and the other leaves those that work where they are. It uses the fresh one only if that
-  places every newcomer that worked, and at least as many as the other. It tries no other orders, so
-  it may miss an arrangement that fits.
+- **A newcomer may have one agreed mount,** on a 0.1 m step. Marking and forgetting are each one step
+  of Undo, and change no mount, bearing, load or badge. It lasts through moves, Take down, edits and
+  changes to the tower, and goes when the antenna stops being a newcomer. Older plans have none.
+- **The agreed mount is an extra first row** of Workable mounts, however they're sorted, and comes
+  before the "Workable" rows of the CSV. The other rows are as they would be without it.
+- **An agreed mount is offered only while the newcomer would work there.** The owner's word doesn't
+  outrank the allowance or a blocked beam. Otherwise it has no row, Fit all doesn't use it, and the
+  panel and the sheet still give it, and say why it wouldn't work. It reserves neither the leg nor
+  any of the allowance, so another newcomer can be put there.
+- **Fit all** leaves alone a newcomer that works on its agreed mount. It takes the others that have
+  one first, and then the rest, each from the largest to the smallest, and gives each its first row.
+  It tries two arrangements. One starts afresh, and the other leaves all those that work where they
+  are. It uses the fresh one only if that places every newcomer that worked, and at least as many as
+  the other. It tries no other orders, so it may miss an arrangement that fits.
 - **Which link to give up is the engineer's choice,** so Fit all never leaves down a newcomer that
   worked, even to make room for two. One that's placed but doesn't work may be left down.
 - **A newcomer is *stuck*** if it has no workable mount and doesn't work where it is. It then gets
@@ -142,8 +154,9 @@ The brief leaves these open. The review sheet gives the engineer the formulas.
   workable mount, with everything else as it is. They follow the saved plan, and not a drag. When
   Fit all leaves newcomers down, it selects the first that it names.
 - **The engineer's own ways** are the nearest arm from 0.2 to 3.0 m, or the shorter of two as near,
-  and the least step above the highest height. Each names the mount that would then head the table.
-  Use makes that change and moves the newcomer there, as one step of Undo.
+  and the least step above the highest height. Each names the mount that would then head the table,
+  which is the agreed one if that would work. Use makes that change and moves the newcomer there, as
+  one step of Undo.
 - **The owner's ways** are removals and the least allowance that the site's form would take. They
   name no mount and have no button. Only equipment awaiting removal is named: each that would do
   alone, or else one set with none to spare. That's a smallest set where two or three would do, and
@@ -154,6 +167,9 @@ The brief leaves these open. The review sheet gives the engineer the formulas.
 - **A problem with old equipment doesn't keep the sheet from being green.** It's listed on the
   sheet, and a line straight under the summary, green or not, says how many antennas have one. That
   includes those awaiting removal.
+- **Nothing in the side view covers a name.** Names move up or down to keep off the antennas. Where
+  a side has no room for that, they're written over the antennas, and keep off the selected one if
+  they can.
 - **The "Drag it onto a leg" box has its own place,** to the right of the ruler and under the
   left-hand names. A name that it crowds out goes on the right. The side view has room for 24 names
   on each side, or 20 on the left while the box shows, and leaves out the highest beyond that.
