@@ -137,6 +137,17 @@ test "a set of four leaves out one that could stay" {
     == removing("all 4 of these", ["Old 1", "Old 2", "Old 3", "Old 4"]) + allowance_of("94.6")
 }
 
+test "three that would do are named, where letting the lightest stay would leave four" {
+  lows = List.filled_by(3, n => old_link("Low {n + 1}", 0.3, :a, Metres.units(900 + 100 * n)))
+  highs = List.filled_by(4, n => old_link("High {n + 1}", 0.4, :a, Metres.units(3000 + 200 * n)))
+  wall = Antenna { ..installed(old_link("Wall", 0.3, :a, 14.0)), bracket: 5.0 }
+  huge = Antenna { ..link("Huge", 2.0, lowest: 10.0, highest: 18.0), bracket: 3.0 }
+  expect shown(open_case(lows + highs + [wall, huge], allowance: 86.0))
+    == arm("1.4", "B at 10.0")
+      + removing("all 3 of these", ["Low 1", "Low 2", "Low 3"])
+      + allowance_of("113.1")
+}
+
 test "one antenna may have to go for its place, and another for its load" {
   east = Antenna { ..installed(old_link("East", 0.6, :b, 30.0)), bearing: 120 }
   west = Antenna { ..installed(old_link("West", 0.6, :c, 30.0)), bearing: 240 }
