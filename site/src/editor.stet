@@ -41,7 +41,10 @@ fn refuse_if_out_of_date(sends_mount: Bool = false) {
     some(:amend(id, shown)) if antennas.get(id) is some(now) => {
       // A newcomer's form has no mount in it, unless its status is being changed.
       skips_mount = now.status == :newcomer and not sends_mount
-      shown == if skips_mount { Antenna { ..now, mount: shown.mount } } else { now }
+      mount = if skips_mount { shown.mount } else { now.mount }
+
+      // No form has the agreed mount in it.
+      Antenna { ..shown, agreed: none } == Antenna { ..now, mount, agreed: none }
     }
     some(:site(shown)) => shown == site
     else => true

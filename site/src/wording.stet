@@ -48,5 +48,7 @@ pub fn refusal(reason: Refusal) -> Text {
     :would_strand(name) => "That tower has no place for {name}. Move or delete it first."
     :not_a_newcomer => "Only a newcomer can be moved."
     :unknown_antenna => "That antenna is no longer in the plan."
+    :not_placed => "Put it on the tower first."
+    :between_steps => "It's between two 0.1 m steps. Choose a step, and then mark it."
   }
 }

@@ -34,6 +34,9 @@ pub fn Body.length(self) -> Span {
 // so there's no way for a new one to turn an antenna.
 pub data Mount { leg: Leg, height: Height }
 
+// A mount at a whole number of tenths of a metre.
+pub type Step = Mount where it.height.units % 10 == 0
+
 pub data Antenna {
   name: Name,
   operator: Name,
@@ -49,7 +52,10 @@ pub data Antenna {
   highest: Height = 150.0,
   // Only a newcomer can be off the tower, so equipment awaiting removal always has its place.
   mount: Mount?,
-} where lowest <= highest and (status == :newcomer or mount is not none)
+  // The mount that the tower's owner has agreed for a newcomer. It may not work any more, or even
+  // be on the tower.
+  agreed: Step? = none,
+} where lowest <= highest and (status == :newcomer or (mount is not none and agreed is none))
 
 pub fn Antenna.at(self, mount: Mount) -> Antenna { Antenna { ..self, mount } }
 

@@ -193,7 +193,7 @@ pub proof fn leaving_still_obstructs(
 ) {
   require before.antennas.has(marked_id), before.antennas[marked_id].mount is not none
 
-  spec marked = Antenna { ..before.antennas[marked_id], status: :leaving }
+  spec marked = Antenna { ..before.antennas[marked_id], status: :leaving, agreed: none }
 
   require after.is_like(before, marked_id, marked)
 

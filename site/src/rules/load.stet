@@ -118,7 +118,7 @@ pub proof fn load_after(before: Plan, after: Plan, id: Id, antenna: Antenna, dir
 pub proof fn leaving_still_counts(before: Plan, after: Plan, id: Id, direction: Direction) {
   require before.antennas.has(id), before.antennas[id].mount is not none
 
-  spec marked = Antenna { ..before.antennas[id], status: :leaving }
+  spec marked = Antenna { ..before.antennas[id], status: :leaving, agreed: none }
 
   require after.is_like(before, id, marked)
 

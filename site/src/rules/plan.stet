@@ -1,7 +1,7 @@
 // A site and the antennas on it. Only the functions here can change a plan, and each is proved to
 // keep the claims below, so no part of the page can show or save a plan that breaks them.
 import json { Json }
-import ./antenna { Antenna, Arm, Mount }
+import ./antenna { Antenna, Arm, Mount, Step }
 import ./site { Site }
 import ./tower { Height }
 
@@ -23,6 +23,12 @@ pub type Plan { pub readonly site: Site, pub readonly antennas: Map<Id, Antenna>
   claim every pub method except [remove] {
     every id, _ in old @antennas { @antennas.has(id) }
   }
+  // An agreed mount outlasts moves, and changes to the site or to other antennas.
+  claim every pub method except [amend, mark_agreed, forget_agreed] {
+    every id, was in old @antennas {
+      if @antennas.get(id) is some(now) { now.agreed == was.agreed }
+    }
+  }
 
 // Saved text that breaks one of those claims isn't read.
 pub Plan is Json
@@ -34,6 +40,8 @@ pub type Refusal =
   | would_strand(name: Text)
   | not_a_newcomer
   | unknown_antenna
+  | not_placed
+  | between_steps
 
 pub fn Plan.new(site: Site) -> Plan { Plan { site, antennas: Map(), next_id: 1 } }
 
@@ -145,6 +153,36 @@ pub fn Plan.adjust(edit self, id: Id, arm: Arm, highest: Height, mount: Mount?) 
   antenna = Antenna { ..@antennas[id], arm, highest, mount }
   if @objection_to(id, antenna) is some(refusal) { fail refusal }
   @antennas[id] = antenna
+}
+
+// Records where a newcomer is as its agreed mount, whether or not it works there.
+pub fn Plan.mark_agreed(edit self, id: Id) {
+  claim if fails { identical(self, old self) }
+  claim if old @antennas.get(id) is some(before)
+      and before.status == :newcomer
+      and before.mount is some(mount)
+      and mount.height.units % 10 == 0 {
+    succeeds and @is_like(old self, id, Antenna { ..before, agreed: mount })
+  } else {
+    fails
+  }
+
+  antenna = @antennas.get(id) else fail Refusal.unknown_antenna
+  if antenna.status != :newcomer { fail Refusal.not_a_newcomer }
+  mount = antenna.mount else fail Refusal.not_placed
+  step = Step.of(mount) else fail Refusal.between_steps
+  @antennas[id] = Antenna { ..antenna, agreed: step }
+}
+
+pub fn Plan.forget_agreed(edit self, id: Id) {
+  claim if old @antennas.get(id) is some(before) {
+    @is_like(old self, id, Antenna { ..before, agreed: none })
+  } else {
+    identical(self, old self)
+  }
+
+  antenna = @antennas.get(id) else return
+  @antennas[id] = Antenna { ..antenna, agreed: none }
 }
 
 pub fn Plan.remove(edit self, id: Id) {

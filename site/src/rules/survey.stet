@@ -199,7 +199,7 @@ pub proof fn leaving_frees_no_mount(
   require before.id == after.id, before.id != marked_id
   require before.plan.antennas.has(marked_id), before.plan.antennas[marked_id].mount is not none
 
-  spec marked = Antenna { ..before.plan.antennas[marked_id], status: :leaving }
+  spec marked = Antenna { ..before.plan.antennas[marked_id], status: :leaving, agreed: none }
 
   require after.plan.is_like(before.plan, marked_id, marked)
 

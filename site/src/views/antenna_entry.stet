@@ -37,6 +37,9 @@ pub fn Entry.antenna(self, was: Antenna?) -> Antenna {
     result.lowest == before.lowest and result.highest == before.highest
   }
 
+  // An agreed mount lasts for just as long as the antenna is a newcomer.
+  claim if succeeds { result.agreed == if @status == :newcomer { was?.agreed } else { none } }
+
   is_newcomer = @status == :newcomer
   (lowest, highest): (Height, Height) = if is_newcomer {
     @range()
@@ -55,6 +58,7 @@ pub fn Entry.antenna(self, was: Antenna?) -> Antenna {
     lowest,
     highest,
     mount: if is_newcomer { was?.mount } else { @mount() },
+    agreed: if is_newcomer { was?.agreed } else { none },
   }
 }
 
