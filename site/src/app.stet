@@ -30,8 +30,9 @@ claim never uses Storage.set except [
   planner.step_forward,
 ]
 
-// Apart from moving newcomers and using a way to make room, only the forms' commands alter the open
-// plan. Each of those is proved to check first that its form is up to date.
+// Apart from moving newcomers, using a way to make room, and marking or forgetting an agreed mount,
+// only the forms' commands alter the open plan. Each of those is proved to check first that its
+// form is up to date.
 claim never uses planner.amend except [editor.amend]
 
 claim never uses planner.change except [
@@ -41,6 +42,8 @@ claim never uses planner.change except [
   placing.put_at,
   placing.adopt,
   placing.fit_all,
+  placing.mark_agreed,
+  placing.forget_agreed,
 ]
 
 // So equipment leaves the plan only by Delete, and the allowance changes only in the site's form.

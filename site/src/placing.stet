@@ -1,4 +1,4 @@
-// The ways to move the selected newcomer, apart from dragging it.
+// The ways to move the selected newcomer, apart from dragging it, and to mark its agreed mount.
 import widgets/toasts
 import ./planner
 import ./rules/adjusting { Adjustment }
@@ -51,6 +51,18 @@ pub fn adopt(way: Adjustment) {
   }
 
   viewpoint.keep_in_view()
+}
+
+pub fn mark_agreed() {
+  newcomer = @movable else return
+  planner.change(plan => plan.mark_agreed(newcomer.id)) catch refusal {
+    toasts.show(wording.refusal(refusal), kind: :error)
+  }
+}
+
+pub fn forget_agreed() {
+  newcomer = @movable else return
+  planner.change(plan => plan.forget_agreed(newcomer.id))
 }
 
 // Keeps the height if the leg has room there. From the ground, it starts at its lowest height.

@@ -2,12 +2,14 @@
 import icons { Icon }
 import ../editor
 import ../findings { Finding, findings }
+import ../placing
 import ../planner
 import ../rules/antenna { Antenna }
 import ../rules/cable { cable_length }
 import ../rules/load { most_added_by }
 import ../rules/plan { Id }
 import ../wording
+import ./agreed { AgreedMount }
 import ./position { Position }
 
 pub view Inspector(id: Id, antenna: Antenna) {
@@ -29,6 +31,11 @@ pub view Inspector(id: Id, antenna: Antenna) {
     <div class="details">
       if antenna.status == :newcomer {
         <Position antenna={antenna}/>
+        if placing.judge is some(judge) {
+          <AgreedMount judge={judge}>
+            <button class="small" on.click={placing.forget_agreed()}>"Forget"</button>
+          </AgreedMount>
+        }
       } else if antenna.mount is some(mount) {
         <p class="standing">
           "{antenna.status.label}: a {wording.kind(antenna.body)} on {wording.place(mount)}."

@@ -21,6 +21,7 @@ pub view Position(antenna: Antenna) {
     if antenna.mount is some(mount) {
       <HeightField mount={mount}/>
       <button class="small" on.click={placing.put_at(none)}>"Take down"</button>
+      <button class="small" on.click={placing.mark_agreed()}>"Mark as agreed"</button>
     } else {
       <small class="muted">"Choose a leg, or drag it onto one."</small>
     }

@@ -39,7 +39,7 @@ h4 { font-size: 1em }
 .sky { border-radius: var(--radius); pointer-events: none }
 .overview :global(.wind svg) { display: block; width: 100%; max-height: 370px }
 .proposal { padding-top: 20px; border-top: 1px solid var(--border) }
-.proposal p { margin: 0 0 8px }
+.proposal p, .proposal :global(.agreed) { margin: 0 0 8px }
 
 .facts { display: grid; grid-template-columns: auto 1fr; gap: 4px 16px; margin: 0 }
 dt { color: var(--muted-foreground); font-weight: 400 }

@@ -14,6 +14,7 @@ import ../rules/site { Site }
 import ../rules/survey { survey }
 import ../viewpoint
 import ../wording { degrees, kilonewton_metres, metres }
+import ./agreed { AgreedMount }
 import ./camera { Camera, side_height, side_width }
 import ./elevation { Elevation }
 import ./equipment { Register }
@@ -128,6 +129,7 @@ view Proposal(judge: Judge) {
         "Its arm is " <strong>{metres(antenna.arm)}</strong> ", and its bracket is "
         <strong>{metres(antenna.bracket)}</strong> "."
       </p>
+      <AgreedMount judge={judge}/>
       if antenna.mount is some(mount) {
         added = kilonewton_metres(most_added_by(antenna, plan.site.wind))
         <p class="proposed">

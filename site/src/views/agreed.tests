@@ -1,0 +1,137 @@
+import test_tabs { BrowserTab, css, open_tab }
+import ../helpers { enter_height, open_plan, position, saved_plan }
+import ../rules/antenna { Antenna }
+import ../rules/fixtures { link, old_link, on, plan_of, tapered_site }
+import ../rules/site { Allowance }
+
+with test_tabs
+
+const new_link = Antenna { ..link("Link", 0.6, lowest: 30.0, highest: 40.0), bearing: 60 }
+const on_b = "Agreed: leg B at 33.0 m"
+
+fn open_case(antennas: [Antenna], allowance: Allowance = 500.0) -> BrowserTab {
+  open_plan(plan_of(antennas, site: tapered_site(allowance: allowance)))
+}
+
+// Link is on B at 33, and has just been marked.
+fn open_marked(others: [Antenna] = [], allowance: Allowance = 500.0) -> BrowserTab {
+  tab = open_case([new_link.at(on(:b, 33.0))] + others, allowance: allowance)
+  tab.click("Mark as agreed")
+  tab
+}
+
+fn move_to(tab: BrowserTab, leg: Str, height: Str) {
+  tab.click("Leg {leg}")
+  enter_height(tab, height)
+}
+
+fn edit_field(tab: BrowserTab, label: Str, text: Str) {
+  tab.click("Edit this antenna")
+  tab.type(label, text)
+  tab.click("Save")
+}
+
+fn agreed(tab: BrowserTab) -> List<Text> { tab.texts(css(".agreed strong, .agreed .unusable")) }
+
+test "marking and forgetting are a step of Undo each, and change nothing else" {
+  placed = new_link.at(on(:b, 33.0))
+  tab = open_case([placed])
+  figures = css(".choice .badge, .inspector dd, .wind .total")
+  before = tab.texts(figures)
+  expect agreed(tab) == [] and not tab.is_visible("Forget")
+  steps: List<(Str, List<Text>)> = [
+    ("Mark as agreed", [on_b]),
+    ("Forget", []),
+    ("Undo", [on_b]),
+    ("Undo", []),
+  ]
+  for (command, shown) in steps {
+    tab.click(command)
+    expect agreed(tab) == shown and tab.texts(figures) == before
+    expect Antenna { ..saved_plan(tab).antennas[1], agreed: none } == placed
+  }
+
+  expect tab.is_disabled("Undo")
+}
+
+test "the sheet gives each newcomer's own agreed mount, with no buttons" {
+  tab = open_marked(others: [Antenna { ..new_link, name: "Other" }])
+  tab.click("Review sheet")
+  expect agreed(tab) == [on_b] and tab.count(css(".agreed button")) == 0
+  expect tab.has_text(css(".proposal:has(.agreed) h3"), "Link")
+}
+
+test "between two steps it says to choose one, and on a step it replaces the earlier mount" {
+  tab = open_marked()
+  move_to(tab, "A", "30.25")
+  tab.click("Mark as agreed")
+  expect tab.is_visible("It's between two 0.1 m steps. Choose a step, and then mark it.")
+  expect agreed(tab) == [on_b]
+
+  enter_height(tab, "30")
+  tab.click("Mark as agreed")
+  expect agreed(tab) == ["Agreed: leg A at 30.0 m"]
+  tab.click("Undo")
+  expect position(tab) == "A · 30.0 m · 060°" and agreed(tab) == [on_b]
+}
+
+test "a height that has been typed, and not entered, is the one that's marked" {
+  tab = open_marked()
+  tab.type("Mount height", "35")
+  tab.click("Mark as agreed")
+  expect agreed(tab) == ["Agreed: leg B at 35.0 m"]
+}
+
+test "it lasts through a move, Take down, a reload, an edit and a file" {
+  tab = open_marked()
+  move_to(tab, "A", "35")
+  tab.click("Take down")
+  tab.reload()
+  expect agreed(tab) == [on_b] and tab.is_visible("Forget") and not tab.is_visible("Mark as agreed")
+
+  edit_field(tab, "Name", "Renamed")
+  tab.click("File")
+  tab.click("Save to a file")
+  file = tab.downloads()[0]
+  phone = open_tab("/", browser: "phone")
+  phone.add_file(file.name, "application/json", file.body)
+  phone.type(css("input[type=file]"), file.name)
+  expect phone.texts(css(".inspector h2")) == ["Renamed"] and agreed(phone) == [on_b]
+}
+
+test "it goes when the antenna stops being a newcomer" {
+  tab = open_marked()
+  edit_field(tab, "Status", each("Installed", "Awaiting removal"))
+  expect agreed(tab) == [] and not tab.is_visible("Mark as agreed")
+  edit_field(tab, "Status", "Newcomer")
+  expect agreed(tab) == [] and tab.is_visible("Mark as agreed")
+}
+
+test "an open form keeps what another tab marks or forgets" {
+  (command, shown): (Str, List<Text>) =
+    each(("Mark as agreed", ["Agreed: leg A at 33.0 m"]), ("Forget", []))
+  (tab, other) = (open_marked(), open_tab("/"))
+  tab.click("Leg A")
+  tab.click("Edit this antenna")
+  other.click(command)
+  tab.type("Name", "Renamed")
+  tab.click("Save")
+  expect other.texts(css(".inspector h2")) == ["Renamed"] and agreed(other) == shown
+}
+
+const moved = Antenna { ..new_link.at(on(:a, 30.0)), agreed: on(:b, 33.0) }
+
+test "the panel and the sheet say why an agreed mount wouldn't work" {
+  (antenna, others, allowance, reason): (Antenna, List<Antenna>, Allowance, Str) = each(
+    (moved, [], 15.3, "over the allowance"),
+    (moved, [old_link("Old", 0.6, :b, 33.5)], 500.0, "no room for the bracket"),
+    (Antenna { ..moved, agreed: on(:d, 33.0) }, [], 500.0, "no room for the bracket"),
+    (Antenna { ..moved, agreed: on(:c, 33.0) }, [], 500.0, "obstructed"),
+    (Antenna { ..moved, highest: 32.9 }, [], 500.0, "outside its height range"),
+  )
+  tab = open_case([antenna] + others, allowance: allowance)
+  for screen in ["Plan", "Review sheet"] {
+    tab.click(screen)
+    expect agreed(tab)[1..] == ["It wouldn't work there now: {reason}."]
+  }
+}
