@@ -67,7 +67,8 @@ const headings: List<Text> = [
   "Adds (kN m)", "Tower's worst load (kN m)", "Arm (m)", "Bracket (m)",
 ]
 
-// Each newcomer's proposed mount, and then all of those that would work for it.
+// Each newcomer's proposed mount, and then all of those that would work for it, the agreed one
+// first.
 pub fn mounts_csv(plan: Plan) -> Text {
   var out = csv.Writer.for_people(',')
   out.write_row(headings)
@@ -78,7 +79,9 @@ pub fn mounts_csv(plan: Plan) -> Text {
       none => out.write_row(whole_row(judge.antenna, ["Not placed", "", "", "", "", "", ""]))
     }
 
-    for it in survey(judge).suggestions {
+    options = survey(judge)
+    if options.agreed is some(it) { out.write_row(row(judge, "Agreed", it.mount, "")) }
+    for it in options.suggestions {
       out.write_row(row(judge, "Workable", it.mount, wording.decimal(it.up_to)))
     }
   }

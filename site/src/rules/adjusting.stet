@@ -133,8 +133,8 @@ fn with_first_mount(judge: Judge, arm: Arm, highest: Height) -> Adjustment {
 
   adjusted = Judge.of(plan, judge.id) else panic("adjusting doesn't remove an antenna")
   proof adjustment_comes_true(judge, adjusted, arm, highest)
-  first = survey(adjusted).suggestions.first() else panic("a step was found to work")
-  Adjustment { arm, highest, mount: first.mount }
+  mount = survey(adjusted).first_mount() else panic("a step was found to work")
+  Adjustment { arm, highest, mount }
 }
 
 // Once a newcomer has been given an arm and a highest height, the mounts that work are just those

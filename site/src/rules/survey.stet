@@ -108,6 +108,16 @@ pub spec fn is_sound(suggestion: Suggestion, judge: Judge) -> Bool {
 pub type Survey {
   pub readonly stretches: List<Stretch>,
   pub readonly suggestions: List<Suggestion>,
+  // The agreed mount alone, if it would work. It comes before the suggestions, and displaces none.
+  pub readonly agreed: Suggestion?,
+}
+
+// The mount that heads the table.
+pub fn Survey.first_mount(self) -> Mount? { (@agreed else try @suggestions.first()).mount }
+
+// The owner's word doesn't outrank the checks, so an agreed mount only counts while it would work.
+pub spec fn usable_agreed_mount(judge: Judge) -> Mount? {
+  if judge.antenna.agreed is some(mount) and judge.would_work(mount) { mount } else { none }
 }
 
 // Whether a mount is in one of the stretches that are suggested.
@@ -125,6 +135,16 @@ pub fn survey(judge: Judge) -> Survey {
 
   claim every suggestion in result.suggestions { is_step(suggestion.mount) }
   claim result.suggestions.is_empty() == not has_mount(judge)
+
+  claim result.agreed?.mount == usable_agreed_mount(judge)
+  claim result.first_mount() == (usable_agreed_mount(judge) else result.suggestions.first()?.mount)
+
+  // Whatever has been agreed, the table is never headed by a mount that wouldn't work.
+  claim if result.first_mount() is some(mount) {
+    is_step(mount) and judge.would_work(mount)
+  } else {
+    not has_mount(judge)
+  }
 
   // Every step of every leg that works is offered, and no other.
   claim every leg: Leg {
@@ -147,7 +167,7 @@ pub fn survey(judge: Judge) -> Survey {
   var suggestions =
     all.filter(stretch => stretch.verdict == :workable).map(stretch => suggest(judge, stretch))
   suggestions.sort_by(suggestion => (suggestion.peak, suggestion.cable))
-  found = Survey { stretches: all, suggestions }
+  found = Survey { stretches: all, suggestions, agreed: suggest_agreed(judge) }
   prove every stretch in found.stretches {
     stretch.verdict != :workable or found.suggestions.has(suggest(judge, stretch))
   }
@@ -186,6 +206,15 @@ fn suggest(judge: Judge, stretch: Stretch) -> Suggestion {
     cable: cable_length(judge.plan.site, judge.antenna, mount),
     peak: peak_of(judge.loads_with(mount)).load,
   }
+}
+
+fn suggest_agreed(judge: Judge) -> Suggestion? {
+  claim result?.mount == usable_agreed_mount(judge)
+
+  mount = try judge.antenna.agreed
+  if judge.verdict(mount) != :workable { return none }
+  level = mount.height.units / 10
+  suggest(judge, Stretch { leg: mount.leg, first: level, last: level, verdict: :workable })
 }
 
 // Marking an antenna for removal changes nothing that's offered to a newcomer.

@@ -4,7 +4,7 @@ import ./fixtures { dish, judge_of, link, on, plan_of, square_tower, test_site }
 import ./load { loads, peak_of }
 import ./plan { Id, Plan }
 import ./site { Site }
-import ./survey { survey }
+import ./survey { mount_at, survey }
 import ./tower { Leg, Shape, Tower }
 import ./units { Metres }
 
@@ -19,6 +19,7 @@ test "a newcomer isn't stuck if it has a mount, or works between two steps" {
 // The newcomer is the first antenna.
 fn first_mount(site: Site, antennas: [Antenna]) -> Mount? {
   judge = Judge.of(plan_of(antennas, site: site), 1) else panic("the plan is empty")
+  if judge.antenna.agreed is some(mount) and judge.verdict(mount) == :workable { return mount }
   survey(judge).suggestions.first()?.mount
 }
 
@@ -145,6 +146,17 @@ fn checked_ways(seed: u32) -> Ways? {
 }
 
 test "the ways are those that trying every change finds" (seed: u32) { _ = checked_ways(seed) }
+
+test "a way's mount heads the table, whichever step has been agreed" (seed: u32) {
+  var plan = crowded(seed)
+  for leg in Leg.all {
+    newcomer = plan.antennas[1]
+    plan.amend(1, Antenna { ..newcomer, agreed: mount_at(leg, newcomer.highest.units / 10) })
+    if Judge.of(plan, 1) is some(judge) and ways(judge) is some(found) {
+      expect found.arm == model_arm(plan) and found.height == model_height(plan)
+    }
+  }
+}
 
 test "the towers that are compared with the model call for every kind of way" {
   set_time_limit(120s)

@@ -33,6 +33,21 @@ fn edit_field(tab: BrowserTab, label: Str, text: Str) {
 
 fn agreed(tab: BrowserTab) -> List<Text> { tab.texts(css(".agreed strong, .agreed .unusable")) }
 
+fn rows(tab: BrowserTab) -> List<Text> { tab.texts(css(".mounts tbody tr:has(button)")) }
+
+// This leaves the review sheet open.
+fn csv_rows(tab: BrowserTab) -> List<Text> {
+  tab.click("Review sheet")
+  tab.click("Download CSV")
+  file = tab.downloads().last() else panic("nothing was downloaded")
+  file.text().lines()[1..].map(line => "{line}")
+}
+
+const usual_rows: List<Text> = [
+  "A · 30.0 m to 40.0 39 m +13.7 3%",
+  "B · 30.0 m to 40.0 41 m +13.7 3%",
+]
+
 test "marking and forgetting are a step of Undo each, and change nothing else" {
   placed = new_link.at(on(:b, 33.0))
   tab = open_case([placed])
@@ -71,6 +86,7 @@ test "between two steps it says to choose one, and on a step it replaces the ear
   enter_height(tab, "30")
   tab.click("Mark as agreed")
   expect agreed(tab) == ["Agreed: leg A at 30.0 m"]
+  expect rows(tab) == ["A · 30.0 m Agreed 39 m +13.7 3%"] + usual_rows
   tab.click("Undo")
   expect position(tab) == "A · 30.0 m · 060°" and agreed(tab) == [on_b]
 }
@@ -119,9 +135,41 @@ test "an open form keeps what another tab marks or forgets" {
   expect other.texts(css(".inspector h2")) == ["Renamed"] and agreed(other) == shown
 }
 
+test "the agreed mount is an extra first row, which puts the newcomer back" {
+  tab = open_marked()
+  move_to(tab, "A", "35")
+  tab.click(each("Plan", "Review sheet"))
+  expect rows(tab) == ["B · 33.0 m Agreed 44 m +15.4 4%"] + usual_rows
+  tab.click("Use leg B at 33.0 m, as agreed")
+  expect tab.texts(css(".mounts [aria-current='true']")) == ["B · 33.0 m"]
+  expect saved_plan(tab).antennas[1].mount == on(:b, 33.0)
+}
+
+test "the agreed row stays first when the table is sorted" {
+  tab = open_marked()
+  for sorted in [usual_rows, usual_rows.reversed()] {
+    tab.click(css(".mounts th button", text: "Cable"))
+    expect rows(tab) == ["B · 33.0 m Agreed 44 m +15.4 4%"] + sorted
+  }
+}
+
+test "the CSV has the agreed mount before the workable ones, until it's forgotten" {
+  tab = open_marked()
+  lines: List<Text> = [
+    "Link,Op,60,Proposed: Works,B,33.0,,44,15.4,15.4,0.5,1.0",
+    "Link,Op,60,Agreed,B,33.0,,44,15.4,15.4,0.5,1.0",
+    "Link,Op,60,Workable,A,30.0,40.0,39,13.7,13.7,0.5,1.0",
+    "Link,Op,60,Workable,B,30.0,40.0,41,13.7,13.7,0.5,1.0",
+  ]
+  expect csv_rows(tab) == lines
+  tab.click("Plan")
+  tab.click("Forget")
+  expect csv_rows(tab) == [lines[0], lines[2], lines[3]]
+}
+
 const moved = Antenna { ..new_link.at(on(:a, 30.0)), agreed: on(:b, 33.0) }
 
-test "the panel and the sheet say why an agreed mount wouldn't work" {
+test "an agreed mount that wouldn't work isn't offered, and the panel and the sheet say why" {
   (antenna, others, allowance, reason): (Antenna, List<Antenna>, Allowance, Str) = each(
     (moved, [], 15.3, "over the allowance"),
     (moved, [old_link("Old", 0.6, :b, 33.5)], 500.0, "no room for the bracket"),
@@ -133,5 +181,13 @@ test "the panel and the sheet say why an agreed mount wouldn't work" {
   for screen in ["Plan", "Review sheet"] {
     tab.click(screen)
     expect agreed(tab)[1..] == ["It wouldn't work there now: {reason}."]
+    expect not rows(tab).is_empty() and not rows(tab).any(row => row.contains("Agreed"))
   }
+
+  expect not csv_rows(tab).any(row => row.contains("Agreed"))
+}
+
+test "an agreed mount that just uses up the allowance is offered" {
+  tab = open_case([moved], allowance: 15.4)
+  expect agreed(tab) == [on_b] and rows(tab)[0] == "B · 33.0 m Agreed 44 m +15.4 100%"
 }

@@ -7,8 +7,8 @@ import ../rules/load { most_added_by }
 import ../rules/survey { Suggestion, Survey }
 import ../wording
 
-// The fields that aren't `suggestion` are there for the columns to sort by.
-data Row { place: Text, cable: Int, adds: Int, peak: Int, suggestion: Suggestion }
+// The first four fields are there for the columns to sort by.
+data Row { place: Text, cable: Int, adds: Int, peak: Int, suggestion: Suggestion, is_agreed: Bool }
 Row is fields.Fields
 
 const columns = [
@@ -18,13 +18,14 @@ const columns = [
   data_table.column("peak", "Load", numeric: true),
 ]
 
-fn row_for(judge: Judge, suggestion: Suggestion) -> Row {
+fn row_for(judge: Judge, suggestion: Suggestion, is_agreed: Bool = false) -> Row {
   Row {
     place: wording.place(suggestion.mount),
     cable: suggestion.cable,
     adds: most_added_by(judge.antenna.at(suggestion.mount), judge.plan.site.wind),
     peak: suggestion.peak,
     suggestion,
+    is_agreed,
   }
 }
 
@@ -41,32 +42,57 @@ pub view Mounts(judge: Judge, survey: Survey, on.choose: Mount) {
       cards={false}
       class="mounts"
     >
-      view cell(row, field) {
-        mount = row.suggestion.mount
-        match field {
-          "place" => {
-            <button
-              class="link"
-              aria-label="Use {row.place}"
-              aria-current={judge.antenna.mount == mount}
-              on.click={on.choose(mount)}
-            >
-              "{mount.leg.letter} · {wording.metres(mount.height)}"
-            </button>
-            if row.suggestion.up_to > mount.height {
-              <small>" to {wording.decimal(row.suggestion.up_to)}"</small>
+      view body() {
+        // This row isn't among those that are sorted, so it stays at the head.
+        if survey.agreed is some(agreed) {
+          record = row_for(judge, agreed, is_agreed: true)
+          line = data_table.Row { id: "agreed", label: record.place, record }
+          <data_table.TableRow table={@table} index={0} row={line}>
+            view cell(it, field) {
+              <Cell judge={judge} row={it} field={field} on.choose={on.choose(value)}/>
             }
-          }
-          "cable" => "{row.cable} m"
-          "adds" => "+{wording.load(row.adds)}"
-          else => "{wording.percent(row.peak, judge.plan.site.limit())}"
+          </data_table.TableRow>
         }
+        <data_table.Rows table={@table}>
+          view row(index, line) {
+            <data_table.TableRow table={@table} index={index} row={line}>
+              view cell(it, field) {
+                <Cell judge={judge} row={it} field={field} on.choose={on.choose(value)}/>
+              }
+            </data_table.TableRow>
+          }
+        </data_table.Rows>
       }
     </data_table.Table>
     <p class="footnote">
       "Each row gives the cable, the load that's added and the share of the allowance in use, at its lowest height. "
       "Heights were tried 0.1 m apart, so check any other by putting the antenna there."
     </p>
+  }
+}
+
+view Cell(judge: Judge, row: Row, field: Str, on.choose: Mount) {
+  mount = row.suggestion.mount
+
+  match field {
+    "place" => {
+      <button
+        class="link"
+        aria-label="Use {row.place}{if row.is_agreed { ", as agreed" } else { "" }}"
+        aria-current={judge.antenna.mount == mount}
+        on.click={on.choose(mount)}
+      >
+        "{mount.leg.letter} · {wording.metres(mount.height)}"
+      </button>
+      if row.is_agreed {
+        " " <span class="badge">"Agreed"</span>
+      } else if row.suggestion.up_to > mount.height {
+        <small>" to {wording.decimal(row.suggestion.up_to)}"</small>
+      }
+    }
+    "cable" => "{row.cable} m"
+    "adds" => "+{wording.load(row.adds)}"
+    else => "{wording.percent(row.peak, judge.plan.site.limit())}"
   }
 }
 

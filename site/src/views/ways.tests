@@ -110,6 +110,14 @@ test "installed equipment isn't named, and no way is shown that needs two change
   expect shown(open_case([installed(old_one), at_thirty], allowance: allowance)) == expected
 }
 
+test "a way names the agreed mount if that would then head the table, and Use keeps it agreed" {
+  newcomer = Antenna { ..at_thirty, highest: 30.5, agreed: on(:b, 30.4) }
+  tab = open_case([installed(old_one), newcomer])
+  expect shown(tab) == arm("1.0", "B at 30.4") + height("31.1")
+  tab.click("Use a 1.0 m arm")
+  expect saved_plan(tab).antennas[2] == Antenna { ..newcomer.at(on(:b, 30.4)), arm: 1.0 }
+}
+
 test "of two arms that are as near, the shorter is shown" {
   west = Antenna { ..installed(old_link("West", 0.6, :a, 30.0)), bearing: 270, arm: 1.5 }
   over = Antenna { ..installed(old_link("Over", 1.2, :c, 31.0)), bearing: 210, arm: 1.5 }
