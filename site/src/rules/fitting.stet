@@ -6,9 +6,10 @@ import ./plan { Id, Plan }
 import ./survey { Level, mount_at, survey }
 import ./tower { Leg }
 
-// Finds every newcomer a mount, and returns those that got none. It starts afresh, unless that
-// would leave down one that works now, or leaving those that work where they are would place more.
-// It tries no other arrangements, so it may miss one that would fit them all.
+// Finds every newcomer a mount, and returns those that got none. Those that work on their agreed
+// mounts stay there. With the rest it starts afresh, unless that would leave down one that works
+// now, or leaving those that work where they are would place more. It tries no other arrangements,
+// so it may miss one that would fit them all.
 pub fn fit_all(edit plan: Plan) -> List<Id> {
   claim succeeds and only_moves_newcomers(old plan, plan)
   claim plan.keeps_aims_of(old plan)
@@ -25,6 +26,13 @@ pub fn fit_all(edit plan: Plan) -> List<Id> {
   // Every newcomer that worked beforehand still does, though it may have been moved.
   claim every id: Id {
     if is_newcomer(old plan, id) and works(old plan, id) { works(plan, id) }
+  }
+
+  // One that worked on its agreed mount is still there.
+  claim every id, was in old plan.antennas {
+    if was.agreed is some(mount) and was.mount == mount and works(old plan, id) {
+      plan.antennas.get(id)?.mount == mount
+    }
   }
 
   // It never ends with fewer newcomers working than it began with.
@@ -49,8 +57,8 @@ pub fn fit_all(edit plan: Plan) -> List<Id> {
   left_over
 }
 
-// Takes newcomers down, and then puts each at its first suggested mount, starting with the largest.
-// Returns those that had none.
+// Takes newcomers down, and then puts each at the mount that heads its table. Those with an agreed
+// mount go first, and otherwise the largest. Returns those that had no mount.
 fn refit(edit plan: Plan, keeps_working_ones: Bool = false) -> List<Id> {
   claim succeeds and only_moves_newcomers(old plan, plan)
   claim if succeeds {
@@ -67,16 +75,14 @@ fn refit(edit plan: Plan, keeps_working_ones: Bool = false) -> List<Id> {
 
   claim every id: Id { not needs_help(plan, id) or is_on_the_ground(plan, id) }
   claim every id: Id {
-    if keeps_working_ones and works(old plan, id) { is_unmoved(old plan, plan, id) }
+    if stays(old plan, id, keeps_working_ones) { is_unmoved(old plan, plan, id) }
   }
 
-  var waiting = plan.antennas.keys().filter(
-    id => plan.antennas[id].status == :newcomer
-      and not (keeps_working_ones and is_working(plan, id))
-  )
-  waiting.sort_by(id => -area_of(plan, id))
+  var waiting = plan.antennas.keys()
+    .filter(id => plan.antennas[id].status == :newcomer and not stays(plan, id, keeps_working_ones))
+  waiting.sort_by(id => (plan.antennas[id].agreed is none, -area_of(plan, id)))
   prove every id: Id {
-    waiting.has(id) == (is_newcomer(plan, id) and not (keeps_working_ones and works(plan, id)))
+    waiting.has(id) == (is_newcomer(plan, id) and not stays(plan, id, keeps_working_ones))
   }
 
   prove every later in 0..waiting.size {
@@ -116,18 +122,18 @@ fn refit(edit plan: Plan, keeps_working_ones: Bool = false) -> List<Id> {
     invariant left_over.size <= at
 
     judge = Judge.of(plan, id) else panic("a move doesn't remove an antenna")
-    match survey(judge).suggestions.first() {
-      some(best) => {
-        plan.move(id, best.mount)
-        proof verdict_comes_true(judge, best.mount, plan)
+    match survey(judge).first_mount() {
+      some(mount) => {
+        plan.move(id, mount)
+        proof verdict_comes_true(judge, mount, plan)
         prove every other: Id {
           if works(judge.plan, other) { works(plan, other) }
         } by {
-          working_mount_spoils_nothing(judge, best.mount, plan, other)
+          working_mount_spoils_nothing(judge, mount, plan, other)
         }
 
         prove every other in left_over { has_nowhere_to_go(plan, other) } by {
-          still_has_nowhere(judge.plan, plan, id, best.mount, other)
+          still_has_nowhere(judge.plan, plan, id, mount, other)
         }
       }
       none => left_over.push(id)
@@ -135,6 +141,12 @@ fn refit(edit plan: Plan, keeps_working_ones: Bool = false) -> List<Id> {
   }
 
   left_over
+}
+
+fn stays(plan: Plan, id: Id, keeps_working_ones: Bool) -> Bool {
+  antenna = plan.antennas.get(id) else return false
+  is_on_agreed_mount = antenna.agreed is some(mount) and antenna.mount == mount
+  (keeps_working_ones or is_on_agreed_mount) and is_working(plan, id)
 }
 
 fn is_working(plan: Plan, id: Id) -> Bool {

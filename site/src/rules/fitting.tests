@@ -1,10 +1,10 @@
 import ./antenna { Antenna }
 import ./clearance { obstructions }
-import ./fixtures { Crowd, dish, on, plan_of, square_tower, test_site }
+import ./fixtures { Crowd, Storey, dish, on, plan_of, square_tower, test_site }
 import ./load { is_overloaded }
 import ./site { Allowance, Site }
 import ./tower { Leg, Tower }
-import ./units { Bearing }
+import ./units { Bearing, Metres }
 
 test "the largest newcomer gets the first choice, unless a smaller one already works" {
   small = Antenna { ..dish("Small"), lowest: 20.0, highest: 20.0 }
@@ -96,6 +96,94 @@ test "on a crowded tower, only the newcomers move, and each ends up working or w
       none => expect Judge.of(plan, id).map(judge => survey(judge).suggestions.size) == 0
     }
   }
+}
+
+test "an agreed mount that wouldn't work is passed over, though its newcomer still goes first" {
+  // Small would add 30.4 kN·m on its agreed mount, and adds 23.2 at 20 m.
+  small = Antenna { ..dish("Small"), lowest: 20.0, agreed: on(:b, 25.0) }
+  longer = Antenna { ..dish("Longer"), body: :panel(0.6, 1.8), lowest: 20.0 }
+  mount = each(none, small.agreed)
+  var plan =
+    plan_of([longer, Antenna { ..small, mount }], site: Site { ..test_site, allowance: 30.0 })
+  expect fit_all(edit plan) == [1]
+  expect plan.antennas[2] == small.at(on(:a, 20.0))
+}
+
+test "of two with the same agreed mount, the larger gets it, unless the other works there" {
+  small = Antenna { ..dish("Small"), lowest: 20.0, agreed: on(:a, 25.0) }
+  large = Antenna { ..small, name: "Large", body: :dish(1.2) }
+  var plan = plan_of([small, large])
+  expect fit_all(edit plan) == []
+  expect plan.antennas.values() == [small.at(on(:a, 20.0)), large.at(on(:a, 25.0))]
+
+  plan = plan_of([small.at(on(:a, 25.0)), large])
+  expect fit_all(edit plan) == []
+  expect plan.antennas.values() == [small.at(on(:a, 25.0)), large.at(on(:a, 20.0))]
+}
+
+test "one that works away from its agreed mount stays away, if going back would lose a link" {
+  // They add 23.2 kN·m each where they are, and the first would add 30.4 on its agreed mount.
+  first = Antenna { ..dish("First").at(on(:a, 20.0)), lowest: 20.0, agreed: on(:a, 25.0) }
+  second = Antenna { ..dish("Second").at(on(:b, 20.0)), lowest: 20.0 }
+  var plan = plan_of([first, second], site: Site { ..test_site, allowance: 50.0 })
+  expect fit_all(edit plan) == [] and plan.antennas.values() == [first, second]
+}
+
+// A slow model of Fit all, from the words of its rules.
+fn model_works(plan: Plan, id: Id, mount: Mount?) -> Bool {
+  mount is some(it) and Judge.of(plan, id)?.verdict(it) == :workable
+}
+
+fn model_arrangement(take plan: Plan, moving: [Id]) -> Plan {
+  for id in moving {
+    plan.move(id, none) catch _ { panic("the ground has room") }
+  }
+
+  bodies = Map.of(moving, id => (id, plan.antennas[id].body))
+  by_size = moving.sorted_by(id => -bodies[id].width().units * bodies[id].length().units)
+  marked = by_size.filter(id => plan.antennas[id].agreed is not none)
+  for id in marked + by_size.filter(id => not marked.has(id)) {
+    judge = Judge.of(plan, id) else panic("it's in the plan")
+    agreed: Mount? = judge.antenna.agreed
+    least_load = survey(judge).suggestions.first()?.mount
+    plan.move(id, if model_works(plan, id, agreed) { agreed } else { least_load }) catch _ {
+      panic("a workable mount has room")
+    }
+  }
+
+  plan
+}
+
+fn model_fit(plan: Plan) -> Plan {
+  newcomers = plan.antennas.keys().filter(id => plan.antennas[id].status == :newcomer)
+  working = newcomers.filter(id => model_works(plan, id, plan.antennas[id].mount))
+  settled = working.filter(id => plan.antennas[id].mount == plan.antennas[id].agreed)
+  fresh = model_arrangement(plan, newcomers.filter(id => not settled.has(id)))
+  kept = model_arrangement(plan, newcomers.filter(id => not working.has(id)))
+  placed = newcomers.filter(id => fresh.antennas[id].mount is not none)
+  is_fresh_as_good = working.all(id => placed.has(id))
+    and placed.size >= newcomers.count(id => kept.antennas[id].mount is not none)
+  if is_fresh_as_good { fresh } else { kept }
+}
+
+type Mark = unmarked | where_it_is | elsewhere(Leg, Storey)
+
+test "Fit all does as the model does, whatever has been agreed" (crowd: Crowd, marks: [Mark; 3]) {
+  var plan = crowd.plan()
+  for at, id in plan.antennas.keys().filter(id => plan.antennas[id].status == :newcomer) {
+    antenna = plan.antennas[id]
+    agreed: Mount? = match marks[at] {
+      :unmarked => none
+      :where_it_is => antenna.mount
+      :elsewhere(leg, storey) => on(leg, Metres.units(storey * 100))
+    }
+
+    plan.amend(id, Antenna { ..antenna, agreed })
+  }
+
+  expected = model_fit(plan)
+  _ = fit_all(edit plan)
+  expect plan == expected
 }
 
 type Tenths = Int where 10 <= it <= 100

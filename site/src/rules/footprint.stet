@@ -68,7 +68,8 @@ pub fn footprint(tower: Tower, antenna: Antenna, mount: Mount) -> Footprint {
 // An antenna's status, where it is now and what's agreed make no difference to its footprint at a
 // mount.
 pub proof fn same_shape(tower: Tower, antenna: Antenna, other: Antenna) {
-  require other == Antenna { ..antenna, status: other.status, mount: other.mount, agreed: other.agreed }
+  require other
+    == Antenna { ..antenna, status: other.status, mount: other.mount, agreed: other.agreed }
   claim every mount: Mount {
     identical(footprint(tower, other, mount), footprint(tower, antenna, mount))
   }

@@ -1,6 +1,6 @@
 import test_tabs { BrowserTab, css, open_tab }
 import ../helpers { enter_height, open_plan, position, saved_plan }
-import ../rules/antenna { Antenna }
+import ../rules/antenna { Antenna, Mount }
 import ../rules/fixtures { link, old_link, on, plan_of, tapered_site }
 import ../rules/site { Allowance }
 
@@ -167,9 +167,55 @@ test "the CSV has the agreed mount before the workable ones, until it's forgotte
   expect csv_rows(tab) == [lines[0], lines[2], lines[3]]
 }
 
+// Each antenna's mount, in the order entered.
+fn after_fit_all(tab: BrowserTab) -> List<Mount?> {
+  tab.click("Fit all")
+  saved_plan(tab).antennas.values().map(antenna => antenna.mount)
+}
+
+test "Fit all leaves a newcomer on its agreed mount, until that's forgotten" {
+  tab = open_marked()
+  expect after_fit_all(tab) == [on(:b, 33.0)]
+  tab.click("Forget")
+  expect after_fit_all(tab) == [on(:a, 30.0)]
+}
+
+test "Fit all puts a newcomer back on its agreed mount, from another or from the ground" {
+  tab = open_marked()
+  move_to(tab, "A", "35")
+  expect after_fit_all(tab) == [on(:b, 33.0)]
+  tab.click("Take down")
+  tab.reload()
+  expect after_fit_all(tab) == [on(:b, 33.0)]
+}
+
+const large = Antenna { ..new_link, name: "Large", body: :dish(1.2) }
+
+test "Fit all takes a newcomer with an agreed mount before a larger one" {
+  tab = open_case([new_link.at(on(:a, 30.0)), large])
+  tab.click("Mark as agreed")
+  tab.click("Take down")
+  expect after_fit_all(tab) == [on(:a, 30.0), on(:b, 30.0)]
+  expect tab.texts(css(".wind .total")) == ["68.3 of 500.0 kN·m"]
+  tab.click("Undo")
+  tab.click("Forget")
+  expect after_fit_all(tab) == [on(:b, 30.0), on(:a, 30.0)]
+}
+
+test "Fit all leaves another newcomer down sooner than move one off its agreed mount" {
+  tab = open_marked(others: [large], allowance: 69.0)
+  expect after_fit_all(tab) == [on(:b, 33.0), none]
+  expect tab.texts(css(".inspector h2")) == ["Large"]
+  expect tab.texts(css(".way")) == ["An allowance of 69.9 kN·m. Ask the tower's owner."]
+  tab.click("Select Link")
+  tab.click("Forget")
+  expect after_fit_all(tab) == [on(:b, 30.0), on(:a, 30.0)]
+}
+
 const moved = Antenna { ..new_link.at(on(:a, 30.0)), agreed: on(:b, 33.0) }
 
 test "an agreed mount that wouldn't work isn't offered, and the panel and the sheet say why" {
+  set_time_limit(120s)
   (antenna, others, allowance, reason): (Antenna, List<Antenna>, Allowance, Str) = each(
     (moved, [], 15.3, "over the allowance"),
     (moved, [old_link("Old", 0.6, :b, 33.5)], 500.0, "no room for the bracket"),

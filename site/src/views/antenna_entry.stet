@@ -38,7 +38,9 @@ pub fn Entry.antenna(self, was: Antenna?) -> Antenna {
   }
 
   // An agreed mount lasts for just as long as the antenna is a newcomer.
-  claim if succeeds { result.agreed == if @status == :newcomer { was?.agreed } else { none } }
+  claim if succeeds {
+    result.agreed == if @status == :newcomer { was?.agreed } else { none }
+  }
 
   is_newcomer = @status == :newcomer
   (lowest, highest): (Height, Height) = if is_newcomer {
