@@ -167,9 +167,9 @@ The brief leaves these open. The review sheet gives the engineer the formulas.
 - **A problem with old equipment doesn't keep the sheet from being green.** It's listed on the
   sheet, and a line straight under the summary, green or not, says how many antennas have one. That
   includes those awaiting removal.
-- **Nothing in the side view covers a name.** Names move up or down to keep off the antennas. Where
-  a side has no room for that, they're written over the antennas, and keep off the selected one if
-  they can.
+- **No antenna or steel in the side view covers a name.** Names move up or down to keep off the
+  antennas and the zoom buttons. Where a side has no room for that, they're written over the
+  antennas, and keep off just the selected one, if they can.
 - **The "Drag it onto a leg" box has its own place,** to the right of the ruler and under the
   left-hand names. A name that it crowds out goes on the right. The side view has room for 24 names
   on each side, or 20 on the left while the box shows, and leaves out the highest beyond that.

@@ -1,10 +1,10 @@
 .caption { cursor: pointer; font-size: 12px; fill: var(--muted-foreground) }
 .caption.left { text-anchor: end }
-.caption line { stroke: var(--steel); stroke-dasharray: 1 3; pointer-events: none }
+.leader { stroke: var(--steel); stroke-dasharray: 1 3; pointer-events: none }
 .caption text {
   paint-order: stroke;
   stroke: var(--sky-middle);
-  stroke-width: 3;
+  stroke-width: 4;
   stroke-linejoin: round;
 }
 .caption .name { font-size: 14px; font-weight: 600; fill: var(--tone) }

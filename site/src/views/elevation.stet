@@ -4,8 +4,8 @@ import ../rules/geometry { Solid }
 import ../rules/plan { Id }
 import ../rules/tower { Leg }
 import ../wording
-import ./camera { Camera, side_height, side_width }
-import ./captions { Caption, captions }
+import ./camera { Camera, side_height }
+import ./captions { Caption, captions, left_column, right_column }
 import ./lattice { Backdrop, Lattice }
 import ./scene { Piece, Scene }
 
@@ -13,11 +13,10 @@ import ./scene { Piece, Scene }
 pub view Elevation(camera: Camera, scene: Scene, left_end: F64 = side_height, on.press: Id) {
   live far_to_near =
     scene.pieces.sorted_by(piece => camera.nearness(piece.footprint.pivot).ordered_bits())
+  live names = captions(camera, scene.pieces, left_end: left_end)
 
   <Backdrop camera={camera}/>
-  for caption in captions(camera, scene.pieces, left_end: left_end) key caption.piece.id {
-    <Name camera={camera} caption={caption} on.pointerdown={on.press(caption.piece.id)}/>
-  }
+  for caption in @names key caption.piece.id { <Leader camera={camera} caption={caption}/> }
   for piece in @far_to_near if not is_in_front(camera, piece) {
     <SidePiece camera={camera} piece={piece} on.pointerdown={on.press(piece.id)}/>
   }
@@ -28,6 +27,11 @@ pub view Elevation(camera: Camera, scene: Scene, left_end: F64 = side_height, on
   }
   for piece in @far_to_near if is_in_front(camera, piece) {
     <SidePiece camera={camera} piece={piece} on.pointerdown={on.press(piece.id)}/>
+  }
+
+  // The names come last, so that nothing covers them.
+  for caption in @names key caption.piece.id {
+    <Name caption={caption} on.pointerdown={on.press(caption.piece.id)}/>
   }
 }
 
@@ -94,10 +98,23 @@ view LegLetter(camera: Camera, leg: Leg) {
   <g class="leg-letter"><circle cx={x} cy={y} r="9"/><text x={x} y={y}>{leg.letter}</text></g>
 }
 
-view Name(camera: Camera, caption: Caption, ...g) {
+// The dotted line from a name to its antenna.
+view Leader(camera: Camera, caption: Caption) {
   piece = caption.piece
-  x = if caption.is_left { 156.0 } else { side_width - 124.0 }
-  elbow = if caption.is_left { x + 5.0 } else { x - 5.0 }
+
+  <line
+    class="leader"
+    class.selected={piece.is_selected}
+    x1={if caption.is_left { left_column + 5.0 } else { right_column - 5.0 }}
+    y1={caption.y}
+    x2={camera.x(piece.footprint.pivot)}
+    y2={camera.y(piece.height())}
+  />
+}
+
+view Name(caption: Caption, ...g) {
+  piece = caption.piece
+  x = if caption.is_left { left_column } else { right_column }
 
   <g
     class="caption {piece.antenna.status.name}"
@@ -105,12 +122,6 @@ view Name(camera: Camera, caption: Caption, ...g) {
     class.left={caption.is_left}
     ...
   >
-    <line
-      x1={elbow}
-      y1={caption.y}
-      x2={camera.x(piece.footprint.pivot)}
-      y2={camera.y(piece.height())}
-    />
     <text class="name" x={x} y={caption.y - 2.0}>{unicode.truncate(piece.antenna.name, 17)}</text>
     <text x={x} y={caption.y + 11.0}>
       "{piece.mount.leg.letter} · {wording.metres(piece.mount.height)} · {wording.degrees(piece.antenna.bearing)}"

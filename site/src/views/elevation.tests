@@ -1,6 +1,7 @@
-import test_tabs { css, open_tab }
+import test_tabs { BrowserTab, css, open_tab }
 import ../helpers { enter_height, is_at, number, open_plan, open_small_tower, path, problems }
-import ../rules/fixtures { dish, on, plan_of, square_tower, test_site }
+import ../rules/antenna { Antenna }
+import ../rules/fixtures { dish, link, on, plan_of, square_tower, tapered_site, test_site }
 import ../rules/site { Site }
 import ../rules/tower { Tower }
 import ../rules/units { Metres }
@@ -79,10 +80,10 @@ test "the steel hides only the antennas behind it, and never the selected one" {
 test "a name that has been pushed aside still points at its antenna" {
   tab = open_tab("/")
   tab.click("Show all")
-  expect not number(tab, ".caption.selected line", "y1")
-    .is_near(number(tab, ".caption.selected line", "y2"), 1.0)
+  expect not number(tab, ".leader.selected", "y1")
+    .is_near(number(tab, ".leader.selected", "y2"), 1.0)
   grip = "#side-view .piece.selected .grip"
-  expect is_at(tab, ".caption.selected line", [
+  expect is_at(tab, ".leader.selected", [
     ("x2", number(tab, grip, "cx")),
     ("y2", number(tab, grip, "cy")),
   ])
@@ -111,4 +112,53 @@ test "the box that a newcomer waits in hides neither the ruler's figures nor any
   expect tab.count(css(".caption")) == 22 and tab.count(css(".ruler")) == 10
   box = tab.bounding_box(css(".waiting rect"))
   expect not tab.bounding_boxes(css(".ruler, .caption text")).any(it => it.overlaps(box))
+}
+
+fn open_wide_tower(antennas: [Antenna]) -> BrowserTab {
+  site = tapered_site()
+  tower = Tower { ..site.tower, shape: :square, base_width: 7.0, top_width: 4.0 }
+  tab = open_plan(plan_of(antennas, site: Site { ..site, tower }))
+  tab.resize(1440, 900)
+  tab
+}
+
+const backhaul = Antenna {
+  ..link("Backhaul West", 1.8).at(on(:d, 30.0)),
+  status: :installed,
+  bearing: 270,
+  arm: 1.0,
+}
+
+fn has_name_on(tab: BrowserTab, selector: Str) -> Bool {
+  shells = tab.bounding_boxes(css("#side-view {selector} .shell-part"))
+  tab.bounding_boxes(css(".caption text")).any(text => shells.any(shell => shell.overlaps(text)))
+}
+
+test "on a wide tower, the names and the lines under them are clear of the antennas" {
+  set_time_limit(120s)
+  tab = open_wide_tower([backhaul, link("Link", 0.6, lowest: 30.0, highest: 40.0).at(on(:a, 30.0))])
+  expect tab.texts(css(".caption text"))
+    == ["Backhaul West", "D · 30.0 m · 270°", "Link", "A · 30.0 m · 000°"]
+  for _ in 0..4 {
+    expect tab.count(css(".caption")) == 2 and not has_name_on(tab, ".piece")
+    tab.click("Walk round")
+  }
+}
+
+test "where antennas fill a side, the names go over them, but not over the selected one" {
+  wall = List.filled_by(11, n => backhaul.at(on(:d, Metres.units(2000 + 200 * n))))
+  tab = open_wide_tower(wall + [Antenna { ..backhaul.at(on(:d, 31.0)), status: :newcomer }])
+  expect tab.count(css(".caption")) == 12 and has_name_on(tab, ".piece")
+  expect tab.count(css(".caption ~ :is(.piece, .steel, .beam)")) == 0
+  expect tab.count(css(".piece ~ .caption")) == 12 and not has_name_on(tab, ".selected")
+}
+
+test "a name isn't pushed off its antenna and under the zoom buttons" {
+  low = backhaul.at(on(:d, 21.2))
+  tab = open_wide_tower([low, link("Link", 0.6).at(on(:a, 30.0))])
+  (width, height) = each((1440, 900), (360, 740))
+  tab.resize(width, height)
+  expect tab.count(css(".caption")) == 2 and not has_name_on(tab, ".piece")
+  buttons = tab.bounding_box("Zoom out")
+  expect not tab.bounding_boxes(css(".caption text")).any(text => text.overlaps(buttons))
 }
