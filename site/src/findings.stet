@@ -1,8 +1,11 @@
 // What the checks say about an antenna where it is now, in words.
-import ./rules/antenna { Antenna, Mount }
+import ./rules/antenna { Antenna, Mount, Step }
 import ./rules/clearance { Obstruction, is_clear, obstructions }
+import ./rules/footprint { same_shape }
 import ./rules/judge { Judge, works }
-import ./rules/load { is_within_allowance, loads, peak_of, wind_from }
+import ./rules/load {
+  Direction, is_within_allowance, load_after, load_from, loads, peak_of, wind_from,
+}
 import ./rules/plan { Id, Plan }
 import ./wording { degrees, kilonewton_metres, metres }
 
@@ -109,4 +112,31 @@ pub proof fn badge_agrees_with_verdict(judge: Judge) {
     prove judge.antenna.at(mount) == judge.antenna
     prove judge.would_work(mount) == works(judge.plan, judge.id)
   }
+}
+
+// Marking or forgetting an agreed mount changes no antenna's mount, bearing or badge, and no load.
+pub proof fn agreeing_changes_nothing(
+  before: Plan,
+  after: Plan,
+  marked_id: Id,
+  agreed: Step?,
+  id: Id,
+) {
+  require before.antennas.get(marked_id)?.status == :newcomer
+
+  spec marked = Antenna { ..before.antennas[marked_id], agreed }
+
+  require after.is_like(before, marked_id, marked)
+
+  claim after.antennas.get(id)?.mount == before.antennas.get(id)?.mount
+  claim after.antennas.get(id)?.bearing == before.antennas.get(id)?.bearing
+  claim every direction: Direction {
+    load_from(after, direction) == load_from(before, direction)
+  } by {
+    load_after(before, after, marked_id, marked, direction)
+  }
+
+  claim if outcome(before, id) returns was and outcome(after, id) returns now { now == was }
+
+  same_shape(before.site.tower, before.antennas[marked_id], marked)
 }

@@ -75,14 +75,17 @@ fn refit(edit plan: Plan, keeps_working_ones: Bool = false) -> List<Id> {
 
   claim every id: Id { not needs_help(plan, id) or is_on_the_ground(plan, id) }
   claim every id: Id {
-    if stays(old plan, id, keeps_working_ones) { is_unmoved(old plan, plan, id) }
+    if works(old plan, id) and (keeps_working_ones or is_on_agreed_mount(old plan, id)) {
+      is_unmoved(old plan, plan, id)
+    }
   }
 
   var waiting = plan.antennas.keys()
     .filter(id => plan.antennas[id].status == :newcomer and not stays(plan, id, keeps_working_ones))
   waiting.sort_by(id => (plan.antennas[id].agreed is none, -area_of(plan, id)))
   prove every id: Id {
-    waiting.has(id) == (is_newcomer(plan, id) and not stays(plan, id, keeps_working_ones))
+    is_kept = works(plan, id) and (keeps_working_ones or is_on_agreed_mount(plan, id))
+    waiting.has(id) == (is_newcomer(plan, id) and not is_kept)
   }
 
   prove every later in 0..waiting.size {
@@ -144,9 +147,12 @@ fn refit(edit plan: Plan, keeps_working_ones: Bool = false) -> List<Id> {
 }
 
 fn stays(plan: Plan, id: Id, keeps_working_ones: Bool) -> Bool {
+  (keeps_working_ones or is_on_agreed_mount(plan, id)) and is_working(plan, id)
+}
+
+fn is_on_agreed_mount(plan: Plan, id: Id) -> Bool {
   antenna = plan.antennas.get(id) else return false
-  is_on_agreed_mount = antenna.agreed is some(mount) and antenna.mount == mount
-  (keeps_working_ones or is_on_agreed_mount) and is_working(plan, id)
+  antenna.agreed is some(mount) and antenna.mount == mount
 }
 
 fn is_working(plan: Plan, id: Id) -> Bool {
