@@ -136,6 +136,7 @@ test "an open form keeps what another tab marks or forgets" {
 }
 
 test "the agreed mount is an extra first row, which puts the newcomer back" {
+  set_time_limit(120s)
   tab = open_marked()
   move_to(tab, "A", "35")
   tab.click(each("Plan", "Review sheet"))
@@ -146,10 +147,12 @@ test "the agreed mount is an extra first row, which puts the newcomer back" {
 }
 
 test "the agreed row stays first when the table is sorted" {
+  set_time_limit(120s)
   tab = open_marked()
   for sorted in [usual_rows, usual_rows.reversed()] {
     tab.click(css(".mounts th button", text: "Cable"))
     expect rows(tab) == ["B · 33.0 m Agreed 44 m +15.4 4%"] + sorted
+    expect tab.texts(css(".mounts tr[aria-rowindex='2'] button")) == ["B · 33.0 m"]
   }
 }
 

@@ -20,7 +20,7 @@ const columns = [
 
 fn row_for(judge: Judge, suggestion: Suggestion, is_agreed: Bool = false) -> Row {
   Row {
-    place: wording.place(suggestion.mount),
+    place: wording.place(suggestion.mount) + if is_agreed { ", as agreed" } else { "" },
     cable: suggestion.cable,
     adds: most_added_by(judge.antenna.at(suggestion.mount), judge.plan.site.wind),
     peak: suggestion.peak,
@@ -29,9 +29,18 @@ fn row_for(judge: Judge, suggestion: Suggestion, is_agreed: Bool = false) -> Row
   }
 }
 
+fn rows_for(judge: Judge, found: Survey) -> List<Row> {
+  var rows = found.suggestions.map(suggestion => row_for(judge, suggestion))
+  if found.agreed is some(agreed) { rows.insert(0, row_for(judge, agreed, is_agreed: true)) }
+  rows
+}
+
 pub view Mounts(judge: Judge, survey: Survey, on.choose: Mount) {
-  live rows = survey.suggestions.map(suggestion => row_for(judge, suggestion))
+  live rows = rows_for(judge, survey)
   live table = data_table.table(@rows, row => row.place, columns, is_paged: false)
+
+  // The agreed row stays at the head, however the rest are sorted.
+  live shown = @table.matching_rows().sorted_by(row => not row.is_agreed)
 
   if @rows.is_empty() {
     <p class="no-mounts">"No mount works, of those at each 0.1 m. {advice(survey)}"</p>
@@ -42,26 +51,14 @@ pub view Mounts(judge: Judge, survey: Survey, on.choose: Mount) {
       cards={false}
       class="mounts"
     >
-      view body() {
-        // This row isn't among those that are sorted, so it stays at the head.
-        if survey.agreed is some(agreed) {
-          record = row_for(judge, agreed, is_agreed: true)
-          line = data_table.Row { id: "agreed", label: record.place, record }
-          <data_table.TableRow table={@table} index={0} row={line}>
-            view cell(it, field) {
-              <Cell judge={judge} row={it} field={field} on.choose={on.choose(value)}/>
-            }
-          </data_table.TableRow>
-        }
-        <data_table.Rows table={@table}>
-          view row(index, line) {
-            <data_table.TableRow table={@table} index={index} row={line}>
-              view cell(it, field) {
-                <Cell judge={judge} row={it} field={field} on.choose={on.choose(value)}/>
-              }
-            </data_table.TableRow>
+      view row(index, _) {
+        record = @shown.get(index) else return
+        line = data_table.Row { id: record.place, label: record.place, record }
+        <data_table.TableRow table={@table} index={index} row={line}>
+          view cell(it, field) {
+            <Cell judge={judge} row={it} field={field} on.choose={on.choose(value)}/>
           }
-        </data_table.Rows>
+        </data_table.TableRow>
       }
     </data_table.Table>
     <p class="footnote">
@@ -78,7 +75,7 @@ view Cell(judge: Judge, row: Row, field: Str, on.choose: Mount) {
     "place" => {
       <button
         class="link"
-        aria-label="Use {row.place}{if row.is_agreed { ", as agreed" } else { "" }}"
+        aria-label="Use {row.place}"
         aria-current={judge.antenna.mount == mount}
         on.click={on.choose(mount)}
       >
