@@ -64,6 +64,15 @@ allowance in all 24 tested winds, which are 15° apart.
   those that it leaves down, and no step of any leg would work for them, with the others where it
   put them.
 - **Every newcomer that worked before Fit all works after it,** though it may have been moved.
+- **A newcomer that works on its agreed mount is still there after Fit all.**
+- **An agreed mount is offered, and comes first, just when the newcomer would work there.** With none
+  that would, the first mount is the first of the usual suggestions. Drawing the rows in that order
+  is only tested.
+- **Marking or forgetting changes no mount, bearing, load or badge.** Marking records the newcomer's
+  own mount, and is refused just when that's between steps or it has none.
+- **Only a newcomer has an agreed mount,** and moves, Use, Fit all and changes to the site leave it as
+  it is. The edit form's antenna keeps the one that it's given, if it's still a newcomer. That the
+  form is given the latest one, and that it's saved and read back, are only tested.
 - **Every way to make room is true, and no kind that exists is left out.** Ways are found just for a
   newcomer that's stuck. Make just that change, and it has a workable mount. The arm is the nearest
   that would do, and the height and the allowance are the least. The mount that an arm or a height
@@ -87,7 +96,7 @@ The rule about the whole page also relies on Stet's model of pages, which is exp
 ### Checked as the page runs
 
 A file or a saved plan is checked against the rules about brackets each time that it's read, and is
-refused if it breaks one.
+refused if it breaks one. So is one whose agreed mount is between steps, or isn't a newcomer's.
 
 ### Only tested
 
@@ -96,7 +105,8 @@ refused if it breaks one.
 - The order of the suggestions, the figures beside them, and the reason that's given for a stretch
   that doesn't work.
 - The order in which Fit all takes the newcomers, which of its two arrangements it uses, and
-  snapping to free room.
+  snapping to free room. Fit all is also compared with a plain model, with agreed mounts and without.
+- That a plan from before there were agreed mounts opens, and is saved as it was.
 - The ways are also compared with making every change in turn, on over a thousand small towers. That
   covers the smallest sets, the order of their names, that a way's mount heads the table, and that
   the search doesn't panic. Their speed was timed by hand: under 0.1 s for one newcomer on the
