@@ -23,7 +23,8 @@ The first visit shows a made-up tower, with a dish that's on the wrong leg.
    of a leg work, and the lanes beside the tower show why the rest don't. **Fit all** places every
    newcomer for you.
 5. If the owner has agreed a mount, put the newcomer there and choose **Mark as agreed**. That mount
-   then heads its table, and Fit all keeps to it, for as long as it works. **Forget** drops it.
+   then heads its table for as long as it would work, and Fit all leaves a newcomer that works there.
+   Fit all doesn't always move one back, so choose the Agreed row for that. **Forget** drops it.
 6. If no mount works, read **Ways to make room**: another arm, a greater height, what to have
    removed, or how much allowance to ask for. **Use** takes either of the first two.
 7. Print the **Review sheet**, or download its mounts as CSV.
@@ -36,62 +37,86 @@ to a file.
 
 ### Proved
 
-These hold for every plan. In them, an antenna is *clear* if the ground, the steel and the other
-antennas and arms are out of its beam, it's out of theirs, and it strikes none of them. A newcomer
-*works* if it's placed, clear and in its range of heights, and the tower's load is within the
-allowance in all 24 tested winds, which are 15° apart.
+These hold for every plan, and use four words in a fixed way.
 
-- **Moving an antenna never changes its bearing.** A move changes that antenna's mount and nothing
-  else, and only a newcomer can be moved. No part of the page changes a bearing, apart from the edit
-  form, Undo and Redo, opening another plan or starting one, and another tab's doing one of those.
-- **No two brackets share a length of a leg,** though they may meet end to end. Each is wholly on a
-  leg that the tower has. A newcomer's move is refused only where one of those would be broken.
-- **A mount is suggested just when the newcomer would work there** and its bracket has room. So once
-  it has been moved there, the whole tower's load is within the allowance, and any other newcomer
-  that worked still does. That holds for each 0.1 m step of a suggested stretch, and no step that
-  works is left out. Heights between the steps are judged only when a newcomer is put there.
+- An antenna is *clear* if the ground, the steel and the other antennas and arms are out of its beam,
+  it's out of their beams, and it strikes none of them.
+- A newcomer *works* if it's placed, clear and in its range of heights, and the whole tower's load is
+  within the allowance in all 24 tested winds, which are 15° apart. So while the tower is overloaded,
+  no newcomer works.
+- A *step* is a height on a leg that's a multiple of 0.1 m. The searches try only steps.
+- A newcomer is *stuck* if it doesn't work where it is, and wouldn't on any step.
+
+The proofs all stop at the same places, and what lies beyond them is only tested.
+
+- They take as given the load of one antenna in one wind, the shapes of the antennas, beams and
+  steel, and the test of whether two shapes meet.
+- They start from the plan, and not from what was typed or pressed. So they don't show that a form or
+  a button makes the right change to the right antenna, or that it's saved and read back.
+- They end at the answers, and not at the tables, drawings, sheet and CSV that are made from them.
+
+The two rules about what the whole page may change also rely on Stet's model of pages, which is
+experimental.
+
+**Changing the plan**
+
+- **Moving an antenna never changes its bearing.** A move changes one newcomer's mount, and nothing
+  else.
+- **On the whole page, only the edit form changes a bearing.** Undo, Redo, opening or starting
+  another plan, and another tab can also change the one that's shown.
+- **On the whole page, only Delete removes equipment, and only the site's form changes the
+  allowance,** with the same exceptions.
+- **No two brackets share a length of a leg,** though they may meet end to end, and each is wholly on
+  a leg that the tower has. Moving a newcomer or adding an antenna is refused only where that would
+  be broken.
+- **Adding an antenna to a plan never panics, and never displaces another.**
+
+**The checks**
+
 - **Every antenna on the tower, and its arm, is checked against every other's beam.** The
   obstructions that are listed are just those whose shapes meet.
 - **An antenna that's clear is at least 0.2 m above the ground,** at its lower edge.
-- **Equipment awaiting removal still counts.** It keeps its bracket, and marking it changes no load,
-  no obstruction, and no height that's offered to a newcomer.
-- **Equipment leaves a plan only by Delete, and the allowance changes only in the site's form,**
-  apart from Undo and Redo, replacing the whole plan, and another tab's doing one of those.
-- **Adding an antenna to a plan never panics,** and never displaces another, whatever ids the plan
-  came with. It's refused only where its bracket has no room. The form, and drawing the result, are
-  only tested.
-- **Fit all moves only newcomers,** and each one that it places works when it has finished. It names
-  those that it leaves down, and no step of any leg would work for them, with the others where it
-  put them.
-- **Every newcomer that worked before Fit all works after it,** though it may have been moved.
-- **A newcomer that works on its agreed mount is still there after Fit all.**
-- **An agreed mount is offered, and comes first, just when the newcomer would work there.** With none
-  that would, the first mount is the first of the usual suggestions. Drawing the rows in that order
-  is only tested.
-- **Marking or forgetting changes no mount, bearing, load or badge.** Marking records the newcomer's
-  own mount, and is refused just when that's between steps or it has none.
-- **Only a newcomer has an agreed mount,** and moves, Use, Fit all and changes to the site leave it as
-  it is. The edit form's antenna keeps the one that it's given, if it's still a newcomer. That the
-  form is given the latest one, and that it's saved and read back, are only tested.
-- **Every way to make room is true, and no kind that exists is left out.** Ways are found just for a
-  newcomer that's stuck. Make just that change, and it has a workable mount. The arm is the nearest
-  that would do, and the height and the allowance are the least. The mount that an arm or a height
-  names would work, so it's within the entered allowance.
-- **Only equipment awaiting removal is named for removal.** It's each antenna that would do alone,
-  or if there's none, a set that would do and has none to spare. That a set of two or three is a
-  smallest one is only tested.
-- **Once an arm or a height has been used,** with its mount, the newcomer works, every newcomer that
-  worked still does, and nothing else has changed, so no bearing has. That the Use button passes on
-  the way beside it is only tested.
-- **A newcomer gets "Works" just when it works,** which is also when the search would call its mount
-  workable. Other equipment gets it just when it's clear, whatever the load.
-- **The review sheet has no reservations just when** there's a newcomer and every newcomer works.
-  Old equipment that isn't clear doesn't count against it, and is listed apart.
+- **Equipment awaiting removal still counts.** It keeps its bracket, and giving it that status
+  changes no load, no obstruction, and no step that's suggested.
+- **A newcomer's badge says "Works" just when it works.** Other equipment's does just when it's
+  clear, whatever the load.
+- **The review sheet is green just when there's a newcomer, and every newcomer works.** It can be
+  green with a newcomer off its agreed mount, or with old equipment that isn't clear. That equipment
+  is listed apart.
 
-The proofs stop in three places. They take as given the load of one antenna in one wind, the shapes
-of an antenna, its beam and the steel, and the test of whether two shapes meet. They start from the
-plan, and not from what was typed. And they end at the answers, and not at what's drawn from them.
-The rule about the whole page also relies on Stet's model of pages, which is experimental.
+**Suggestions and Fit all**
+
+- **A step is suggested just when the newcomer would work there** and its bracket has room. Once it's
+  there, the load is within the allowance, and any other newcomer that worked still does. A height
+  between two suggested steps may not work.
+- **Fit all moves only newcomers, and each one that it places works when it has finished.** It names
+  those that it leaves down. No step would work for them with the others where it put them, though
+  another arrangement might fit them all.
+- **Every newcomer that worked before Fit all works after it,** though it may have been moved.
+
+**Agreed mounts**
+
+- **A newcomer that works on its agreed mount is still there after Fit all.** That doesn't cover one
+  that's somewhere else, or one on an overloaded tower. Fit all may put those on another mount, or
+  leave them down.
+- **An agreed mount is offered, and comes first, just when the newcomer would work there.**
+- **Marking or forgetting changes no mount, bearing, load or badge.** Marking records where the
+  newcomer is, and is refused just when it's between steps or isn't placed.
+- **Only a newcomer has an agreed mount.** Moves, Use, Fit all and changes to the site leave it as it
+  is, and so does an edit that leaves it a newcomer.
+
+**Ways to make room**
+
+- **Ways are found just for a newcomer that's stuck, and each is true.** Make that one change, and it
+  has a workable mount.
+- **Four kinds are looked for, and none that would do is left out:** another arm, a greater highest
+  height, removals and more allowance. Arms and heights are tried 0.1 m apart. The arm is the nearest
+  to its own that would do, and the height and the allowance are the least. No other change is tried,
+  such as going lower, moving another newcomer, or two changes at once.
+- **Only equipment awaiting removal is named for removal.** It's each antenna that would do alone, or
+  if there's none, a set that would do and has none to spare. A smaller set may exist.
+- **Once an arm or a height has been used, the newcomer works** on the mount that the way named.
+  Every newcomer that worked still does, and nothing else has changed.
 
 ### Checked as the page runs
 
