@@ -53,3 +53,67 @@ The ticket or README.md allows each of these, but a user could be misled.
   the zoom buttons cover the lowest one's name and height, though that side has only ten names.
 - **Between the steps.** A newcomer with heights 31.02 to 31.08 is told that no leg has room for its
   bracket, though it works on A at 31.02. From 30.25, Up goes to 30.4, and skips 30.3.
+
+## 2027-01-09, second review, of ef7f388
+
+This looks where the review above didn't, with the same tower and dishes. That review's two bugs are
+still open, since no code has changed. The built page was driven in Chromium.
+
+**Tried, with nothing wrong found.** For a stuck newcomer on each of 300 generated plans, the ways to
+make room matched a model that makes each change in turn, using the same shapes and formulas. Use
+and then Undo were right all 77 times. With 210 antennas on a 150 m tower, the ways, Fit all and the
+sheet each took about half a second. Also tried: 500 random presses, drags and keys; touch, with a
+second finger and a cancelled drag; double clicks; Save and add another; shrinking a tower under an
+agreed mount; the equipment table's filters; formulas as names in the CSV; printing in dark mode;
+full storage; going Back after another tab's change; and killing the browser a second after a change.
+
+### Bugs
+
+1. **A beam is called clear with the dish's own arm in front of its face.**
+   - Input: Link is aimed at 135°, with the form's default arm of 0.9 m. Choose Fit all.
+   - Right: A isn't workable, and Link goes on B. SPEC.md has the page check for steel in the beam,
+     and another antenna's arm counts. README.md's "clear" names only other arms, but nothing tells
+     the engineer that its own is left out, not even the sheet's "Not checked".
+   - Seen: A at 30 heads the table, and Fit all takes it. The page says "Its beam is clear", and the
+     sheet is green.
+   - The ways lead to it too. Link is aimed at 150°, with heights 38 to 38. Dishes of 0.6 m are
+     installed at 38 on B (120°) and C (240°). The first way is a 2.4 m arm on A, and after Use the
+     sheet is green. That arm comes out through the dish's face, 0.17 m from its middle, and the top
+     view draws it across the green beam. Of the 20 arms that were offered on the generated plans,
+     11 were in their own beams, and 5 of those were in front of the face.
+2. **A newcomer that's dropped on one leg's green stretch can land on another leg.**
+   - Input: the tower has four legs. Link is aimed at 30°, with a 0.9 m arm, and isn't placed. In the
+     side view, drag it from its box, and let go on the middle of leg B's green stripe at 38 m.
+   - Right: it's on B at 38, where it works. The page says "Drag it onto a leg" and "Drag the
+     newcomer to a green stretch".
+   - Seen: it's on C at 38, and "Has a problem", with steel in its beam. The same happens if it's
+     dragged from A. Dropped on D's stripe, it goes on A. With three legs, a bearing of 180° and a
+     1.2 m arm, both green stripes put it on A, which is obstructed.
+3. **The top view doesn't show a dish that's on a long arm.**
+   - Input: Link is on A at 38, aimed at 0°, with a 2.8 m arm. The form and the ways go up to 3 m.
+   - Right: the top view shows the dish, its aim and its beam, as it does with a shorter arm.
+   - Seen: a bare arm runs to the compass ring, and none of the three is drawn. The top view has no
+     zoom. It's the same with a 2.6 m arm, aimed straight out from B.
+
+### For the owner to decide
+
+README.md allows each of these, or doesn't speak of it, but a user could be misled.
+
+- **A way can name an antenna that can't be told from another.** Link has heights 30 to 30. Two
+  0.6 m dishes (0°), both called "MW dish", await removal on A at 30 and at 20, and a third (120°) is
+  installed on B at 30. The way is "Removing this antenna: MW dish (Op)", with no leg or height.
+  Only the one at 30 would do.
+- **After Use, the sheet doesn't show that a height still needs agreeing.** In that plan, use the
+  highest height of 31 m, for which "The link's planner must agree". The sheet is then green, and
+  says "It's within its height range". Neither it nor the CSV gives the range.
+- **The allowance to ask for may not be enough for the job.** With an allowance of 50 and two
+  unplaced Larges, the sheet asks the owner for 54.6 under each. Once that's granted, Fit all places
+  one, and the other asks for 109.2. Likewise, with an allowance of 13 and Link on its agreed mount,
+  B at 33, the way is 13.7. That only opens 30 m, and the agreed mount needs 15.4.
+- **Fit all can miss a simple arrangement, and its ways then ask for a needless change.** Link is
+  aimed at 0°, with heights 30 to 30, and neither it nor Large is placed. Fit all puts Large on A and
+  leaves Link down, offering another arm or a greater height. Link on A and Large on B both work.
+- **The owner can be asked for more removals than are needed.** Take the ticket's case 7, with an
+  allowance of 100, four Lows (0.5 m brackets, at 9, 9.7, 10.4 and 11.1) and eight Highs (every 2 m
+  from 26 to 40). The way names six Highs, though the four Lows would do. The page doesn't say that
+  fewer might.
