@@ -1,5 +1,7 @@
-import ./rules/fixtures { dish, on, plan_of, test_site }
+import ./rules/antenna { Status }
+import ./rules/fixtures { dish, new_link, on, plan_of, tapered_site, test_site }
 import ./rules/site { Site }
+import ./rules/units { Bearing }
 
 fn problems(plan: Plan, id: Id) -> List<Text> {
   findings(plan, id).filter(finding => not finding.is_fine).map(finding => finding.text)
@@ -40,4 +42,12 @@ test "an overload is a problem for a newcomer, but not for what's already there"
   site = Site { ..test_site, allowance: 30.0 }
   plan = plan_of([installed, dish("New").at(on(:a, 30.0))], site: site)
   expect [1, 2].map(id => outcome(plan, id)) == [:sound, :faulty]
+}
+
+test "its own arm is a problem once it's within the beam's margin, whatever its status" {
+  (bearing, expected): (Bearing, List<Text>) =
+    each((116, []), (117, ["Its own arm is in its beam."]), (135, ["Its own arm is in its beam."]))
+  status = each(Status.newcomer, :installed, :leaving)
+  antenna = Antenna { ..new_link.at(on(:a, 30.0)), status, bearing, arm: 0.9 }
+  expect problems(plan_of([antenna], site: tapered_site()), 1) == expected
 }

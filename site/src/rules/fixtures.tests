@@ -70,6 +70,10 @@ pub fn link(name: Str, diameter: Span, lowest: Height = 0.0, highest: Height = 1
   Antenna { ..dish(name), operator: "Op", body: :dish(diameter), arm: 0.5, lowest, highest }
 }
 
+pub const new_link = Antenna { ..link("Link", 0.6, lowest: 30.0, highest: 40.0), bearing: 60 }
+
+pub fn installed(antenna: Antenna) -> Antenna { Antenna { ..antenna, status: :installed } }
+
 pub fn old_link(name: Str, diameter: Span, leg: Leg, height: Height) -> Antenna {
   Antenna { ..link(name, diameter).at(on(leg, height)), status: :leaving }
 }

@@ -1,12 +1,11 @@
 import test_tabs { BrowserTab, css, open_tab }
 import ../helpers { enter_height, open_plan, position, saved_plan }
 import ../rules/antenna { Antenna, Mount }
-import ../rules/fixtures { link, old_link, on, plan_of, tapered_site }
+import ../rules/fixtures { new_link, old_link, on, plan_of, tapered_site }
 import ../rules/site { Allowance }
 
 with test_tabs
 
-const new_link = Antenna { ..link("Link", 0.6, lowest: 30.0, highest: 40.0), bearing: 60 }
 const on_b = "Agreed: leg B at 33.0 m"
 
 fn open_case(antennas: [Antenna], allowance: Allowance = 500.0) -> BrowserTab {

@@ -1,7 +1,7 @@
 import test_tabs { BrowserTab, css, open_tab }
-import ../helpers { fill, open_plan }
+import ../helpers { fill, open_plan, position, problems }
 import ../rules/antenna { Antenna, Mount }
-import ../rules/fixtures { dish, link, on, plan_of, tapered_site, test_site }
+import ../rules/fixtures { dish, link, new_link, on, plan_of, tapered_site, test_site }
 import ../rules/site { Allowance }
 
 with test_tabs
@@ -201,4 +201,27 @@ test "the printed method warns that no engineer has checked the wind model" {
   tab.click("Review sheet")
   tab.set_printing(true)
   expect tab.is_visible("No engineer has checked this wind model.")
+}
+
+test "a mount with the dish's own arm in its beam isn't offered, and the sheet isn't green there" {
+  tab = open_plan(plan_of([Antenna { ..new_link, bearing: 135, arm: 0.9 }], site: tapered_site()))
+  tab.click("Fit all")
+  expect position(tab) == "B · 30.0 m · 135°" and tab.count(css(".beam.blocked")) == 0
+  expect ["a", "b", "c"].map(leg => tab.count(css(".lane[data-leg='{leg}'] .workable")))
+    == [0, 1, 1]
+  tab.click("Review sheet")
+  tab.click("Download CSV")
+  expect tab.downloads()[0].text().lines()[1..] == [
+    "Link,Op,135,Proposed: Works,B,30.0,,42,13.7,13.7,0.9,1.0",
+    "Link,Op,135,Workable,B,30.0,40.0,42,13.7,13.7,0.9,1.0",
+    "Link,Op,135,Workable,C,30.0,40.0,42,13.7,13.7,0.9,1.0",
+  ]
+
+  tab.click("Plan")
+  tab.click("Leg A")
+  tab.click("Mark as agreed")
+  expect problems(tab) == ["Its own arm is in its beam."] and tab.count(css(".beam.blocked")) == 2
+  expect tab.texts(css(".agreed .unusable")) == ["It wouldn't work there now: obstructed."]
+  tab.click("Review sheet")
+  expect tab.texts(css(".summary.warning")) == ["Not ready. Link has a problem where it is."]
 }

@@ -1,7 +1,9 @@
 import test_tabs { BrowserTab, css, open_tab }
 import ../helpers { open_plan, position, saved_plan }
 import ../rules/antenna { Antenna }
-import ../rules/fixtures { link, old_link, on, plan_of, square_tower, tapered_site, test_site }
+import ../rules/fixtures {
+  installed, link, new_link, old_link, on, plan_of, square_tower, tapered_site, test_site,
+}
 import ../rules/plan { Plan }
 import ../rules/tower { Leg, Tower }
 import ../rules/site { Allowance, Site }
@@ -12,8 +14,6 @@ with test_tabs
 fn open_case(antennas: [Antenna], allowance: Allowance = 500.0) -> BrowserTab {
   open_plan(plan_of(antennas, site: tapered_site(allowance: allowance)))
 }
-
-fn installed(antenna: Antenna) -> Antenna { Antenna { ..antenna, status: :installed } }
 
 // Each way's words, with the antennas that it names after them.
 fn shown(tab: BrowserTab) -> List<Text> {
@@ -123,6 +123,14 @@ test "of two arms that are as near, the shorter is shown" {
   over = Antenna { ..installed(old_link("Over", 1.2, :c, 31.0)), bearing: 210, arm: 1.5 }
   newcomer = Antenna { ..at_thirty, body: :dish(0.6), bearing: 330, arm: 2.0 }
   expect shown(open_case([west, over, newcomer])) == arm("1.1", "C at 30.0") + height("31.0")
+}
+
+test "an arm that would come out through the dish's own face isn't a way" {
+  east = Antenna { ..installed(old_link("East", 0.6, :b, 38.0)), bearing: 120 }
+  west = Antenna { ..installed(old_link("West", 0.6, :c, 38.0)), bearing: 240 }
+  newcomer = Antenna { ..new_link, bearing: 150, lowest: 38.0, highest: 38.0 }
+  expect shown(open_case([newcomer, east, west]))
+    == ["A highest height of 39.0 m, on leg B at 39.0 m. The link's planner must agree."]
 }
 
 test "the lower the allowance, the more would have to be removed" {
