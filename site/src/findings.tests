@@ -1,7 +1,8 @@
-import ./rules/antenna { Status }
+import ./rules/antenna { Arm, Span, Status }
 import ./rules/fixtures { dish, new_link, on, plan_of, tapered_site, test_site }
 import ./rules/site { Site }
-import ./rules/units { Bearing }
+import ./rules/tower { Leg }
+import ./rules/units { Bearing, to_float }
 
 fn problems(plan: Plan, id: Id) -> List<Text> {
   findings(plan, id).filter(finding => not finding.is_fine).map(finding => finding.text)
@@ -50,4 +51,46 @@ test "its own arm is a problem once it's within the beam's margin, whatever its 
   status = each(Status.newcomer, :installed, :leaving)
   antenna = Antenna { ..new_link.at(on(:a, 30.0)), status, bearing, arm: 0.9 }
   expect problems(plan_of([antenna], site: tapered_site()), 1) == expected
+}
+
+// Walks down both edges of the arm a centimetre at a time, with none of the rules' shapes, and says
+// how far inside the beam it gets. That's negative if it stays out. The test tower's legs are 90°
+// apart.
+fn depth_in_own_beam(antenna: Antenna, leg: Leg) -> F64 {
+  turn = F64(antenna.bearing - 90 * Int(leg) - 180).to_radians()
+  half_width = to_float(antenna.body.width()) / 2.0
+  (face, spread) = match antenna.body {
+    :dish(_) => (half_width, 0.0)
+    :panel(_, _) => (0.15, 32.5.to_radians().tan())
+  }
+
+  var deepest = -1.0
+  for centimetres in 0..=antenna.arm.units {
+    for edge in [-0.05, 0.05] {
+      along = F64(centimetres) / 100.0
+      ahead = along * turn.cos() + edge * turn.sin() - face
+      aside = (along * turn.sin() - edge * turn.cos()).abs()
+      deepest = max(deepest, min(ahead, half_width + 0.2 + ahead * spread - aside))
+    }
+  }
+
+  deepest
+}
+
+test "its own arm is a problem just when some of it is in the beam" (
+  width: Span,
+  is_panel: Bool,
+  arm: Arm,
+  bearing: Bearing,
+  leg: Leg,
+) {
+  antenna = Antenna {
+    ..dish("New", bearing: bearing).at(on(leg, 20.0)),
+    body: if is_panel { :panel(width, 2.0) } else { :dish(width) },
+    arm,
+  }
+
+  depth = depth_in_own_beam(antenna, leg)
+  if depth.abs() < 0.01 { return }
+  expect problems(plan_of([antenna]), 1).has("Its own arm is in its beam.") == (depth > 0.0)
 }

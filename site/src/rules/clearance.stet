@@ -175,6 +175,20 @@ pub proof fn clear_is_above_ground(plan: Plan, id: Id, antenna: Antenna, mount: 
   claim if is_clear(plan, id, antenna, mount) { 2 * mount.height.units - tall >= 2 * 20 }
 }
 
+// No arm on the tower is in a beam that's called clear, whoever's arm it is.
+pub proof fn clear_beam_has_no_arm_in_it(plan: Plan, id: Id) {
+  spec tower = plan.site.tower
+  claim if plan.antennas.get(id) is some(antenna)
+      and antenna.mount is some(here)
+      and is_clear(plan, id, antenna, here) {
+    every _, owner in plan.antennas {
+      if owner.mount is some(there) {
+        not footprint(tower, owner, there).arm.meets(footprint(tower, antenna, here).beam)
+      }
+    }
+  }
+}
+
 // If one antenna finds nothing wrong with another, then that one finds nothing wrong with it.
 pub proof fn clearance_is_mutual(tower: Tower, first: Antenna, second: Antenna) {
   claim if first.mount is some(here) and second.mount is some(there) {
