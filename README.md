@@ -39,8 +39,9 @@ to a file.
 
 These hold for every plan, and use four words in a fixed way.
 
-- An antenna is *clear* if the ground, the steel and the other antennas and arms are out of its beam,
-  it's out of their beams, and it strikes none of them.
+- An antenna is *clear* if the ground, the steel, the other antennas and every arm, its own included,
+  are out of its beam, it's out of the others' beams, and it strikes neither the steel nor another
+  antenna or its arm.
 - A newcomer *works* if it's placed, clear and in its range of heights, and the whole tower's load is
   within the allowance in all 24 tested winds, which are 15° apart. So while the tower is overloaded,
   no newcomer works.
@@ -75,6 +76,8 @@ experimental.
 
 - **Every antenna on the tower, and its arm, is checked against every other's beam.** The
   obstructions that are listed are just those whose shapes meet.
+- **No arm is in a beam that's called clear,** not even the antenna's own. So no mount or way is
+  offered with one there.
 - **An antenna that's clear is at least 0.2 m above the ground,** at its lower edge.
 - **Equipment awaiting removal still counts.** It keeps its bracket, and giving it that status
   changes no load, no obstruction, and no step that's suggested.
@@ -126,7 +129,8 @@ refused if it breaks one. So is one whose agreed mount is between steps, or isn'
 ### Only tested
 
 - The geometry of beams and steel, the wind formula and the cable lengths, against figures that were
-  worked out separately. The test of whether two shapes meet is also compared with a plain model.
+  worked out separately. The test of whether two shapes meet is also compared with a plain model,
+  and so is whether an antenna's own arm is in its beam.
 - The order of the suggestions, the figures beside them, and the reason that's given for a stretch
   that doesn't work.
 - The order in which Fit all takes the newcomers, which of its two arrangements it uses, and
@@ -161,6 +165,9 @@ The brief leaves these open. The review sheet gives the engineer the formulas.
 - **Beams** are level, and are checked only near the tower. All that's within the legs counts as
   steel, and a dish counts as the box that holds it, so a mount may be turned down that would just
   work. A newcomer mustn't stand in anyone else's beam either.
+- **An antenna's own arm counts in its beam** just as another's would, margin included. But an
+  antenna is never said to strike its own arm, which it's fixed to, so check that a dish that's
+  turned back over its arm can be mounted that way. The sheet says so too.
 - **A newcomer may be left where it has a problem,** such as a blocked beam or an overload, and the
   page says so. Only an overlap of brackets, or a place off the tower, is refused.
 - **Suggestions take the other newcomers where they are,** and one that isn't placed adds no load.

@@ -29,7 +29,8 @@ test "the selected antenna's load, cable and problems are listed" {
   tab = open_tab("/")
   expect tab.texts(css(".choice .badge")) == ["Has a problem", "Works", "Not placed"]
   expect tab.texts(css(".inspector dd")) == ["235°", "81.8 kN·m", "52 m"]
-  expect tab.texts(css(".findings .problem")) == ["The tower's steel is in its beam."]
+  expect tab.texts(css(".findings .problem"))
+    == ["The tower's steel is in its beam.", "Its own arm is in its beam."]
   tab.click("Select Link to Ife")
   expect tab.texts(css(".inspector dd")) == ["085°"]
   expect tab.count(css(".beam")) == 0

@@ -42,6 +42,7 @@ fn describe(plan: Plan, obstruction: Obstruction) -> Text {
   match obstruction {
     :ground_in_beam => "The ground is in its beam."
     :steel_in_beam => "The tower's steel is in its beam."
+    :own_arm_in_beam => "Its own arm is in its beam."
     :touches_steel => "It would strike the tower's steel."
     :beam_blocked_by(other) => "{mention(plan, other)} is in its beam."
     :blocks_beam_of(other) => "It's in the beam of {mention(plan, other)}."

@@ -25,7 +25,7 @@ test "a newcomer works only where every check passes" {
 test "each of two antennas names the other" {
   looking = Antenna { ..dish("Looking", bearing: 135).at(on(:a, 20.0)), arm: 1.2, status: :leaving }
   plan = plan_of([looking, dish("Target", bearing: 90).at(on(:b, 20.0))])
-  expect problems(plan, 1) == ["Target is in its beam."]
+  expect problems(plan, 1) == ["Its own arm is in its beam.", "Target is in its beam."]
   expect problems(plan, 2) == ["It's in the beam of Looking (awaiting removal)."]
 }
 

@@ -44,8 +44,7 @@ test "each row of the spreadsheet ends with the arm and the bracket, placed or n
   var plan = plan_of([antenna.at(on(:a, 30.0))], site: tapered_site())
   lines = mounts_csv(plan).lines()
   expect lines[1] == "Link,Op,0,Proposed: Works,A,30.0,,39,13.7,13.7,0.75,1.2"
-  expect lines.size == 5
-  expect lines[2..].all(line => line.contains(",Workable,") and line.ends_with(",0.75,1.2"))
+  expect lines[2..] == ["Link,Op,0,Workable,A,30.0,30.0,39,13.7,13.7,0.75,1.2"]
 
   plan.move(1, none)
   expect mounts_csv(plan).lines()[1] == "Link,Op,0,Not placed,,,,,,,0.75,1.2"

@@ -21,11 +21,21 @@ test "neither names a mount that's over the allowance" {
 }
 
 test "the nearest arm is chosen, and the shorter of two that are as near" {
+  // On leg A, the beam meets Over's dish with any arm from 0.75 to 2.55 m.
+  over = Antenna { ..old_link("Over", 0.8, :a, 30.8), bearing: 90, bracket: 0.2, arm: 1.65 }
+  east = Antenna { ..old_link("East", 0.6, :b, 30.0), bearing: 120 }
+  (own, nearest): (Arm, Arm) = each((1.65, 0.7), (1.66, 2.6))
+  newcomer = Antenna { ..at_thirty, body: :dish(0.6), bearing: 90, bracket: 0.2, arm: own }
+  expect other_arm(judge_of([over, east, newcomer]))?.arm == nearest
+}
+
+test "a nearer arm is passed over if it would be in its own beam" {
+  // A 2.9 m arm on leg B would get the beam past the others.
   west = Antenna { ..old_link("West", 0.6, :a, 30.0), status: :installed, bearing: 270, arm: 1.5 }
   over = Antenna { ..old_link("Over", 1.2, :c, 31.0), status: :installed, bearing: 210, arm: 1.5 }
-  (own, nearest): (Arm, Arm) = each((2.0, 1.1), (2.01, 2.9), (1.15, 1.1))
+  own: Arm = each(2.0, 2.01, 1.15)
   newcomer = Antenna { ..at_thirty, body: :dish(0.6), bearing: 330, arm: own }
-  expect other_arm(judge_of([west, over, newcomer]))?.arm == nearest
+  expect other_arm(judge_of([west, over, newcomer]))?.arm == 1.1
 }
 
 test "a greater height is a whole step, even from a range that has none in it" {

@@ -9,6 +9,7 @@ import ./tower { Tower }
 pub type Obstruction =
   | ground_in_beam
   | steel_in_beam
+  | own_arm_in_beam
   | touches_steel
   | beam_blocked_by(Id)
   | blocks_beam_of(Id)
@@ -16,7 +17,7 @@ pub type Obstruction =
 
 pub fn Obstruction.other(self) -> Id? {
   match self {
-    :ground_in_beam | :steel_in_beam | :touches_steel => none
+    :ground_in_beam | :steel_in_beam | :own_arm_in_beam | :touches_steel => none
     :beam_blocked_by(id) | :blocks_beam_of(id) | :touches(id) => id
   }
 }
@@ -40,12 +41,14 @@ pub spec fn is_clear_of(tower: Tower, antenna: Antenna, mount: Mount, other: Ant
   keep_apart(footprint(tower, antenna, mount), footprint(tower, other, there))
 }
 
-// Whether the antenna with this id would be clear of the ground, the steel and all the others.
+// Whether the antenna with this id would be clear of the ground, the steel and all the others, with
+// its own arm out of its beam. It's fixed to that arm, so it's never said to strike it.
 pub spec fn is_clear(plan: Plan, id: Id, antenna: Antenna, mount: Mount) -> Bool {
   tower = plan.site.tower
   mine = footprint(tower, antenna, mount)
   not mine.meets_ground
     and not meets_steel(tower, mine.beam)
+    and not mine.arm.meets(mine.beam)
     and not meets_steel(tower, mine.body)
     and every other_id, other in plan.antennas {
       other_id == id or is_clear_of(tower, antenna, mount, other)
@@ -58,6 +61,7 @@ spec fn Obstruction.applies(self, plan: Plan, id: Id, mine: Footprint) -> Bool {
   match self {
     :ground_in_beam => mine.meets_ground
     :steel_in_beam => meets_steel(tower, mine.beam)
+    :own_arm_in_beam => mine.arm.meets(mine.beam)
     :touches_steel => meets_steel(tower, mine.body)
     :beam_blocked_by(other_id) | :blocks_beam_of(other_id) | :touches(other_id) => other_id != id
       and plan.antennas.get(other_id) is some(other)
@@ -68,7 +72,7 @@ spec fn Obstruction.applies(self, plan: Plan, id: Id, mine: Footprint) -> Bool {
 
 spec fn Obstruction.is_between(self, mine: Footprint, theirs: Footprint) -> Bool {
   match self {
-    :ground_in_beam | :steel_in_beam | :touches_steel => false
+    :ground_in_beam | :steel_in_beam | :own_arm_in_beam | :touches_steel => false
     :beam_blocked_by(_) => not keeps_out_of(theirs, mine.beam)
     :blocks_beam_of(_) => not keeps_out_of(mine, theirs.beam)
     :touches(_) => not keeps_out_of(mine, theirs.body) or not keeps_out_of(mine, theirs.arm)
@@ -88,14 +92,15 @@ pub fn obstructions(plan: Plan, id: Id, antenna: Antenna, mount: Mount) -> List<
   var found = List<Obstruction>()
   if mine.meets_ground { found.push(:ground_in_beam) }
   if meets_steel(tower, mine.beam) { found.push(:steel_in_beam) }
+  if mine.arm.meets(mine.beam) { found.push(:own_arm_in_beam) }
   if meets_steel(tower, mine.body) { found.push(:touches_steel) }
-  spec misses_site = found.is_empty()
+  spec is_clear_alone = found.is_empty()
   for other_id, other in plan.antennas {
     spec misses_those_done = every done_id, done in plan.antennas {
       _rest.has(done_id) or done_id == id or is_clear_of(tower, antenna, mount, done)
     }
 
-    invariant found.is_empty() == (misses_site and misses_those_done)
+    invariant found.is_empty() == (is_clear_alone and misses_those_done)
     invariant every it: Obstruction {
       is_to_come = it.other() is some(named) and _rest.has(named)
       found.has(it) == (it.applies(plan, id, mine) and not is_to_come)

@@ -4,7 +4,8 @@ import ./site { Site }
 import ./tower { Height, Leg }
 import ./units { Bearing }
 
-// On the test tower, each leg is 1.41 m from the middle and each arm ends 2.41 m from it.
+// On the test tower, each leg is 1.41 m from the middle and each arm ends 2.41 m from it. A
+// dish that's aimed at 135° from leg A looks along a face, and back across its own arm.
 
 fn against(others: [Antenna], antenna: Antenna, mount: Mount) -> List<Obstruction> {
   obstructions(plan_of(others), 0, antenna, mount)
@@ -12,15 +13,16 @@ fn against(others: [Antenna], antenna: Antenna, mount: Mount) -> List<Obstructio
 
 test "a dish that's aimed through the tower has steel in its beam, on that leg only" {
   found = Leg.all.map(leg => against([], dish("South", bearing: 180), on(leg, 20.0)))
-  expect found == [[:steel_in_beam], [], [], []]
+  expect found == [[:steel_in_beam, :own_arm_in_beam], [], [], []]
 }
 
 test "a beam needs its margin from the steel" {
   // This is aimed along a face, so its middle is (arm − 0.1) × cos 45° from the steel, and has to
   // be 0.7 m from it.
   past = Antenna { ..dish("Past", bearing: 135), arm: 1.1 }
-  expect against([], past, on(:a, 20.0)) == []
-  expect against([], Antenna { ..past, arm: 1.08 }, on(:a, 20.0)) == [:steel_in_beam]
+  expect against([], past, on(:a, 20.0)) == [:own_arm_in_beam]
+  expect against([], Antenna { ..past, arm: 1.08 }, on(:a, 20.0))
+    == [:steel_in_beam, :own_arm_in_beam]
 }
 
 test "a beam needs its margin from the ground" {
@@ -32,8 +34,9 @@ test "a beam needs its margin from the ground" {
 
 test "a panel's beam spreads into steel that a dish's would miss" {
   narrow = Antenna { ..dish("Narrow", bearing: 135), body: :dish(0.3) }
-  expect against([], narrow, on(:a, 20.0)) == []
-  expect against([], Antenna { ..narrow, body: :panel(0.3, 2.0) }, on(:a, 20.0)) == [:steel_in_beam]
+  expect against([], narrow, on(:a, 20.0)) == [:own_arm_in_beam]
+  expect against([], Antenna { ..narrow, body: :panel(0.3, 2.0) }, on(:a, 20.0))
+    == [:steel_in_beam, :own_arm_in_beam]
 }
 
 test "a panel's beam spreads by 32.5° to each side" {
@@ -63,7 +66,7 @@ test "an antenna in the beam is found from both ends, whatever its status" (stat
   // From the north arm, the east arm's end is at a bearing of 135.
   looking = Antenna { ..dish("Looking", bearing: 135), arm: 1.2 }
   target = Antenna { ..dish("Target", bearing: 90).at(on(:b, 20.0)), status }
-  expect against([target], looking, on(:a, 20.0)) == [:beam_blocked_by(1)]
+  expect against([target], looking, on(:a, 20.0)) == [:own_arm_in_beam, :beam_blocked_by(1)]
   expect against([Antenna { ..looking.at(on(:a, 20.0)), status }], target, on(:b, 20.0))
     == [:blocks_beam_of(1)]
 }
@@ -71,8 +74,11 @@ test "an antenna in the beam is found from both ends, whatever its status" (stat
 test "a beam passes above or below an antenna once its margin is clear" {
   looking = Antenna { ..dish("Looking", bearing: 135), arm: 1.2 }
   others = [dish("Target", bearing: 90).at(on(:b, 20.0))]
+  passes: List<Obstruction> = [:own_arm_in_beam]
+  blocked = passes + [:beam_blocked_by(1)]
   heights: List<Height> = [18.8, 18.81, 21.19, 21.2]
-  expect heights.map(height => against(others, looking, on(:a, height)).size) == [0, 1, 1, 0]
+  expect heights.map(height => against(others, looking, on(:a, height)))
+    == [passes, blocked, blocked, passes]
 }
 
 test "dishes that are larger than their brackets can touch" {
@@ -88,13 +94,14 @@ test "an arm that crosses a beam blocks it, for the whole length of its bracket"
   far_out = Antenna { ..dish("Far out", bearing: 90), arm: 3.0, bracket: 3.0 }
   blocked: List<Height> = [17.81, 20.0, 22.19]
   for height in blocked {
-    expect against([far_out.at(on(:b, 20.0))], looking, on(:a, height)) == [:beam_blocked_by(1)]
+    expect against([far_out.at(on(:b, 20.0))], looking, on(:a, height))
+      == [:own_arm_in_beam, :beam_blocked_by(1)]
     expect against([looking.at(on(:a, height))], far_out, on(:b, 20.0)) == [:blocks_beam_of(1)]
   }
 
   clear: List<Height> = [17.8, 22.2]
   for height in clear {
-    expect against([far_out.at(on(:b, 20.0))], looking, on(:a, height)) == []
+    expect against([far_out.at(on(:b, 20.0))], looking, on(:a, height)) == [:own_arm_in_beam]
   }
 }
 
@@ -110,7 +117,8 @@ test "a dish that hangs into another's arm strikes it, whichever of them is aske
 test "the steel is in the way above the end of the taper too" {
   tower = Tower { ..square_tower, base_width: 6.0, taper_end: 10.0 }
   plan = plan_of([], site: Site { ..test_site, tower })
-  expect obstructions(plan, 0, dish("South", bearing: 180), on(:a, 39.5)) == [:steel_in_beam]
+  expect obstructions(plan, 0, dish("South", bearing: 180), on(:a, 39.5))
+    == [:steel_in_beam, :own_arm_in_beam]
 }
 
 test "a beam reaches right across the widest tower" {
@@ -119,7 +127,13 @@ test "a beam reaches right across the widest tower" {
   target = Antenna { ..dish("Target", bearing: 90).at(on(:b, 20.0)), arm: 3.0 }
   looking = Antenna { ..dish("Looking", bearing: 135), arm: 3.0 }
   plan = plan_of([target], site: Site { ..test_site, tower })
-  expect obstructions(plan, 0, looking, on(:a, 20.0)) == [:beam_blocked_by(1)]
+  expect obstructions(plan, 0, looking, on(:a, 20.0)) == [:own_arm_in_beam, :beam_blocked_by(1)]
+}
+
+test "an antenna never strikes its own arm, though it's turned back over it" {
+  side_on = dish("Side on", bearing: 90)
+  shape = footprint(square_tower, side_on, on(:a, 20.0))
+  expect shape.body.meets(shape.arm) and against([], side_on, on(:a, 20.0)) == []
 }
 
 test "an antenna isn't in its own way" {

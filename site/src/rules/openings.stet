@@ -8,7 +8,7 @@ import ./load {
 }
 import ./plan { Id, Plan }
 import ./site { Allowance, Site, allowance_for }
-import ./surroundings { Surroundings, misses_site }
+import ./surroundings { Surroundings, is_clear_alone }
 import ./survey { has_mount, is_step, steps_of }
 
 // Whether a mount would suit the newcomer if it had the tower to itself, whatever the load.
@@ -16,7 +16,7 @@ spec fn suits_bare_tower(judge: Judge, mount: Mount) -> Bool {
   tower = judge.plan.site.tower
   judge.antenna.lowest <= mount.height <= judge.antenna.highest
     and judge.antenna.at(mount).fits(tower)
-    and misses_site(tower, footprint(tower, judge.antenna, mount))
+    and is_clear_alone(tower, footprint(tower, judge.antenna, mount))
 }
 
 // Whether another antenna has some of that length of the leg, or wouldn't be clear of the newcomer.

@@ -38,13 +38,13 @@ pub fn Surroundings.leave_clear(self, antenna: Antenna, mount: Mount) -> Bool {
 
   mine = footprint(@plan.site.tower, antenna, mount)
   not @neighbours.any(it => it.obstructs(antenna, mount, mine))
-    and misses_site(@plan.site.tower, mine)
+    and is_clear_alone(@plan.site.tower, mine)
 }
 
-// The antennas that it wouldn't be clear of, or none if the ground or the steel is in the way too.
+// The antennas that it wouldn't be clear of, or none if it wouldn't be clear even without them.
 pub fn Surroundings.obstructors(self, antenna: Antenna, mount: Mount) -> List<Id>? {
   spec tower = @plan.site.tower
-  claim (result is none) == not misses_site(tower, footprint(tower, antenna, mount))
+  claim (result is none) == not is_clear_alone(tower, footprint(tower, antenna, mount))
   claim if result is some(ids) {
     every id, other in @plan.antennas {
       ids.has(id) == (id != @id and not is_clear_of(tower, antenna, mount, other))
@@ -52,12 +52,16 @@ pub fn Surroundings.obstructors(self, antenna: Antenna, mount: Mount) -> List<Id
   }
 
   mine = footprint(@plan.site.tower, antenna, mount)
-  if not misses_site(@plan.site.tower, mine) { return none }
+  if not is_clear_alone(@plan.site.tower, mine) { return none }
   @neighbours.filter(it => it.obstructs(antenna, mount, mine)).map(it => it.id)
 }
 
-pub fn misses_site(tower: Tower, mine: Footprint) -> Bool {
-  not mine.meets_ground and not meets_steel(tower, mine.beam) and not meets_steel(tower, mine.body)
+// Whether an antenna would be clear if it had the tower to itself.
+pub fn is_clear_alone(tower: Tower, mine: Footprint) -> Bool {
+  not mine.meets_ground
+    and not mine.arm.meets(mine.beam)
+    and not meets_steel(tower, mine.beam)
+    and not meets_steel(tower, mine.body)
 }
 
 fn Neighbour.obstructs(self, antenna: Antenna, mount: Mount, mine: Footprint) -> Bool {

@@ -21,7 +21,8 @@ pub view Method() {
     <li>
       <strong>"Beams"</strong>
       " are level, and need {metres(beam_margin)} round the antenna's face, from the ground too. A panel's also spreads {panel_spread}° to each side. "
-      "All that's within the legs counts as steel, and a dish counts as the box that holds it."
+      "All that's within the legs counts as steel, and a dish counts as the box that holds it. "
+      "An antenna's own arm counts in its beam, but isn't checked for striking it."
     </li>
     <li>
       <strong>"Cables"</strong>

@@ -57,10 +57,12 @@ test "each newcomer's part of the sheet has its own aim, badge and findings" {
   expect tab.texts(css(".proposal h3 .badge.success")) == ["Works"]
   expect tab.texts(css(".proposal:nth-of-type(1) .findings li")) == [
     "The tower's steel is in its beam.",
+    "Its own arm is in its beam.",
     "It's within its height range.",
     "The load is within the allowance.",
   ]
-  expect tab.texts(css(".proposal .problem")) == ["The tower's steel is in its beam."]
+  expect tab.texts(css(".proposal .problem"))
+    == ["The tower's steel is in its beam.", "Its own arm is in its beam."]
 
   // Only the findings that are fine get a tick.
   tick = "path[d='M20 6 9 17l-5-5']"
@@ -129,14 +131,17 @@ test "the sheet gives every problem that the old equipment has, though they don'
   tab.click("Review sheet")
   expect tab.count(css(".summary.success")) == 1
   expect tab.texts(css(".old-problems li")) == [
-    "Looking: Target is in its beam.",
+    "Looking: Its own arm is in its beam. Target is in its beam.",
     "Target: It's in the beam of Looking (awaiting removal).",
-    "Inward: The ground is in its beam. The tower's steel is in its beam.",
+    "Inward: The ground is in its beam. The tower's steel is in its beam. Its own arm is in its beam.",
   ]
 
   tab.click("Edit Inward")
   tab.click("Delete")
   tab.click("Edit Target")
+  tab.click("Delete")
+  expect tab.texts(css(".old-problems li")) == ["Looking: Its own arm is in its beam."]
+  tab.click("Edit Looking")
   tab.click("Delete")
   expect tab.count(css(".old-problems")) == 0
 }

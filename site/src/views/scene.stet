@@ -44,7 +44,10 @@ fn obstructions_of(plan: Plan, selected: Id?) -> List<Obstruction>? {
 
 pub fn Scene.is_beam_blocked(self) -> Bool {
   @obstructions.any(
-    obstruction => obstruction is :ground_in_beam | :steel_in_beam | :beam_blocked_by(_)
+    obstruction => obstruction is :ground_in_beam
+      | :steel_in_beam
+      | :own_arm_in_beam
+      | :beam_blocked_by(_)
   )
 }
 

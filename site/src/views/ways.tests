@@ -118,7 +118,7 @@ test "a way names the agreed mount if that would then head the table, and Use ke
   expect saved_plan(tab).antennas[2] == Antenna { ..newcomer.at(on(:b, 30.4)), arm: 1.0 }
 }
 
-test "of two arms that are as near, the shorter is shown" {
+test "the nearest arm that would do is shown, with its own leg" {
   west = Antenna { ..installed(old_link("West", 0.6, :a, 30.0)), bearing: 270, arm: 1.5 }
   over = Antenna { ..installed(old_link("Over", 1.2, :c, 31.0)), bearing: 210, arm: 1.5 }
   newcomer = Antenna { ..at_thirty, body: :dish(0.6), bearing: 330, arm: 2.0 }
