@@ -1,5 +1,10 @@
 import test_tabs { BrowserTab, css, open_tab, wait }
-import ./helpers { enter_height, number, position, problems }
+import ./helpers { enter_height, number, open_plan, position, problems }
+import ./rules/antenna { Antenna, Arm }
+import ./rules/fixtures { new_link, on, plan_of, tapered_site }
+import ./rules/site { Site }
+import ./rules/tower { Leg, Shape, Tower }
+import ./views/camera { Camera }
 
 with test_tabs
 
@@ -107,6 +112,47 @@ test "the view follows a newcomer that's held at its edge" {
   wait(1s)
   tab.pointer_up()
   expect position(tab) == "A · 0.5 m · 235°"
+}
+
+// Opens the 45 m tower with one newcomer, and gives the camera that the side view starts with.
+fn open_link(shape: Shape, antenna: Antenna) -> (BrowserTab, Camera) {
+  site = Site { ..tapered_site(), tower: Tower { ..tapered_site().tower, shape } }
+  centre = F64(antenna.mount?.height.units else 4500) / 100.0
+  (open_plan(plan_of([antenna], site: site)), Camera(site.tower, :a, centre, 22.0))
+}
+
+fn on_leg(camera: Camera, leg: Leg, height: F64) -> (F64, F64) {
+  (camera.x(camera.tower.leg_at(leg, height)), camera.y(height))
+}
+
+const in_the_box = (96.0, 630.0)
+
+test "a newcomer goes on the leg that it's let go on, from its box or from another leg" {
+  mount: Mount? = each(none, on(:a, 35.0))
+  (leg, expected): (Leg, List<Text>) = each((:b, []), (:d, ["Its own arm is in its beam."]))
+  (tab, camera) = open_link(:square, Antenna { ..new_link, bearing: 30, arm: 0.9, mount })
+  hold(tab, side, if mount is none { in_the_box } else { spot(tab, 1) }, on_leg(camera, leg, 38.0))
+  tab.pointer_up()
+  expect position(tab) == "{leg.letter} · 38.0 m · 030°" and problems(tab) == expected
+}
+
+test "on three legs, a newcomer with a long arm goes on the green stripe that it's let go on" {
+  leg = each(Leg.b, :c)
+  (tab, camera) = open_link(:triangular, Antenna { ..new_link, bearing: 180, arm: 1.2 })
+  hold(tab, side, in_the_box, on_leg(camera, leg, 38.0))
+  tab.pointer_up()
+  expect position(tab) == "{leg.letter} · 38.0 m · 180°" and problems(tab) == []
+}
+
+const over_leg_d = Antenna { ..new_link.at(on(:a, 37.0)), bearing: 30, arm: 2.5 }
+
+test "a newcomer that's drawn over another leg keeps its own when it's dragged straight up" {
+  (tab, camera) = open_link(:square, over_leg_d)
+  (x, y) = spot(tab, 1)
+  expect x.is_near(on_leg(camera, :d, 37.0).0, 1.0)
+  hold(tab, side, (x, y), (x, camera.y(40.0)))
+  tab.pointer_up()
+  expect position(tab) == "A · 40.0 m · 030°"
 }
 
 const top = css("#top-view")
