@@ -1,3 +1,4 @@
+import random
 import test_tabs { BrowserTab, css, open_tab, wait }
 import ./helpers { enter_height, number, open_plan, position, problems }
 import ./rules/antenna { Antenna, Arm }
@@ -153,6 +154,50 @@ test "a newcomer that's drawn over another leg keeps its own when it's dragged s
   hold(tab, side, (x, y), (x, camera.y(40.0)))
   tab.pointer_up()
   expect position(tab) == "A · 40.0 m · 030°"
+}
+
+data Setting { tab: BrowserTab, camera: Camera, leg: Leg, grip: F64 }
+
+// Draws a tower, a side to look from, a zoom, and a leg and an arm for a newcomer at 37 m. `grip`
+// is how far to the right of its middle it's picked up. Each takes seconds, so there are only a
+// few.
+fn drawn_setting(seed: u32) -> Setting {
+  var rng = random.new(seed)
+  shape = Shape.all[Int(seed) % 2]
+  (leg, walks) = (Leg.all[rng.below(shape.leg_count)], rng.below(shape.leg_count))
+  antenna = Antenna { ..new_link.at(on(leg, 37.0)), arm: Arm.units(20 + rng.below(281)) }
+  (tab, first) = open_link(shape, antenna)
+  for _ in 0..walks { tab.click("Walk round") }
+  shows_all = seed % 3 == 2
+  if shows_all { tab.click("Show all") }
+  camera = Camera(first.tower, Leg.all[walks], 37.0, if shows_all { 51.0 } else { 22.0 })
+  Setting { tab, camera, leg, grip: F64(rng.below(31) - 15) }
+}
+
+test "dragged across to any leg, it goes on that leg, whatever its arm, the grip and the view" {
+  set_time_limit(120s)
+  Setting { tab, camera, grip, .. } = drawn_setting(u32(each(0..8)))
+  for leg in camera.tower.legs() {
+    // It goes by way of the ruler, so that it's dragged across even to a leg that's straight above.
+    (x, y) = spot(tab, 1)
+    hold(tab, side, (x + grip, y), (20.0, y))
+    (to_x, to_y) = on_leg(camera, leg, 39.0)
+    tab.point_at(side, to_x, to_y)
+    tab.pointer_up()
+    expect position(tab) == "{leg.letter} · 39.0 m · 060°"
+  }
+}
+
+test "dragged up or down with a wobble, it keeps its leg, whatever its arm, the grip and the view" {
+  set_time_limit(120s)
+  Setting { tab, camera, leg, grip } = drawn_setting(u32(each(0..8)))
+  (x, y) = (spot(tab, 1).0 + grip, spot(tab, 1).1)
+  wobble = if camera.can_zoom_out() { 9.0 } else { 5.0 }
+  hold(tab, side, (x, y), (x, camera.y(38.0)))
+  for (aside, height) in [(wobble, 40.0), (-wobble, 37.0), (wobble, 37.0), (-wobble, 36.0)] {
+    tab.point_at(side, x + aside, camera.y(height))
+    expect position(tab) == "{leg.letter} · {height.to_fixed(1)} m · 060°"
+  }
 }
 
 const top = css("#top-view")
