@@ -29,6 +29,9 @@ The first visit shows a made-up tower, with a dish that's on the wrong leg.
    removed, or how much allowance to ask for. **Use** takes either of the first two.
 7. Print the **Review sheet**, or download its mounts as CSV.
 
+In the side view, a dragged newcomer goes on the leg that's drawn nearest the pointer, whatever its
+arm. But a drag straight up or down, give or take a wobble, keeps its leg.
+
 In the side view, Up and Down move a newcomer by 0.1 m, or by 1 m with Shift, and Left and Right
 change its leg. Escape cancels a drag, and Ctrl+Z undoes a change. To keep several sites, save each
 to a file.
@@ -209,6 +212,10 @@ The brief leaves these open. The review sheet gives the engineer the formulas.
 - **A problem with old equipment doesn't keep the sheet from being green.** It's listed on the
   sheet, and a line straight under the summary, green or not, says how many antennas have one. That
   includes those awaiting removal.
+- **A wobble** is up to a fiftieth of the side view's width, to either side. A drag that has once gone
+  further follows the nearest leg until it's let go, so to reach a leg that's straight behind a dish,
+  go aside and come back. A shorter move that ends on a leg takes that leg too, if it's mostly
+  sideways, or more than half of the way from one leg to the next, as it can be when zoomed out.
 - **No antenna or steel in the side view covers a name.** Names move up or down to keep off the
   antennas and the zoom buttons. Where a side has no room for that, they're written over the
   antennas, and keep off just the selected one, if they can.

@@ -7,4 +7,4 @@ svg { cursor: ns-resize; touch-action: none; outline-offset: -2px }
   font-weight: 600;
   text-anchor: middle;
 }
-.room { fill: none; stroke: var(--clear); stroke-width: 14; opacity: 0.55 }
+.room { fill: none; stroke: var(--clear); opacity: 0.55 }

@@ -2,9 +2,9 @@
 import ../dragging
 import ../placing
 import ../planner
-import ../rules/footprint { footprint }
 import ../rules/plan { Id }
 import ../rules/survey { Stretch, mount_at }
+import ../rules/tower { Leg }
 import ../rules/units { to_float }
 import ../rules/snapping { level_near }
 import ../viewpoint
@@ -12,6 +12,7 @@ import ./camera { Camera, side_height, side_width }
 import ./elevation { Elevation }
 import ./leg_map { bottom_of, top_of }
 import ./pointer { Spot, spot_of }
+import ./stroke { Stroke, stripe_width }
 
 // The view follows a newcomer that's held this close to its top or bottom.
 const edge = 36.0
@@ -20,10 +21,11 @@ const edge = 36.0
 const box_left = 52.0
 const box_top = 600.0
 
-// `grip` goes from the pointer to the newcomer, and `height` is where the sky was taken hold of.
-type Hold = newcomer(grip: Spot) | sky(height: F64)
+// `grip` is how far below the pointer the newcomer is drawn, and `leg` is the one that it was on.
+// `height` is where the sky was taken hold of.
+type Hold = newcomer(grip: F64, leg: Leg?) | sky(height: F64)
 
-data Gesture { pointer: Int, hold: Hold, start: Spot, at: Spot, has_moved: Bool = false }
+data Gesture { pointer: Int, hold: Hold, stroke: Stroke, has_moved: Bool = false }
 
 var gesture: Gesture? = none
 
@@ -82,6 +84,7 @@ view Room(camera: Camera, stretch: Stretch) {
 
   <path
     class="room"
+    stroke-width={stripe_width}
     d="M{[bottom, bend, top].map(level => camera.on_leg(stretch.leg, level)).join("L")}"
   />
 }
@@ -93,49 +96,37 @@ fn press(event: PointerEvent) {
   if pressed is some(:antenna(id)) { viewpoint.select(id) }
   if pressed is not none { dragging.pick_up() }
   hold: Hold = if dragging.is_on {
-    :newcomer(grip_from(spot))
+    newcomer_held_at(spot)
   } else {
     :sky(viewpoint.camera.height_at(spot.y))
   }
 
-  @gesture = Gesture { pointer: event.id, hold, start: spot, at: spot }
+  @gesture = Gesture { pointer: event.id, hold, stroke: Stroke(spot) }
 }
 
-fn grip_from(spot: Spot) -> Spot {
-  piece = viewpoint.scene.selected else return Spot { x: 0.0, y: 0.0 }
-  camera = viewpoint.camera
-  Spot { x: camera.x(piece.footprint.pivot) - spot.x, y: camera.y(piece.height()) - spot.y }
+fn newcomer_held_at(spot: Spot) -> Hold {
+  piece = viewpoint.scene.selected else return :newcomer(0.0, none)
+  :newcomer(viewpoint.camera.y(piece.height()) - spot.y, piece.mount.leg)
 }
 
 fn slide(event: PointerEvent) {
   held = @gesture else return
   spot = spot_of(event, side_width, side_height)
-  if held.pointer != event.id or (not held.has_moved and spot.is_near(held.start)) { return }
-  @gesture = Gesture { ..held, at: spot, has_moved: true }
+  if held.pointer != event.id or (not held.has_moved and spot.is_near(held.stroke.start)) { return }
+  @gesture = Gesture { ..held, stroke: held.stroke.to(spot), has_moved: true }
   follow_pointer()
 }
 
 fn follow_pointer() {
-  Gesture { hold, at, .. } = @gesture else return
-  camera = viewpoint.camera
+  Gesture { hold, stroke, .. } = @gesture else return
+  (camera, y) = (viewpoint.camera, stroke.end.y)
   match hold {
-    :sky(height) => viewpoint.look_at(camera.centre + height - camera.height_at(at.y))
-    :newcomer(grip) =>
-      carry_to(Spot { x: at.x + grip.x, y: (at.y + grip.y).clamp(0.0, side_height) })
+    :sky(height) => viewpoint.look_at(camera.centre + height - camera.height_at(y))
+    :newcomer(grip, leg) => {
+      level = level_near(camera.height_at((y + grip).clamp(0.0, side_height)))
+      dragging.carry_to(mount_at(stroke.leg(camera, leg), level))
+    }
   }
-}
-
-// Chooses the leg on which the newcomer would be drawn closest to the spot.
-fn carry_to(spot: Spot) {
-  antenna = placing.movable?.antenna else return
-  camera = viewpoint.camera
-  level = level_near(camera.height_at(spot.y))
-  closest = camera.tower.legs().min_by(leg => {
-    pivot = footprint(camera.tower, antenna, mount_at(leg, level)).pivot
-    (camera.x(pivot) - spot.x).abs().ordered_bits()
-  })
-
-  if closest is some(leg) { dragging.carry_to(mount_at(leg, level)) }
 }
 
 // Returns whether it was this pointer's gesture.
@@ -158,8 +149,8 @@ fn scroll(event: PointerEvent) {
 
 // This is 1 while a newcomer is held at the top edge, and -1 while it's at the bottom.
 live climb: F64 = match @gesture {
-  some(held) if dragging.is_on and held.has_moved and held.at.y < edge => 1.0
-  some(held) if dragging.is_on and held.has_moved and held.at.y > side_height - edge => -1.0
+  some(held) if dragging.is_on and held.has_moved and held.stroke.end.y < edge => 1.0
+  some(held) if dragging.is_on and held.has_moved and held.stroke.end.y > side_height - edge => -1.0
   else => 0.0
 }
 
