@@ -1,8 +1,10 @@
 import json
 import test_tabs { css, open_blank_tab, open_tab }
-import ./helpers { enter_height, position }
+import ./helpers { enter_height, open_plan, position, saved_plan }
 import ./rules/antenna { Antenna }
-import ./rules/fixtures { dish, plan_of, square_tower, test_site }
+import ./rules/fixtures {
+  dish, installed, link, new_link, on, plan_of, square_tower, tapered_site, test_site,
+}
 import ./rules/site { Site }
 import ./rules/survey { mount_at }
 import ./rules/tower { Leg, Tower }
@@ -53,4 +55,20 @@ test "a plan that an earlier version saved is opened, and its changes are kept f
   tab.click("Leg D")
   tab.reload()
   expect position(tab) == "D · 20.0 m · 000°"
+}
+
+test "Undo brings back a deleted antenna after 200 more changes, and Redo takes it away again" {
+  set_time_limit(120s)
+  old_one = Antenna { ..installed(link("Old", 1.2).at(on(:c, 30.0))), bearing: 240 }
+  tab = open_plan(plan_of([new_link.at(on(:b, 10.0)), old_one], site: tapered_site()))
+  tab.click("Equipment")
+  tab.click("Edit Old")
+  tab.click("Delete")
+  tab.click("Plan")
+  tab.focus(css("#side-view"))
+  for _ in 0..200 { tab.press("up") }
+  while not tab.is_disabled("Undo") { tab.press("ctrl+z") }
+  expect saved_plan(tab).antennas.values() == [new_link.at(on(:b, 10.0)), old_one]
+  while not tab.is_disabled("Redo") { tab.press("ctrl+shift+z") }
+  expect saved_plan(tab).antennas.values() == [new_link.at(on(:b, 30.0))]
 }
