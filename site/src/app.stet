@@ -1,4 +1,5 @@
 // A planner for finding room for new antennas on a crowded tower.
+import extra/undo
 import widgets/dialog
 import widgets/shortcuts { Command }
 import widgets/tabs
@@ -49,6 +50,9 @@ claim never uses planner.change except [
 // So equipment leaves the plan only by Delete, and the allowance changes only in the site's form.
 claim never uses Plan.remove except [editor.delete]
 claim never uses Plan.change_site except [editor.change_site]
+
+// Undo's history is only emptied by another tab's change.
+claim never uses undo.History.clear except [planner.yield_to_other_tab]
 
 table Screen | label: Str {
   plan       | "Plan"

@@ -18,7 +18,10 @@ live store = storage.slot(
 live old_store = storage.slot("plan", example.crowded_tower())
 live is_in_old_store = @store.found is none and not @store.is_unreadable
 
-var history = undo.History<Plan>.new(max_steps: 200)
+// Any step may hold the only copy of a deleted antenna, so there's no limit that could be reached.
+type WholeHistory = undo.History<Plan> where it.max_steps == Size.largest()
+
+var history: WholeHistory = undo.History<Plan>.new(max_steps: 200)
 
 // Where a newcomer is while it's being dragged.
 pub data Trial { id: Id, mount: Mount? }
