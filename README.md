@@ -226,7 +226,8 @@ The brief leaves these open. The review sheet gives the engineer the formulas.
 - **Whatever the page saves opens again.** A file of over 200 kB is only read if it begins as a
   saved plan does. A plan whose `next_id` is as large as it can be takes new antennas like any
   other.
-- **Undo** lasts until the page is reloaded, or another tab changes the plan.
+- **Undo** reaches back through every change, however many, until the page is reloaded or another
+  tab changes the plan. Redo comes forward again.
 - **Adding, editing or deleting is refused if another tab has changed what the form shows,** or the
   site's name or tower. So a form can't put back an old bearing or allowance, or act on another site.
 

@@ -21,7 +21,7 @@ live is_in_old_store = @store.found is none and not @store.is_unreadable
 // Any step may hold the only copy of a deleted antenna, so there's no limit that could be reached.
 type WholeHistory = undo.History<Plan> where it.max_steps == Size.largest()
 
-var history: WholeHistory = undo.History<Plan>.new(max_steps: 200)
+var history: WholeHistory = undo.History<Plan>.new(max_steps: Size.largest())
 
 // Where a newcomer is while it's being dragged.
 pub data Trial { id: Id, mount: Mount? }
