@@ -204,6 +204,21 @@ test "Fit all takes a newcomer with an agreed mount before a larger one" {
   expect after_fit_all(tab) == [on(:b, 30.0), on(:a, 30.0)]
 }
 
+test "Fit all doesn't give an agreed mount to a larger newcomer whose own is obstructed" {
+  // On the tower, the two of them overload it.
+  (mounts, allowance): ((Mount?, Mount?), Allowance) =
+    each(((none, none), 500.0), ((on(:a, 30.0), on(:b, 40.0)), 75.0))
+  tab = open_case(
+    [
+      Antenna { ..new_link, mount: mounts.0, agreed: on(:a, 30.0) },
+      Antenna { ..large, mount: mounts.1, agreed: on(:c, 33.0) },
+    ],
+    allowance: allowance,
+  )
+  expect after_fit_all(tab) == [on(:a, 30.0), on(:b, 30.0)]
+  expect tab.texts(css(".wind .total")) == ["68.3 of {allowance} kN·m"]
+}
+
 test "Fit all leaves another newcomer down sooner than move one off its agreed mount" {
   tab = open_marked(others: [large], allowance: 69.0)
   expect after_fit_all(tab) == [on(:b, 33.0), none]
