@@ -142,11 +142,17 @@ fn model_arrangement(take plan: Plan, moving: [Id]) -> Plan {
   bodies = Map.of(moving, id => (id, plan.antennas[id].body))
   by_size = moving.sorted_by(id => -bodies[id].width().units * bodies[id].length().units)
   marked = by_size.filter(id => plan.antennas[id].agreed is not none)
+  for id in marked {
+    agreed: Mount? = plan.antennas[id].agreed
+    if model_works(plan, id, agreed) {
+      plan.move(id, agreed) catch _ { panic("a workable mount has room") }
+    }
+  }
+
   for id in marked + by_size.filter(id => not marked.has(id)) {
+    if plan.antennas[id].mount is not none { continue }
     judge = Judge.of(plan, id) else panic("it's in the plan")
-    agreed: Mount? = judge.antenna.agreed
-    least_load = survey(judge).suggestions.first()?.mount
-    plan.move(id, if model_works(plan, id, agreed) { agreed } else { least_load }) catch _ {
+    plan.move(id, survey(judge).suggestions.first()?.mount) catch _ {
       panic("a workable mount has room")
     }
   }
@@ -168,7 +174,7 @@ fn model_fit(plan: Plan) -> Plan {
 
 type Mark = unmarked | where_it_is | elsewhere(Leg, Storey)
 
-test "Fit all does as the model does, whatever has been agreed" (crowd: Crowd, marks: [Mark; 3]) {
+fn with_marks(crowd: Crowd, marks: [Mark]) -> Plan {
   var plan = crowd.plan()
   for at, id in plan.antennas.keys().filter(id => plan.antennas[id].status == :newcomer) {
     antenna = plan.antennas[id]
@@ -181,9 +187,33 @@ test "Fit all does as the model does, whatever has been agreed" (crowd: Crowd, m
     plan.amend(id, Antenna { ..antenna, agreed })
   }
 
+  plan
+}
+
+test "Fit all does as the model does, whatever has been agreed" (crowd: Crowd, marks: [Mark; 3]) {
+  var plan = with_marks(crowd, marks)
   expected = model_fit(plan)
   _ = fit_all(edit plan)
   expect plan == expected
+}
+
+test "no newcomer loses its agreed mount to one that Fit all puts on a mount that wasn't agreed" (
+  crowd: Crowd,
+  places: [(Leg, Storey); 3],
+) {
+  before = with_marks(crowd, places.map(((leg, storey)) => Mark.elsewhere(leg, storey)))
+  var plan = copy before
+  _ = fit_all(edit plan)
+
+  // These are off their agreed mounts, and weren't just left where they worked.
+  displaced = plan.antennas.keys().filter(id => {
+    (was, now) = (before.antennas[id], plan.antennas[id])
+    is_left_alone = now.mount == was.mount and model_works(before, id, was.mount)
+    now.status == :newcomer and now.mount != now.agreed and not is_left_alone
+  })
+
+  for id in displaced { plan.move(id, none) }
+  for id in displaced { expect not model_works(plan, id, plan.antennas[id].agreed) }
 }
 
 type Tenths = Int where 10 <= it <= 100
