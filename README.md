@@ -138,6 +138,7 @@ refused if it breaks one. So is one whose agreed mount is between steps, or isn'
   that doesn't work.
 - The order in which Fit all takes the newcomers, which of its two arrangements it uses, and
   snapping to free room. Fit all is also compared with a plain model, with agreed mounts and without.
+- That no newcomer that Fit all is fitting loses its agreed mount to one that it sends elsewhere.
 - That a plan from before there were agreed mounts opens, and is saved as it was.
 - The ways are also compared with making every change in turn, on over a thousand small towers. That
   covers the smallest sets, the order of their names, that a way's mount heads the table, and that
@@ -187,11 +188,13 @@ The brief leaves these open. The review sheet gives the engineer the formulas.
   outrank the allowance or a blocked beam. Otherwise it has no row, Fit all doesn't use it, and the
   panel and the sheet still give it, and say why it wouldn't work. It reserves neither the leg nor
   any of the allowance, so another newcomer can be put there.
-- **Fit all** leaves alone a newcomer that works on its agreed mount. It takes the others that have
-  one first, and then the rest, each from the largest to the smallest, and gives each its first row.
-  It tries two arrangements. One starts afresh, and the other leaves all those that work where they
-  are. It uses the fresh one only if that places every newcomer that worked, and at least as many as
-  the other. It tries no other orders, so it may miss an arrangement that fits.
+- **Fit all** leaves alone a newcomer that works on its agreed mount. Of those that it's fitting, it
+  first goes through the ones with an agreed mount, largest first, and puts each there if it would
+  work there. Only then do the rest get their first rows: those with an agreed mount and then the
+  others, each from the largest to the smallest. It tries two arrangements. One starts afresh, and
+  the other leaves all those that work where they are. It uses the fresh one only if that places
+  every newcomer that worked, and at least as many as the other. It tries no other orders, so it may
+  miss an arrangement that fits.
 - **Which link to give up is the engineer's choice,** so Fit all never leaves down a newcomer that
   worked, even to make room for two. One that's placed but doesn't work may be left down.
 - **A newcomer is *stuck*** if it has no workable mount and doesn't work where it is. It then gets

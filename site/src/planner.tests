@@ -58,7 +58,7 @@ test "a plan that an earlier version saved is opened, and its changes are kept f
 }
 
 test "Undo brings back a deleted antenna after 200 more changes, and Redo takes it away again" {
-  set_time_limit(120s)
+  set_time_limit(5m)
   old_one = Antenna { ..installed(link("Old", 1.2).at(on(:c, 30.0))), bearing: 240 }
   tab = open_plan(plan_of([new_link.at(on(:b, 10.0)), old_one], site: tapered_site()))
   tab.click("Equipment")

@@ -57,8 +57,9 @@ pub fn fit_all(edit plan: Plan) -> List<Id> {
   left_over
 }
 
-// Takes newcomers down, and then puts each at the mount that heads its table. Those with an agreed
-// mount go first, and otherwise the largest. Returns those that had no mount.
+// Takes newcomers down, puts back those whose agreed mounts would work, and then puts each of the
+// rest at the mount that heads its table. Those with an agreed mount go first, and otherwise the
+// largest. Returns those that had no mount.
 fn refit(edit plan: Plan, keeps_working_ones: Bool = false) -> List<Id> {
   claim succeeds and only_moves_newcomers(old plan, plan)
   claim if succeeds {
@@ -107,15 +108,12 @@ fn refit(edit plan: Plan, keeps_working_ones: Bool = false) -> List<Id> {
     }
   }
 
+  put_on_agreed_mounts(edit plan, waiting)
   var left_over = List<Id>()
   for at, id in waiting {
     invariant only_moves_newcomers(old plan, plan)
     invariant every other: Id { waiting.has(other) or is_unmoved(old plan, plan, other) }
-    invariant every later in at..waiting.size { is_on_the_ground(plan, waiting[later]) }
-    invariant every done in 0..at {
-      is_on_the_ground(plan, waiting[done]) or works(plan, waiting[done])
-    }
-
+    invariant every other: Id { not needs_help(plan, other) or is_on_the_ground(plan, other) }
     invariant every other: Id {
       left_over.has(other) == (waiting[..at].has(other) and is_on_the_ground(plan, other))
     }
@@ -124,6 +122,7 @@ fn refit(edit plan: Plan, keeps_working_ones: Bool = false) -> List<Id> {
     invariant every other: Id { waiting.has(other) or not needs_help(plan, other) }
     invariant left_over.size <= at
 
+    if plan.antennas[id].mount is not none { continue }
     judge = Judge.of(plan, id) else panic("a move doesn't remove an antenna")
     match survey(judge).first_mount() {
       some(mount) => {
@@ -144,6 +143,34 @@ fn refit(edit plan: Plan, keeps_working_ones: Bool = false) -> List<Id> {
   }
 
   left_over
+}
+
+// Puts up each of these newcomers in turn, if it would work on its agreed mount.
+fn put_on_agreed_mounts(edit plan: Plan, ids: [Id]) {
+  claim succeeds and only_moves_newcomers(old plan, plan)
+  claim every id: Id { works(plan, id) or not works(old plan, id) }
+  claim every id: Id {
+    is_unmoved(old plan, plan, id) or (ids.has(id) and works(plan, id))
+  }
+
+  for id in ids {
+    invariant only_moves_newcomers(old plan, plan)
+    invariant every other: Id { works(plan, other) or not works(old plan, other) }
+    invariant every other: Id {
+      is_unmoved(old plan, plan, other) or (ids.has(other) and works(plan, other))
+    }
+
+    judge = Judge.of(plan, id) else panic("a move doesn't remove an antenna")
+    mount = judge.antenna.agreed else continue
+    if judge.verdict(mount) != :workable { continue }
+    plan.move(id, mount)
+    proof verdict_comes_true(judge, mount, plan)
+    prove every other: Id {
+      if works(judge.plan, other) { works(plan, other) }
+    } by {
+      working_mount_spoils_nothing(judge, mount, plan, other)
+    }
+  }
 }
 
 fn stays(plan: Plan, id: Id, keeps_working_ones: Bool) -> Bool {
