@@ -1,9 +1,11 @@
 import test_tabs { BrowserTab, css, open_tab }
 import ../helpers { enter_height, is_at, number, open_plan, open_small_tower, path, problems }
 import ../rules/antenna { Antenna }
-import ../rules/fixtures { dish, link, on, plan_of, square_tower, tapered_site, test_site }
+import ../rules/fixtures {
+  dish, installed, link, new_link, on, plan_of, square_tower, tapered_site, test_site,
+}
 import ../rules/site { Site }
-import ../rules/tower { Tower }
+import ../rules/tower { Height, Leg, Tower }
 import ../rules/units { Metres }
 
 with test_tabs
@@ -99,6 +101,47 @@ test "a name is shortened by its letters, and not by its bytes" {
   (name, shown) =
     each(("Ọ̀yọ́ to Abẹ́òkúta 2", "Ọ̀yọ́ to Abẹ́òkúta 2"), ("Ibadan to Abeokuta", "Ibadan to Abeoku…"))
   expect open_plan(plan_of([dish(name).at(on(:a, 20.0))])).texts(css(".caption .name")) == [shown]
+}
+
+// Leg B is on the left of the drawing, and leg C on the right.
+fn named(name: Str, leg: Leg, height: Height) -> Antenna {
+  Antenna { ..installed(link(name, 1.2).at(on(leg, height))), bearing: 120 * Int(leg) }
+}
+
+fn open_named(antennas: [Antenna]) -> BrowserTab {
+  open_plan(plan_of(antennas + [new_link.at(on(:a, 30.0))], site: tapered_site()))
+}
+
+fn has_every_name_inside(tab: BrowserTab) -> Bool {
+  frame = tab.bounding_box(css("svg.sky"))
+  tab.bounding_boxes(css(".caption .name"))
+    .all(name => frame.x <= name.x and name.x + name.width <= frame.x + frame.width)
+}
+
+// Whether what's shown is the whole name, or else a good part of it and then "…".
+fn stands_for(shown: Str, name: Str) -> Bool {
+  start = shown.strip_suffix("…") else return shown == name
+  name.starts_with(start) and start.char_count() >= 7
+}
+
+const second_and_third = [named("MTN LAGOS MW 02", :c, 28.0), named("Link to Ogbomosho", :c, 20.0)]
+
+test "names that differ only at their ends are whole on the sheet" {
+  tab = open_named([named("MTN LAGOS MW 01", :c, 35.0)] + second_and_third)
+  tab.resize(1440, 900)
+  tab.click("Review sheet")
+  expect tab.texts(css(".caption .name"))
+    == ["Link", "MTN LAGOS MW 01", "MTN LAGOS MW 02", "Link to Ogbomosho"]
+  expect has_every_name_inside(tab)
+}
+
+test "the widest names stay in the drawing on a phone, on both sides" {
+  widest = [named("W".repeat(16), :c, 35.0), named("M".repeat(16), :b, 28.0)]
+  tab = open_named(widest[..] + second_and_third)
+  tab.resize(390, 800)
+  expect has_every_name_inside(tab)
+  shown = tab.texts(css(".caption .name"))
+  expect stands_for(shown[0], "M".repeat(16)) and stands_for(shown[1], "W".repeat(16))
 }
 
 test "the box that a newcomer waits in hides neither the ruler's figures nor any name" {
