@@ -1,3 +1,4 @@
+import random
 import test_tabs { BrowserTab, css, open_tab }
 import ../helpers { enter_height, is_at, number, open_plan, open_small_tower, path, problems }
 import ../rules/antenna { Antenna }
@@ -142,6 +143,43 @@ test "the widest names stay in the drawing on a phone, on both sides" {
   expect has_every_name_inside(tab)
   shown = tab.texts(css(".caption .name"))
   expect stands_for(shown[0], "M".repeat(16)) and stands_for(shown[1], "W".repeat(16))
+}
+
+const alphabets: List<List<Text>> = [
+  ["W", "M", "@", "m"],
+  ["A", "G", "N", "O", "0", "-"],
+  ["a", "i", "l", "Ọ̀", "ẹ́", "Ɗ"],
+  ["Ж", "Щ", "塔", "📡", "⸻", "W"],
+]
+
+test "any name is inside the drawing, whole or with a mark, on either side and on every screen" {
+  set_time_limit(120s)
+  (screen, width, is_printing) = each(
+    ("Plan", 1440, false),
+    ("Plan", 1100, false),
+    ("Plan", 360, false),
+    ("Review sheet", 1440, false),
+    ("Review sheet", 360, false),
+    ("Review sheet", 680, true),
+  )
+  var rng = random.new(u32(width))
+
+  // These are in the order that they're drawn: down the left side, and then down the right.
+  antennas = List.filled_by(32, n => {
+    letters = alphabets[n % 4]
+    size = if n % 16 == 15 { 60 } else { 8 + rng.below(12) }
+    name = List.filled_by(size, _ => letters[rng.below(letters.size)]).join("")
+    named(name, if n < 16 { :b } else { :c }, Metres.units(4200 - 200 * (n % 16)))
+  })
+
+  tab = open_plan(plan_of(antennas, site: tapered_site()))
+  tab.click("Show all")
+  tab.click(screen)
+  tab.resize(width, 900)
+  tab.set_printing(is_printing)
+  shown = tab.texts(css(".caption .name"))
+  expect shown.size == 32 and has_every_name_inside(tab)
+  for index, antenna in antennas { expect stands_for(shown[index], antenna.name) }
 }
 
 test "the box that a newcomer waits in hides neither the ruler's figures nor any name" {
