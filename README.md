@@ -222,6 +222,9 @@ The brief leaves these open. The review sheet gives the engineer the formulas.
 - **No antenna or steel in the side view covers a name.** Names move up or down to keep off the
   antennas and the zoom buttons. Where a side has no room for that, they're written over the
   antennas, and keep off just the selected one, if they can.
+- **A name in the side view is whole or ends in "…",** and is inside the drawing. Up to 17 letters
+  are shown, and a wide name is condensed by up to a quarter before it's shortened, so any 15 plain
+  letters are whole. The right-hand names move in toward the tower if one of them needs the room.
 - **The "Drag it onto a leg" box has its own place,** to the right of the ruler and under the
   left-hand names. A name that it crowds out goes on the right. The side view has room for 24 names
   on each side, or 20 on the left while the box shows, and leaves out the highest beyond that.

@@ -2,20 +2,30 @@
 // another, or an antenna if that can be helped.
 import ../rules/geometry { origin }
 import ./camera { Camera, side_height, side_width }
+import ./lettering { Lettering, lettering, name_room }
 import ./scene { Piece }
 
 pub const caption_height = 30.0
 
-// The names run outward from these two lines.
-pub const left_column = 156.0
-pub const right_column = side_width - 124.0
+// No name comes closer than this to the edge of the drawing.
+const edge_gap = 4.0
 
-pub data Caption { piece: Piece, is_left: Bool, y: F64 }
+// The names run outward from these two lines. The right one moves in if its names need more room.
+const left_column = edge_gap + name_room
+const usual_right_column = side_width - 124.0
+
+// `x` is the end of the name that's nearer the tower.
+pub data Caption { piece: Piece, name: Lettering, is_left: Bool, x: F64 = 0.0, y: F64 }
 
 // The names on the left stay above `left_end`. Any that this crowds out go on the right.
 pub fn captions(camera: Camera, pieces: [Piece], left_end: F64 = side_height) -> List<Caption> {
   var wanted = pieces
-    .map(piece => Caption { piece, is_left: is_left(camera, piece), y: camera.y(piece.height()) })
+    .map(piece => Caption {
+      piece,
+      name: lettering(piece.antenna.name),
+      is_left: is_left(camera, piece),
+      y: camera.y(piece.height()),
+    })
     .filter(caption => 0.0 <= caption.y <= side_height)
   wanted.sort_by(caption => -caption.piece.mount.height.units)
   on_left = wanted.count(caption => caption.is_left)
@@ -25,6 +35,16 @@ pub fn captions(camera: Camera, pieces: [Piece], left_end: F64 = side_height) ->
       caption.is_left = false
       crowded_out -= 1
     }
+  }
+
+  var right_column = usual_right_column
+  for caption in wanted {
+    if caption.is_left { continue }
+    right_column = min(right_column, side_width - edge_gap - caption.name.width)
+  }
+
+  for edit caption in wanted {
+    caption.x = if caption.is_left { left_column } else { right_column }
   }
 
   on_the_left = bands(camera, pieces, 0.0, left_column)

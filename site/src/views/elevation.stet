@@ -1,11 +1,10 @@
 // The drawing of the tower and its antennas from the side. It goes inside an <svg>.
-import unicode
 import ../rules/geometry { Solid }
 import ../rules/plan { Id }
 import ../rules/tower { Leg }
 import ../wording
 import ./camera { Camera, side_height }
-import ./captions { Caption, captions, left_column, right_column }
+import ./captions { Caption, captions }
 import ./lattice { Backdrop, Lattice }
 import ./scene { Piece, Scene }
 
@@ -105,7 +104,7 @@ view Leader(camera: Camera, caption: Caption) {
   <line
     class="leader"
     class.selected={piece.is_selected}
-    x1={if caption.is_left { left_column + 5.0 } else { right_column - 5.0 }}
+    x1={caption.x + if caption.is_left { 5.0 } else { -5.0 }}
     y1={caption.y}
     x2={camera.x(piece.footprint.pivot)}
     y2={camera.y(piece.height())}
@@ -113,8 +112,7 @@ view Leader(camera: Camera, caption: Caption) {
 }
 
 view Name(caption: Caption, ...g) {
-  piece = caption.piece
-  x = if caption.is_left { left_column } else { right_column }
+  Caption { piece, name, x, y, .. } = caption
 
   <g
     class="caption {piece.antenna.status.name}"
@@ -122,8 +120,10 @@ view Name(caption: Caption, ...g) {
     class.left={caption.is_left}
     ...
   >
-    <text class="name" x={x} y={caption.y - 2.0}>{unicode.truncate(piece.antenna.name, 17)}</text>
-    <text x={x} y={caption.y + 11.0}>
+    <text class="name" x={x} y={y - 2.0} textLength={name.width} lengthAdjust="spacingAndGlyphs">
+      {name.text}
+    </text>
+    <text x={x} y={y + 11.0}>
       "{piece.mount.leg.letter} · {wording.metres(piece.mount.height)} · {wording.degrees(piece.antenna.bearing)}"
     </text>
   </g>

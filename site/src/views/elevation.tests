@@ -142,7 +142,7 @@ test "the widest names stay in the drawing on a phone, on both sides" {
   tab.resize(390, 800)
   expect has_every_name_inside(tab)
   shown = tab.texts(css(".caption .name"))
-  expect stands_for(shown[0], "M".repeat(16)) and stands_for(shown[1], "W".repeat(16))
+  expect stands_for(shown[1], "M".repeat(16)) and stands_for(shown[2], "W".repeat(16))
 }
 
 const alphabets: List<List<Text>> = [
