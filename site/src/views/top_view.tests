@@ -1,7 +1,7 @@
-import test_tabs { css }
-import ../helpers { open_plan, open_small_tower, path, problems }
+import test_tabs { BrowserTab, css }
+import ../helpers { number, open_plan, open_small_tower, path, position, problems }
 import ../rules/antenna { Antenna }
-import ../rules/fixtures { dish, on, plan_of }
+import ../rules/fixtures { dish, installed, link, new_link, on, plan_of, tapered_site }
 
 with test_tabs
 
@@ -72,4 +72,55 @@ test "the steel is marked when an antenna strikes it, though its beam is clear" 
   expect problems(tab) == ["It would strike the tower's steel."]
   expect tab.count(css(".steel.blocked")) == 1 and tab.count(css(".beam.blocked")) == 0
   expect tab.texts(css(".choice .badge.danger")) == ["Has a problem"]
+}
+
+// The numbers in a path or a transform.
+fn numbers(text: Str) -> List<F64> {
+  var spaced = ""
+  for c in text.chars {
+    spaced.push_char(if c is '0'..='9' | '.' | '-' { c } else { ' ' })
+  }
+
+  spaced.words().list().map(word => word.to_float() else panic("it isn't a number"))
+}
+
+fn corners(tab: BrowserTab, selector: Str) -> List<(F64, F64)> {
+  numbers(path(tab, selector)).chunks(2).map(pair => (pair[0], pair[1]))
+}
+
+// Nothing is drawn outside the compass ring.
+fn is_shown(point: (F64, F64)) -> Bool { (point.0 - 170.0).hypot(point.1 - 170.0) < 148.0 }
+
+// Whether the antenna, its arm and the tip of its aim's arrow are all shown.
+fn shows_all_of(tab: BrowserTab, id: Int) -> Bool {
+  piece = "#top-view .piece[data-id='{id}']"
+  [x, y, bearing] =
+    numbers(tab.attribute(css("{piece} .aim"), "transform") else "") else panic("it has no aim")
+  tip = (x + 18.0 * bearing.to_radians().sin(), y - 18.0 * bearing.to_radians().cos())
+  outlines = corners(tab, "{piece} .shell-part") + corners(tab, "{piece} .hub:not(.aim)")
+  is_shown(tip) and outlines.all(is_shown)
+}
+
+fn shows_start_of_beam(tab: BrowserTab) -> Bool {
+  beam = corners(tab, "#top-view .beam")
+  is_shown(beam[0]) and is_shown(beam[3])
+}
+
+const north_link = Antenna { ..new_link.at(on(:a, 38.0)), bearing: 0 }
+
+test "a dish on a long arm is shown with its aim and its beam, and can be dragged" {
+  tab = open_plan(plan_of([Antenna { ..north_link, arm: 2.8 }], site: tapered_site()))
+  expect shows_all_of(tab, 1) and shows_start_of_beam(tab)
+  grip = "#top-view .selected .grip"
+  tab.point_at(css("#top-view"), number(tab, grip, "cx"), number(tab, grip, "cy"))
+  tab.pointer_down()
+  tab.point_at(css("#top-view"), 195.0, 185.0)
+  tab.pointer_up()
+  expect position(tab) == "B · 38.0 m · 000°" and shows_all_of(tab, 1)
+}
+
+test "a large neighbour on a long arm is shown whole" {
+  huge = Antenna { ..installed(link("Huge", 3.0).at(on(:b, 38.0))), bearing: 120, arm: 3.0 }
+  tab = open_plan(plan_of([north_link, huge], site: tapered_site()))
+  expect shows_all_of(tab, 1) and shows_all_of(tab, 2)
 }
