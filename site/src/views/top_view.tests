@@ -1,7 +1,10 @@
+import random
 import test_tabs { BrowserTab, css }
 import ../helpers { number, open_plan, open_small_tower, path, position, problems }
-import ../rules/antenna { Antenna }
+import ../rules/antenna { Antenna, Arm, Body, Span }
 import ../rules/fixtures { dish, installed, link, new_link, on, plan_of, tapered_site }
+import ../rules/site { Site }
+import ../rules/tower { FaceWidth, Shape, Tower }
 
 with test_tabs
 
@@ -102,7 +105,7 @@ fn shows_all_of(tab: BrowserTab, id: Int) -> Bool {
 }
 
 fn shows_start_of_beam(tab: BrowserTab) -> Bool {
-  beam = corners(tab, "#top-view .beam")
+  beam = corners(tab, "#top-view .steel + .beam")
   is_shown(beam[0]) and is_shown(beam[3])
 }
 
@@ -123,4 +126,31 @@ test "a large neighbour on a long arm is shown whole" {
   huge = Antenna { ..installed(link("Huge", 3.0).at(on(:b, 38.0))), bearing: 120, arm: 3.0 }
   tab = open_plan(plan_of([north_link, huge], site: tapered_site()))
   expect shows_all_of(tab, 1) and shows_all_of(tab, 2)
+}
+
+// The least that a form takes, the most, or something between, in centimetres.
+fn drawn_length(edit rng: random.Rng, least: Int, most: Int) -> Int {
+  [least, most, least + rng.below(most - least)][rng.below(3)]
+}
+
+test "every antenna at the cut is shown whole, with any arm, size and aim, on any tower" {
+  set_time_limit(120s)
+  var rng = random.new(u32(each(0..12)))
+  width = FaceWidth.units(drawn_length(edit rng, 30, 2000))
+  site = tapered_site()
+  tower = Tower { ..site.tower, shape: Shape.all[rng.below(2)], base_width: 20.0, top_width: width }
+  var antennas = List<Antenna>()
+  for leg in tower.legs() {
+    size = Span.units(drawn_length(edit rng, 10, 500))
+    antennas.push(Antenna {
+      ..new_link.at(on(leg, 38.0)),
+      body: [Body.dish(size), :panel(size, 2.0)][rng.below(2)],
+      bearing: rng.below(360),
+      arm: Arm.units(drawn_length(edit rng, 20, 300)),
+    })
+  }
+
+  tab = open_plan(plan_of(antennas, site: Site { ..site, tower }))
+  expect shows_start_of_beam(tab)
+  for id in 1..=antennas.size { expect shows_all_of(tab, id) }
 }
