@@ -8,13 +8,14 @@ import ../rules/footprint { footprint, steel_at }
 import ../rules/judge { Judge }
 import ../rules/snapping { level_near }
 import ../rules/survey { mount_at }
-import ../rules/tower { Height }
+import ../rules/tower { Height, Tower }
 import ../rules/units { to_float }
 import ../viewpoint
 import ../wording
 import ./compass { Compass }
 import ./overhead { Overhead, ring, top_middle, top_size }
 import ./pointer { Spot, spot_of }
+import ./scene { Piece }
 import ./top_parts { LegMark, TopPiece, Viewer }
 
 // A drag keeps to the height at which it began, wherever a leg has room there.
@@ -27,7 +28,8 @@ pub view TopView() {
   live scene = viewpoint.scene
   live height =
     @scene.selected?.mount.height else mount_at(:a, level_near(viewpoint.camera.centre)).height
-  live section = Overhead { tower: viewpoint.camera.tower, height: to_float(@height) }
+  live pieces = @scene.seen_from_above(to_float(@height))
+  live section = section_showing(@pieces, placing.judge, viewpoint.camera.tower, @height)
 
   fn press(event: PointerEvent) {
     if not replace(edit @is_on_antenna, false) or event.button != 0 or dragging.is_on { return }
@@ -85,7 +87,7 @@ pub view TopView() {
             d={@section.path(piece.footprint.beam.outline)}
           />
         }
-        for piece in @scene.seen_from_above(@section.height) {
+        for piece in @pieces {
           <TopPiece
             section={@section}
             piece={piece}
@@ -105,6 +107,17 @@ pub view TopView() {
       <Viewer bearing={viewpoint.camera.standpoint()}/>
     </svg>
   </section>
+}
+
+// This has room for the newcomer on every leg, so its outlines are whole too, and the scale stays
+// as it is while it's dragged round.
+fn section_showing(pieces: [Piece], judge: Judge?, tower: Tower, height: Height) -> Overhead {
+  var shapes = pieces.map(piece => piece.footprint)
+  if judge is some(it) {
+    shapes.append(tower.legs().map(leg => footprint(tower, it.antenna, Mount { leg, height })))
+  }
+
+  Overhead(tower, to_float(height), shapes)
 }
 
 // Shows how the newcomer would stand on another leg at this height, and whether that would work.
