@@ -154,3 +154,12 @@ test "every antenna at the cut is shown whole, with any arm, size and aim, on an
   expect shows_start_of_beam(tab)
   for id in 1..=antennas.size { expect shows_all_of(tab, id) }
 }
+
+test "a leg's letter doesn't hide a small dish on a short arm, however small the scale" {
+  small = Antenna { ..north_link, body: :dish(0.1), arm: each(0.2, 0.3, 0.5) }
+  huge = Antenna { ..installed(link("Huge", 5.0).at(on(:b, 38.0))), bearing: 120, arm: 3.0 }
+  tab = open_plan(plan_of([small, huge], site: tapered_site()))
+  letter = "#top-view .leg:nth-child(1 of .leg) circle"
+  (x, y) = (number(tab, letter, "cx"), number(tab, letter, "cy"))
+  expect corners(tab, "#top-view .selected .shell-part").all(it => (it.0 - x).hypot(it.1 - y) > 9.0)
+}
