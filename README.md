@@ -229,7 +229,8 @@ The brief leaves these open. The review sheet gives the engineer the formulas.
   left-hand names. A name that it crowds out goes on the right. The side view has room for 24 names
   on each side, or 20 on the left while the box shows, and leaves out the highest beyond that.
 - **The top view's scale** is small enough to show each antenna at or near the cut whole, with its aim
-  and the start of its beam, and the selected newcomer as it would stand on every leg.
+  and the start of its beam, and the selected newcomer as it would stand on every leg. A leg's letter
+  stands in from the leg where it would hide an antenna on a short arm.
 - **The plan is saved after each change,** in storage that outlasts a crash of the browser.
 - **Whatever the page saves opens again.** A file of over 200 kB is only read if it begins as a
   saved plan does. A plan whose `next_id` is as large as it can be takes new antennas like any

@@ -19,7 +19,7 @@ const tick_room = 8.0
 const arrow_room = 26.0
 
 // A section through the tower at one height. `scale` is the drawing's units to a metre.
-pub type Overhead { pub readonly tower: Tower, pub readonly height: F64, scale: F64 }
+pub type Overhead { pub readonly tower: Tower, pub readonly height: F64, pub readonly scale: F64 }
 
 // The scale is small enough to show the whole of each of these shapes.
 pub fn Overhead.new(tower: Tower, height: F64, shapes: [Footprint]) -> Overhead {

@@ -1,5 +1,6 @@
 // The things that are drawn in the top view.
 import ../rules/tower { Leg }
+import ../rules/units { to_float }
 import ../wording
 import ./overhead { Overhead, polar, ring }
 import ./scene { Piece }
@@ -29,11 +30,19 @@ pub view TopPiece(section: Overhead, piece: Piece, ...g) {
   </g>
 }
 
-pub view LegMark(section: Overhead, leg: Leg) {
-  spot = section.tower.leg_at(leg, section.height)
+const mark_radius = 9.0
+
+// The letter stands in from its leg where it would hide an antenna that's on a short arm. It goes
+// no more than halfway to the middle, so that it's still nearest to its own leg.
+pub view LegMark(section: Overhead, leg: Leg, pieces: [Piece]) {
+  tower = section.tower
+  shortest_arm = pieces.filter(it => it.mount.leg == leg).map(it => it.antenna.arm).min()
+  overlap = shortest_arm.map(arm => (mark_radius + 2.0) / section.scale - to_float(arm)) else 0.0
+  inset = overlap.clamp(0.0, tower.radius_at(section.height) / 2.0)
+  spot = tower.leg_at(leg, section.height).toward(tower.leg_bearing(leg), -inset)
 
   <g class="leg">
-    <circle cx={section.x(spot)} cy={section.y(spot)} r="9"/>
+    <circle cx={section.x(spot)} cy={section.y(spot)} r={mark_radius}/>
     <text x={section.x(spot)} y={section.y(spot)}>{leg.letter}</text>
   </g>
 }

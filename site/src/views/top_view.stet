@@ -103,7 +103,9 @@ pub view TopView() {
           }
         }
       </g>
-      for leg in @section.tower.legs() { <LegMark section={@section} leg={leg}/> }
+      for leg in @section.tower.legs() {
+        <LegMark section={@section} leg={leg} pieces={@pieces}/>
+      }
       <Viewer bearing={viewpoint.camera.standpoint()}/>
     </svg>
   </section>
