@@ -1,7 +1,7 @@
 import test_tabs { css, open_tab }
 import ../helpers { open_plan, position, problems }
 import ../rules/antenna { Antenna }
-import ../rules/fixtures { dish, on, plan_of }
+import ../rules/fixtures { dish, new_link, on, plan_of, tapered_site }
 
 with test_tabs
 
@@ -49,4 +49,21 @@ test "with no mount, the advice tells an obstruction from a lack of room" {
     (Antenna { ..dish("New"), lowest: 45.0 }, "No leg has room"),
   )
   expect open_plan(plan_of([wall, newcomer])).has_text(css(".no-mounts"), advice)
+}
+
+const no_step = "Its height range holds no 0.1 m step, so place it and type a height."
+
+test "a range that holds no step is told so, and has mounts once it reaches one" {
+  between = Antenna { ..new_link.at(on(:a, 31.02)), lowest: 31.02, highest: 31.08 }
+  tab = open_plan(plan_of([between], site: tapered_site()))
+  expect tab.texts(css(".choice .badge")) == ["Works"]
+  for screen in ["Review sheet", "Plan"] {
+    tab.click(screen)
+    expect tab.texts(css(".no-mounts")) == ["No mount works, of those at each 0.1 m. {no_step}"]
+  }
+
+  tab.click("Edit this antenna")
+  tab.type("Highest height", "31.1")
+  tab.click("Save")
+  expect tab.texts(css(".mounts tbody button")) == ["A · 31.1 m", "B · 31.1 m"]
 }
