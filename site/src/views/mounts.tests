@@ -1,7 +1,10 @@
 import test_tabs { css, open_tab }
 import ../helpers { open_plan, position, problems }
 import ../rules/antenna { Antenna }
-import ../rules/fixtures { dish, new_link, on, plan_of, tapered_site }
+import ../rules/fixtures { dish, judge_of, new_link, old_link, on, plan_of, tapered_site }
+import ../rules/site { Allowance }
+import ../rules/survey { mount_at, survey }
+import ../rules/units { Bearing, Metres }
 
 with test_tabs
 
@@ -66,4 +69,31 @@ test "a range that holds no step is told so, and has mounts once it reaches one"
   tab.type("Highest height", "31.1")
   tab.click("Save")
   expect tab.texts(css(".mounts tbody button")) == ["A · 31.1 m", "B · 31.1 m"]
+}
+
+// These ranges are short, and are near an old bracket at 43 m and the top of the tower at 45 m.
+type Lowest = Int where 4150 <= it <= 4550
+type Extent = Int where 0 <= it <= 25
+
+test "the reason that's given for having no mount is true of the steps in the range" (
+  lowest: Lowest,
+  extent: Extent,
+  bearing: Bearing,
+  is_overloaded: Bool,
+) {
+  (from, to) = (Metres.units(lowest), Metres.units(lowest + extent))
+  newcomer = Antenna { ..new_link, bearing, lowest: from, highest: to }
+  allowance: Allowance = if is_overloaded { 1.0 } else { 500.0 }
+  judge = judge_of([old_link("Old", 2.4, :a, 43.0), newcomer], allowance: allowance)
+  verdicts = List
+    .filled_by(3 * 500, n => mount_at(judge.plan.site.tower.legs()[n % 3], n / 3))
+    .filter(mount => from <= mount.height <= to)
+    .map(mount => judge.verdict(mount))
+  if verdicts.has(:workable) { return }
+
+  given = advice(survey(judge))
+  expect (given == no_step) == verdicts.is_empty()
+  expect given.contains("No leg has room")
+    == (not verdicts.is_empty() and verdicts.all(it => it == :no_room))
+  expect given.contains("over its allowance") == verdicts.has(:overloaded)
 }
