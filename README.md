@@ -178,7 +178,7 @@ The brief leaves these open. The review sheet gives the engineer the formulas.
   Each is the foot of a workable stretch, where the load is least.
 - **Heights are tried 0.1 m apart,** as the note under the table of mounts says. On a tapered tower,
   a few centimetres between two steps that work can be obstructed, and a gap with under 0.1 m to
-  spare can be missed.
+  spare can be missed. Where a range of heights holds no step, the page says so, and to type a height.
 - **A newcomer may have one agreed mount,** on a 0.1 m step. Marking and forgetting are each one step
   of Undo, and change no mount, bearing, load or badge. It lasts through moves, Take down, edits and
   changes to the tower, and goes when the antenna stops being a newcomer. Older plans have none.

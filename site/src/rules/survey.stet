@@ -23,6 +23,12 @@ pub spec fn has_mount(judge: Judge) -> Bool {
   any mount: Mount { is_step(mount) and judge.would_work(mount) }
 }
 
+pub fn has_step_in_range(antenna: Antenna) -> Bool {
+  claim result == any mount: Mount { is_step(mount) and antenna.lowest <= mount.height <= antenna.highest }
+
+  antenna.lowest <= mount_at(:a, antenna.highest.units / 10).height
+}
+
 // Every step of every leg, from the ground up.
 pub fn steps_of(tower: Tower) -> List<Mount> {
   claim every mount: Mount {

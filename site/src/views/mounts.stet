@@ -1,10 +1,10 @@
 // The table of mounts that would work for a newcomer.
 import fields
 import extra/data_table
-import ../rules/antenna { Mount }
+import ../rules/antenna { Antenna, Mount }
 import ../rules/judge { Judge }
 import ../rules/load { most_added_by }
-import ../rules/survey { Suggestion, Survey }
+import ../rules/survey { Suggestion, Survey, has_step_in_range }
 import ../wording
 
 // The first four fields are there for the columns to sort by.
@@ -43,7 +43,9 @@ pub view Mounts(judge: Judge, survey: Survey, on.choose: Mount) {
   live shown = @table.matching_rows().sorted_by(row => not row.is_agreed)
 
   if @rows.is_empty() {
-    <p class="no-mounts">"No mount works, of those at each 0.1 m. {advice(survey)}"</p>
+    <p class="no-mounts">
+      "No mount works, of those at each 0.1 m. {advice(judge.antenna, survey)}"
+    </p>
   } else {
     <data_table.Table
       table={@table}
@@ -94,9 +96,11 @@ view Cell(judge: Judge, row: Row, field: Str, on.choose: Mount) {
 }
 
 // Names the last check that any mount got as far as.
-fn advice(found: Survey) -> Str {
+fn advice(antenna: Antenna, found: Survey) -> Str {
   verdicts = found.stretches.map(stretch => stretch.verdict)
-  if verdicts.has(:overloaded) {
+  if not has_step_in_range(antenna) {
+    "Its height range holds no 0.1 m step, so place it and type a height."
+  } else if verdicts.has(:overloaded) {
     "Every clear one would put the tower over its allowance."
   } else if verdicts.has(:obstructed) {
     "Every free one in its height range is obstructed."

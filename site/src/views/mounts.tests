@@ -91,7 +91,7 @@ test "the reason that's given for having no mount is true of the steps in the ra
     .map(mount => judge.verdict(mount))
   if verdicts.has(:workable) { return }
 
-  given = advice(survey(judge))
+  given = advice(newcomer, survey(judge))
   expect (given == no_step) == verdicts.is_empty()
   expect given.contains("No leg has room")
     == (not verdicts.is_empty() and verdicts.all(it => it == :no_room))
