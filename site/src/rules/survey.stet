@@ -24,7 +24,9 @@ pub spec fn has_mount(judge: Judge) -> Bool {
 }
 
 pub fn has_step_in_range(antenna: Antenna) -> Bool {
-  claim result == any mount: Mount { is_step(mount) and antenna.lowest <= mount.height <= antenna.highest }
+  claim result == any mount: Mount {
+    is_step(mount) and antenna.lowest <= mount.height <= antenna.highest
+  }
 
   antenna.lowest <= mount_at(:a, antenna.highest.units / 10).height
 }
