@@ -78,7 +78,7 @@ experimental.
 **The checks**
 
 - **Every antenna on the tower, and its arm, is checked against every other's beam.** The
-  obstructions that are listed are just those whose shapes meet.
+  obstructions that are listed are just those whose shapes meet, except an antenna and its own arm.
 - **No arm is in a beam that's called clear,** not even the antenna's own. So no mount or way is
   offered with one there.
 - **An antenna that's clear is at least 0.2 m above the ground,** at its lower edge.
@@ -135,7 +135,7 @@ refused if it breaks one. So is one whose agreed mount is between steps, or isn'
   worked out separately. The test of whether two shapes meet is also compared with a plain model,
   and so is whether an antenna's own arm is in its beam.
 - The order of the suggestions, the figures beside them, and the reason that's given for a stretch
-  that doesn't work.
+  that doesn't work, or for having no mount.
 - The order in which Fit all takes the newcomers, which of its two arrangements it uses, and
   snapping to free room. Fit all is also compared with a plain model, with agreed mounts and without.
 - That no newcomer that Fit all is fitting loses its agreed mount to one that it sends elsewhere.
@@ -144,6 +144,11 @@ refused if it breaks one. So is one whose agreed mount is between steps, or isn'
   covers the smallest sets, the order of their names, that a way's mount heads the table, and that
   the search doesn't panic. Their speed was timed by hand: under 0.1 s for one newcomer on the
   slowest 60 m tower of 40 antennas that was found, and 1.1 s for a sheet with 20 stuck 5 m dishes.
+- Which leg a drag ends on, with drawn arms, grips, sides and zooms.
+- That Undo and Redo reach through 201 changes. The history's type allows it no limit, and 8,000
+  steps were tried by hand. Each takes about 2.4 kB on a tower of 81 antennas.
+- That names stay inside the side view, on every screen and in print, and that antennas of any arm
+  and size stay inside the top view.
 - That each field of a form reaches the plan, and that a form changes nothing that wasn't typed.
 - What makes a form out of date. It's proved that adding, editing and deleting check that first.
 - That the plan is saved in the storage that outlasts a crash. A real crash was only tried by hand.
@@ -178,7 +183,7 @@ The brief leaves these open. The review sheet gives the engineer the formulas.
   Each is the foot of a workable stretch, where the load is least.
 - **Heights are tried 0.1 m apart,** as the note under the table of mounts says. On a tapered tower,
   a few centimetres between two steps that work can be obstructed, and a gap with under 0.1 m to
-  spare can be missed. Where a range of heights holds no step, the page says so, and to type a height.
+  spare can be missed. Where a range of heights holds no step, the page says to type a height.
 - **A newcomer may have one agreed mount,** on a 0.1 m step. Marking and forgetting are each one step
   of Undo, and change no mount, bearing, load or badge. It lasts through moves, Take down, edits and
   changes to the tower, and goes when the antenna stops being a newcomer. Older plans have none.

@@ -1,5 +1,7 @@
 # Reviews
 
+The five bugs below have been mended since. README.md says what holds today.
+
 ## 2027-01-09, of 8c066ee
 
 The built page was driven in Chromium. Unless it says otherwise, an example uses the ticket's 45 m
