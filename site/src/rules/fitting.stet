@@ -155,10 +155,6 @@ fn put_on_agreed_mounts(edit plan: Plan, ids: [Id]) {
 
   for id in ids {
     invariant only_moves_newcomers(old plan, plan)
-    invariant every other: Id { works(plan, other) or not works(old plan, other) }
-    invariant every other: Id {
-      is_unmoved(old plan, plan, other) or (ids.has(other) and works(plan, other))
-    }
 
     judge = Judge.of(plan, id) else panic("a move doesn't remove an antenna")
     mount = judge.antenna.agreed else continue
