@@ -1,10 +1,10 @@
 // Steps and questions that the page's tests share.
 import json
-import test_tabs { BrowserTab, css, open_tab }
-import ./rules/antenna { Antenna }
-import ./rules/fixtures { dish, on, plan_of, square_tower, test_site }
+import test_tabs { BrowserTab, TestFile, css, open_tab }
+import ./rules/antenna { Antenna, Mount }
+import ./rules/fixtures { dish, on, plan_of, square_tower, tapered_site, test_site }
 import ./rules/plan { Plan }
-import ./rules/site { Site }
+import ./rules/site { Allowance, Site }
 import ./rules/tower { Tower }
 
 // Opens the page as it is for someone who has been working on this plan.
@@ -15,8 +15,32 @@ pub fn open_plan(plan: Plan) -> BrowserTab {
   tab
 }
 
+// Opens these antennas on the tower of the owner's worked cases.
+pub fn open_case(antennas: [Antenna], allowance: Allowance = 500.0) -> BrowserTab {
+  open_plan(plan_of(antennas, site: tapered_site(allowance: allowance)))
+}
+
 pub fn saved_plan(tab: BrowserTab) -> Plan {
   json.try_decode<Plan>(tab.stored(:unsent, "plan") else "") else panic("no plan has been saved")
+}
+
+// Chooses Fit all, and gives each antenna's mount, in the order entered.
+pub fn mounts_after_fit_all(tab: BrowserTab) -> List<Mount?> {
+  tab.click("Fit all")
+  saved_plan(tab).antennas.values().map(antenna => antenna.mount)
+}
+
+// This leaves the review sheet open.
+pub fn download_csv(tab: BrowserTab) -> TestFile {
+  tab.click("Review sheet")
+  tab.click("Download CSV")
+  tab.downloads().last() else panic("nothing was downloaded")
+}
+
+// Downloads the CSV, and gives the lines below its headings.
+pub fn csv_rows(tab: BrowserTab) -> List<Text> {
+  file = download_csv(tab)
+  file.text().lines()[1..].map(line => "{line}")
 }
 
 // The selected antenna's leg, height and aim, as the side view gives them.

@@ -1,7 +1,8 @@
-import test_tabs { BrowserTab, css, open_blank_tab, open_tab }
-import ./helpers { enter_height, form_errors, open_plan, position, problems, saved_plan }
-import ./rules/fixtures { link, on, plan_of, tapered_site }
-import ./rules/site { Allowance }
+import test_tabs { css, open_blank_tab, open_tab }
+import ./helpers {
+  enter_height, form_errors, mounts_after_fit_all, open_case, position, problems, saved_plan,
+}
+import ./rules/fixtures { link, on }
 
 with test_tabs
 
@@ -147,46 +148,39 @@ test "Fit all names the newcomers that the allowance leaves out" {
   expect tab.texts(css(".choice .badge")) == ["Works", "Not placed", "Not placed"]
 }
 
-fn after_fit_all(allowance: Allowance, newcomers: [Antenna]) -> BrowserTab {
-  tab = open_plan(plan_of(newcomers, site: tapered_site(allowance: allowance)))
-  tab.click("Fit all")
-  tab
-}
-
-fn mounts(tab: BrowserTab) -> List<Mount?> {
-  saved_plan(tab).antennas.values().map(antenna => antenna.mount)
-}
-
 test "Fit all doesn't take down a link that works to put up a larger one" {
   small = link("Small", 0.6, lowest: 30.0, highest: 30.5).at(on(:a, 30.0))
-  tab = after_fit_all(60.0, [small, link("Large", 1.2, lowest: 30.0, highest: 40.0)])
-  expect mounts(tab) == [on(:a, 30.0), none]
+  tab = open_case([small, link("Large", 1.2, lowest: 30.0, highest: 40.0)], allowance: 60.0)
+  expect mounts_after_fit_all(tab) == [on(:a, 30.0), none]
   expect tab.texts(css(".wind .total")) == ["13.7 of 60.0 kN·m"]
   expect tab.is_visible("No mount was left for Large.")
 }
 
 test "Fit all may take down a newcomer that's placed but doesn't work" {
   small = link("Small", 0.6, lowest: 30.0, highest: 30.5).at(on(:a, 35.0))
-  tab = after_fit_all(60.0, [small, link("Large", 1.2, lowest: 30.0, highest: 40.0)])
-  expect mounts(tab) == [none, on(:a, 30.0)]
+  tab = open_case([small, link("Large", 1.2, lowest: 30.0, highest: 40.0)], allowance: 60.0)
+  expect mounts_after_fit_all(tab) == [none, on(:a, 30.0)]
   expect tab.texts(css(".wind .total")) == ["54.6 of 60.0 kN·m"]
 }
 
 test "Fit all may move a link that works, to make room for another" {
   small = link("Small", 0.6, lowest: 20.0, highest: 40.0).at(on(:a, 40.0))
-  tab = after_fit_all(65.0, [small, link("Large", 1.2, lowest: 30.0, highest: 40.0)])
-  expect mounts(tab) == [on(:a, 20.0), on(:a, 30.0)]
+  tab = open_case([small, link("Large", 1.2, lowest: 30.0, highest: 40.0)], allowance: 65.0)
+  expect mounts_after_fit_all(tab) == [on(:a, 20.0), on(:a, 30.0)]
   expect tab.texts(css(".choice .badge")) == ["Works", "Works"]
   expect tab.texts(css(".wind .total")) == ["63.0 of 65.0 kN·m"]
 }
 
 test "Fit all doesn't give up a link that works even to put up two" {
-  tab = after_fit_all(22.0, [
-    link("High", 0.6, lowest: 40.0, highest: 40.0).at(on(:a, 40.0)),
-    link("One", 0.9, lowest: 10.0, highest: 10.0),
-    link("Two", 0.9, lowest: 12.0, highest: 12.0),
-  ])
-  expect mounts(tab) == [on(:a, 40.0), none, none]
+  tab = open_case(
+    [
+      link("High", 0.6, lowest: 40.0, highest: 40.0).at(on(:a, 40.0)),
+      link("One", 0.9, lowest: 10.0, highest: 10.0),
+      link("Two", 0.9, lowest: 12.0, highest: 12.0),
+    ],
+    allowance: 22.0,
+  )
+  expect mounts_after_fit_all(tab) == [on(:a, 40.0), none, none]
   expect tab.texts(css(".wind .total")) == ["19.4 of 22.0 kN·m"]
   expect tab.is_visible("No mount was left for One or Two.")
 }

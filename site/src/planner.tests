@@ -1,10 +1,8 @@
 import json
 import test_tabs { css, open_blank_tab, open_tab }
-import ./helpers { enter_height, open_plan, position, saved_plan }
+import ./helpers { enter_height, open_case, position, saved_plan }
 import ./rules/antenna { Antenna }
-import ./rules/fixtures {
-  dish, installed, link, new_link, on, plan_of, square_tower, tapered_site, test_site,
-}
+import ./rules/fixtures { dish, installed, link, new_link, on, plan_of, square_tower, test_site }
 import ./rules/site { Site }
 import ./rules/survey { mount_at }
 import ./rules/tower { Leg, Tower }
@@ -60,7 +58,7 @@ test "a plan that an earlier version saved is opened, and its changes are kept f
 test "Undo brings back a deleted antenna after 200 more changes, and Redo takes it away again" {
   set_time_limit(5m)
   old_one = Antenna { ..installed(link("Old", 1.2).at(on(:c, 30.0))), bearing: 240 }
-  tab = open_plan(plan_of([new_link.at(on(:b, 10.0)), old_one], site: tapered_site()))
+  tab = open_case([new_link.at(on(:b, 10.0)), old_one])
   tab.click("Equipment")
   tab.click("Edit Old")
   tab.click("Delete")

@@ -1,16 +1,12 @@
 import test_tabs { BrowserTab, css, open_tab }
-import ../helpers { enter_height, open_plan, position, saved_plan }
+import ../helpers { csv_rows, enter_height, mounts_after_fit_all, open_case, position, saved_plan }
 import ../rules/antenna { Antenna, Mount }
-import ../rules/fixtures { new_link, old_link, on, plan_of, tapered_site }
+import ../rules/fixtures { new_link, old_link, on }
 import ../rules/site { Allowance }
 
 with test_tabs
 
 const on_b = "Agreed: leg B at 33.0 m"
-
-fn open_case(antennas: [Antenna], allowance: Allowance = 500.0) -> BrowserTab {
-  open_plan(plan_of(antennas, site: tapered_site(allowance: allowance)))
-}
 
 // Link is on B at 33, and has just been marked.
 fn open_marked(others: [Antenna] = [], allowance: Allowance = 500.0) -> BrowserTab {
@@ -33,14 +29,6 @@ fn edit_field(tab: BrowserTab, label: Str, text: Str) {
 fn agreed(tab: BrowserTab) -> List<Text> { tab.texts(css(".agreed strong, .agreed .unusable")) }
 
 fn rows(tab: BrowserTab) -> List<Text> { tab.texts(css(".mounts tbody tr:has(button)")) }
-
-// This leaves the review sheet open.
-fn csv_rows(tab: BrowserTab) -> List<Text> {
-  tab.click("Review sheet")
-  tab.click("Download CSV")
-  file = tab.downloads().last() else panic("nothing was downloaded")
-  file.text().lines()[1..].map(line => "{line}")
-}
 
 const usual_rows: List<Text> = [
   "A · 30.0 m to 40.0 39 m +13.7 3%",
@@ -169,26 +157,20 @@ test "the CSV has the agreed mount before the workable ones, until it's forgotte
   expect csv_rows(tab) == [lines[0], lines[2], lines[3]]
 }
 
-// Each antenna's mount, in the order entered.
-fn after_fit_all(tab: BrowserTab) -> List<Mount?> {
-  tab.click("Fit all")
-  saved_plan(tab).antennas.values().map(antenna => antenna.mount)
-}
-
 test "Fit all leaves a newcomer on its agreed mount, until that's forgotten" {
   tab = open_marked()
-  expect after_fit_all(tab) == [on(:b, 33.0)]
+  expect mounts_after_fit_all(tab) == [on(:b, 33.0)]
   tab.click("Forget")
-  expect after_fit_all(tab) == [on(:a, 30.0)]
+  expect mounts_after_fit_all(tab) == [on(:a, 30.0)]
 }
 
 test "Fit all puts a newcomer back on its agreed mount, from another or from the ground" {
   tab = open_marked()
   move_to(tab, "A", "35")
-  expect after_fit_all(tab) == [on(:b, 33.0)]
+  expect mounts_after_fit_all(tab) == [on(:b, 33.0)]
   tab.click("Take down")
   tab.reload()
-  expect after_fit_all(tab) == [on(:b, 33.0)]
+  expect mounts_after_fit_all(tab) == [on(:b, 33.0)]
 }
 
 const large = Antenna { ..new_link, name: "Large", body: :dish(1.2) }
@@ -197,11 +179,11 @@ test "Fit all takes a newcomer with an agreed mount before a larger one" {
   tab = open_case([new_link.at(on(:a, 30.0)), large])
   tab.click("Mark as agreed")
   tab.click("Take down")
-  expect after_fit_all(tab) == [on(:a, 30.0), on(:b, 30.0)]
+  expect mounts_after_fit_all(tab) == [on(:a, 30.0), on(:b, 30.0)]
   expect tab.texts(css(".wind .total")) == ["68.3 of 500.0 kN·m"]
   tab.click("Undo")
   tab.click("Forget")
-  expect after_fit_all(tab) == [on(:b, 30.0), on(:a, 30.0)]
+  expect mounts_after_fit_all(tab) == [on(:b, 30.0), on(:a, 30.0)]
 }
 
 test "Fit all doesn't give an agreed mount to a larger newcomer whose own is obstructed" {
@@ -215,18 +197,18 @@ test "Fit all doesn't give an agreed mount to a larger newcomer whose own is obs
     ],
     allowance: allowance,
   )
-  expect after_fit_all(tab) == [on(:a, 30.0), on(:b, 30.0)]
+  expect mounts_after_fit_all(tab) == [on(:a, 30.0), on(:b, 30.0)]
   expect tab.texts(css(".wind .total")) == ["68.3 of {allowance} kN·m"]
 }
 
 test "Fit all leaves another newcomer down sooner than move one off its agreed mount" {
   tab = open_marked(others: [large], allowance: 69.0)
-  expect after_fit_all(tab) == [on(:b, 33.0), none]
+  expect mounts_after_fit_all(tab) == [on(:b, 33.0), none]
   expect tab.texts(css(".inspector h2")) == ["Large"]
   expect tab.texts(css(".way")) == ["An allowance of 69.9 kN·m. Ask the tower's owner."]
   tab.click("Select Link")
   tab.click("Forget")
-  expect after_fit_all(tab) == [on(:b, 30.0), on(:a, 30.0)]
+  expect mounts_after_fit_all(tab) == [on(:b, 30.0), on(:a, 30.0)]
 }
 
 const moved = Antenna { ..new_link.at(on(:a, 30.0)), agreed: on(:b, 33.0) }

@@ -1,6 +1,8 @@
 import random
 import test_tabs { BrowserTab, css, open_tab }
-import ../helpers { enter_height, is_at, number, open_plan, open_small_tower, path, problems }
+import ../helpers {
+  enter_height, is_at, number, open_case, open_plan, open_small_tower, path, problems,
+}
 import ../rules/antenna { Antenna }
 import ../rules/fixtures {
   dish, installed, link, new_link, on, plan_of, square_tower, tapered_site, test_site,
@@ -110,7 +112,7 @@ fn named(name: Str, leg: Leg, height: Height) -> Antenna {
 }
 
 fn open_named(antennas: [Antenna]) -> BrowserTab {
-  open_plan(plan_of(antennas + [new_link.at(on(:a, 30.0))], site: tapered_site()))
+  open_case(antennas + [new_link.at(on(:a, 30.0))])
 }
 
 fn has_every_name_inside(tab: BrowserTab) -> Bool {
@@ -172,7 +174,7 @@ test "any name is inside the drawing, whole or with a mark, on either side and o
     named(name, if n < 16 { :b } else { :c }, Metres.units(4200 - 200 * (n % 16)))
   })
 
-  tab = open_plan(plan_of(antennas, site: tapered_site()))
+  tab = open_case(antennas)
   tab.click("Show all")
   tab.click(screen)
   tab.resize(width, 900)

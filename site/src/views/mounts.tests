@@ -1,7 +1,7 @@
 import test_tabs { css, open_tab }
-import ../helpers { open_plan, position, problems }
+import ../helpers { open_case, open_plan, position, problems }
 import ../rules/antenna { Antenna }
-import ../rules/fixtures { dish, judge_of, new_link, old_link, on, plan_of, tapered_site }
+import ../rules/fixtures { dish, judge_of, new_link, old_link, on, plan_of }
 import ../rules/site { Allowance }
 import ../rules/survey { mount_at, survey }
 import ../rules/units { Bearing, Metres }
@@ -58,7 +58,7 @@ const no_step = "Its height range holds no 0.1 m step, so place it and type a he
 
 test "a range that holds no step is told so, and has mounts once it reaches one" {
   between = Antenna { ..new_link.at(on(:a, 31.02)), lowest: 31.02, highest: 31.08 }
-  tab = open_plan(plan_of([between], site: tapered_site()))
+  tab = open_case([between])
   expect tab.texts(css(".choice .badge")) == ["Works"]
   for screen in ["Review sheet", "Plan"] {
     tab.click(screen)

@@ -1,7 +1,7 @@
 import test_tabs { BrowserTab, css, open_tab }
-import ../helpers { fill, open_plan, position, problems }
+import ../helpers { csv_rows, download_csv, fill, open_case, open_plan, position, problems }
 import ../rules/antenna { Antenna, Mount }
-import ../rules/fixtures { dish, link, new_link, on, plan_of, tapered_site, test_site }
+import ../rules/fixtures { dish, link, new_link, on, plan_of, test_site }
 import ../rules/site { Allowance }
 
 with test_tabs
@@ -36,8 +36,7 @@ test "choosing mounts on the sheet makes it ready, and they're in the download" 
   tab.click("Use leg C at 32.0 m")
   tab.click(css(".proposal:nth-of-type(3) [aria-label='Use leg B at 40.3 m']"))
   expect tab.count(css(".summary.success")) == 1
-  tab.click("Download CSV")
-  file = tab.downloads()[0]
+  file = download_csv(tab)
   expect file.name == "mokola-hill-ibadan.csv"
   expect file.body.starts_with("\u{feff}Antenna,")
   expect file.text()
@@ -72,7 +71,7 @@ test "each newcomer's part of the sheet has its own aim, badge and findings" {
 test "a newcomer's section and its row give its arm and its bracket, placed or not" {
   antenna = Antenna { ..link("Link", 0.6, lowest: 30.0, highest: 30.0), arm: 0.75, bracket: 1.2 }
   mount: Mount? = each(on(:a, 30.0), none)
-  tab = open_plan(plan_of([Antenna { ..antenna, mount }, link("Other", 0.3)], site: tapered_site()))
+  tab = open_case([Antenna { ..antenna, mount }, link("Other", 0.3)])
   tab.click("Review sheet")
   expect tab.texts(css(".proposal .steelwork")) == [
     "Its arm is 0.75 m, and its bracket is 1.2 m.",
@@ -151,7 +150,7 @@ fn under_summary(tab: BrowserTab) -> List<Text> { tab.texts(css(".summary + .old
 test "a line under a green summary counts the old antennas that have a problem" {
   small = link("Small", 0.6, lowest: 30.0, highest: 30.5).at(on(:a, 30.0))
   inward = Antenna { ..link("Old", 0.6).at(on(:a, 20.0)), bearing: 180, status: :installed }
-  tab = open_plan(plan_of([small, inward], site: tapered_site()))
+  tab = open_case([small, inward])
   tab.click("Review sheet")
   expect tab.count(css(".summary.success")) == 1
   expect under_summary(tab) == ["1 antenna already on the tower has a problem, listed below."]
@@ -209,14 +208,12 @@ test "the printed method warns that no engineer has checked the wind model" {
 }
 
 test "a mount with the dish's own arm in its beam isn't offered, and the sheet isn't green there" {
-  tab = open_plan(plan_of([Antenna { ..new_link, bearing: 135, arm: 0.9 }], site: tapered_site()))
+  tab = open_case([Antenna { ..new_link, bearing: 135, arm: 0.9 }])
   tab.click("Fit all")
   expect position(tab) == "B · 30.0 m · 135°" and tab.count(css(".beam.blocked")) == 0
   expect ["a", "b", "c"].map(leg => tab.count(css(".lane[data-leg='{leg}'] .workable")))
     == [0, 1, 1]
-  tab.click("Review sheet")
-  tab.click("Download CSV")
-  expect tab.downloads()[0].text().lines()[1..] == [
+  expect csv_rows(tab) == [
     "Link,Op,135,Proposed: Works,B,30.0,,42,13.7,13.7,0.9,1.0",
     "Link,Op,135,Workable,B,30.0,40.0,42,13.7,13.7,0.9,1.0",
     "Link,Op,135,Workable,C,30.0,40.0,42,13.7,13.7,0.9,1.0",

@@ -1,6 +1,6 @@
 import random
 import test_tabs { BrowserTab, css }
-import ../helpers { number, open_plan, open_small_tower, path, position, problems }
+import ../helpers { number, open_case, open_plan, open_small_tower, path, position, problems }
 import ../rules/antenna { Antenna, Arm, Body, Span }
 import ../rules/fixtures { dish, installed, link, new_link, on, plan_of, tapered_site }
 import ../rules/site { Site }
@@ -112,7 +112,7 @@ fn shows_start_of_beam(tab: BrowserTab) -> Bool {
 const north_link = Antenna { ..new_link.at(on(:a, 38.0)), bearing: 0 }
 
 test "a dish on a long arm is shown with its aim and its beam, and can be dragged" {
-  tab = open_plan(plan_of([Antenna { ..north_link, arm: 2.8 }], site: tapered_site()))
+  tab = open_case([Antenna { ..north_link, arm: 2.8 }])
   expect shows_all_of(tab, 1) and shows_start_of_beam(tab)
   grip = "#top-view .selected .grip"
   tab.point_at(css("#top-view"), number(tab, grip, "cx"), number(tab, grip, "cy"))
@@ -124,7 +124,7 @@ test "a dish on a long arm is shown with its aim and its beam, and can be dragge
 
 test "a large neighbour on a long arm is shown whole" {
   huge = Antenna { ..installed(link("Huge", 3.0).at(on(:b, 38.0))), bearing: 120, arm: 3.0 }
-  tab = open_plan(plan_of([north_link, huge], site: tapered_site()))
+  tab = open_case([north_link, huge])
   expect shows_all_of(tab, 1) and shows_all_of(tab, 2)
 }
 
@@ -158,7 +158,7 @@ test "every antenna at the cut is shown whole, with any arm, size and aim, on an
 test "a leg's letter doesn't hide a small dish on a short arm, however small the scale" {
   small = Antenna { ..north_link, body: :dish(0.1), arm: each(0.2, 0.3, 0.5) }
   huge = Antenna { ..installed(link("Huge", 5.0).at(on(:b, 38.0))), bearing: 120, arm: 3.0 }
-  tab = open_plan(plan_of([small, huge], site: tapered_site()))
+  tab = open_case([small, huge])
   letter = "#top-view .leg:nth-child(1 of .leg) circle"
   (x, y) = (number(tab, letter, "cx"), number(tab, letter, "cy"))
   expect corners(tab, "#top-view .selected .shell-part").all(it => (it.0 - x).hypot(it.1 - y) > 9.0)

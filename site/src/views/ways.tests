@@ -1,8 +1,8 @@
 import test_tabs { BrowserTab, css, open_tab }
-import ../helpers { open_plan, position, saved_plan }
+import ../helpers { csv_rows, open_case, open_plan, position, saved_plan }
 import ../rules/antenna { Antenna }
 import ../rules/fixtures {
-  installed, link, new_link, old_link, on, plan_of, square_tower, tapered_site, test_site,
+  installed, link, new_link, old_link, on, plan_of, square_tower, test_site,
 }
 import ../rules/plan { Plan }
 import ../rules/tower { Leg, Tower }
@@ -10,10 +10,6 @@ import ../rules/site { Allowance, Site }
 import ../rules/units { Metres }
 
 with test_tabs
-
-fn open_case(antennas: [Antenna], allowance: Allowance = 500.0) -> BrowserTab {
-  open_plan(plan_of(antennas, site: tapered_site(allowance: allowance)))
-}
 
 // Each way's words, with the antennas that it names after them.
 fn shown(tab: BrowserTab) -> List<Text> {
@@ -57,8 +53,7 @@ test "a stuck newcomer's ways are on the Plan screen and the sheet, and alter no
   tab.click("Review sheet")
   expect shown(tab) == round_old and tab.count(css(".ways button")) == 0
   expect tab.texts(css(".summary")) == ["Not ready. Link isn't placed, so its load isn't counted."]
-  tab.click("Download CSV")
-  expect tab.downloads()[0].text().lines()[1..] == ["Link,Op,0,Not placed,,,,,,,0.5,1.0"]
+  expect csv_rows(tab) == ["Link,Op,0,Not placed,,,,,,,0.5,1.0"]
 
   tab.click("Edit Old")
   tab.click("Delete")
