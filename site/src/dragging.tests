@@ -2,7 +2,7 @@ import random
 import test_tabs { BrowserTab, css, open_tab, wait }
 import ./helpers { enter_height, number, open_plan, position, problems }
 import ./rules/antenna { Antenna, Arm }
-import ./rules/fixtures { new_link, on, plan_of, tapered_site }
+import ./rules/fixtures { case_link, on, plan_of, tapered_site }
 import ./rules/site { Site }
 import ./rules/tower { Leg, Shape, Tower }
 import ./views/camera { Camera }
@@ -131,7 +131,7 @@ const in_the_box = (96.0, 630.0)
 test "a newcomer goes on the leg that it's let go on, from its box or from another leg" {
   mount: Mount? = each(none, on(:a, 35.0))
   (leg, expected): (Leg, List<Text>) = each((:b, []), (:d, ["Its own arm is in its beam."]))
-  (tab, camera) = open_link(:square, Antenna { ..new_link, bearing: 30, arm: 0.9, mount })
+  (tab, camera) = open_link(:square, Antenna { ..case_link, bearing: 30, arm: 0.9, mount })
   hold(tab, side, if mount is none { in_the_box } else { spot(tab, 1) }, on_leg(camera, leg, 38.0))
   tab.pointer_up()
   expect position(tab) == "{leg.letter} · 38.0 m · 030°" and problems(tab) == expected
@@ -139,13 +139,13 @@ test "a newcomer goes on the leg that it's let go on, from its box or from anoth
 
 test "on three legs, a newcomer with a long arm goes on the green stripe that it's let go on" {
   leg = each(Leg.b, :c)
-  (tab, camera) = open_link(:triangular, Antenna { ..new_link, bearing: 180, arm: 1.2 })
+  (tab, camera) = open_link(:triangular, Antenna { ..case_link, bearing: 180, arm: 1.2 })
   hold(tab, side, in_the_box, on_leg(camera, leg, 38.0))
   tab.pointer_up()
   expect position(tab) == "{leg.letter} · 38.0 m · 180°" and problems(tab) == []
 }
 
-const over_leg_d = Antenna { ..new_link.at(on(:a, 37.0)), bearing: 30, arm: 2.5 }
+const over_leg_d = Antenna { ..case_link.at(on(:a, 37.0)), bearing: 30, arm: 2.5 }
 
 test "a newcomer that's drawn over another leg keeps its own when it's dragged straight up" {
   (tab, camera) = open_link(:square, over_leg_d)
@@ -165,7 +165,7 @@ fn drawn_setting(seed: u32) -> Setting {
   var rng = random.new(seed)
   shape = Shape.all[Int(seed) % 2]
   (leg, walks) = (Leg.all[rng.below(shape.leg_count)], rng.below(shape.leg_count))
-  antenna = Antenna { ..new_link.at(on(leg, 37.0)), arm: Arm.units(20 + rng.below(281)) }
+  antenna = Antenna { ..case_link.at(on(leg, 37.0)), arm: Arm.units(20 + rng.below(281)) }
   (tab, first) = open_link(shape, antenna)
   for _ in 0..walks { tab.click("Walk round") }
   shows_all = seed % 3 == 2

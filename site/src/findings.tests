@@ -1,5 +1,5 @@
 import ./rules/antenna { Arm, Span, Status }
-import ./rules/fixtures { dish, new_link, on, plan_of, tapered_site, test_site }
+import ./rules/fixtures { case_link, dish, on, plan_of, tapered_site, test_site }
 import ./rules/site { Site }
 import ./rules/tower { Leg }
 import ./rules/units { Bearing, to_float }
@@ -49,7 +49,7 @@ test "its own arm is a problem once it's within the beam's margin, whatever its 
   (bearing, expected): (Bearing, List<Text>) =
     each((116, []), (117, ["Its own arm is in its beam."]), (135, ["Its own arm is in its beam."]))
   status = each(Status.newcomer, :installed, :leaving)
-  antenna = Antenna { ..new_link.at(on(:a, 30.0)), status, bearing, arm: 0.9 }
+  antenna = Antenna { ..case_link.at(on(:a, 30.0)), status, bearing, arm: 0.9 }
   expect problems(plan_of([antenna], site: tapered_site()), 1) == expected
 }
 

@@ -2,7 +2,7 @@ import test_tabs { css, open_blank_tab, open_tab }
 import ./helpers {
   enter_height, form_errors, mounts_after_fit_all, open_case, position, problems, saved_plan,
 }
-import ./rules/fixtures { link, on }
+import ./rules/fixtures { new_dish, on }
 
 with test_tabs
 
@@ -149,23 +149,23 @@ test "Fit all names the newcomers that the allowance leaves out" {
 }
 
 test "Fit all doesn't take down a link that works to put up a larger one" {
-  small = link("Small", 0.6, lowest: 30.0, highest: 30.5).at(on(:a, 30.0))
-  tab = open_case([small, link("Large", 1.2, lowest: 30.0, highest: 40.0)], allowance: 60.0)
+  small = new_dish("Small", 0.6, lowest: 30.0, highest: 30.5).at(on(:a, 30.0))
+  tab = open_case([small, new_dish("Large", 1.2, lowest: 30.0, highest: 40.0)], allowance: 60.0)
   expect mounts_after_fit_all(tab) == [on(:a, 30.0), none]
   expect tab.texts(css(".wind .total")) == ["13.7 of 60.0 kN·m"]
   expect tab.is_visible("No mount was left for Large.")
 }
 
 test "Fit all may take down a newcomer that's placed but doesn't work" {
-  small = link("Small", 0.6, lowest: 30.0, highest: 30.5).at(on(:a, 35.0))
-  tab = open_case([small, link("Large", 1.2, lowest: 30.0, highest: 40.0)], allowance: 60.0)
+  small = new_dish("Small", 0.6, lowest: 30.0, highest: 30.5).at(on(:a, 35.0))
+  tab = open_case([small, new_dish("Large", 1.2, lowest: 30.0, highest: 40.0)], allowance: 60.0)
   expect mounts_after_fit_all(tab) == [none, on(:a, 30.0)]
   expect tab.texts(css(".wind .total")) == ["54.6 of 60.0 kN·m"]
 }
 
 test "Fit all may move a link that works, to make room for another" {
-  small = link("Small", 0.6, lowest: 20.0, highest: 40.0).at(on(:a, 40.0))
-  tab = open_case([small, link("Large", 1.2, lowest: 30.0, highest: 40.0)], allowance: 65.0)
+  small = new_dish("Small", 0.6, lowest: 20.0, highest: 40.0).at(on(:a, 40.0))
+  tab = open_case([small, new_dish("Large", 1.2, lowest: 30.0, highest: 40.0)], allowance: 65.0)
   expect mounts_after_fit_all(tab) == [on(:a, 20.0), on(:a, 30.0)]
   expect tab.texts(css(".choice .badge")) == ["Works", "Works"]
   expect tab.texts(css(".wind .total")) == ["63.0 of 65.0 kN·m"]
@@ -174,9 +174,9 @@ test "Fit all may move a link that works, to make room for another" {
 test "Fit all doesn't give up a link that works even to put up two" {
   tab = open_case(
     [
-      link("High", 0.6, lowest: 40.0, highest: 40.0).at(on(:a, 40.0)),
-      link("One", 0.9, lowest: 10.0, highest: 10.0),
-      link("Two", 0.9, lowest: 12.0, highest: 12.0),
+      new_dish("High", 0.6, lowest: 40.0, highest: 40.0).at(on(:a, 40.0)),
+      new_dish("One", 0.9, lowest: 10.0, highest: 10.0),
+      new_dish("Two", 0.9, lowest: 12.0, highest: 12.0),
     ],
     allowance: 22.0,
   )

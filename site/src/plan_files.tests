@@ -1,7 +1,7 @@
 import test_tabs { BrowserTab, css, open_tab, wait }
 import ./helpers { fill, open_plan, position, saved_plan }
 import ./rules/antenna { Antenna }
-import ./rules/fixtures { dish, link, on, plan_of, tapered_site, test_site }
+import ./rules/fixtures { dish, new_dish, on, plan_of, tapered_site, test_site }
 import ./rules/site { Site }
 
 with test_tabs
@@ -87,7 +87,7 @@ fn reopened(tab: BrowserTab) -> Plan {
 test "a plan whose ids have run out takes new antennas, and opens again" {
   set_time_limit(120s)
   next_id = each("9223372036854775807", "9223372036854775806")
-  placed = link("Link", 0.6, lowest: 30.0, highest: 30.0).at(on(:a, 30.0))
+  placed = new_dish("Link", 0.6, lowest: 30.0, highest: 30.0).at(on(:a, 30.0))
   plan = plan_of([Antenna { ..placed, arm: 0.75, bracket: 1.2 }], site: tapered_site())
   tab = open_tab("/")
   drop_file(tab, "link.json", json.encode(plan).replace(`"next_id":2`, `"next_id":` + next_id))

@@ -2,7 +2,7 @@ import json
 import test_tabs { css, open_blank_tab, open_tab }
 import ./helpers { enter_height, open_case, position, saved_plan }
 import ./rules/antenna { Antenna }
-import ./rules/fixtures { dish, installed, link, new_link, on, plan_of, square_tower, test_site }
+import ./rules/fixtures { case_link, dish, installed_dish, on, plan_of, square_tower, test_site }
 import ./rules/site { Site }
 import ./rules/survey { mount_at }
 import ./rules/tower { Leg, Tower }
@@ -57,8 +57,8 @@ test "a plan that an earlier version saved is opened, and its changes are kept f
 
 test "Undo brings back a deleted antenna after 200 more changes, and Redo takes it away again" {
   set_time_limit(5m)
-  old_one = Antenna { ..installed(link("Old", 1.2).at(on(:c, 30.0))), bearing: 240 }
-  tab = open_case([new_link.at(on(:b, 10.0)), old_one])
+  old_one = installed_dish("Old", 1.2, on(:c, 30.0), bearing: 240)
+  tab = open_case([case_link.at(on(:b, 10.0)), old_one])
   tab.click("Equipment")
   tab.click("Edit Old")
   tab.click("Delete")
@@ -66,7 +66,7 @@ test "Undo brings back a deleted antenna after 200 more changes, and Redo takes 
   tab.focus(css("#side-view"))
   for _ in 0..200 { tab.press("up") }
   while not tab.is_disabled("Undo") { tab.press("ctrl+z") }
-  expect saved_plan(tab).antennas.values() == [new_link.at(on(:b, 10.0)), old_one]
+  expect saved_plan(tab).antennas.values() == [case_link.at(on(:b, 10.0)), old_one]
   while not tab.is_disabled("Redo") { tab.press("ctrl+shift+z") }
-  expect saved_plan(tab).antennas.values() == [new_link.at(on(:b, 30.0))]
+  expect saved_plan(tab).antennas.values() == [case_link.at(on(:b, 30.0))]
 }

@@ -1,6 +1,6 @@
 import ./findings { Outcome }
 import ./rules/antenna { Arm, Span }
-import ./rules/fixtures { Crowd, dish, link, on, plan_of, tapered_site, test_site }
+import ./rules/fixtures { Crowd, dish, new_dish, on, plan_of, tapered_site, test_site }
 import ./rules/site { Site }
 import ./rules/survey { mount_at }
 import ./rules/units { Metres }
@@ -40,7 +40,12 @@ test "a stretch in the spreadsheet stops at a bracket, and where the allowance r
 }
 
 test "each row of the spreadsheet ends with the arm and the bracket, placed or not" {
-  antenna = Antenna { ..link("Link", 0.6, lowest: 30.0, highest: 30.0), arm: 0.75, bracket: 1.2 }
+  antenna = Antenna {
+    ..new_dish("Link", 0.6, lowest: 30.0, highest: 30.0),
+    arm: 0.75,
+    bracket: 1.2,
+  }
+
   var plan = plan_of([antenna.at(on(:a, 30.0))], site: tapered_site())
   lines = mounts_csv(plan).lines()
   expect lines[1] == "Link,Op,0,Proposed: Works,A,30.0,,39,13.7,13.7,0.75,1.2"

@@ -52,7 +52,7 @@ pub fn plan_of(antennas: [Antenna], site: Site = test_site) -> Plan {
   plan
 }
 
-// The owner's worked cases are on this tower, and their antennas are made by `link`.
+// The owner's worked cases are on this tower.
 pub fn tapered_site(allowance: Allowance = 500.0) -> Site {
   tower = Tower {
     shape: :triangular,
@@ -66,17 +66,35 @@ pub fn tapered_site(allowance: Allowance = 500.0) -> Site {
   Site { ..test_site, tower, allowance }
 }
 
-pub fn link(name: Str, diameter: Span, lowest: Height = 0.0, highest: Height = 150.0) -> Antenna {
-  Antenna { ..dish(name), operator: "Op", body: :dish(diameter), arm: 0.5, lowest, highest }
+// The cases' dishes come in the three statuses. Each is aimed north unless it's given a bearing.
+pub fn new_dish(
+  name: Str,
+  diameter: Span,
+  bearing: Bearing = 0,
+  lowest: Height = 0.0,
+  highest: Height = 150.0,
+) -> Antenna {
+  Antenna {
+    ..dish(name, bearing: bearing),
+    operator: "Op",
+    body: :dish(diameter),
+    arm: 0.5,
+    lowest,
+    highest,
+  }
 }
 
-pub const new_link = Antenna { ..link("Link", 0.6, lowest: 30.0, highest: 40.0), bearing: 60 }
-
-pub fn installed(antenna: Antenna) -> Antenna { Antenna { ..antenna, status: :installed } }
-
-pub fn old_link(name: Str, diameter: Span, leg: Leg, height: Height) -> Antenna {
-  Antenna { ..link(name, diameter).at(on(leg, height)), status: :leaving }
+pub fn installed_dish(name: Str, diameter: Span, mount: Mount, bearing: Bearing = 0) -> Antenna {
+  Antenna { ..new_dish(name, diameter, bearing: bearing), mount, status: :installed }
 }
+
+pub fn leaving_dish(name: Str, diameter: Span, mount: Mount, bearing: Bearing = 0) -> Antenna {
+  Antenna { ..new_dish(name, diameter, bearing: bearing), mount, status: :leaving }
+}
+
+// The two newcomers that the cases call Link and Large.
+pub const case_link = new_dish("Link", 0.6, bearing: 60, lowest: 30.0, highest: 40.0)
+pub const case_large = new_dish("Large", 1.2, bearing: 60, lowest: 30.0, highest: 40.0)
 
 // The newcomer is the last antenna.
 pub fn judge_of(antennas: [Antenna], allowance: Allowance = 500.0) -> Judge {

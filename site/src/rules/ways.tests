@@ -1,6 +1,6 @@
 import random
 import ./antenna { Antenna, Arm, Body, Mount, Status }
-import ./fixtures { dish, judge_of, link, on, plan_of, square_tower, test_site }
+import ./fixtures { dish, judge_of, new_dish, on, plan_of, square_tower, test_site }
 import ./load { loads, peak_of }
 import ./plan { Id, Plan }
 import ./site { Site }
@@ -9,8 +9,8 @@ import ./tower { Leg, Shape, Tower }
 import ./units { Metres }
 
 test "a newcomer isn't stuck if it has a mount, or works between two steps" {
-  between = link("Link", 0.6, lowest: 20.05, highest: 20.05)
-  expect ways(judge_of([link("Link", 0.6)])) is none
+  between = new_dish("Link", 0.6, lowest: 20.05, highest: 20.05)
+  expect ways(judge_of([new_dish("Link", 0.6)])) is none
   expect ways(judge_of([between.at(on(:a, 20.05))])) is none
   expect ways(judge_of([between]))?.height?.highest == 20.1
 }

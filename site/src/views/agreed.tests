@@ -1,7 +1,7 @@
 import test_tabs { BrowserTab, css, open_tab }
 import ../helpers { csv_rows, enter_height, mounts_after_fit_all, open_case, position, saved_plan }
 import ../rules/antenna { Antenna, Mount }
-import ../rules/fixtures { new_link, old_link, on }
+import ../rules/fixtures { case_large, case_link, leaving_dish, on }
 import ../rules/site { Allowance }
 
 with test_tabs
@@ -10,7 +10,7 @@ const on_b = "Agreed: leg B at 33.0 m"
 
 // Link is on B at 33, and has just been marked.
 fn open_marked(others: [Antenna] = [], allowance: Allowance = 500.0) -> BrowserTab {
-  tab = open_case([new_link.at(on(:b, 33.0))] + others, allowance: allowance)
+  tab = open_case([case_link.at(on(:b, 33.0))] + others, allowance: allowance)
   tab.click("Mark as agreed")
   tab
 }
@@ -36,7 +36,7 @@ const usual_rows: List<Text> = [
 ]
 
 test "marking and forgetting are a step of Undo each, and change nothing else" {
-  placed = new_link.at(on(:b, 33.0))
+  placed = case_link.at(on(:b, 33.0))
   tab = open_case([placed])
   figures = css(".choice .badge, .inspector dd, .wind .total")
   before = tab.texts(figures)
@@ -57,7 +57,7 @@ test "marking and forgetting are a step of Undo each, and change nothing else" {
 }
 
 test "the sheet gives each newcomer's own agreed mount, with no buttons" {
-  tab = open_marked(others: [Antenna { ..new_link, name: "Other" }])
+  tab = open_marked(others: [Antenna { ..case_link, name: "Other" }])
   tab.click("Review sheet")
   expect agreed(tab) == [on_b] and tab.count(css(".agreed button")) == 0
   expect tab.has_text(css(".proposal:has(.agreed) h3"), "Link")
@@ -173,10 +173,8 @@ test "Fit all puts a newcomer back on its agreed mount, from another or from the
   expect mounts_after_fit_all(tab) == [on(:b, 33.0)]
 }
 
-const large = Antenna { ..new_link, name: "Large", body: :dish(1.2) }
-
 test "Fit all takes a newcomer with an agreed mount before a larger one" {
-  tab = open_case([new_link.at(on(:a, 30.0)), large])
+  tab = open_case([case_link.at(on(:a, 30.0)), case_large])
   tab.click("Mark as agreed")
   tab.click("Take down")
   expect mounts_after_fit_all(tab) == [on(:a, 30.0), on(:b, 30.0)]
@@ -192,8 +190,8 @@ test "Fit all doesn't give an agreed mount to a larger newcomer whose own is obs
     each(((none, none), 500.0), ((on(:a, 30.0), on(:b, 40.0)), 75.0))
   tab = open_case(
     [
-      Antenna { ..new_link, mount: mounts.0, agreed: on(:a, 30.0) },
-      Antenna { ..large, mount: mounts.1, agreed: on(:c, 33.0) },
+      Antenna { ..case_link, mount: mounts.0, agreed: on(:a, 30.0) },
+      Antenna { ..case_large, mount: mounts.1, agreed: on(:c, 33.0) },
     ],
     allowance: allowance,
   )
@@ -202,7 +200,7 @@ test "Fit all doesn't give an agreed mount to a larger newcomer whose own is obs
 }
 
 test "Fit all leaves another newcomer down sooner than move one off its agreed mount" {
-  tab = open_marked(others: [large], allowance: 69.0)
+  tab = open_marked(others: [case_large], allowance: 69.0)
   expect mounts_after_fit_all(tab) == [on(:b, 33.0), none]
   expect tab.texts(css(".inspector h2")) == ["Large"]
   expect tab.texts(css(".way")) == ["An allowance of 69.9 kN·m. Ask the tower's owner."]
@@ -211,13 +209,13 @@ test "Fit all leaves another newcomer down sooner than move one off its agreed m
   expect mounts_after_fit_all(tab) == [on(:b, 30.0), on(:a, 30.0)]
 }
 
-const moved = Antenna { ..new_link.at(on(:a, 30.0)), agreed: on(:b, 33.0) }
+const moved = Antenna { ..case_link.at(on(:a, 30.0)), agreed: on(:b, 33.0) }
 
 test "an agreed mount that wouldn't work isn't offered, and the panel and the sheet say why" {
   set_time_limit(120s)
   (antenna, others, allowance, reason): (Antenna, List<Antenna>, Allowance, Str) = each(
     (moved, [], 15.3, "over the allowance"),
-    (moved, [old_link("Old", 0.6, :b, 33.5)], 500.0, "no room for the bracket"),
+    (moved, [leaving_dish("Old", 0.6, on(:b, 33.5))], 500.0, "no room for the bracket"),
     (Antenna { ..moved, agreed: on(:d, 33.0) }, [], 500.0, "no room for the bracket"),
     (Antenna { ..moved, agreed: on(:c, 33.0) }, [], 500.0, "obstructed"),
     (Antenna { ..moved, highest: 32.9 }, [], 500.0, "outside its height range"),

@@ -5,7 +5,7 @@ import ../helpers {
 }
 import ../rules/antenna { Antenna }
 import ../rules/fixtures {
-  dish, installed, link, new_link, on, plan_of, square_tower, tapered_site, test_site,
+  case_link, dish, installed_dish, new_dish, on, plan_of, square_tower, tapered_site, test_site,
 }
 import ../rules/site { Site }
 import ../rules/tower { Height, Leg, Tower }
@@ -108,11 +108,11 @@ test "a name is shortened by its letters, and not by its bytes" {
 
 // Leg B is on the left of the drawing, and leg C on the right.
 fn named(name: Str, leg: Leg, height: Height) -> Antenna {
-  Antenna { ..installed(link(name, 1.2).at(on(leg, height))), bearing: 120 * Int(leg) }
+  installed_dish(name, 1.2, on(leg, height), bearing: 120 * Int(leg))
 }
 
 fn open_named(antennas: [Antenna]) -> BrowserTab {
-  open_case(antennas + [new_link.at(on(:a, 30.0))])
+  open_case(antennas + [case_link.at(on(:a, 30.0))])
 }
 
 fn has_every_name_inside(tab: BrowserTab) -> Bool {
@@ -206,9 +206,7 @@ fn open_wide_tower(antennas: [Antenna]) -> BrowserTab {
 }
 
 const backhaul = Antenna {
-  ..link("Backhaul West", 1.8).at(on(:d, 30.0)),
-  status: :installed,
-  bearing: 270,
+  ..installed_dish("Backhaul West", 1.8, on(:d, 30.0), bearing: 270),
   arm: 1.0,
 }
 
@@ -219,7 +217,10 @@ fn has_name_on(tab: BrowserTab, selector: Str) -> Bool {
 
 test "on a wide tower, the names and the lines under them are clear of the antennas" {
   set_time_limit(120s)
-  tab = open_wide_tower([backhaul, link("Link", 0.6, lowest: 30.0, highest: 40.0).at(on(:a, 30.0))])
+  tab = open_wide_tower([
+    backhaul,
+    new_dish("Link", 0.6, lowest: 30.0, highest: 40.0).at(on(:a, 30.0)),
+  ])
   expect tab.texts(css(".caption text"))
     == ["Backhaul West", "D · 30.0 m · 270°", "Link", "A · 30.0 m · 000°"]
   for _ in 0..4 {
@@ -238,7 +239,7 @@ test "where antennas fill a side, the names go over them, but not over the selec
 
 test "a name isn't pushed off its antenna and under the zoom buttons" {
   low = backhaul.at(on(:d, 21.2))
-  tab = open_wide_tower([low, link("Link", 0.6).at(on(:a, 30.0))])
+  tab = open_wide_tower([low, new_dish("Link", 0.6).at(on(:a, 30.0))])
   (width, height) = each((1440, 900), (360, 740))
   tab.resize(width, height)
   expect tab.count(css(".caption")) == 2 and not has_name_on(tab, ".piece")

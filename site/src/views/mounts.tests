@@ -1,7 +1,7 @@
 import test_tabs { css, open_tab }
 import ../helpers { open_case, open_plan, position, problems }
 import ../rules/antenna { Antenna }
-import ../rules/fixtures { dish, judge_of, new_link, old_link, on, plan_of }
+import ../rules/fixtures { case_link, dish, judge_of, leaving_dish, on, plan_of }
 import ../rules/site { Allowance }
 import ../rules/survey { mount_at, survey }
 import ../rules/units { Bearing, Metres }
@@ -57,7 +57,7 @@ test "with no mount, the advice tells an obstruction from a lack of room" {
 const no_step = "Its height range holds no 0.1 m step, so place it and type a height."
 
 test "a range that holds no step is told so, and has mounts once it reaches one" {
-  between = Antenna { ..new_link.at(on(:a, 31.02)), lowest: 31.02, highest: 31.08 }
+  between = Antenna { ..case_link.at(on(:a, 31.02)), lowest: 31.02, highest: 31.08 }
   tab = open_case([between])
   expect tab.texts(css(".choice .badge")) == ["Works"]
   for screen in ["Review sheet", "Plan"] {
@@ -82,9 +82,9 @@ test "the reason that's given for having no mount is true of the steps in the ra
   is_overloaded: Bool,
 ) {
   (from, to) = (Metres.units(lowest), Metres.units(lowest + extent))
-  newcomer = Antenna { ..new_link, bearing, lowest: from, highest: to }
+  newcomer = Antenna { ..case_link, bearing, lowest: from, highest: to }
   allowance: Allowance = if is_overloaded { 1.0 } else { 500.0 }
-  judge = judge_of([old_link("Old", 2.4, :a, 43.0), newcomer], allowance: allowance)
+  judge = judge_of([leaving_dish("Old", 2.4, on(:a, 43.0)), newcomer], allowance: allowance)
   verdicts = List
     .filled_by(3 * 500, n => mount_at(judge.plan.site.tower.legs()[n % 3], n / 3))
     .filter(mount => from <= mount.height <= to)

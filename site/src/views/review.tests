@@ -1,7 +1,7 @@
 import test_tabs { BrowserTab, css, open_tab }
 import ../helpers { csv_rows, download_csv, fill, open_case, open_plan, position, problems }
 import ../rules/antenna { Antenna, Mount }
-import ../rules/fixtures { dish, link, new_link, on, plan_of, test_site }
+import ../rules/fixtures { case_link, dish, installed_dish, new_dish, on, plan_of, test_site }
 import ../rules/site { Allowance }
 
 with test_tabs
@@ -69,9 +69,14 @@ test "each newcomer's part of the sheet has its own aim, badge and findings" {
 }
 
 test "a newcomer's section and its row give its arm and its bracket, placed or not" {
-  antenna = Antenna { ..link("Link", 0.6, lowest: 30.0, highest: 30.0), arm: 0.75, bracket: 1.2 }
+  antenna = Antenna {
+    ..new_dish("Link", 0.6, lowest: 30.0, highest: 30.0),
+    arm: 0.75,
+    bracket: 1.2,
+  }
+
   mount: Mount? = each(on(:a, 30.0), none)
-  tab = open_case([Antenna { ..antenna, mount }, link("Other", 0.3)])
+  tab = open_case([Antenna { ..antenna, mount }, new_dish("Other", 0.3)])
   tab.click("Review sheet")
   expect tab.texts(css(".proposal .steelwork")) == [
     "Its arm is 0.75 m, and its bracket is 1.2 m.",
@@ -148,8 +153,8 @@ test "the sheet gives every problem that the old equipment has, though they don'
 fn under_summary(tab: BrowserTab) -> List<Text> { tab.texts(css(".summary + .old-count")) }
 
 test "a line under a green summary counts the old antennas that have a problem" {
-  small = link("Small", 0.6, lowest: 30.0, highest: 30.5).at(on(:a, 30.0))
-  inward = Antenna { ..link("Old", 0.6).at(on(:a, 20.0)), bearing: 180, status: :installed }
+  small = new_dish("Small", 0.6, lowest: 30.0, highest: 30.5).at(on(:a, 30.0))
+  inward = installed_dish("Old", 0.6, on(:a, 20.0), bearing: 180)
   tab = open_case([small, inward])
   tab.click("Review sheet")
   expect tab.count(css(".summary.success")) == 1
@@ -208,7 +213,7 @@ test "the printed method warns that no engineer has checked the wind model" {
 }
 
 test "a mount with the dish's own arm in its beam isn't offered, and the sheet isn't green there" {
-  tab = open_case([Antenna { ..new_link, bearing: 135, arm: 0.9 }])
+  tab = open_case([Antenna { ..case_link, bearing: 135, arm: 0.9 }])
   tab.click("Fit all")
   expect position(tab) == "B · 30.0 m · 135°" and tab.count(css(".beam.blocked")) == 0
   expect ["a", "b", "c"].map(leg => tab.count(css(".lane[data-leg='{leg}'] .workable")))

@@ -2,7 +2,7 @@ import random
 import test_tabs { BrowserTab, css }
 import ../helpers { number, open_case, open_plan, open_small_tower, path, position, problems }
 import ../rules/antenna { Antenna, Arm, Body, Span }
-import ../rules/fixtures { dish, installed, link, new_link, on, plan_of, tapered_site }
+import ../rules/fixtures { case_link, dish, installed_dish, on, plan_of, tapered_site }
 import ../rules/site { Site }
 import ../rules/tower { FaceWidth, Shape, Tower }
 
@@ -109,7 +109,7 @@ fn shows_start_of_beam(tab: BrowserTab) -> Bool {
   is_shown(beam[0]) and is_shown(beam[3])
 }
 
-const north_link = Antenna { ..new_link.at(on(:a, 38.0)), bearing: 0 }
+const north_link = Antenna { ..case_link.at(on(:a, 38.0)), bearing: 0 }
 
 test "a dish on a long arm is shown with its aim and its beam, and can be dragged" {
   tab = open_case([Antenna { ..north_link, arm: 2.8 }])
@@ -123,7 +123,7 @@ test "a dish on a long arm is shown with its aim and its beam, and can be dragge
 }
 
 test "a large neighbour on a long arm is shown whole" {
-  huge = Antenna { ..installed(link("Huge", 3.0).at(on(:b, 38.0))), bearing: 120, arm: 3.0 }
+  huge = Antenna { ..installed_dish("Huge", 3.0, on(:b, 38.0), bearing: 120), arm: 3.0 }
   tab = open_case([north_link, huge])
   expect shows_all_of(tab, 1) and shows_all_of(tab, 2)
 }
@@ -143,7 +143,7 @@ test "every antenna at the cut is shown whole, with any arm, size and aim, on an
   for leg in tower.legs() {
     size = Span.units(drawn_length(edit rng, 10, 500))
     antennas.push(Antenna {
-      ..new_link.at(on(leg, 38.0)),
+      ..case_link.at(on(leg, 38.0)),
       body: [Body.dish(size), :panel(size, 2.0)][rng.below(2)],
       bearing: rng.below(360),
       arm: Arm.units(drawn_length(edit rng, 20, 300)),
@@ -157,7 +157,7 @@ test "every antenna at the cut is shown whole, with any arm, size and aim, on an
 
 test "a leg's letter doesn't hide a small dish on a short arm, however small the scale" {
   small = Antenna { ..north_link, body: :dish(0.1), arm: each(0.2, 0.3, 0.5) }
-  huge = Antenna { ..installed(link("Huge", 5.0).at(on(:b, 38.0))), bearing: 120, arm: 3.0 }
+  huge = Antenna { ..installed_dish("Huge", 5.0, on(:b, 38.0), bearing: 120), arm: 3.0 }
   tab = open_case([small, huge])
   letter = "#top-view .leg:nth-child(1 of .leg) circle"
   (x, y) = (number(tab, letter, "cx"), number(tab, letter, "cy"))

@@ -2,7 +2,7 @@ import test_tabs { BrowserTab, css, open_tab }
 import ../helpers { csv_rows, open_case, open_plan, position, saved_plan }
 import ../rules/antenna { Antenna }
 import ../rules/fixtures {
-  installed, link, new_link, old_link, on, plan_of, square_tower, test_site,
+  case_link, installed_dish, leaving_dish, new_dish, on, plan_of, square_tower, test_site,
 }
 import ../rules/plan { Plan }
 import ../rules/tower { Leg, Tower }
@@ -32,9 +32,10 @@ fn allowance_of(figure: Str) -> List<Text> {
   ["An allowance of {figure} kN·m. Ask the tower's owner."]
 }
 
-const old_one = old_link("Old", 0.6, :a, 30.0)
-const at_thirty = link("Link", 1.2, lowest: 30.0, highest: 30.0)
-const up_to_35 = link("Link", 1.2, lowest: 30.0, highest: 35.0)
+const old_one = leaving_dish("Old", 0.6, on(:a, 30.0))
+const installed_one = installed_dish("Old", 0.6, on(:a, 30.0))
+const at_thirty = new_dish("Link", 1.2, lowest: 30.0, highest: 30.0)
+const up_to_35 = new_dish("Link", 1.2, lowest: 30.0, highest: 35.0)
 
 const round_old = arm("1.0", "B at 30.0") + height("31.1") + removing("this antenna", ["Old"])
 
@@ -87,7 +88,7 @@ test "Use sets the arm or the height and the mount, as one step, and changes not
 }
 
 test "Use acts on the selected newcomer, keeps another working, and brings the mount into view" {
-  other = link("Other", 0.6).at(on(:a, 5.0))
+  other = new_dish("Other", 0.6).at(on(:a, 5.0))
   tab = open_case([other, old_one, at_thirty])
   tab.click("Select Link")
   tab.scroll_by(css("#side-view"), 0.0, 2000.0)
@@ -102,28 +103,28 @@ test "installed equipment isn't named, and no way is shown that needs two change
     (69.0, arm("1.0", "B at 30.0")),
     (60.0, ["No other arm, greater height, removal or allowance would make room on its own."]),
   )
-  expect shown(open_case([installed(old_one), at_thirty], allowance: allowance)) == expected
+  expect shown(open_case([installed_one, at_thirty], allowance: allowance)) == expected
 }
 
 test "a way names the agreed mount if that would then head the table, and Use keeps it agreed" {
   newcomer = Antenna { ..at_thirty, highest: 30.5, agreed: on(:b, 30.4) }
-  tab = open_case([installed(old_one), newcomer])
+  tab = open_case([installed_one, newcomer])
   expect shown(tab) == arm("1.0", "B at 30.4") + height("31.1")
   tab.click("Use a 1.0 m arm")
   expect saved_plan(tab).antennas[2] == Antenna { ..newcomer.at(on(:b, 30.4)), arm: 1.0 }
 }
 
 test "the nearest arm that would do is shown, with its own leg" {
-  west = Antenna { ..installed(old_link("West", 0.6, :a, 30.0)), bearing: 270, arm: 1.5 }
-  over = Antenna { ..installed(old_link("Over", 1.2, :c, 31.0)), bearing: 210, arm: 1.5 }
+  west = Antenna { ..installed_dish("West", 0.6, on(:a, 30.0), bearing: 270), arm: 1.5 }
+  over = Antenna { ..installed_dish("Over", 1.2, on(:c, 31.0), bearing: 210), arm: 1.5 }
   newcomer = Antenna { ..at_thirty, body: :dish(0.6), bearing: 330, arm: 2.0 }
   expect shown(open_case([west, over, newcomer])) == arm("1.1", "C at 30.0") + height("31.0")
 }
 
 test "an arm that would come out through the dish's own face isn't a way" {
-  east = Antenna { ..installed(old_link("East", 0.6, :b, 38.0)), bearing: 120 }
-  west = Antenna { ..installed(old_link("West", 0.6, :c, 38.0)), bearing: 240 }
-  newcomer = Antenna { ..new_link, bearing: 150, lowest: 38.0, highest: 38.0 }
+  east = installed_dish("East", 0.6, on(:b, 38.0), bearing: 120)
+  west = installed_dish("West", 0.6, on(:c, 38.0), bearing: 240)
+  newcomer = Antenna { ..case_link, bearing: 150, lowest: 38.0, highest: 38.0 }
   expect shown(open_case([newcomer, east, west]))
     == ["A highest height of 39.0 m, on leg B at 39.0 m. The link's planner must agree."]
 }
@@ -136,23 +137,29 @@ test "the lower the allowance, the more would have to be removed" {
     (56.0, removing("all 3 of these", ["Low", "Middle", "High"]) + allowance_of("96.4")),
     (50.0, allowance_of("96.4")),
   )
-  (low, high) = (old_link("Low", 0.6, :a, 10.0), old_link("High", 0.6, :a, 40.0))
-  tab = open_case([low, old_link("Middle", 0.9, :a, 20.0), high, up_to_35], allowance: allowance)
+  (low, high) = (leaving_dish("Low", 0.6, on(:a, 10.0)), leaving_dish("High", 0.6, on(:a, 40.0)))
+  tab = open_case(
+    [low, leaving_dish("Middle", 0.9, on(:a, 20.0)), high, up_to_35],
+    allowance: allowance,
+  )
   expect shown(tab) == expected
 }
 
 test "a set of four leaves out one that could stay" {
-  four = List.filled_by(4, n => old_link("Old {n + 1}", 0.6, :a, Metres.units(2000 + 200 * n)))
-  tab = open_case([old_link("Tiny", 0.3, :a, 5.0)] + four + [up_to_35], allowance: 56.0)
+  four =
+    List.filled_by(4, n => leaving_dish("Old {n + 1}", 0.6, on(:a, Metres.units(2000 + 200 * n))))
+  tab = open_case([leaving_dish("Tiny", 0.3, on(:a, 5.0))] + four + [up_to_35], allowance: 56.0)
   expect shown(tab)
     == removing("all 4 of these", ["Old 1", "Old 2", "Old 3", "Old 4"]) + allowance_of("94.6")
 }
 
 test "three that would do are named, where letting the lightest stay would leave four" {
-  lows = List.filled_by(3, n => old_link("Low {n + 1}", 0.3, :a, Metres.units(900 + 100 * n)))
-  highs = List.filled_by(4, n => old_link("High {n + 1}", 0.4, :a, Metres.units(3000 + 200 * n)))
-  wall = Antenna { ..installed(old_link("Wall", 0.3, :a, 14.0)), bracket: 5.0 }
-  huge = Antenna { ..link("Huge", 2.0, lowest: 10.0, highest: 18.0), bracket: 3.0 }
+  lows =
+    List.filled_by(3, n => leaving_dish("Low {n + 1}", 0.3, on(:a, Metres.units(900 + 100 * n))))
+  highs =
+    List.filled_by(4, n => leaving_dish("High {n + 1}", 0.4, on(:a, Metres.units(3000 + 200 * n))))
+  wall = Antenna { ..installed_dish("Wall", 0.3, on(:a, 14.0)), bracket: 5.0 }
+  huge = Antenna { ..new_dish("Huge", 2.0, lowest: 10.0, highest: 18.0), bracket: 3.0 }
   expect shown(open_case(lows + highs + [wall, huge], allowance: 86.0))
     == arm("1.4", "B at 10.0")
       + removing("all 3 of these", ["Low 1", "Low 2", "Low 3"])
@@ -160,15 +167,18 @@ test "three that would do are named, where letting the lightest stay would leave
 }
 
 test "one antenna may have to go for its place, and another for its load" {
-  east = Antenna { ..installed(old_link("East", 0.6, :b, 30.0)), bearing: 120 }
-  west = Antenna { ..installed(old_link("West", 0.6, :c, 30.0)), bearing: 240 }
+  east = installed_dish("East", 0.6, on(:b, 30.0), bearing: 120)
+  west = installed_dish("West", 0.6, on(:c, 30.0), bearing: 240)
   newcomer = Antenna { ..at_thirty, body: :dish(0.6) }
-  tab = open_case([old_one, old_link("High", 0.6, :a, 40.0), east, west, newcomer], allowance: 40.0)
+  tab = open_case(
+    [old_one, leaving_dish("High", 0.6, on(:a, 40.0)), east, west, newcomer],
+    allowance: 40.0,
+  )
   expect shown(tab) == removing("both of these", ["Old", "High"])
 }
 
 test "a newcomer that works between two steps has no mount in its table, but isn't stuck" {
-  tab = open_case([link("Link", 0.6, lowest: 20.05, highest: 20.05).at(on(:a, 20.05))])
+  tab = open_case([new_dish("Link", 0.6, lowest: 20.05, highest: 20.05).at(on(:a, 20.05))])
   expect tab.count(css(".no-mounts")) == 1 and tab.count(css(".ways")) == 0
   tab.click("Take down")
   expect shown(tab) == height("20.1")
@@ -186,8 +196,8 @@ test "the ways follow another tab's change, and its Undo" {
 }
 
 test "Fit all selects the newcomer that it leaves down, so that its ways show" {
-  small = link("Small", 0.6, lowest: 30.0, highest: 30.5).at(on(:a, 30.0))
-  tab = open_case([small, link("Large", 1.2, lowest: 30.0, highest: 40.0)], allowance: 60.0)
+  small = new_dish("Small", 0.6, lowest: 30.0, highest: 30.5).at(on(:a, 30.0))
+  tab = open_case([small, new_dish("Large", 1.2, lowest: 30.0, highest: 40.0)], allowance: 60.0)
   expect tab.texts(css(".inspector h2")) == ["Small"] and shown(tab) == []
   tab.click("Fit all")
   expect saved_plan(tab).antennas[1] == small and tab.texts(css(".inspector h2")) == ["Large"]
@@ -196,7 +206,7 @@ test "Fit all selects the newcomer that it leaves down, so that its ways show" {
 
 test "of several that Fit all leaves down, it selects the first that it names" {
   tab = open_case(
-    [link("Small", 0.6, lowest: 30.0), link("Large", 1.2, lowest: 30.0)],
+    [new_dish("Small", 0.6, lowest: 30.0), new_dish("Large", 1.2, lowest: 30.0)],
     allowance: 1.0,
   )
   tab.click("Fit all")
@@ -209,7 +219,7 @@ test "of several that Fit all leaves down, it selects the first that it names" {
 fn walled_in(newcomer: Antenna) -> Plan {
   tower = Tower { ..square_tower, height: 60.0, taper_end: 60.0 }
   walls = List.filled_by(39, n => Antenna {
-    ..old_link("Wall {n}", 5.0, Leg.all[n % 4], Metres.units(200 + 148 * n)),
+    ..leaving_dish("Wall {n}", 5.0, on(Leg.all[n % 4], Metres.units(200 + 148 * n))),
     status: if n % 2 == 0 { :leaving } else { :installed },
     bearing: 90 * (n % 4),
     bracket: 0.1,
@@ -220,7 +230,7 @@ fn walled_in(newcomer: Antenna) -> Plan {
 
 // `stet profile` times this test's steps.
 test "a crowded 60 m tower has its ways, which stay as they are while the newcomer is dragged" {
-  tab = open_plan(walled_in(Antenna { ..link("Link", 5.0), bracket: 0.1 }))
+  tab = open_plan(walled_in(Antenna { ..new_dish("Link", 5.0), bracket: 0.1 }))
   before = shown(tab)
   expect before != []
   tab.point_at(css("#side-view"), 90.0, 640.0)
