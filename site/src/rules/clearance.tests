@@ -11,18 +11,24 @@ fn against(others: [Antenna], antenna: Antenna, mount: Mount) -> List<Obstructio
   obstructions(plan_of(others), 0, antenna, mount)
 }
 
+// To look at the steel or at another leg, an antenna has to be turned back past its own arm. The
+// tests that do so leave that arm out, and it has a test of its own below.
+fn but_for_own_arm(found: [Obstruction]) -> List<Obstruction> {
+  found.filter(it => it != :own_arm_in_beam)
+}
+
 test "a dish that's aimed through the tower has steel in its beam, on that leg only" {
   found = Leg.all.map(leg => against([], dish("South", bearing: 180), on(leg, 20.0)))
-  expect found == [[:steel_in_beam, :own_arm_in_beam], [], [], []]
+  expect but_for_own_arm(found[0]) == [:steel_in_beam] and found[1..] == [[], [], []]
 }
 
 test "a beam needs its margin from the steel" {
   // This is aimed along a face, so its middle is (arm − 0.1) × cos 45° from the steel, and has to
   // be 0.7 m from it.
   past = Antenna { ..dish("Past", bearing: 135), arm: 1.1 }
-  expect against([], past, on(:a, 20.0)) == [:own_arm_in_beam]
-  expect against([], Antenna { ..past, arm: 1.08 }, on(:a, 20.0))
-    == [:steel_in_beam, :own_arm_in_beam]
+  expect but_for_own_arm(against([], past, on(:a, 20.0))) == []
+  expect but_for_own_arm(against([], Antenna { ..past, arm: 1.08 }, on(:a, 20.0)))
+    == [:steel_in_beam]
 }
 
 test "a beam needs its margin from the ground" {
@@ -34,9 +40,9 @@ test "a beam needs its margin from the ground" {
 
 test "a panel's beam spreads into steel that a dish's would miss" {
   narrow = Antenna { ..dish("Narrow", bearing: 135), body: :dish(0.3) }
-  expect against([], narrow, on(:a, 20.0)) == [:own_arm_in_beam]
-  expect against([], Antenna { ..narrow, body: :panel(0.3, 2.0) }, on(:a, 20.0))
-    == [:steel_in_beam, :own_arm_in_beam]
+  panel = Antenna { ..narrow, body: :panel(0.3, 2.0) }
+  expect but_for_own_arm(against([], narrow, on(:a, 20.0))) == []
+  expect but_for_own_arm(against([], panel, on(:a, 20.0))) == [:steel_in_beam]
 }
 
 test "a panel's beam spreads by 32.5° to each side" {
@@ -66,7 +72,7 @@ test "an antenna in the beam is found from both ends, whatever its status" (stat
   // From the north arm, the east arm's end is at a bearing of 135.
   looking = Antenna { ..dish("Looking", bearing: 135), arm: 1.2 }
   target = Antenna { ..dish("Target", bearing: 90).at(on(:b, 20.0)), status }
-  expect against([target], looking, on(:a, 20.0)) == [:own_arm_in_beam, :beam_blocked_by(1)]
+  expect but_for_own_arm(against([target], looking, on(:a, 20.0))) == [:beam_blocked_by(1)]
   expect against([Antenna { ..looking.at(on(:a, 20.0)), status }], target, on(:b, 20.0))
     == [:blocks_beam_of(1)]
 }
@@ -74,11 +80,9 @@ test "an antenna in the beam is found from both ends, whatever its status" (stat
 test "a beam passes above or below an antenna once its margin is clear" {
   looking = Antenna { ..dish("Looking", bearing: 135), arm: 1.2 }
   others = [dish("Target", bearing: 90).at(on(:b, 20.0))]
-  passes: List<Obstruction> = [:own_arm_in_beam]
-  blocked = passes + [:beam_blocked_by(1)]
   heights: List<Height> = [18.8, 18.81, 21.19, 21.2]
-  expect heights.map(height => against(others, looking, on(:a, height)))
-    == [passes, blocked, blocked, passes]
+  expect heights.map(height => but_for_own_arm(against(others, looking, on(:a, height))))
+    == [[], [:beam_blocked_by(1)], [:beam_blocked_by(1)], []]
 }
 
 test "dishes that are larger than their brackets can touch" {
@@ -94,14 +98,14 @@ test "an arm that crosses a beam blocks it, for the whole length of its bracket"
   far_out = Antenna { ..dish("Far out", bearing: 90), arm: 3.0, bracket: 3.0 }
   blocked: List<Height> = [17.81, 20.0, 22.19]
   for height in blocked {
-    expect against([far_out.at(on(:b, 20.0))], looking, on(:a, height))
-      == [:own_arm_in_beam, :beam_blocked_by(1)]
+    expect but_for_own_arm(against([far_out.at(on(:b, 20.0))], looking, on(:a, height)))
+      == [:beam_blocked_by(1)]
     expect against([looking.at(on(:a, height))], far_out, on(:b, 20.0)) == [:blocks_beam_of(1)]
   }
 
   clear: List<Height> = [17.8, 22.2]
   for height in clear {
-    expect against([far_out.at(on(:b, 20.0))], looking, on(:a, height)) == [:own_arm_in_beam]
+    expect but_for_own_arm(against([far_out.at(on(:b, 20.0))], looking, on(:a, height))) == []
   }
 }
 
@@ -117,8 +121,8 @@ test "a dish that hangs into another's arm strikes it, whichever of them is aske
 test "the steel is in the way above the end of the taper too" {
   tower = Tower { ..square_tower, base_width: 6.0, taper_end: 10.0 }
   plan = plan_of([], site: Site { ..test_site, tower })
-  expect obstructions(plan, 0, dish("South", bearing: 180), on(:a, 39.5))
-    == [:steel_in_beam, :own_arm_in_beam]
+  expect but_for_own_arm(obstructions(plan, 0, dish("South", bearing: 180), on(:a, 39.5)))
+    == [:steel_in_beam]
 }
 
 test "a beam reaches right across the widest tower" {
@@ -127,7 +131,36 @@ test "a beam reaches right across the widest tower" {
   target = Antenna { ..dish("Target", bearing: 90).at(on(:b, 20.0)), arm: 3.0 }
   looking = Antenna { ..dish("Looking", bearing: 135), arm: 3.0 }
   plan = plan_of([target], site: Site { ..test_site, tower })
-  expect obstructions(plan, 0, looking, on(:a, 20.0)) == [:own_arm_in_beam, :beam_blocked_by(1)]
+  expect but_for_own_arm(obstructions(plan, 0, looking, on(:a, 20.0))) == [:beam_blocked_by(1)]
+}
+
+test "an antenna that's turned back past its arm has that in its beam, on any tower" {
+  along = dish("Along", bearing: 135)
+  antenna = each(
+    dish("South", bearing: 180),
+    Antenna { ..along, arm: 1.08 },
+    Antenna { ..along, arm: 1.1 },
+    Antenna { ..along, arm: 1.2 },
+    Antenna { ..along, arm: 3.0 },
+    Antenna { ..along, body: :dish(0.3) },
+    Antenna { ..along, body: :panel(0.3, 2.0) },
+  )
+  tower = each(
+    square_tower,
+    Tower { ..square_tower, base_width: 6.0, taper_end: 10.0 },
+    Tower { ..square_tower, base_width: 20.0, top_width: 20.0 },
+  )
+  plan = plan_of([], site: Site { ..test_site, tower })
+  heights: List<Height> = [17.8, 20.0, 22.2, 39.5]
+  for height in heights {
+    expect obstructions(plan, 0, antenna, on(:a, height)).count(it => it == :own_arm_in_beam) == 1
+  }
+}
+
+test "its own arm is listed after the steel that's in its beam, and before any other antenna" {
+  across = dish("Across", bearing: 180).at(on(:c, 20.0))
+  expect against([across], dish("South", bearing: 180), on(:a, 20.0))
+    == [:steel_in_beam, :own_arm_in_beam, :beam_blocked_by(1)]
 }
 
 test "an antenna never strikes its own arm, though it's turned back over it" {
