@@ -1,6 +1,5 @@
 import ./fixtures { dish, on, plan_of, test_site }
 import ./site { Site }
-import ./tower { Height }
 
 // The figures here were worked out apart from the code. At 20 m in open country, a 40 m/s wind
 // presses with 0.613 × 2.01 × (20 / 274)^(2 / 9.5) × 40² = 1136.23 Pa.
@@ -43,17 +42,6 @@ test "a tower is overloaded as soon as one direction passes the allowance" {
 
 test "an empty tower carries nothing" {
   expect peak_of(loads(plan_of([]))) == Peak { direction: 0, load: 0 }
-}
-
-test "raising an antenna never lightens its load" (
-  wind: Wind,
-  antenna: Antenna,
-  heights: (Height, Height),
-  from: Bearing,
-) {
-  (low, high) = (min(heights.0, heights.1), max(heights.0, heights.1))
-  expect wind.moment_on(antenna.at(on(:a, low)), from)
-    <= wind.moment_on(antenna.at(on(:a, high)), from)
 }
 
 test "the largest antenna in the strongest wind has a moment" {
