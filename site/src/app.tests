@@ -10,6 +10,22 @@ test "a first visit shows the example tower, round its first newcomer" {
   expect tab.count(css("#side-view .beam.blocked")) >= 1
 }
 
+// README.md gives this as its example.
+test "on a first visit, Fit all makes the sheet green" {
+  tab = open_tab("/")
+  tab.click("Fit all")
+  expect tab.is_visible("Every newcomer has a workable mount.")
+  tab.click("Review sheet")
+  expect tab.count(css(".summary.success")) == 1
+  expect tab.texts(css(".wind .total")) == ["821.4 of 835.0 kN·m"]
+  expect tab.texts(css(".proposal h3"))
+    == ["Link to Abeokuta Works", "Link to Oyo Works", "Link to Ife Works"]
+  expect tab.texts(css(".proposed strong")) == [
+    "leg B at 32.0 m", "46 m of cable", "leg A at 36.8 m", "47 m of cable", "leg A at 38.1 m",
+    "49 m of cable",
+  ]
+}
+
 test "zooming out names every antenna" {
   tab = open_tab("/")
   expect tab.count(css(".caption")) == 13

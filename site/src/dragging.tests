@@ -1,6 +1,6 @@
 import random
 import test_tabs { BrowserTab, css, open_tab, wait }
-import ./helpers { enter_height, number, open_plan, position, problems }
+import ./helpers { enter_height, number, open_case, open_plan, position, problems }
 import ./rules/antenna { Antenna, Arm }
 import ./rules/fixtures { case_link, on, plan_of, tapered_site }
 import ./rules/site { Site }
@@ -115,6 +115,14 @@ test "the view follows a newcomer that's held at its edge" {
   expect position(tab) == "A · 0.5 m · 235°"
 }
 
+test "held at the top edge, a newcomer climbs to the top of its leg" {
+  tab = open_case([case_link.at(on(:a, 10.0))])
+  hold(tab, side, spot(tab, 1), (spot(tab, 1).0, 1.0))
+  wait(5s)
+  tab.pointer_up()
+  expect position(tab) == "A · 44.5 m · 060°"
+}
+
 // Opens the 45 m tower with one newcomer, and gives the camera that the side view starts with.
 fn open_link(shape: Shape, antenna: Antenna) -> (BrowserTab, Camera) {
   site = Site { ..tapered_site(), tower: Tower { ..tapered_site().tower, shape } }
@@ -215,6 +223,33 @@ test "a drag in the top view goes round the legs, and comes back to its own heig
   // Leg C is 1.617 m out at 260°, its arm adds 0.9 m, and the ring's 148 units are 4.217 m.
   (x, y) = spot(tab, 1, drawing: "#top-view")
   expect x.is_near(83.0, 0.1) and y.is_near(185.3, 0.1)
+}
+
+// These are near the legs of the 45 m tower.
+const above_b = (200.0, 190.0)
+const above_c = (140.0, 190.0)
+
+test "in the top view too, Escape puts a dragged newcomer back, though the pointer goes on" {
+  tab = open_case([case_link.at(on(:a, 38.0))])
+  hold(tab, top, spot(tab, 1, drawing: "#top-view"), above_b)
+  expect position(tab) == "B · 38.0 m · 060°"
+  tab.press("escape")
+  tab.point_at(top, above_c.0, above_c.1)
+  tab.pointer_up()
+  expect position(tab) == "A · 38.0 m · 060°" and tab.is_disabled("Undo")
+}
+
+test "in the top view too, a second finger or a cancelled touch changes nothing" {
+  tab = open_case([case_link.at(on(:a, 38.0))])
+  start = spot(tab, 1, drawing: "#top-view")
+  tab.finger_down(top, start.0, start.1)
+  tab.finger_move(top, above_b.0, above_b.1)
+  tab.finger_down(top, 170.0, 170.0, finger: 2)
+  tab.finger_move(top, above_c.0, above_c.1, finger: 2)
+  tab.finger_up(finger: 2)
+  expect position(tab) == "B · 38.0 m · 060°"
+  tab.cancel_touch()
+  expect position(tab) == "A · 38.0 m · 060°" and tab.is_disabled("Undo")
 }
 
 test "the top view outlines the other legs that have room, and a press takes one" {

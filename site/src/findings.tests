@@ -1,5 +1,7 @@
 import ./rules/antenna { Arm, Span, Status }
-import ./rules/fixtures { case_link, dish, on, plan_of, tapered_site, test_site }
+import ./rules/fixtures {
+  case_large, case_link, dish, installed_dish, on, plan_of, tapered_site, test_site,
+}
 import ./rules/site { Site }
 import ./rules/tower { Leg }
 import ./rules/units { Bearing, to_float }
@@ -36,6 +38,21 @@ test "a strike is a problem, whether it's on the steel or on another antenna" {
   large = Antenna { ..dish("Large"), body: :dish(2.0) }
   plan = plan_of([large.at(on(:a, 20.0)), Antenna { ..large.at(on(:a, 21.9)), name: "Above" }])
   expect problems(plan, 1).has("It would strike Above.")
+}
+
+test "an antenna that has every kind of obstruction has them listed in order" {
+  large = Antenna { ..case_large.at(on(:a, 0.7)), bearing: 135, arm: 0.9 }
+  old_one = installed_dish("Old", 1.8, on(:a, 1.7), bearing: 60)
+  expect problems(plan_of([large, old_one], site: tapered_site()), 1) == [
+    "The ground is in its beam.",
+    "The tower's steel is in its beam.",
+    "Its own arm is in its beam.",
+    "It would strike the tower's steel.",
+    "Old is in its beam.",
+    "It's in the beam of Old.",
+    "It would strike Old.",
+    "It's below its lowest height, 30.0 m.",
+  ]
 }
 
 test "an overload is a problem for a newcomer, but not for what's already there" {

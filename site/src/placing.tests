@@ -2,7 +2,8 @@ import test_tabs { css, open_blank_tab, open_tab }
 import ./helpers {
   enter_height, form_errors, mounts_after_fit_all, open_case, position, problems, saved_plan,
 }
-import ./rules/fixtures { new_dish, on }
+import ./rules/fixtures { case_link, installed_dish, new_dish, on }
+import ./rules/units { Metres }
 
 with test_tabs
 
@@ -19,6 +20,18 @@ test "a leg that's taken at this height gives the nearest room" {
   tab = open_tab("/")
   tab.click("Leg B")
   expect position(tab) == "B · 41.7 m · 235°"
+}
+
+test "a leg that's full is refused, and the newcomer stays where it is" {
+  wall = List.filled_by(9, n => Antenna {
+    ..installed_dish("Wall", 0.3, on(:b, Metres.units(250 + 500 * n)), bearing: 120),
+    bracket: 5.0,
+  })
+
+  tab = open_case([case_link.at(on(:a, 30.0))] + wall)
+  tab.click("Leg B")
+  expect tab.is_visible("Leg B has no room for this bracket.")
+  expect position(tab) == "A · 30.0 m · 060°" and tab.is_disabled("Undo")
 }
 
 test "a typed height is refused where equipment awaiting removal has the leg" {
@@ -96,6 +109,13 @@ test "the arrow keys move a newcomer, and hop over brackets" {
     tab.press(key)
     expect position(tab) == "{expected} · 235°"
   }
+}
+
+test "from halfway between two steps, the arrow keys start at the higher" {
+  (key, expected) = each(("up", "30.4"), ("down", "30.2"))
+  tab = open_case([case_link.at(on(:a, 30.25))])
+  tab.press_in(css("#side-view"), key)
+  expect position(tab) == "A · {expected} m · 060°"
 }
 
 test "a newcomer can be taken down, and goes back up at its lowest height" {

@@ -1,8 +1,8 @@
 import test_tabs { css, open_tab }
-import ../helpers { open_case, open_plan, position, problems }
+import ../helpers { mounts_after_fit_all, open_case, open_plan, position, problems }
 import ../rules/antenna { Antenna }
-import ../rules/fixtures { case_link, dish, judge_of, leaving_dish, on, plan_of }
-import ../rules/site { Allowance }
+import ../rules/fixtures { case_link, dish, judge_of, leaving_dish, on, plan_of, tapered_site }
+import ../rules/site { Allowance, Site }
 import ../rules/survey { mount_at, survey }
 import ../rules/units { Bearing, Metres }
 
@@ -24,6 +24,12 @@ test "the table has every workable stretch, with its cable and its load" {
     "B · 47.8 m to 48.6 60 m +95.6 100%",
     "C · 47.8 m to 48.6 60 m +95.6 100%",
   ]
+}
+
+test "of two legs with the same load, the one with the cables heads the table, and Fit all takes it" {
+  tab = open_plan(plan_of([case_link], site: Site { ..tapered_site(), ladder: :b }))
+  expect tab.texts(rows) == ["B · 30.0 m to 40.0 39 m +13.7 3%", "A · 30.0 m to 40.0 41 m +13.7 3%"]
+  expect mounts_after_fit_all(tab) == [on(:b, 30.0)]
 }
 
 test "choosing a mount moves the newcomer there, and marks its row" {
@@ -69,6 +75,15 @@ test "a range that holds no step is told so, and has mounts once it reaches one"
   tab.type("Highest height", "31.1")
   tab.click("Save")
   expect tab.texts(css(".mounts tbody button")) == ["A · 31.1 m", "B · 31.1 m"]
+}
+
+test "that no leg has room is said of the steps alone, though it works between two" {
+  between = Antenna { ..case_link.at(on(:a, 44.45)), bracket: 1.1, lowest: 44.42, highest: 44.5 }
+  tab = open_case([between])
+  expect tab.texts(css(".choice .badge")) == ["Works"]
+  expect tab.texts(css(".no-mounts")) == [
+    "No mount works, of those at each 0.1 m. No leg has room for its bracket within its height range.",
+  ]
 }
 
 // These ranges are short, and are near an old bracket at 43 m and the top of the tower at 45 m.

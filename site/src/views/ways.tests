@@ -129,6 +129,20 @@ test "an arm that would come out through the dish's own face isn't a way" {
     == ["A highest height of 39.0 m, on leg B at 39.0 m. The link's planner must agree."]
 }
 
+test "a panel that no arm helps can go above the old equipment, or have it removed" {
+  sector = Antenna {
+    ..case_link,
+    name: "Sector",
+    body: :panel(0.3, 2.0),
+    bracket: 2.2,
+    highest: 30.0,
+  }
+
+  east = installed_dish("East", 0.6, on(:b, 30.0), bearing: 120)
+  expect shown(open_case([sector, old_one, east]))
+    == height("31.6") + removing("this antenna", ["Old"])
+}
+
 test "the lower the allowance, the more would have to be removed" {
   (allowance, expected): (Allowance, List<Text>) = each(
     (96.4, []),
