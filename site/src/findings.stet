@@ -1,5 +1,5 @@
 // What the checks say about an antenna where it is now, in words.
-import ./rules/antenna { Antenna, Mount, Step }
+import ./rules/antenna { Antenna, Mount }
 import ./rules/clearance { Obstruction, is_clear, obstructions }
 import ./rules/footprint { same_shape }
 import ./rules/judge { Judge, works }
@@ -7,6 +7,7 @@ import ./rules/load {
   Direction, is_within_allowance, load_after, load_from, loads, peak_of, wind_from,
 }
 import ./rules/plan { Id, Plan }
+import ./rules/step { Step }
 import ./wording { degrees, kilonewton_metres, metres }
 
 pub data Finding { is_fine: Bool, text: Text }

@@ -80,7 +80,7 @@ pub fn shift_leg(places: Int) {
   put_on(planner.plan.site.tower.next_leg(mount.leg, places))
 }
 
-// A level is a tenth of a metre.
+// Goes down instead if `levels` is negative.
 pub fn raise(levels: Int) {
   Newcomer { id, antenna } = @movable else return
   mount = antenna.mount else return

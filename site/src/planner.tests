@@ -4,7 +4,7 @@ import ./helpers { enter_height, open_case, position, saved_plan }
 import ./rules/antenna { Antenna }
 import ./rules/fixtures { case_link, dish, installed_dish, on, plan_of, square_tower, test_site }
 import ./rules/site { Site }
-import ./rules/survey { mount_at }
+import ./rules/step { mount_at }
 import ./rules/tower { Leg, Tower }
 
 with test_tabs

@@ -2,7 +2,7 @@ import ./findings { Outcome }
 import ./rules/antenna { Arm, Span }
 import ./rules/fixtures { Crowd, dish, new_dish, on, plan_of, tapered_site, test_site }
 import ./rules/site { Site }
-import ./rules/survey { mount_at }
+import ./rules/step { mount_at }
 import ./rules/units { Metres }
 import ./rules/wind { Wind }
 

@@ -5,10 +5,10 @@ import ./footprint { footprint }
 import ./judge { Judge, works }
 import ./load { Direction, is_within_allowance, load_after, load_from }
 import ./plan { Id, Plan }
+import ./step { height_of, is_step, is_whole_tenths, level_under, stepped_arms, steps_at, steps_of }
 import ./surroundings { Surroundings }
-import ./survey { has_mount, is_step, mount_at, steps_of, survey }
+import ./survey { has_mount, survey }
 import ./tower { Height }
-import ./units { Metres }
 
 // What a newcomer would have, and the mount that would then head its table.
 pub data Adjustment { arm: Arm, highest: Height, mount: Mount }
@@ -33,13 +33,13 @@ pub spec fn Adjustment.is_true_of(self, judge: Judge) -> Bool {
 pub spec fn is_nearest_arm(found: Adjustment?, judge: Judge) -> Bool {
   own = judge.antenna
   is_true = if found is some(way) {
-    way.is_true_of(judge) and way.arm.units % 10 == 0 and way.highest == own.highest
+    way.is_true_of(judge) and is_whole_tenths(way.arm) and way.highest == own.highest
   } else {
     true
   }
 
   is_true and every arm: Arm {
-    if arm.units % 10 == 0 and would_do(judge, arm, own.highest) {
+    if is_whole_tenths(arm) and would_do(judge, arm, own.highest) {
       found is some(way) and comes_first(way.arm, arm, own.arm)
     }
   }
@@ -60,10 +60,9 @@ pub fn other_arm(judge: Judge) -> Adjustment? {
   // An arm makes no difference to the bracket or the load, so those are only checked once.
   hopeful = steps_of(judge.plan.site.tower)
     .filter(mount => antenna.lowest <= mount.height <= antenna.highest and judge.can_carry(mount))
-  var arms = List.filled_by(29, index => Arm.units(20 + 10 * index))
-  prove every arm: Arm { arm.units % 10 != 0 or arms[arm.units / 10 - 2] == arm }
+  var arms = stepped_arms()
   arms.sort_by(arm => ((arm.units - antenna.arm.units).abs(), arm.units))
-  prove every arm: Arm { arms.has(arm) == (arm.units % 10 == 0) }
+  prove every arm: Arm { arms.has(arm) == is_whole_tenths(arm) }
   prove every mount: Mount {
     hopeful.has(mount)
       == (is_step(mount)
@@ -89,7 +88,7 @@ pub spec fn is_least_height(found: Adjustment?, judge: Judge) -> Bool {
   way.is_true_of(judge)
     and way.arm == own.arm
     and way.highest > own.highest
-    and way.highest.units % 10 == 0
+    and is_whole_tenths(way.highest)
     and every highest: Height {
       way.highest <= highest or not would_do(judge, own.arm, highest)
     }
@@ -102,20 +101,16 @@ pub fn greater_height(judge: Judge) -> Adjustment? {
   (antenna, tower) = (judge.antenna, judge.plan.site.tower)
   surroundings = Surroundings.of(judge.plan, judge.id)
   prove Antenna { ..antenna, arm: antenna.arm } == antenna
-  for level in antenna.highest.units / 10 + 1..tower.height.units / 10 + 1 {
+  for level in level_under(antenna.highest) + 1..level_under(tower.height) + 1 {
     invariant every mount: Mount {
-      if is_step(mount) and antenna.highest < mount.height and mount.height.units < 10 * level {
+      if is_step(mount) and antenna.highest < mount.height and level_under(mount.height) < level {
         not (judge.can_carry(mount) and is_clear(judge.plan, judge.id, antenna, mount))
       }
     }
 
-    mounts = tower.legs().map(leg => mount_at(leg, level))
-    prove every mount: Mount {
-      mounts.has(mount) == (tower.has(mount.leg) and mount.height.units == 10 * level)
-    }
-
+    mounts = steps_at(tower, level)
     if mounts.any(mount => judge.can_carry(mount) and surroundings.leave_clear(antenna, mount)) {
-      return with_first_mount(judge, antenna.arm, Metres.units(10 * level))
+      return with_first_mount(judge, antenna.arm, height_of(level))
     }
   }
 

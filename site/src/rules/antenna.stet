@@ -1,4 +1,5 @@
 // An antenna, and the length of leg that its bracket takes.
+import ./step { Step }
 import ./tower { Height, Leg, Tower }
 import ./units { Bearing, Metres }
 
@@ -33,9 +34,6 @@ pub fn Body.length(self) -> Span {
 // The height is that of the middle of both the bracket and the antenna. A mount has no direction,
 // so there's no way for a new one to turn an antenna.
 pub data Mount { leg: Leg, height: Height }
-
-// A mount at a whole number of tenths of a metre.
-pub type Step = Mount where it.height.units % 10 == 0
 
 pub data Antenna {
   name: Name,

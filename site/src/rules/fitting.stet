@@ -3,7 +3,8 @@ import ./antenna { Antenna, Mount }
 import ./judge { Judge, verdict_comes_true, working_mount_spoils_nothing, works }
 import ./load { Direction, load_after, load_from }
 import ./plan { Id, Plan }
-import ./survey { Level, mount_at, survey }
+import ./step { Level, mount_at }
+import ./survey { survey }
 import ./tower { Leg }
 
 // Finds every newcomer a mount, and returns those that got none. Those that work on their agreed

@@ -8,8 +8,9 @@ import ./load {
 }
 import ./plan { Id, Plan }
 import ./site { Allowance, Site, allowance_for }
+import ./step { is_step, steps_of }
 import ./surroundings { Surroundings, is_clear_alone }
-import ./survey { has_mount, is_step, steps_of }
+import ./survey { has_mount }
 
 // Whether a mount would suit the newcomer if it had the tower to itself, whatever the load.
 spec fn suits_bare_tower(judge: Judge, mount: Mount) -> Bool {

@@ -1,8 +1,9 @@
 // A site and the antennas on it. Only the functions here can change a plan, and each is proved to
 // keep the claims below, so no part of the page can show or save a plan that breaks them.
 import json { Json }
-import ./antenna { Antenna, Arm, Mount, Step }
+import ./antenna { Antenna, Arm, Mount }
 import ./site { Site }
+import ./step { Step, is_step }
 import ./tower { Height }
 
 pub type Id = Int
@@ -161,7 +162,7 @@ pub fn Plan.mark_agreed(edit self, id: Id) {
   claim if old @antennas.get(id) is some(before)
       and before.status == :newcomer
       and before.mount is some(mount)
-      and mount.height.units % 10 == 0 {
+      and is_step(mount) {
     succeeds and @is_like(old self, id, Antenna { ..before, agreed: mount })
   } else {
     fails

@@ -1,4 +1,5 @@
 import ./fixtures { dish, on, plan_of }
+import ./step { level_near }
 
 fn crowded() -> Plan { plan_of([dish("Old").at(on(:a, 20.0)), dish("New")]) }
 

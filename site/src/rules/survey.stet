@@ -1,53 +1,16 @@
-// Tries a newcomer at every tenth of a metre on every leg, and suggests the mounts that work.
+// Tries a newcomer at every step of every leg, and suggests the mounts that work.
 import ./antenna { Antenna, Mount }
 import ./cable { cable_length }
 import ./clearance
 import ./judge { Judge, Verdict }
 import ./load { Direction, peak_of }
 import ./plan { Id }
-import ./tower { Leg, Tower }
+import ./step { Level, height_of, is_step, level_under, mount_at }
+import ./tower { Leg }
 import ./units { Metres }
-
-// A height, as a count of tenths of a metre.
-pub type Level = Int where 0 <= it <= 1500
-
-pub fn mount_at(leg: Leg, level: Level) -> Mount {
-  claim result.leg == leg and result.height.units == 10 * level
-
-  Mount { leg, height: Metres.units(level * 10) }
-}
-
-pub spec fn is_step(mount: Mount) -> Bool { mount.height.units % 10 == 0 }
 
 pub spec fn has_mount(judge: Judge) -> Bool {
   any mount: Mount { is_step(mount) and judge.would_work(mount) }
-}
-
-pub fn has_step_in_range(antenna: Antenna) -> Bool {
-  claim result == any mount: Mount {
-    is_step(mount) and antenna.lowest <= mount.height <= antenna.highest
-  }
-
-  antenna.lowest <= mount_at(:a, antenna.highest.units / 10).height
-}
-
-// Every step of every leg, from the ground up.
-pub fn steps_of(tower: Tower) -> List<Mount> {
-  claim every mount: Mount {
-    result.has(mount) == (is_step(mount) and tower.has(mount.leg) and mount.height <= tower.height)
-  }
-
-  var steps = List<Mount>()
-  for level in 0..tower.height.units / 10 + 1 {
-    invariant every mount: Mount {
-      steps.has(mount)
-        == (is_step(mount) and tower.has(mount.leg) and mount.height.units < 10 * level)
-    }
-
-    steps.append(tower.legs().map(leg => mount_at(leg, level)))
-  }
-
-  steps
 }
 
 // An unbroken run of levels on one leg that all get the same verdict.
@@ -70,17 +33,17 @@ pub fn stretches(judge: Judge, leg: Leg) -> List<Stretch> {
   claim every stretch in result { stretch.leg == leg and is_true_of(stretch, judge) }
 
   // No level is skipped.
-  claim every level in 0..=judge.plan.site.tower.height.units / 10 {
+  claim every level in 0..=level_under(judge.plan.site.tower.height) {
     is_covered(result, leg, level)
   }
 
   claim result.first()?.first == 0
-    and result.last()?.last == judge.plan.site.tower.height.units / 10
+    and result.last()?.last == level_under(judge.plan.site.tower.height)
   claim every index in 1..result.size { result[index].first == result[index - 1].last + 1 }
 
   var found = List<Stretch>()
   var current = Stretch { leg, first: 0, last: 0, verdict: judge.verdict(mount_at(leg, 0)) }
-  for level in 1..=judge.plan.site.tower.height.units / 10 {
+  for level in 1..=level_under(judge.plan.site.tower.height) {
     invariant current.last == level - 1
 
     verdict = judge.verdict(mount_at(leg, level))
@@ -166,7 +129,7 @@ pub fn survey(judge: Judge) -> Survey {
   for at, leg in legs {
     invariant every stretch in all { is_true_of(stretch, judge) }
     invariant every done in legs[..at] {
-      every level in 0..=judge.plan.site.tower.height.units / 10 { is_covered(all, done, level) }
+      every level in 0..=level_under(judge.plan.site.tower.height) { is_covered(all, done, level) }
     }
 
     all.append(stretches(judge, leg))
@@ -195,8 +158,8 @@ pub fn survey(judge: Judge) -> Survey {
   prove every mount: Mount {
     if is_step(mount) and judge.would_work(mount) { not found.suggestions.is_empty() }
   } by {
-    prove mount == mount_at(mount.leg, mount.height.units / 10)
-    prove is_covered(found.stretches, mount.leg, mount.height.units / 10)
+    prove mount == mount_at(mount.leg, level_under(mount.height))
+    prove is_covered(found.stretches, mount.leg, level_under(mount.height))
   }
 
   found
@@ -205,12 +168,12 @@ pub fn survey(judge: Judge) -> Survey {
 fn suggest(judge: Judge, stretch: Stretch) -> Suggestion {
   claim if stretch.verdict == :workable and is_true_of(stretch, judge) { is_sound(result, judge) }
   claim result.mount == mount_at(stretch.leg, stretch.first)
-  claim result.up_to.units == 10 * stretch.last
+  claim result.up_to == height_of(stretch.last)
 
   mount = mount_at(stretch.leg, stretch.first)
   Suggestion {
     mount,
-    up_to: mount_at(stretch.leg, stretch.last).height,
+    up_to: height_of(stretch.last),
     cable: cable_length(judge.plan.site, judge.antenna, mount),
     peak: peak_of(judge.loads_with(mount)).load,
   }
@@ -221,7 +184,7 @@ fn suggest_agreed(judge: Judge) -> Suggestion? {
 
   mount = try judge.antenna.agreed
   if judge.verdict(mount) != :workable { return none }
-  level = mount.height.units / 10
+  level = level_under(mount.height)
   suggest(judge, Stretch { leg: mount.leg, first: level, last: level, verdict: :workable })
 }
 

@@ -22,8 +22,8 @@ test "a leg at a bearing of 180 is due south" {
   expect foot.east.is_near(0.0, 1e-9) and foot.north.is_near(-3.4641, 1e-4)
 }
 
-test "neighbouring legs are a face's width apart" (tower: Tower, level: Height) {
-  height = to_float(level)
+test "neighbouring legs are a face's width apart" (tower: Tower, anywhere: Height) {
+  height = to_float(anywhere)
   gap = tower.leg_at(:a, height).distance_to(tower.leg_at(:b, height))
   expect gap.is_near(tower.width_at(height), 1e-9)
 }

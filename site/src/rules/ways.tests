@@ -4,7 +4,8 @@ import ./fixtures { dish, judge_of, new_dish, on, plan_of, square_tower, test_si
 import ./load { loads, peak_of }
 import ./plan { Id, Plan }
 import ./site { Site }
-import ./survey { mount_at, survey }
+import ./step { level_under, mount_at }
+import ./survey { survey }
 import ./tower { Leg, Shape, Tower }
 import ./units { Metres }
 
@@ -151,7 +152,7 @@ test "a way's mount heads the table, whichever step has been agreed" (seed: u32)
   var plan = crowded(seed)
   for leg in Leg.all {
     newcomer = plan.antennas[1]
-    plan.amend(1, Antenna { ..newcomer, agreed: mount_at(leg, newcomer.highest.units / 10) })
+    plan.amend(1, Antenna { ..newcomer, agreed: mount_at(leg, level_under(newcomer.highest)) })
     if Judge.of(plan, 1) is some(judge) and ways(judge) is some(found) {
       expect found.arm == model_arm(plan) and found.height == model_height(plan)
     }

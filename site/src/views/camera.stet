@@ -55,13 +55,13 @@ pub fn Camera.x(self, point: Point) -> F64 {
   middle_x + point.along(@standpoint() - 90.0) * @scale()
 }
 
-pub fn Camera.y(self, level: F64) -> F64 { side_height / 2.0 - (level - @centre) * @scale() }
+pub fn Camera.y(self, height: F64) -> F64 { side_height / 2.0 - (height - @centre) * @scale() }
 pub fn Camera.height_at(self, y: F64) -> F64 { @centre + (side_height / 2.0 - y) / @scale() }
 
 // This is positive on the viewer's side of the tower.
 pub fn Camera.nearness(self, point: Point) -> F64 { point.along(@standpoint()) }
 
 // A point on a leg, as a path names it.
-pub fn Camera.on_leg(self, leg: Leg, level: F64) -> Text {
-  "{@x(@tower.leg_at(leg, level)).to_fixed(1)} {@y(level).to_fixed(1)}"
+pub fn Camera.on_leg(self, leg: Leg, height: F64) -> Text {
+  "{@x(@tower.leg_at(leg, height)).to_fixed(1)} {@y(height).to_fixed(1)}"
 }

@@ -17,7 +17,7 @@ test "no leg hides another, whichever is in front" (front: Leg) {
 
 test "heights go up the drawing, and can be read back" {
   camera = Camera(square_tower, :a, 20.0, 20.0)
-  expect [30.0, 20.0, 15.0].map(level => camera.y(level)) == [0.0, 360.0, 540.0]
+  expect [30.0, 20.0, 15.0].map(height => camera.y(height)) == [0.0, 360.0, 540.0]
   expect camera.height_at(540.0) == 15.0
 }
 

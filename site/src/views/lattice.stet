@@ -9,7 +9,7 @@ const overhang = 1000.0
 
 pub view Backdrop(camera: Camera) {
   ground = camera.y(0.0)
-  step = if camera.span > 70.0 { 10 } else if camera.span > 28.0 { 5 } else { 2 }
+  spacing = if camera.span > 70.0 { 10 } else if camera.span > 28.0 { 5 } else { 2 }
 
   <rect
     class="ground"
@@ -18,7 +18,7 @@ pub view Backdrop(camera: Camera) {
     width={side_width + 2.0 * overhang}
     height={overhang}
   />
-  for metres in 0..=camera.tower.height.units / 100 by step {
+  for metres in 0..=camera.tower.height.units / 100 by spacing {
     y = camera.y(F64(metres))
     if 12.0 < y < side_height - 4.0 {
       <line class="level" x1={-overhang} x2={side_width + overhang} y1={y} y2={y}/>
@@ -51,24 +51,24 @@ pub view Lattice(camera: Camera) {
 
 fn legs(camera: Camera, is_near: Bool) -> Text {
   tower = camera.tower
-  levels = [0.0, to_float(tower.taper_end), to_float(tower.height)]
+  heights = [0.0, to_float(tower.taper_end), to_float(tower.height)]
   tower.legs()
     .filter(leg => (camera.nearness(tower.leg_at(leg, 0.0)) > 0.0) == is_near)
-    .map(leg => "M" + levels.map(level => camera.on_leg(leg, level)).join("L"))
+    .map(leg => "M" + heights.map(height => camera.on_leg(leg, height)).join("L"))
     .join("")
 }
 
 // The bracing is only an impression. Each bay of each face gets a cross and a top rail.
 fn bracing(camera: Camera, is_near: Bool) -> Text {
   tower = camera.tower
-  levels = bay_levels(tower)
+  heights = bay_heights(tower)
   var path = ""
   for leg in tower.legs() {
     next = tower.next_leg(leg, 1)
     nearness = camera.nearness(tower.leg_at(leg, 0.0)) + camera.nearness(tower.leg_at(next, 0.0))
     if (nearness > 0.0) != is_near { continue }
-    for bay in 1..levels.size {
-      (low, high) = (levels[bay - 1], levels[bay])
+    for bay in 1..heights.size {
+      (low, high) = (heights[bay - 1], heights[bay])
       path.add("M{camera.on_leg(leg, low)}L{camera.on_leg(next, high)}")
       path.add("L{camera.on_leg(leg, high)}L{camera.on_leg(next, low)}")
     }
@@ -78,15 +78,15 @@ fn bracing(camera: Camera, is_near: Bool) -> Text {
 }
 
 // Bays are roughly square, and one ends where the taper does.
-fn bay_levels(tower: Tower) -> List<F64> {
-  var levels: List<F64> = [0.0], level = 0.0
+fn bay_heights(tower: Tower) -> List<F64> {
+  var heights: List<F64> = [0.0], height = 0.0
   for end in [to_float(tower.taper_end), to_float(tower.height)] {
-    while level < end {
-      bay = max(tower.width_at(level) * 0.9, 1.0)
-      level = if level + bay * 1.5 > end { end } else { level + bay }
-      levels.push(level)
+    while height < end {
+      bay = max(tower.width_at(height) * 0.9, 1.0)
+      height = if height + bay * 1.5 > end { end } else { height + bay }
+      heights.push(height)
     }
   }
 
-  levels
+  heights
 }

@@ -2,7 +2,7 @@
 // It also works as the side view's scroll bar.
 import ../placing
 import ../rules/judge { Verdict }
-import ../rules/survey { Stretch }
+import ../rules/step { lower_edge, upper_edge }
 import ../rules/tower { Leg }
 import ../rules/units { to_float }
 import ../viewpoint
@@ -50,8 +50,8 @@ view Lane(leg: Leg, tower_height: F64) {
       for stretch in options.stretches if stretch.leg == leg key stretch.first {
         <Band
           class="stretch {stretch.verdict.name}"
-          from={bottom_of(stretch)}
-          to={top_of(stretch)}
+          from={lower_edge(stretch.first)}
+          to={upper_edge(stretch.last)}
           of={tower_height}
         />
       }
@@ -67,10 +67,6 @@ view Lane(leg: Leg, tower_height: F64) {
     }
   </div>
 }
-
-// Each level stands for the tenth of a metre round it.
-pub fn bottom_of(stretch: Stretch) -> F64 { (F64(stretch.first) - 0.5) / 10.0 }
-pub fn top_of(stretch: Stretch) -> F64 { (F64(stretch.last) + 0.5) / 10.0 }
 
 // A box between two heights, on a tower whose own height is `of`.
 view Band(from: F64, to: F64, of: F64, ...div) {

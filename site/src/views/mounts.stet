@@ -4,7 +4,8 @@ import extra/data_table
 import ../rules/antenna { Antenna, Mount }
 import ../rules/judge { Judge }
 import ../rules/load { most_added_by }
-import ../rules/survey { Suggestion, Survey, has_step_in_range }
+import ../rules/step { has_step_between }
+import ../rules/survey { Suggestion, Survey }
 import ../wording
 
 // The first four fields are there for the columns to sort by.
@@ -98,7 +99,7 @@ view Cell(judge: Judge, row: Row, field: Str, on.choose: Mount) {
 // Names the last check that any mount got as far as.
 fn advice(antenna: Antenna, found: Survey) -> Str {
   verdicts = found.stretches.map(stretch => stretch.verdict)
-  if not has_step_in_range(antenna) {
+  if not has_step_between(antenna.lowest, antenna.highest) {
     "Its height range holds no 0.1 m step, so place it and type a height."
   } else if verdicts.has(:overloaded) {
     "Every clear one would put the tower over its allowance."

@@ -3,7 +3,8 @@ import ../helpers { mounts_after_fit_all, open_case, open_plan, position, proble
 import ../rules/antenna { Antenna }
 import ../rules/fixtures { case_link, dish, judge_of, leaving_dish, on, plan_of, tapered_site }
 import ../rules/site { Allowance, Site }
-import ../rules/survey { mount_at, survey }
+import ../rules/step { mount_at }
+import ../rules/survey { survey }
 import ../rules/units { Bearing, Metres }
 
 with test_tabs

@@ -3,14 +3,13 @@ import ../dragging
 import ../placing
 import ../planner
 import ../rules/plan { Id }
-import ../rules/survey { Stretch, mount_at }
+import ../rules/step { level_near, levels_per_metre, lower_edge, mount_at, upper_edge }
+import ../rules/survey { Stretch }
 import ../rules/tower { Leg }
 import ../rules/units { to_float }
-import ../rules/snapping { level_near }
 import ../viewpoint
 import ./camera { Camera, side_height, side_width }
 import ./elevation { Elevation }
-import ./leg_map { bottom_of, top_of }
 import ./pointer { Spot, spot_of }
 import ./stroke { Stroke, stripe_width }
 
@@ -79,13 +78,13 @@ pub view SideDrawing() {
 
 // Lights up a length of leg where the newcomer would work.
 view Room(camera: Camera, stretch: Stretch) {
-  (bottom, top) = (bottom_of(stretch), top_of(stretch))
+  (bottom, top) = (lower_edge(stretch.first), upper_edge(stretch.last))
   bend = to_float(camera.tower.taper_end).clamp(bottom, top)
 
   <path
     class="room"
     stroke-width={stripe_width}
-    d="M{[bottom, bend, top].map(level => camera.on_leg(stretch.leg, level)).join("L")}"
+    d="M{[bottom, bend, top].map(height => camera.on_leg(stretch.leg, height)).join("L")}"
   />
 }
 
@@ -166,7 +165,7 @@ task follow_past_the_edge {
 
 fn nudge(event: KeyEvent) {
   if placing.movable is none or event.ctrl or event.meta or event.alt { return }
-  levels = if event.shift { 10 } else { 1 }
+  levels = if event.shift { levels_per_metre } else { 1 }
   match event.key {
     "ArrowUp" => placing.raise(levels)
     "ArrowDown" => placing.raise(-levels)

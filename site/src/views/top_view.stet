@@ -6,8 +6,7 @@ import ../planner
 import ../rules/antenna { Mount }
 import ../rules/footprint { footprint, steel_at }
 import ../rules/judge { Judge }
-import ../rules/snapping { level_near }
-import ../rules/survey { mount_at }
+import ../rules/step { height_of, level_near }
 import ../rules/tower { Height, Tower }
 import ../rules/units { to_float }
 import ../viewpoint
@@ -26,8 +25,7 @@ pub view TopView() {
   var is_on_antenna = false
 
   live scene = viewpoint.scene
-  live height =
-    @scene.selected?.mount.height else mount_at(:a, level_near(viewpoint.camera.centre)).height
+  live height = @scene.selected?.mount.height else height_of(level_near(viewpoint.camera.centre))
   live pieces = @scene.seen_from_above(to_float(@height))
   live section = section_showing(@pieces, placing.judge, viewpoint.camera.tower, @height)
 
