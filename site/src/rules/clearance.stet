@@ -79,6 +79,60 @@ spec fn Obstruction.is_between(self, mine: Footprint, theirs: Footprint) -> Bool
   }
 }
 
+// The specs above say what's meant, and the page runs the two sets of checks below. `obstructions`
+// lists all that fail, in this order, and a search stops at the first that it finds.
+
+// These are the checks on an antenna that has the tower to itself.
+table LoneCheck   | obstruction: Obstruction {
+  beam_and_ground | :ground_in_beam
+  beam_and_steel  | :steel_in_beam
+  beam_and_arm    | :own_arm_in_beam
+  body_and_steel  | :touches_steel
+}
+
+fn LoneCheck.is_failed_by(self, tower: Tower, mine: Footprint) -> Bool {
+  match self {
+    :beam_and_ground => mine.meets_ground
+    :beam_and_steel => meets_steel(tower, mine.beam)
+    :beam_and_arm => mine.arm.meets(mine.beam)
+    :body_and_steel => meets_steel(tower, mine.body)
+  }
+}
+
+// These are the checks on an antenna and one other.
+type PairCheck = my_beam | their_beam | contact
+
+fn PairCheck.is_failed_by(self, mine: Footprint, theirs: Footprint) -> Bool {
+  match self {
+    :my_beam => theirs.is_in(mine.beam)
+    :their_beam => mine.is_in(theirs.beam)
+    :contact => mine.is_in(theirs.body) or mine.is_in(theirs.arm)
+  }
+}
+
+fn PairCheck.obstruction(self, other_id: Id) -> Obstruction {
+  match self {
+    :my_beam => :beam_blocked_by(other_id)
+    :their_beam => :blocks_beam_of(other_id)
+    :contact => :touches(other_id)
+  }
+}
+
+// Working out the steel's shape is slow, so a search leaves those checks until last.
+const quickest_first = LoneCheck.all.sorted_by(check => check is :beam_and_steel | :body_and_steel)
+
+pub fn is_clear_alone(tower: Tower, mine: Footprint) -> Bool {
+  claim result == every check: LoneCheck { not check.is_failed_by(tower, mine) }
+
+  not quickest_first.any(check => check.is_failed_by(tower, mine))
+}
+
+pub fn have_clash(mine: Footprint, theirs: Footprint) -> Bool {
+  claim result == not keep_apart(mine, theirs)
+
+  PairCheck.all.any(check => check.is_failed_by(mine, theirs))
+}
+
 // What would be wrong if the antenna with this id were at `mount`. Every other antenna on the tower
 // is considered, whatever its status.
 pub fn obstructions(plan: Plan, id: Id, antenna: Antenna, mount: Mount) -> List<Obstruction> {
@@ -90,17 +144,16 @@ pub fn obstructions(plan: Plan, id: Id, antenna: Antenna, mount: Mount) -> List<
   tower = plan.site.tower
   mine = footprint(tower, antenna, mount)
   var found = List<Obstruction>()
-  if mine.meets_ground { found.push(:ground_in_beam) }
-  if meets_steel(tower, mine.beam) { found.push(:steel_in_beam) }
-  if mine.arm.meets(mine.beam) { found.push(:own_arm_in_beam) }
-  if meets_steel(tower, mine.body) { found.push(:touches_steel) }
-  spec is_clear_alone = found.is_empty()
+  for check in LoneCheck.all {
+    if check.is_failed_by(tower, mine) { found.push(check.obstruction) }
+  }
+
   for other_id, other in plan.antennas {
     spec misses_those_done = every done_id, done in plan.antennas {
       _rest.has(done_id) or done_id == id or is_clear_of(tower, antenna, mount, done)
     }
 
-    invariant found.is_empty() == (is_clear_alone and misses_those_done)
+    invariant found.is_empty() == (is_clear_alone(tower, mine) and misses_those_done)
     invariant every it: Obstruction {
       is_to_come = it.other() is some(named) and _rest.has(named)
       found.has(it) == (it.applies(plan, id, mine) and not is_to_come)
@@ -122,9 +175,10 @@ fn clashes(mine: Footprint, theirs: Footprint, other_id: Id) -> List<Obstruction
   }
 
   var found = List<Obstruction>()
-  if theirs.is_in(mine.beam) { found.push(:beam_blocked_by(other_id)) }
-  if mine.is_in(theirs.beam) { found.push(:blocks_beam_of(other_id)) }
-  if mine.is_in(theirs.body) or mine.is_in(theirs.arm) { found.push(:touches(other_id)) }
+  for check in PairCheck.all {
+    if check.is_failed_by(mine, theirs) { found.push(check.obstruction(other_id)) }
+  }
+
   found
 }
 

@@ -1,6 +1,6 @@
 // The steps that the tower's owner could make work, by removals or by more allowance.
 import ./antenna { Antenna, Mount }
-import ./clearance { is_clear_of }
+import ./clearance { is_clear_alone, is_clear_of }
 import ./footprint { footprint }
 import ./judge { Judge }
 import ./load {
@@ -9,7 +9,7 @@ import ./load {
 import ./plan { Id, Plan }
 import ./site { Allowance, Site, allowance_for }
 import ./step { is_step, steps_of }
-import ./surroundings { Surroundings, is_clear_alone }
+import ./surroundings { Surroundings }
 import ./survey { has_mount }
 
 // Whether a mount would suit the newcomer if it had the tower to itself, whatever the load.

@@ -1,7 +1,9 @@
 // The shapes of all but one antenna, worked out once for a search that tries that one many times.
 import ./antenna { Antenna, Mount }
-import ./clearance { are_far_apart, far_apart_is_clear, is_clear, is_clear_of, keep_apart }
-import ./footprint { Footprint, footprint, meets_steel }
+import ./clearance {
+  are_far_apart, far_apart_is_clear, have_clash, is_clear, is_clear_alone, is_clear_of, keep_apart,
+}
+import ./footprint { Footprint, footprint }
 import ./plan { Id, Plan }
 import ./tower { Tower }
 
@@ -56,14 +58,6 @@ pub fn Surroundings.obstructors(self, antenna: Antenna, mount: Mount) -> List<Id
   @neighbours.filter(it => it.obstructs(antenna, mount, mine)).map(it => it.id)
 }
 
-// Whether an antenna would be clear if it had the tower to itself.
-pub fn is_clear_alone(tower: Tower, mine: Footprint) -> Bool {
-  not mine.meets_ground
-    and not mine.arm.meets(mine.beam)
-    and not meets_steel(tower, mine.beam)
-    and not meets_steel(tower, mine.body)
-}
-
 fn Neighbour.obstructs(self, antenna: Antenna, mount: Mount, mine: Footprint) -> Bool {
   claim every tower: Tower {
     if identical(mine, footprint(tower, antenna, mount))
@@ -74,9 +68,5 @@ fn Neighbour.obstructs(self, antenna: Antenna, mount: Mount, mine: Footprint) ->
     far_apart_is_clear(tower, antenna, mount, @antenna, @mount)
   }
 
-  if are_far_apart(antenna, mount, @antenna, @mount) { return false }
-  @shape.is_in(mine.beam)
-    or mine.is_in(@shape.beam)
-    or mine.is_in(@shape.body)
-    or mine.is_in(@shape.arm)
+  not are_far_apart(antenna, mount, @antenna, @mount) and have_clash(mine, @shape)
 }
