@@ -15,7 +15,7 @@ pub fn fit_all(edit plan: Plan) -> List<Id> {
   claim succeeds and only_moves_newcomers(old plan, plan)
   claim plan.keeps_aims_of(old plan)
 
-  // It names just those that it leaves down, and no step of any leg would work for them.
+  // It names just those that it leaves down, once each, and no step of any leg would work for them.
   claim if succeeds {
     every id: Id { result.has(id) == is_on_the_ground(plan, id) }
   }
@@ -23,6 +23,8 @@ pub fn fit_all(edit plan: Plan) -> List<Id> {
   claim if succeeds {
     every id in result { has_nowhere_to_go(plan, id) }
   }
+
+  claim if succeeds { has_no_repeats(result) }
 
   // Every newcomer that worked beforehand still does, though it may have been moved.
   claim every id: Id {
@@ -36,21 +38,18 @@ pub fn fit_all(edit plan: Plan) -> List<Id> {
     }
   }
 
-  // It never ends with fewer newcomers working than it began with.
-  claim if succeeds {
-    result.size <= (old plan).antennas.keys().count(id => needs_help(old plan, id))
-  }
-
   // A later newcomer never spoils an earlier one.
   claim every id, antenna in plan.antennas {
     if antenna.status == :newcomer and antenna.mount is not none { works(plan, id) }
   }
 
+  newcomers = in_fitting_order(plan)
   var afresh = copy plan
-  left_over = refit(edit afresh, keeps_working_ones: false)
+  left_over = refit(edit afresh, newcomers.filter(id => not is_settled(plan, id)))
   if not left_over.is_empty() {
     loses_a_link = left_over.any(id => is_working(plan, id))
-    still_left = refit(edit plan, keeps_working_ones: true)
+    not_working = newcomers.filter(id => not is_working(plan, id))
+    still_left = refit(edit plan, not_working)
     if loses_a_link or still_left.size < left_over.size { return still_left }
   }
 
@@ -58,11 +57,25 @@ pub fn fit_all(edit plan: Plan) -> List<Id> {
   left_over
 }
 
-// Takes newcomers down, puts back those whose agreed mounts would work, and then puts each of the
-// rest at the mount that heads its table. Those with an agreed mount go first, and otherwise the
-// largest. Returns those that had no mount.
-fn refit(edit plan: Plan, keeps_working_ones: Bool = false) -> List<Id> {
+// The newcomers that have an agreed mount go first. Otherwise it's the largest, and then the one
+// that was entered first.
+fn in_fitting_order(plan: Plan) -> List<Id> {
+  claim every id: Id { result.has(id) == is_newcomer(plan, id) }
+  claim has_no_repeats(result)
+
+  var ids = plan.antennas.keys().filter(id => plan.antennas[id].status == :newcomer)
+  ids.sort_by(id => (plan.antennas[id].agreed is none, -area_of(plan, id)))
+  ids
+}
+
+// Fits these newcomers round everything else, and returns those that got no mount. All of the
+// agreed mounts are handed out before any other, so that none is lost to a mount that wasn't
+// agreed.
+fn refit(edit plan: Plan, ids: [Id]) -> List<Id> {
+  proved require has_no_repeats(ids) and every id in ids { is_newcomer(plan, id) }
+  proved require every id: Id { ids.has(id) or not needs_help(plan, id) }
   claim succeeds and only_moves_newcomers(old plan, plan)
+  claim if succeeds { has_no_repeats(result) }
   claim if succeeds {
     every id: Id { result.has(id) == is_on_the_ground(plan, id) }
   }
@@ -71,34 +84,25 @@ fn refit(edit plan: Plan, keeps_working_ones: Bool = false) -> List<Id> {
     every id in result { has_nowhere_to_go(plan, id) }
   }
 
-  claim if succeeds and keeps_working_ones {
-    result.size <= (old plan).antennas.keys().count(id => needs_help(old plan, id))
-  }
-
   claim every id: Id { not needs_help(plan, id) or is_on_the_ground(plan, id) }
-  claim every id: Id {
-    if works(old plan, id) and (keeps_working_ones or is_on_agreed_mount(old plan, id)) {
-      is_unmoved(old plan, plan, id)
-    }
-  }
+  claim every id: Id { ids.has(id) or is_unmoved(old plan, plan, id) }
 
-  var waiting = plan.antennas.keys()
-    .filter(id => plan.antennas[id].status == :newcomer and not stays(plan, id, keeps_working_ones))
-  waiting.sort_by(id => (plan.antennas[id].agreed is none, -area_of(plan, id)))
-  prove every id: Id {
-    is_kept = works(plan, id) and (keeps_working_ones or is_on_agreed_mount(plan, id))
-    waiting.has(id) == (is_newcomer(plan, id) and not is_kept)
-  }
+  take_down(edit plan, ids)
+  put_on_agreed_mounts(edit plan, ids)
+  put_on_first_mounts(edit plan, ids)
+  ids.filter(id => plan.antennas[id].mount is none)
+}
 
-  prove every later in 0..waiting.size {
-    every earlier in 0..later { waiting[earlier] != waiting[later] }
-  }
+fn take_down(edit plan: Plan, ids: [Id]) {
+  proved require every id in ids { is_newcomer(plan, id) }
+  claim succeeds and only_moves_newcomers(old plan, plan)
+  claim every id in ids { is_on_the_ground(plan, id) }
+  claim every id: Id { ids.has(id) or is_unmoved(old plan, plan, id) }
+  claim every id: Id { ids.has(id) or works(plan, id) or not works(old plan, id) }
 
-  for at, id in waiting {
+  for at, id in ids {
     invariant only_moves_newcomers(old plan, plan)
-    invariant every other: Id { waiting.has(other) or is_unmoved(old plan, plan, other) }
-    invariant every done in waiting[..at] { is_on_the_ground(plan, done) }
-    invariant every other: Id { waiting.has(other) or not needs_help(plan, other) }
+    invariant every done in ids[..at] { is_on_the_ground(plan, done) }
 
     spec before = plan
     plan.move(id, none)
@@ -108,75 +112,69 @@ fn refit(edit plan: Plan, keeps_working_ones: Bool = false) -> List<Id> {
       taking_down_spoils_nothing(before, plan, id, other)
     }
   }
-
-  put_on_agreed_mounts(edit plan, waiting)
-  var left_over = List<Id>()
-  for at, id in waiting {
-    invariant only_moves_newcomers(old plan, plan)
-    invariant every other: Id { waiting.has(other) or is_unmoved(old plan, plan, other) }
-    invariant every other: Id { not needs_help(plan, other) or is_on_the_ground(plan, other) }
-    invariant every other: Id {
-      left_over.has(other) == (waiting[..at].has(other) and is_on_the_ground(plan, other))
-    }
-
-    invariant every other in left_over { has_nowhere_to_go(plan, other) }
-    invariant every other: Id { waiting.has(other) or not needs_help(plan, other) }
-    invariant left_over.size <= at
-
-    if plan.antennas[id].mount is not none { continue }
-    judge = Judge.of(plan, id) else panic("a move doesn't remove an antenna")
-    match survey(judge).first_mount() {
-      some(mount) => {
-        plan.move(id, mount)
-        proof verdict_comes_true(judge, mount, plan)
-        prove every other: Id {
-          if works(judge.plan, other) { works(plan, other) }
-        } by {
-          working_mount_spoils_nothing(judge, mount, plan, other)
-        }
-
-        prove every other in left_over { has_nowhere_to_go(plan, other) } by {
-          still_has_nowhere(judge.plan, plan, id, mount, other)
-        }
-      }
-      none => left_over.push(id)
-    }
-  }
-
-  left_over
 }
 
 // Puts up each of these newcomers in turn, if it would work on its agreed mount.
 fn put_on_agreed_mounts(edit plan: Plan, ids: [Id]) {
-  claim succeeds and only_moves_newcomers(old plan, plan)
-  claim every id: Id { works(plan, id) or not works(old plan, id) }
-  claim every id: Id {
-    is_unmoved(old plan, plan, id) or (ids.has(id) and works(plan, id))
-  }
+  claim succeeds and only_puts_up(old plan, plan, ids)
 
   for id in ids {
-    invariant only_moves_newcomers(old plan, plan)
+    invariant only_puts_up(old plan, plan, ids)
 
     judge = Judge.of(plan, id) else panic("a move doesn't remove an antenna")
     mount = judge.antenna.agreed else continue
-    if judge.verdict(mount) != :workable { continue }
-    plan.move(id, mount)
-    proof verdict_comes_true(judge, mount, plan)
+    if judge.verdict(mount) == :workable { put_up(edit plan, judge, mount) }
+  }
+}
+
+// Puts up each of these that's still on the ground, at the mount that heads its table.
+fn put_on_first_mounts(edit plan: Plan, ids: [Id]) {
+  proved require every id in ids { is_newcomer(plan, id) }
+  claim succeeds and only_puts_up(old plan, plan, ids)
+  claim every id in ids {
+    has_nowhere_to_go(plan, id) or not is_on_the_ground(plan, id)
+  }
+
+  for at, id in ids {
+    invariant only_puts_up(old plan, plan, ids)
+    invariant every done in ids[..at] {
+      has_nowhere_to_go(plan, done) or not is_on_the_ground(plan, done)
+    }
+
+    if plan.antennas[id].mount is not none { continue }
+    judge = Judge.of(plan, id) else panic("a move doesn't remove an antenna")
+    mount = survey(judge).first_mount() else continue
+    put_up(edit plan, judge, mount)
     prove every other: Id {
-      if works(judge.plan, other) { works(plan, other) }
+      if other != id and has_nowhere_to_go(judge.plan, other) { has_nowhere_to_go(plan, other) }
     } by {
-      working_mount_spoils_nothing(judge, mount, plan, other)
+      if other != id and has_nowhere_to_go(judge.plan, other) {
+        still_has_nowhere(judge.plan, plan, id, mount, other)
+      }
     }
   }
 }
 
-fn stays(plan: Plan, id: Id, keeps_working_ones: Bool) -> Bool {
-  (keeps_working_ones or is_on_agreed_mount(plan, id)) and is_working(plan, id)
+// Moves the judge's newcomer to a mount that was found to work, which spoils no other.
+fn put_up(edit plan: Plan, judge: Judge, mount: Mount) {
+  proved require identical(judge.plan, plan) and is_newcomer(plan, judge.id)
+  proved require judge.would_work(mount)
+  claim succeeds and plan.is_like(old plan, judge.id, judge.antenna.at(mount))
+  claim only_puts_up(old plan, plan, [judge.id]) and works(plan, judge.id)
+
+  plan.move(judge.id, mount)
+  proof verdict_comes_true(judge, mount, plan)
+  prove every other: Id {
+    if works(judge.plan, other) { works(plan, other) }
+  } by {
+    working_mount_spoils_nothing(judge, mount, plan, other)
+  }
 }
 
-fn is_on_agreed_mount(plan: Plan, id: Id) -> Bool {
-  antenna = plan.antennas.get(id) else return false
-  antenna.agreed is some(mount) and antenna.mount == mount
+// Whether it works on its agreed mount, which even a fresh start leaves it on.
+fn is_settled(plan: Plan, id: Id) -> Bool {
+  antenna = plan.antennas[id]
+  antenna.agreed is some(mount) and antenna.mount == mount and is_working(plan, id)
 }
 
 fn is_working(plan: Plan, id: Id) -> Bool {
@@ -198,6 +196,21 @@ spec fn is_on_the_ground(plan: Plan, id: Id) -> Bool {
 
 spec fn is_unmoved(before: Plan, after: Plan, id: Id) -> Bool {
   after.antennas.get(id) == before.antennas.get(id)
+}
+
+// Whether only these newcomers have moved, each to where it works, and none has been spoiled.
+spec fn only_puts_up(before: Plan, after: Plan, ids: [Id]) -> Bool {
+  only_moves_newcomers(before, after)
+    and every id: Id { works(after, id) or not works(before, id) }
+    and every id: Id {
+      is_unmoved(before, after, id) or (ids.has(id) and works(after, id))
+    }
+}
+
+spec fn has_no_repeats(ids: [Id]) -> Bool {
+  every later in 0..ids.size {
+    every earlier in 0..later { ids[earlier] != ids[later] }
+  }
 }
 
 spec fn has_nowhere_to_go(plan: Plan, id: Id) -> Bool {
