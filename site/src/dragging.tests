@@ -1,8 +1,8 @@
 import random
 import test_tabs { BrowserTab, css, open_tab, wait }
-import ./helpers { enter_height, number, open_case, open_plan, position, problems }
+import ./helpers { enter_height, number, open_case, open_plan, position, problems, saved_mounts }
 import ./rules/antenna { Antenna, Arm }
-import ./rules/fixtures { case_link, on, plan_of, tapered_site }
+import ./rules/fixtures { case_large, case_link, on, plan_of, tapered_site }
 import ./rules/site { Site }
 import ./rules/tower { Leg, Shape, Tower }
 import ./views/camera { Camera }
@@ -250,6 +250,54 @@ test "in the top view too, a second finger or a cancelled touch changes nothing"
   expect position(tab) == "B · 38.0 m · 060°"
   tab.cancel_touch()
   expect position(tab) == "A · 38.0 m · 060°" and tab.is_disabled("Undo")
+}
+
+// In the side view, this is at 38 m, and nearest to leg B.
+const beside_b = (200.0, 327.0)
+
+// Link is selected, and Large is near enough to the cut to be in the top view too.
+fn open_pair() -> BrowserTab {
+  open_case([case_link.at(on(:a, 38.0)), case_large.at(on(:c, 39.5))])
+}
+
+test "in the top view, a drag of another newcomer keeps that one's height" {
+  tab = open_pair()
+  hold(tab, top, spot(tab, 2, drawing: "#top-view"), above_b)
+  tab.pointer_up()
+  expect saved_mounts(tab) == [on(:a, 38.0), on(:b, 39.5)]
+}
+
+test "in the top view, a drag that starts on no antenna moves nothing" {
+  tab = open_pair()
+  hold(tab, top, (170.0, 290.0), above_b)
+  tab.pointer_up()
+  expect position(tab) == "A · 38.0 m · 060°" and tab.is_disabled("Undo")
+}
+
+test "a second finger on another antenna is ignored in the side view, but selects it from above" {
+  (drawing, to, selected, mount) = each(
+    ("#side-view", beside_b, "Link", on(:b, 38.0)),
+    ("#top-view", above_b, "Large", on(:a, 38.0)),
+  )
+  tab = open_pair()
+  (first, second) = (spot(tab, 1, drawing: drawing), spot(tab, 2, drawing: drawing))
+  tab.finger_down(css(drawing), first.0, first.1)
+  tab.finger_move(css(drawing), to.0, to.1)
+  tab.finger_down(css(drawing), second.0, second.1, finger: 2)
+  tab.finger_up(finger: 2)
+  tab.finger_up()
+  expect tab.texts(css(".inspector h2")) == [selected]
+    and saved_mounts(tab) == [mount, on(:c, 39.5)]
+}
+
+test "a jump back to where a drag began is followed in the side view, but not from above" {
+  (drawing, to, leg) = each(("#side-view", beside_b, "A"), ("#top-view", above_b, "B"))
+  tab = open_pair()
+  start = spot(tab, 1, drawing: drawing)
+  hold(tab, css(drawing), start, to)
+  expect position(tab) == "B · 38.0 m · 060°"
+  tab.point_at(css(drawing), start.0, start.1)
+  expect position(tab) == "{leg} · 38.0 m · 060°"
 }
 
 test "the top view outlines the other legs that have room, and a press takes one" {

@@ -24,10 +24,14 @@ pub fn saved_plan(tab: BrowserTab) -> Plan {
   json.try_decode<Plan>(tab.stored(:unsent, "plan") else "") else panic("no plan has been saved")
 }
 
-// Chooses Fit all, and gives each antenna's mount, in the order entered.
+// Each antenna's mount, in the order entered.
+pub fn saved_mounts(tab: BrowserTab) -> List<Mount?> {
+  saved_plan(tab).antennas.values().map(antenna => antenna.mount)
+}
+
 pub fn mounts_after_fit_all(tab: BrowserTab) -> List<Mount?> {
   tab.click("Fit all")
-  saved_plan(tab).antennas.values().map(antenna => antenna.mount)
+  saved_mounts(tab)
 }
 
 // This leaves the review sheet open.
