@@ -2,7 +2,6 @@
 import ../dragging
 import ../placing
 import ../planner
-import ../rules/plan { Id }
 import ../rules/step { level_near, levels_per_metre, lower_edge, mount_at, upper_edge }
 import ../rules/survey { Stretch }
 import ../rules/tower { Leg }
@@ -10,8 +9,9 @@ import ../rules/units { to_float }
 import ../viewpoint
 import ./camera { Camera, side_height, side_width }
 import ./elevation { Elevation }
+import ./hand { Gesture, Hand }
 import ./pointer { Spot, spot_of }
-import ./stroke { Stroke, stripe_width }
+import ./stroke { stripe_width }
 
 // The view follows a newcomer that's held this close to its top or bottom.
 const edge = 36.0
@@ -24,13 +24,8 @@ const box_top = 600.0
 // `height` is where the sky was taken hold of.
 type Hold = newcomer(grip: F64, leg: Leg?) | sky(height: F64)
 
-data Gesture { pointer: Int, hold: Hold, stroke: Stroke, has_moved: Bool = false }
-
-var gesture: Gesture? = none
-
-// A press reaches the thing that's under it first, and then bubbles to the drawing.
-type Target = antenna(Id) | waiting_newcomer
-var target: Target? = none
+// This is the file's and not the view's, since the task that follows the edge reads it.
+var hand = Hand<Hold>.new()
 
 pub view SideDrawing() {
   live is_waiting = placing.movable is some(newcomer) and newcomer.antenna.mount is none
@@ -46,8 +41,8 @@ pub view SideDrawing() {
     on.keydown={nudge(event)}
     on.pointerdown={press(event)}
     on.pointermove={slide(event)}
-    on.pointerup={if let_go(event) { dragging.drop() }}
-    on.pointercancel={if let_go(event) { planner.end_trial() }}
+    on.pointerup={if @hand.let_go(event.id) { dragging.drop() }}
+    on.pointercancel={if @hand.let_go(event.id) { planner.end_trial() }}
     on.wheel={scroll(event)}
   >
     if placing.options is some(options) {
@@ -59,13 +54,13 @@ pub view SideDrawing() {
       camera={viewpoint.camera}
       scene={viewpoint.scene}
       left_end={if @is_waiting { box_top } else { side_height }}
-      on.press={@target = :antenna(value)}
+      on.press={@hand.touch(:antenna(value))}
     />
     if @is_waiting {
       <g
         class="piece newcomer waiting"
         transform="translate({box_left} {box_top})"
-        on.pointerdown={@target = :waiting_newcomer}
+        on.pointerdown={@hand.touch(:waiting_newcomer)}
       >
         <rect y="4" width="88" height="84" rx="10"/>
         <ellipse class="shell-part" cx="39" cy="29" rx="13" ry="19"/>
@@ -89,8 +84,8 @@ view Room(camera: Camera, stretch: Stretch) {
 }
 
 fn press(event: PointerEvent) {
-  pressed = @target.take()
-  if event.button != 0 or (dragging.is_on and @gesture?.pointer != event.id) { return }
+  pressed = @hand.take_target()
+  if event.button != 0 or (dragging.is_on and not @hand.follows(event.id)) { return }
   spot = spot_of(event, side_width, side_height)
   if pressed is some(:antenna(id)) { viewpoint.select(id) }
   if pressed is not none { dragging.pick_up() }
@@ -100,7 +95,7 @@ fn press(event: PointerEvent) {
     :sky(viewpoint.camera.height_at(spot.y))
   }
 
-  @gesture = Gesture { pointer: event.id, hold, stroke: Stroke(spot) }
+  @hand.press(event.id, spot, hold)
 }
 
 fn newcomer_held_at(spot: Spot) -> Hold {
@@ -109,15 +104,11 @@ fn newcomer_held_at(spot: Spot) -> Hold {
 }
 
 fn slide(event: PointerEvent) {
-  held = @gesture else return
-  spot = spot_of(event, side_width, side_height)
-  if held.pointer != event.id or (not held.has_moved and spot.is_near(held.stroke.start)) { return }
-  @gesture = Gesture { ..held, stroke: held.stroke.to(spot), has_moved: true }
-  follow_pointer()
+  if @hand.slide(event.id, spot_of(event, side_width, side_height)) { follow_pointer() }
 }
 
 fn follow_pointer() {
-  Gesture { hold, stroke, .. } = @gesture else return
+  Gesture { hold, stroke, .. } = @hand.gesture else return
   (camera, y) = (viewpoint.camera, stroke.end.y)
   match hold {
     :sky(height) => viewpoint.look_at(camera.centre + height - camera.height_at(y))
@@ -126,13 +117,6 @@ fn follow_pointer() {
       dragging.carry_to(mount_at(stroke.leg(camera, leg), level))
     }
   }
-}
-
-// Returns whether it was this pointer's gesture.
-fn let_go(event: PointerEvent) -> Bool {
-  if @gesture?.pointer != event.id { return false }
-  @gesture = none
-  true
 }
 
 fn scroll(event: PointerEvent) {
@@ -147,7 +131,7 @@ fn scroll(event: PointerEvent) {
 }
 
 // This is 1 while a newcomer is held at the top edge, and -1 while it's at the bottom.
-live climb: F64 = match @gesture {
+live climb: F64 = match @hand.gesture {
   some(held) if dragging.is_on and held.has_moved and held.stroke.end.y < edge => 1.0
   some(held) if dragging.is_on and held.has_moved and held.stroke.end.y > side_height - edge => -1.0
   else => 0.0

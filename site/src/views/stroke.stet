@@ -1,4 +1,4 @@
-// The way that a pointer has gone in the side view, and the leg that a drag along it is meant for.
+// The way that a pointer has gone, and the leg that a drag along it is meant for in the side view.
 import ../rules/tower { Leg }
 import ./camera { Camera }
 import ./pointer { Spot }

@@ -12,45 +12,37 @@ import ../rules/units { to_float }
 import ../viewpoint
 import ../wording
 import ./compass { Compass }
+import ./hand { Gesture, Hand }
 import ./overhead { Overhead, ring, top_middle, top_size }
-import ./pointer { Spot, spot_of }
+import ./pointer { spot_of }
 import ./scene { Piece }
 import ./top_parts { LegMark, TopPiece, Viewer }
 
-// A drag keeps to the height at which it began, wherever a leg has room there.
-data Gesture { pointer: Int, start: Spot, height: Height }
-
 pub view TopView() {
-  var gesture: Gesture? = none
-  var is_on_antenna = false
+  // A drag holds the height at which it began, and keeps to that wherever a leg has room there.
+  var hand = Hand<Height>.new()
 
   live scene = viewpoint.scene
   live height = @scene.selected?.mount.height else height_of(level_near(viewpoint.camera.centre))
   live pieces = @scene.seen_from_above(to_float(@height))
   live section = section_showing(@pieces, placing.judge, viewpoint.camera.tower, @height)
 
+  // Unlike the side view, this has nothing to scroll, so only a press on an antenna counts. And any
+  // such press selects it, even by another button or a second finger.
   fn press(event: PointerEvent) {
-    if not replace(edit @is_on_antenna, false) or event.button != 0 or dragging.is_on { return }
-    @gesture = Gesture {
-      pointer: event.id,
-      start: spot_of(event, top_size, top_size),
-      height: @height,
-    }
-
+    some(:antenna(id)) = @hand.take_target() else return
+    viewpoint.select(id)
+    if event.button != 0 or dragging.is_on { return }
+    @hand.press(event.id, spot_of(event, top_size, top_size), @height)
     dragging.pick_up()
   }
 
+  // Unlike in the side view, a move near the start is passed over even after the drag has begun.
   fn slide(event: PointerEvent) {
-    held = @gesture else return
-    spot = spot_of(event, top_size, top_size)
-    if held.pointer != event.id or spot.is_near(held.start) { return }
-    dragging.carry_to(Mount { leg: @section.leg_nearest(spot), height: held.height })
-  }
-
-  fn let_go(event: PointerEvent) -> Bool {
-    if @gesture?.pointer != event.id { return false }
-    @gesture = none
-    true
+    if not @hand.slide(event.id, spot_of(event, top_size, top_size)) { return }
+    Gesture { hold, stroke, .. } = @hand.gesture else return
+    if stroke.end.is_near(stroke.start) { return }
+    dragging.carry_to(Mount { leg: @section.leg_nearest(stroke.end), height: hold })
   }
 
   <section class="panel top-view" aria-label="Top view">
@@ -66,8 +58,8 @@ pub view TopView() {
       aria-label="The tower from above"
       on.pointerdown={press(event)}
       on.pointermove={slide(event)}
-      on.pointerup={if let_go(event) { dragging.drop() }}
-      on.pointercancel={if let_go(event) { planner.end_trial() }}
+      on.pointerup={if @hand.let_go(event.id) { dragging.drop() }}
+      on.pointercancel={if @hand.let_go(event.id) { planner.end_trial() }}
     >
       <clipPath id="inside-ring"><circle cx={top_middle} cy={top_middle} r={ring}/></clipPath>
       <circle class="dial" cx={top_middle} cy={top_middle} r={ring}/>
@@ -89,10 +81,7 @@ pub view TopView() {
           <TopPiece
             section={@section}
             piece={piece}
-            on.pointerdown={
-              viewpoint.select(piece.id)
-              @is_on_antenna = true
-            }
+            on.pointerdown={@hand.touch(:antenna(piece.id))}
           />
         }
         if placing.judge is some(judge) {
