@@ -34,23 +34,33 @@ const out_of_date = "Another tab has changed this. Cancel, and open it again."
 
 // A form sends all of its fields, so one that's out of date would put back an old bearing or
 // allowance without anyone having typed it. And an id may be another antenna's by now.
-fn refuse_if_out_of_date(sends_mount: Bool = false) {
+fn refuse_if_out_of_date() {
   (site, antennas) = (planner.saved.site, planner.saved.antennas)
   is_same_site = @opened_on?.name == site.name and @opened_on?.tower == site.tower
   is_current = match @form {
-    some(:amend(id, shown)) if antennas.get(id) is some(now) => {
-      // A newcomer's form has no mount in it, unless its status is being changed.
-      skips_mount = now.status == :newcomer and not sends_mount
-      mount = if skips_mount { shown.mount } else { now.mount }
-
-      // No form has the agreed mount in it.
-      Antenna { ..shown, agreed: none } == Antenna { ..now, mount, agreed: none }
-    }
+    some(:amend(id, shown)) if antennas.get(id) is some(now) => as_entered(shown) == as_entered(now)
     some(:site(shown)) => shown == site
     else => true
   }
 
   if not (is_same_site and is_current) { fail calls.invalid(out_of_date) }
+}
+
+// What an antenna's form has in it. A newcomer is placed, and its mount is agreed, outside the
+// form.
+fn as_entered(antenna: Antenna) -> Antenna {
+  if antenna.status == :newcomer {
+    Antenna { ..antenna, mount: none, agreed: none }
+  } else {
+    antenna
+  }
+}
+
+// Once it's given another status, a newcomer's form does have the mount that it was opened with.
+fn refuse_if_moved() {
+  some(:amend(id, shown)) = @form else return
+  now = planner.saved.antennas.get(id) else return
+  if now.mount != shown.mount { fail calls.invalid(out_of_date) }
 }
 
 pub fn add(antenna: Antenna) {
@@ -64,8 +74,10 @@ pub fn add(antenna: Antenna) {
 
 pub fn amend(id: Id, antenna: Antenna) {
   claim before planner.amend(_, _) { refuse_if_out_of_date returned _ }
+  claim before planner.amend(_, _) { antenna.status == :newcomer or refuse_if_moved returned _ }
 
-  refuse_if_out_of_date(sends_mount: antenna.status != :newcomer)
+  refuse_if_out_of_date()
+  if antenna.status != :newcomer { refuse_if_moved() }
   planner.amend(id, antenna) catch refusal { fail form_error(refusal) }
   viewpoint.go_to(id)
 }
