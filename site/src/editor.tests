@@ -131,6 +131,20 @@ test "a newcomer that's marked as installed, and then back, still has its range 
   expect ["Lowest height", "Highest height"].map(label => tab.value(label)) == ["32.0", "50.0"]
 }
 
+test "the form leaves blank just the heights that were never typed" {
+  (antenna, expected): (Antenna, List<Text>) = each(
+    (old_panel, ["", ""]),
+    (Antenna { ..old_panel, status: :newcomer }, ["0.0", ""]),
+    (Antenna { ..old_panel, lowest: 12.0 }, ["12.0", ""]),
+    (Antenna { ..old_panel, highest: 33.5 }, ["0.0", "33.5"]),
+  )
+  tab = open_plan(plan_of([antenna]))
+  tab.click("Equipment")
+  tab.click("Edit Old panel")
+  tab.type("Status", "Newcomer")
+  expect ["Lowest height", "Highest height"].map(label => tab.value(label)) == expected
+}
+
 test "a deleted antenna comes back with Undo" {
   tab = open_tab("/")
   tab.click("Edit this antenna")

@@ -5,6 +5,12 @@ import ../rules/antenna { Antenna, Arm, Body, Mount, Name, Span, Status }
 import ../rules/tower { Height, Leg }
 import ../rules/units { Bearing }
 
+// An end of a range of heights has one of these until it's typed, so it rules out no height.
+const no_lowest: Height = 0.0
+const no_highest: Height = 150.0
+
+claim every height: Height { no_lowest <= height <= no_highest }
+
 pub type Kind = dish | panel
 
 // An optional field is one that the form leaves out for some kinds or statuses.
@@ -30,7 +36,7 @@ pub data Entry {
 pub fn Entry.antenna(self, was: Antenna?) -> Antenna {
   // A newcomer's range is the one that was typed. The form shows no other antenna's, so that stays.
   claim if succeeds and @status == :newcomer {
-    result.lowest == @lowest and result.highest == (@highest else 150.0)
+    result.lowest == @lowest and result.highest == (@highest else no_highest)
   }
 
   claim if succeeds and @status != :newcomer and was is some(before) {
@@ -46,7 +52,7 @@ pub fn Entry.antenna(self, was: Antenna?) -> Antenna {
   (lowest, highest): (Height, Height) = if is_newcomer {
     @range()
   } else {
-    (was?.lowest else 0.0, was?.highest else 150.0)
+    (was?.lowest else no_lowest, was?.highest else no_highest)
   }
 
   Antenna {
@@ -66,12 +72,24 @@ pub fn Entry.antenna(self, was: Antenna?) -> Antenna {
 
 fn Entry.range(self) -> (Height, Height) {
   lowest = @lowest else fail calls.invalid("Enter its lowest height.", field: "lowest")
-  highest = @highest else 150.0
+  highest = @highest else no_highest
   if lowest > highest {
     fail calls.invalid("This can't be below the lowest height.", field: "highest")
   }
 
   (lowest, highest)
+}
+
+// These two give the range that the form starts with, and are none for a field that's blank.
+pub fn typed_highest(antenna: Antenna) -> Height? {
+  if antenna.highest == no_highest { none } else { antenna.highest }
+}
+
+// A newcomer's lowest height is required, so it was typed even if it's 0.0. Other equipment only
+// has a range if it was once a newcomer.
+pub fn typed_lowest(antenna: Antenna) -> Height? {
+  has_no_range = antenna.lowest == no_lowest and antenna.highest == no_highest
+  if antenna.status != :newcomer and has_no_range { none } else { antenna.lowest }
 }
 
 fn Entry.body(self) -> Body {

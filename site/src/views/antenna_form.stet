@@ -5,7 +5,8 @@ import ../editor
 import ../planner
 import ../rules/antenna { Antenna, Status }
 import ../rules/plan { Id }
-import ./antenna_entry { Entry, Kind }
+import ../rules/tower { Height }
+import ./antenna_entry { Entry, Kind, typed_highest, typed_lowest }
 import ./form_fields { Field, LengthField, NumberField }
 
 // `id` is none for a new antenna. `model` gives the fields their first values.
@@ -100,14 +101,16 @@ view Fields(name: Str, first_status: Status, model: Antenna?) {
 }
 
 view RangeFields(model: Antenna?) {
-  // Equipment that was never a newcomer has the whole range, which nobody typed.
-  highest = if model?.highest == 150.0 { none } else { model?.highest }
-  is_known = model?.status == :newcomer or model?.lowest != 0.0 or highest is not none
+  (lowest, highest): (Height?, Height?) = if model is some(it) {
+    (typed_lowest(it), typed_highest(it))
+  } else {
+    (none, none)
+  }
 
   <LengthField
     label="Lowest height"
     name="lowest"
-    initial={if is_known { model?.lowest } else { none }}
+    initial={lowest}
     hint="For its line of sight"
     required
   />
