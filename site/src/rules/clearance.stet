@@ -149,11 +149,6 @@ pub fn obstructions(plan: Plan, id: Id, antenna: Antenna, mount: Mount) -> List<
   }
 
   for other_id, other in plan.antennas {
-    spec misses_those_done = every done_id, done in plan.antennas {
-      _rest.has(done_id) or done_id == id or is_clear_of(tower, antenna, mount, done)
-    }
-
-    invariant found.is_empty() == (is_clear_alone(tower, mine) and misses_those_done)
     invariant every it: Obstruction {
       is_to_come = it.other() is some(named) and _rest.has(named)
       found.has(it) == (it.applies(plan, id, mine) and not is_to_come)

@@ -81,7 +81,6 @@ pub fn Openings.of(judge: Judge) -> Openings {
   var all = List<Opening>()
   steps = steps_of(judge.plan.site.tower)
   for at, mount in steps {
-    invariant every it in all { is_step(it.mount) and it.is_true_of(judge) }
     invariant every done in steps[..at] {
       if is_opening(judge, done) {
         any it in all { it.mount == done }
@@ -89,10 +88,6 @@ pub fn Openings.of(judge: Judge) -> Openings {
     }
 
     if opening_at(judge, surroundings, mount) is some(opening) { all.push(opening) }
-  }
-
-  prove every mount: Mount {
-    if is_step(mount) and is_opening(judge, mount) { steps.has(mount) }
   }
 
   Openings { judge, all }

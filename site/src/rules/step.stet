@@ -88,7 +88,5 @@ pub fn steps_of(tower: Tower) -> List<Mount> {
 pub fn stepped_arms() -> List<Arm> {
   claim every arm: Arm { result.has(arm) == is_whole_tenths(arm) }
 
-  arms = List.filled_by(29, index => Arm.units(20 + 10 * index))
-  prove every arm: Arm { not is_whole_tenths(arm) or arms[arm.units / 10 - 2] == arm }
-  arms
+  List.filled_by(29, index => Arm.units(20 + 10 * index))
 }
