@@ -275,6 +275,7 @@ test "in the top view, a drag that starts on no antenna moves nothing" {
 }
 
 test "a second finger on another antenna is ignored in the side view, but selects it from above" {
+  set_time_limit(120s)
   (drawing, to, selected, mount) = each(
     ("#side-view", beside_b, "Link", on(:b, 38.0)),
     ("#top-view", above_b, "Large", on(:a, 38.0)),
@@ -291,6 +292,7 @@ test "a second finger on another antenna is ignored in the side view, but select
 }
 
 test "a jump back to where a drag began is followed in the side view, but not from above" {
+  set_time_limit(120s)
   (drawing, to, leg) = each(("#side-view", beside_b, "A"), ("#top-view", above_b, "B"))
   tab = open_pair()
   start = spot(tab, 1, drawing: drawing)

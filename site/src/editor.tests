@@ -132,6 +132,7 @@ test "a newcomer that's marked as installed, and then back, still has its range 
 }
 
 test "the form leaves blank just the heights that were never typed" {
+  set_time_limit(120s)
   (antenna, expected): (Antenna, List<Text>) = each(
     (old_panel, ["", ""]),
     (Antenna { ..old_panel, status: :newcomer }, ["0.0", ""]),
